@@ -1,0 +1,27 @@
+import ./fake_desk { Desk, desk_after }
+
+// ## Stories
+
+test "a filed story is listed with its details" {
+  var desk = Desk {}
+  expect desk.send(
+    "FILE vote topics=uk,politics picture=yes priority=8 release=+90m : Vote : it's a=b"
+  ) == "OK filed vote for release at 2027-01-07T13:30:00Z"
+  expect desk.send("file cafe : Café opens") == "OK filed cafe for release at 2027-01-07T12:00:00Z"
+  expect desk.send("FILE cafe : Again") == "ERR exists there's already a story called cafe"
+  expect desk.send("STORIES") == """
+    OK 2 of 2 stories
+      cafe  released   2027-01-07T12:00:00Z  priority=5  picture=no   topics=             Café opens
+      vote  embargoed  2027-01-07T13:30:00Z  priority=8  picture=yes  topics=uk,politics  Vote : it's a=b
+    """
+}
+
+test "stories are listed a hundred at a time" {
+  var desk = desk_after([])
+  for number in 100..300 { desk.run(["FILE s{number} : Story"]) }
+
+  first = desk.send("STORIES").lines().map(line => copy line)
+  expect first.size == 101
+  expect first[0] == "OK 100 of 200 stories, and STORIES after=s199 lists more"
+  expect desk.send("STORIES after=s199").starts_with("OK 100 of 200 stories\n  s200 ")
+}

@@ -1,0 +1,36 @@
+// A desk without a network or a disk, for the tests of each command.
+import ./commands
+import ./protocol
+import ./queries
+import ./replies { Reply }
+import ./state { State }
+
+pub const noon = Moment.from_seconds(1_799_323_200)  // 2027-01-07T12:00:00Z
+
+pub data Desk { state: State = State {}, now: Moment = noon }
+
+// Handles a line as talk.stet does, and returns the reply without its final empty line.
+pub fn Desk.send(edit self, line: Str) -> Text {
+  var changed = copy @state
+  reply = respond(edit changed, line, @now) catch refused { return refused.encode().trim_end() }
+  @state = changed
+  reply.encode().trim_end()
+}
+
+fn respond(edit state: State, line: Str, now: Moment) -> Reply {
+  match protocol.parse(line, now) {
+    :query(query) => queries.run(state, query, now)
+    :command(command) => commands.run(edit state, command, now)
+  }
+}
+
+// Sends lines that all have to succeed.
+pub fn Desk.run(edit self, lines: [Str]) {
+  for line in lines { expect @send(line).starts_with("OK ") }
+}
+
+pub fn desk_after(lines: [Str]) -> Desk {
+  var desk = Desk {}
+  desk.run(lines)
+  desk
+}

@@ -1,0 +1,33 @@
+// What the desk sends back: a status line, any further lines indented, and then an empty line.
+import time
+import unicode
+
+pub data Reply { summary: Text, lines: List<Text> = [] }
+
+// The word after ERR, for scripts to go by.
+pub type Code =
+  | unknown  // There's no such command.
+  | usage    // The command's arguments are malformed.
+  | missing  // It names something that doesn't exist.
+  | exists   // The name is taken.
+  | full     // One of the desk's limits has been reached.
+  | down     // The change couldn't be saved, or may not have been.
+
+pub data Refusal { code: Code, message: Text }
+
+pub fn refusal(code: Code, message: Str) -> Refusal { Refusal { code, message } }
+
+pub fn Reply.encode(self) -> Text {
+  var text = "OK {@summary}\n"
+  for line in @lines { text.add("  {line}\n") }
+
+  text + "\n"
+}
+
+pub fn Refusal.encode(self) -> Text { "ERR {@code.name} {@message}\n\n" }
+
+pub fn columns(rows: [List<Text>]) -> List<Text> {
+  unicode.format_table(rows, []).lines().map(line => copy line)
+}
+
+pub fn time_text(moment: Moment) -> Text { time.format(moment).replace(".000Z", "Z") }

@@ -1,0 +1,28 @@
+// A story, as far as the front page is concerned.
+import ./names { Headline, Name, Topics }
+
+pub type Priority = Int where 1 <= it <= 9  // 9 is the most important.
+
+pub data Story {
+  slug: Name,
+  headline: Headline,
+  release: Moment,
+  topics: Topics = [],
+  priority: Priority = 5,
+  has_picture: Bool = false,
+}
+
+// What an editor says about a story. A field that's none is left as it is.
+pub data Details {
+  release: Moment? = none,
+  topics: Topics? = none,
+  priority: Priority? = none,
+  has_picture: Bool? = none,
+}
+
+pub fn Story.apply(edit self, details: Details) {
+  if details.release is some(release) { @release = release }
+  if details.topics is some(topics) { @topics = topics }
+  if details.priority is some(priority) { @priority = priority }
+  if details.has_picture is some(has_picture) { @has_picture = has_picture }
+}

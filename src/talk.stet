@@ -1,0 +1,71 @@
+// Handles one connection. A write gets its reply only once it's safely on disk, and a read sees
+// only what's on disk.
+import error
+import net
+import server/listener
+import server/rules
+import ./commands
+import ./protocol
+import ./queries
+import ./replies { refusal, Refusal, Reply }
+import ./state { database }
+
+const max_line_size = 4_096
+
+pub const options: listener.Options = listener.Options {
+  shutdown_timeout: 4s,
+  files_per_connection: 0,
+}
+
+pub fn handle_connection(edit connection: listener.Connection) {
+  loop {
+    connection.mark_idle()  // A shutdown doesn't wait for a connection that is between requests.
+    line = connection.read_line(max_line_size)
+    if line.trim().is_empty() { continue }
+
+    reply = respond(line).encode() catch e {
+      match e {
+        Refusal(refused) => refused.encode()
+        error.Error(failure) => {
+          // Any commands that were sent behind this one may depend on it, so they mustn't run.
+          Log.line("can't save a change: {failure}")
+          return connection.send(save_failure(failure).encode())
+        }
+      }
+    }
+
+    connection.send(reply)
+  }
+}
+
+fn respond(line: [u8]) -> Reply {
+  now = to_whole_seconds(Clock.now())
+  match protocol.parse(line, now) {
+    :query(query) => queries.run(database.state(), query, now)
+    :command(command) => database.change(rules.no_caller(), (state, tx) => {
+      commands.run(edit state, command, to_whole_seconds(tx.now))
+    })
+  }
+}
+
+// The desk's clock counts whole seconds. Rounding down means that no story is released early.
+fn to_whole_seconds(moment: Moment) -> Moment { moment.round_down(1s) }
+
+fn save_failure(failure: error.Error) -> Refusal {
+  if failure.had_no_effect() {
+    return refusal(:down, "that wasn't saved, so try again later")
+  }
+
+  refusal(:down, "that may or may not have been saved, so check before you try again")
+}
+
+// The listener calls this whenever a connection ends, unless handle_connection returned normally.
+pub fn send_goodbye(socket: net.Conn, reason: listener.EndReason) {
+  goodbye = match reason {
+    :full => refusal(:full, "the desk is too busy, so try again later")
+    :too_long => refusal(:usage, "a line can have at most {max_line_size} bytes")
+    :draining | :idle | :stopped(_) | :closed | :aborted => return
+  }
+
+  _ = Net.write(socket, goodbye.encode())
+}
