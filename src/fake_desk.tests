@@ -19,6 +19,7 @@ pub fn Desk.send(edit self, line: Str) -> Text {
 
 fn respond(edit state: State, line: Str, now: Moment) -> Reply {
   match protocol.parse(line, now) {
+    :quit => Reply { summary: "goodbye" }
     :query(query) => queries.run(state, query, now)
     :command(command) => commands.run(edit state, command, now)
   }

@@ -9,19 +9,28 @@ import ./stories { Details }
 pub table Verb | usage: Str {
   file         | "FILE slug [topics=a,b] [picture=yes|no] [priority=1-9] [release=TIME] : headline"
   stories      | "STORIES [after=slug]"
+  help         | "HELP"
+  quit         | "QUIT"
 }
 
-pub type Request = query(Query) | command(Command)
+pub type Request = query(Query) | command(Command) | quit
 
 // A query only reads, and a command is saved.
-pub type Query = stories(after: Name?)
+pub type Query = help | stories(after: Name?)
 pub type Command = file(slug: Name, headline: Headline, details: Details)
+
+// Returns the token of a line that reads `LOGIN token`.
+pub fn parse_login(line: [u8]) -> Text? {
+  [verb, token] = (try line.utf8()).words_n(2) else return none
+  if verb.equals_no_case_ascii("login") { token } else { none }
+}
 
 // `now` is what a time such as +2h counts from.
 pub fn parse(line: [u8], now: Moment) -> Request {
   text = line.utf8() else fail refusal(:usage, "a line has to be UTF-8")
   word = text.words().first() else ""
-  verb = Verb.from_name(word.lower_ascii()) else fail refusal(:unknown, "there's no such command")
+  verb = Verb.from_name(word.lower_ascii())
+    else fail refusal(:unknown, "there's no such command, and HELP lists them")
   var given = arguments.split(text.trim_start()[word.size..])
   request = parse_arguments(verb, edit given, now)
   if given.has_leftovers() { fail misuse(verb) }
@@ -38,6 +47,8 @@ fn parse_arguments(verb: Verb, edit given: Arguments, now: Moment) -> Request {
       :command(:file(parse_name(slug), headline, parse_details(edit given, now)))
     }
     (:stories, []) => :query(:stories(given.option("after", parse_name)))
+    (:help, []) => :query(:help)
+    (:quit, []) => :quit
     else => fail misuse(verb)
   }
 }

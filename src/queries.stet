@@ -1,6 +1,6 @@
 // The commands that only read.
 import ./names { Name }
-import ./protocol { Query }
+import ./protocol { Query, Verb }
 import ./replies { columns, Reply, time_text }
 import ./state { State }
 import ./stories { Story }
@@ -9,7 +9,15 @@ const stories_per_reply = 100
 
 pub fn run(state: State, query: Query, now: Moment) -> Reply {
   match query {
+    :help => help()
     :stories(after) => list_stories(state, after, now)
+  }
+}
+
+fn help() -> Reply {
+  Reply {
+    summary: "these are the commands, and a TIME is like now, +90m or 2027-01-07T18:00:00Z",
+    lines: Verb.all.map(verb => copy verb.usage),
   }
 }
 

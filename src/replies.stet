@@ -6,6 +6,7 @@ pub data Reply { summary: Text, lines: List<Text> = [] }
 
 // The word after ERR, for scripts to go by.
 pub type Code =
+  | denied   // The editor hasn't signed in.
   | unknown  // There's no such command.
   | usage    // The command's arguments are malformed.
   | missing  // It names something that doesn't exist.

@@ -2,6 +2,8 @@
 // only what's on disk.
 import error
 import net
+import server/auth_throttle
+import server/config
 import server/listener
 import server/rules
 import ./commands
@@ -11,21 +13,29 @@ import ./replies { refusal, Refusal, Reply }
 import ./state { database }
 
 const max_line_size = 4_096
+const editor_idle_timeout = 12h  // A console stays open for a whole shift.
 
 pub const options: listener.Options = listener.Options {
+  idle_timeout: 60s,
   shutdown_timeout: 4s,
   files_per_connection: 0,
 }
 
-pub fn handle_connection(edit connection: listener.Connection) {
+pub fn handle_connection(edit connection: listener.Connection, editors: config.Tokens) {
+  editor = sign_in(edit connection, editors) else return
+  connection.send(Reply { summary: "hello {editor}, HELP lists the commands" }.encode())
+  connection.idle_timeout = editor_idle_timeout
   loop {
     connection.mark_idle()  // A shutdown doesn't wait for a connection that is between requests.
     line = connection.read_line(max_line_size)
     if line.trim().is_empty() { continue }
 
-    reply = respond(line).encode() catch e {
+    reply = respond(line) catch e {
       match e {
-        Refusal(refused) => refused.encode()
+        Refusal(refused) => {
+          connection.send(refused.encode())
+          continue
+        }
         error.Error(failure) => {
           // Any commands that were sent behind this one may depend on it, so they mustn't run.
           Log.line("can't save a change: {failure}")
@@ -34,13 +44,33 @@ pub fn handle_connection(edit connection: listener.Connection) {
       }
     }
 
-    connection.send(reply)
+    answer = reply else return connection.send(Reply { summary: "goodbye" }.encode())
+    connection.send(answer.encode())
   }
 }
 
-fn respond(line: [u8]) -> Reply {
+// Returns the editor's name. Anything but a good token ends the connection, since the client may be
+// speaking some other protocol.
+fn sign_in(edit connection: listener.Connection, editors: config.Tokens) -> Text? {
+  connection.mark_idle()
+  problem = match protocol.parse_login(connection.read_line(max_line_size)) {
+    none => "begin with LOGIN token"
+    some(token) => match auth_throttle.verify_token_text(connection.socket, token, editors) {
+      :valid(editor) => return editor
+      :invalid => "that token is wrong"
+      :try_later => "there have been too many wrong tokens, so try again later"
+    }
+  }
+
+  connection.send(refusal(:denied, problem).encode())
+  none
+}
+
+// Returns none if the editor has asked to leave.
+fn respond(line: [u8]) -> Reply? {
   now = to_whole_seconds(Clock.now())
   match protocol.parse(line, now) {
+    :quit => none
     :query(query) => queries.run(database.state(), query, now)
     :command(command) => database.change(rules.no_caller(), (state, tx) => {
       commands.run(edit state, command, to_whole_seconds(tx.now))
