@@ -9,6 +9,8 @@ import ./stories { Details, Story }
 pub fn run(edit state: State, command: Command, now: Moment) -> Reply {
   match command {
     :file(slug, headline, details) => file(edit state, slug, headline, details, now)
+    :amend(slug, headline, details) => amend(edit state, slug, headline, details)
+    :withdraw(slug) => withdraw(edit state, slug)
   }
 }
 
@@ -27,4 +29,24 @@ fn file(edit state: State, slug: Name, headline: Headline, details: Details, now
   story.apply(details)
   state.stories.insert(slug, story)
   Reply { summary: "filed {slug} for release at {time_text(story.release)}" }
+}
+
+fn amend(edit state: State, slug: Name, headline: Headline?, details: Details) -> Reply {
+  var story = usable_story(state, slug)
+  story.apply(details)
+  if headline is some(text) { story.headline = text }
+  summary = "amended {slug}, whose release is at {time_text(story.release)}"
+  state.stories.put(slug, story)
+  Reply { summary }
+}
+
+fn withdraw(edit state: State, slug: Name) -> Reply {
+  state.stories.put(slug, Story { ..state.story(slug), is_withdrawn: true })
+  Reply { summary: "withdrew {slug}" }
+}
+
+fn usable_story(state: State, slug: Name) -> Story {
+  story = state.story(slug)
+  if story.is_withdrawn { fail refusal(:withdrawn, "{slug} has been withdrawn") }
+  story
 }

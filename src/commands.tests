@@ -25,3 +25,23 @@ test "stories are listed a hundred at a time" {
   expect first[0] == "OK 100 of 200 stories, and STORIES after=s199 lists more"
   expect desk.send("STORIES after=s199").starts_with("OK 100 of 200 stories\n  s200 ")
 }
+
+test "an amendment changes only what it names" {
+  var desk = desk_after(["FILE vote topics=uk priority=8 release=+1h : Polls close"])
+  expect desk.send("AMEND vote picture=yes release=now")
+    == "OK amended vote, whose release is at 2027-01-07T12:00:00Z"
+  desk.run(["AMEND vote : Count begins"])
+  expect desk.send("STORIES").lines()[1]
+    == "  vote  released  2027-01-07T12:00:00Z  priority=8  picture=yes  topics=uk  Count begins"
+  expect desk.send("AMEND vote").starts_with("ERR usage")
+  expect desk.send("AMEND poll priority=1") == "ERR missing there's no story called poll"
+}
+
+test "a withdrawal is final, and safe to repeat" {
+  var desk = desk_after(["FILE vote : Polls close"])
+  for _ in 0..2 { expect desk.send("WITHDRAW vote") == "OK withdrew vote" }
+
+  expect desk.send("STORIES").contains("vote  withdrawn")
+  expect desk.send("AMEND vote priority=1") == "ERR withdrawn vote has been withdrawn"
+  expect desk.send("FILE vote : Polls close").starts_with("ERR exists")
+}

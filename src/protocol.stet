@@ -8,6 +8,8 @@ import ./stories { Details }
 
 pub table Verb | usage: Str {
   file         | "FILE slug [topics=a,b] [picture=yes|no] [priority=1-9] [release=TIME] : headline"
+  amend        | "AMEND slug [topics=a,b] [picture=yes|no] [priority=1-9] [release=TIME] [: headline]"
+  withdraw     | "WITHDRAW slug"
   stories      | "STORIES [after=slug]"
   help         | "HELP"
   quit         | "QUIT"
@@ -17,7 +19,11 @@ pub type Request = query(Query) | command(Command) | quit
 
 // A query only reads, and a command is saved.
 pub type Query = help | stories(after: Name?)
-pub type Command = file(slug: Name, headline: Headline, details: Details)
+
+pub type Command =
+  | file(slug: Name, headline: Headline, details: Details)
+  | amend(slug: Name, headline: Headline?, details: Details)
+  | withdraw(slug: Name)
 
 // Returns the token of a line that reads `LOGIN token`.
 pub fn parse_login(line: [u8]) -> Text? {
@@ -46,6 +52,13 @@ fn parse_arguments(verb: Verb, edit given: Arguments, now: Moment) -> Request {
       headline = given.take_headline() else fail misuse(verb)
       :command(:file(parse_name(slug), headline, parse_details(edit given, now)))
     }
+    (:amend, [slug]) => {
+      headline = given.take_headline()
+      details = parse_details(edit given, now)
+      if headline is none and details == Details {} { fail misuse(verb) }
+      :command(:amend(parse_name(slug), headline, details))
+    }
+    (:withdraw, [slug]) => :command(:withdraw(parse_name(slug)))
     (:stories, []) => :query(:stories(given.option("after", parse_name)))
     (:help, []) => :query(:help)
     (:quit, []) => :quit

@@ -35,7 +35,7 @@ fn list_stories(state: State, after: Name?, now: Moment) -> Reply {
 fn story_row(story: Story, now: Moment) -> List<Text> {
   [
     story.slug,
-    if now < story.release { "embargoed" } else { "released" },
+    story.status(now).name,
     time_text(story.release),
     "priority={story.priority}",
     if story.has_picture { "picture=yes" } else { "picture=no" },

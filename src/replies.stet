@@ -6,13 +6,14 @@ pub data Reply { summary: Text, lines: List<Text> = [] }
 
 // The word after ERR, for scripts to go by.
 pub type Code =
-  | denied   // The editor hasn't signed in.
-  | unknown  // There's no such command.
-  | usage    // The command's arguments are malformed.
-  | missing  // It names something that doesn't exist.
-  | exists   // The name is taken.
-  | full     // One of the desk's limits has been reached.
-  | down     // The change couldn't be saved, or may not have been.
+  | denied     // The editor hasn't signed in.
+  | unknown    // There's no such command.
+  | usage      // The command's arguments are malformed.
+  | missing    // It names something that doesn't exist.
+  | exists     // The name is taken.
+  | withdrawn  // The story has been withdrawn.
+  | full       // One of the desk's limits has been reached.
+  | down       // The change couldn't be saved, or may not have been.
 
 pub data Refusal { code: Code, message: Text }
 

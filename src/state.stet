@@ -2,6 +2,7 @@
 import server/saved_state
 import server/store
 import ./names { Name }
+import ./replies { refusal }
 import ./stories { Story }
 
 pub const max_stories = 20_000
@@ -13,5 +14,19 @@ pub State is store.Tables
 pub const database = saved_state.Database<State>.new()
 
 pub State is saved_state.Stored {
-  fn rules(_before: State, _after: State, edit _tx: saved_state.Tx) {}
+  // This runs after every change, and nothing is saved if a rule is broken.
+  fn rules(before: State, after: State, edit tx: saved_state.Tx) {
+    stays_withdrawn = after.stories.all_changes(before.stories, (_, was, now) => {
+      not (was is some(earlier)
+        and earlier.is_withdrawn
+        and now is some(later)
+        and not later.is_withdrawn)
+    })
+
+    tx.guard_rule("a withdrawn story stays withdrawn", stays_withdrawn)
+  }
+}
+
+pub fn State.story(self, slug: Name) -> Story {
+  @stories.get(slug) else fail refusal(:missing, "there's no story called {slug}")
 }

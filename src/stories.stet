@@ -10,6 +10,13 @@ pub data Story {
   topics: Topics = [],
   priority: Priority = 5,
   has_picture: Bool = false,
+  is_withdrawn: Bool = false,
+}
+
+pub type Status = embargoed | released | withdrawn
+
+pub fn Story.status(self, at: Moment) -> Status {
+  if @is_withdrawn { :withdrawn } else if at < @release { :embargoed } else { :released }
 }
 
 // What an editor says about a story. A field that's none is left as it is.

@@ -1,0 +1,20 @@
+// These tests break each rule in `State.rules` on purpose, which the commands never do.
+import ./fake_desk { desk_after, noon }
+
+fn is_allowed(before: State, make_edit: fn(edit State)) -> Bool {
+  var after = copy before, tx = saved_state.fake_tx("", noon)
+  make_edit(edit after)
+  saved_state.run_rules(before, after, edit tx)
+  tx.broken_rule is none
+}
+
+test "a withdrawn story can't come back" {
+  before = desk_after(["FILE a : A", "FILE b : B", "WITHDRAW a"]).state
+  expect is_allowed(before, state => {
+    _ = state.stories.update("b", story => { story.is_withdrawn = true })
+  })
+
+  expect not is_allowed(before, state => {
+    _ = state.stories.update("a", story => { story.is_withdrawn = false })
+  })
+}
