@@ -1,6 +1,7 @@
 // Takes a command's arguments apart, and parses each kind of value.
 import time
 import unicode
+import ./layouts { Freshness, SlotKind, SlotKinds }
 import ./names { Headline, Name, Topics }
 import ./replies { refusal }
 import ./stories { Priority }
@@ -72,6 +73,28 @@ pub fn parse_yes_or_no(word: Str) -> Bool {
     "no" => false
     else => fail refusal(:usage, "say yes or no")
   }
+}
+
+pub fn parse_number(word: Str) -> Int {
+  word.parse_digits(10) else fail refusal(:usage, "that isn't a whole number")
+}
+
+pub fn parse_slot_kinds(word: Str) -> SlotKinds {
+  var kinds = List<SlotKind>()
+  for name in word.split(',') {
+    kinds.push(SlotKind.from_name(name) else fail refusal(:usage, "a slot is text or picture"))
+  }
+
+  SlotKinds.of(kinds) else fail refusal(:usage, "a section has 1 to {layouts.max_slots} slots")
+}
+
+pub fn parse_freshness(word: Str) -> Freshness {
+  if word == "any" { :any_age } else { :up_to(parse_age(word)) }
+}
+
+pub fn parse_age(word: Str) -> Duration {
+  if time.parse_duration(word) is some(age) and age > 0s { return age }
+  fail refusal(:usage, "an age is like 90m, 6h or 2d")
 }
 
 pub fn parse_time(word: Str, now: Moment) -> Moment {

@@ -1,16 +1,20 @@
 // The commands that write. Each one edits a copy of the State, which is discarded if the command is
 // refused.
+import ./display
 import ./names { Headline, Name }
-import ./protocol { Command }
+import ./protocol { Command, DraftEdit }
 import ./replies { refusal, Reply, time_text }
-import ./state { max_stories, State }
+import ./state { Draft, max_stories, State }
 import ./stories { Details, Story }
 
-pub fn run(edit state: State, command: Command, now: Moment) -> Reply {
+pub fn run(edit state: State, command: Command, editor: Str, now: Moment) -> Reply {
   match command {
     :file(slug, headline, details) => file(edit state, slug, headline, details, now)
     :amend(slug, headline, details) => amend(edit state, slug, headline, details)
     :withdraw(slug) => withdraw(edit state, slug)
+    :open_draft => open_draft(edit state, editor)
+    :edit_draft(change) => edit_draft(edit state, change, editor)
+    :discard_draft => discard_draft(edit state, editor)
   }
 }
 
@@ -49,4 +53,42 @@ fn usable_story(state: State, slug: Name) -> Story {
   story = state.story(slug)
   if story.is_withdrawn { fail refusal(:withdrawn, "{slug} has been withdrawn") }
   story
+}
+
+// ## Drafts
+
+fn open_draft(edit state: State, editor: Str) -> Reply {
+  is_new = not state.drafts.has(editor)
+  if is_new {
+    state.drafts.insert(editor, Draft { base: state.live.number, layout: state.live.layout })
+  }
+
+  draft = state.draft(editor)
+  Reply {
+    summary: "{if is_new { "opened a" } else { "resumed your" }} draft of edition {draft.base}",
+    lines: display.layout_lines(draft.layout),
+  }
+}
+
+fn edit_draft(edit state: State, change: DraftEdit, editor: Str) -> Reply {
+  var draft = state.draft(editor)
+  summary = match change {
+    :set_section(name, settings) => {
+      draft.layout.set_section(name, settings)
+      "set section {name}"
+    }
+    :drop_section(name) => {
+      draft.layout.drop_section(name)
+      "dropped section {name}"
+    }
+  }
+
+  state.drafts.put(editor, draft)
+  Reply { summary }
+}
+
+fn discard_draft(edit state: State, editor: Str) -> Reply {
+  draft = state.draft(editor)
+  state.drafts.remove(editor)
+  Reply { summary: "discarded your draft of edition {draft.base}" }
 }

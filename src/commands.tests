@@ -45,3 +45,55 @@ test "a withdrawal is final, and safe to repeat" {
   expect desk.send("AMEND vote priority=1") == "ERR withdrawn vote has been withdrawn"
   expect desk.send("FILE vote : Polls close").starts_with("ERR exists")
 }
+
+// ## Drafts
+
+test "sections are added, changed, moved and dropped" {
+  var desk = desk_after([
+    "DRAFT",
+    "SECTION sport slots=text topics=football,tennis fresh=90m",
+    "SECTION arts slots=text",
+    "SECTION lead slots=picture,text fresh=6h position=1",
+    "SECTION sport slots=picture,picture",
+  ])
+  expect desk.send("LAYOUT in=draft") == """
+    OK layout of your draft
+      lead   slots=picture,text     topics=                 fresh=6h
+      sport  slots=picture,picture  topics=football,tennis  fresh=1h30m
+      arts   slots=text             topics=                 fresh=any
+    """
+
+  desk.run(["DROP arts", "SECTION sport topics= fresh=any", "SECTION lead position=2"])
+  expect desk.send("DRAFT") == """
+    OK resumed your draft of edition 0
+      sport  slots=picture,picture  topics=  fresh=any
+      lead   slots=picture,text     topics=  fresh=6h
+    """
+}
+
+test "a section that can't be set or dropped is refused" {
+  var desk = desk_after(["DRAFT", "SECTION lead slots=text"])
+  expect desk.send("SECTION arts topics=film") == "ERR usage a new section needs slots="
+  expect desk.send("SECTION lead position=2") == "ERR usage the position has to be 1 to 1"
+  expect desk.send("SECTION arts slots=text position=0").starts_with("ERR usage")
+  expect desk.send("DROP arts") == "ERR missing there's no section called arts"
+
+  for number in 2..=30 { desk.run(["SECTION s{number} slots=text"]) }
+
+  expect desk.send("SECTION arts slots=text").starts_with("ERR full")
+  desk.run(["SECTION lead slots=picture"])
+}
+
+test "a draft belongs to one editor, and isn't live" {
+  var desk = desk_after(["DRAFT", "SECTION lead slots=text"])
+  expect desk.send("LAYOUT") == "OK layout of edition 0"
+
+  desk.editor = "bo"
+  for line in ["DROP lead", "LAYOUT in=draft", "DISCARD"] {
+    expect desk.send(line) == "ERR no_draft open a draft first, with DRAFT"
+  }
+
+  desk.editor = "ann"
+  expect desk.send("DISCARD") == "OK discarded your draft of edition 0"
+  expect desk.send("DRAFT") == "OK opened a draft of edition 0"
+}

@@ -7,21 +7,24 @@ import ./state { State }
 
 pub const noon = Moment.from_seconds(1_799_323_200)  // 2027-01-07T12:00:00Z
 
-pub data Desk { state: State = State {}, now: Moment = noon }
+pub data Desk { state: State = State {}, editor: Text = "ann", now: Moment = noon }
 
 // Handles a line as talk.stet does, and returns the reply without its final empty line.
 pub fn Desk.send(edit self, line: Str) -> Text {
   var changed = copy @state
-  reply = respond(edit changed, line, @now) catch refused { return refused.encode().trim_end() }
+  reply = respond(edit changed, line, @editor, @now) catch refused {
+    return refused.encode().trim_end()
+  }
+
   @state = changed
   reply.encode().trim_end()
 }
 
-fn respond(edit state: State, line: Str, now: Moment) -> Reply {
+fn respond(edit state: State, line: Str, editor: Str, now: Moment) -> Reply {
   match protocol.parse(line, now) {
     :quit => Reply { summary: "goodbye" }
-    :query(query) => queries.run(state, query, now)
-    :command(command) => commands.run(edit state, command, now)
+    :query(query) => queries.run(state, query, editor, now)
+    :command(command) => commands.run(edit state, command, editor, now)
   }
 }
 

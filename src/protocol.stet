@@ -1,7 +1,9 @@
 // Parses a line into a request.
 import ./arguments {
-  Arguments, parse_name, parse_priority, parse_time, parse_topics, parse_yes_or_no,
+  Arguments, parse_freshness, parse_name, parse_number, parse_slot_kinds, parse_priority,
+  parse_time, parse_topics, parse_yes_or_no,
 }
+import ./layouts { Settings }
 import ./names { Headline, Name }
 import ./replies { refusal, Refusal }
 import ./stories { Details }
@@ -11,19 +13,32 @@ pub table Verb | usage: Str {
   amend        | "AMEND slug [topics=a,b] [picture=yes|no] [priority=1-9] [release=TIME] [: headline]"
   withdraw     | "WITHDRAW slug"
   stories      | "STORIES [after=slug]"
+  draft        | "DRAFT"
+  section      | "SECTION name [slots=picture,text,...] [topics=a,b] [fresh=AGE|any] [position=n]"
+  drop         | "DROP section"
+  layout       | "LAYOUT [in=draft]"
+  discard      | "DISCARD"
   help         | "HELP"
   quit         | "QUIT"
 }
 
 pub type Request = query(Query) | command(Command) | quit
 
+// Which layout a query is about: the published one, or the editor's own draft.
+pub type Source = live | draft
+
 // A query only reads, and a command is saved.
-pub type Query = help | stories(after: Name?)
+pub type Query = help | stories(after: Name?) | layout(Source)
 
 pub type Command =
   | file(slug: Name, headline: Headline, details: Details)
   | amend(slug: Name, headline: Headline?, details: Details)
   | withdraw(slug: Name)
+  | open_draft
+  | edit_draft(DraftEdit)
+  | discard_draft
+
+pub type DraftEdit = set_section(name: Name, settings: Settings) | drop_section(name: Name)
 
 // Returns the token of a line that reads `LOGIN token`.
 pub fn parse_login(line: [u8]) -> Text? {
@@ -60,6 +75,12 @@ fn parse_arguments(verb: Verb, edit given: Arguments, now: Moment) -> Request {
     }
     (:withdraw, [slug]) => :command(:withdraw(parse_name(slug)))
     (:stories, []) => :query(:stories(given.option("after", parse_name)))
+    (:draft, []) => :command(:open_draft)
+    (:section, [name]) =>
+      :command(:edit_draft(:set_section(parse_name(name), parse_settings(edit given))))
+    (:drop, [name]) => :command(:edit_draft(:drop_section(parse_name(name))))
+    (:layout, []) => :query(:layout(parse_source(edit given)))
+    (:discard, []) => :command(:discard_draft)
     (:help, []) => :query(:help)
     (:quit, []) => :quit
     else => fail misuse(verb)
@@ -73,4 +94,20 @@ fn parse_details(edit given: Arguments, now: Moment) -> Details {
     priority: given.option("priority", parse_priority),
     has_picture: given.option("picture", parse_yes_or_no),
   }
+}
+
+fn parse_settings(edit given: Arguments) -> Settings {
+  Settings {
+    kinds: given.option("slots", parse_slot_kinds),
+    topics: given.option("topics", parse_topics),
+    freshness: given.option("fresh", parse_freshness),
+    position: given.option("position", parse_number),
+  }
+}
+
+fn parse_source(edit given: Arguments) -> Source {
+  given.option(
+    "in",
+    word => Source.from_name(word) else fail refusal(:usage, "say in=live or in=draft"),
+  ) else :live
 }

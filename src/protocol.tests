@@ -20,6 +20,13 @@ test "malformed arguments are refused" {
     "FILE a release=2027-01-07T12:00:00 : No zone",
     "FILE a release=+9000y : Too far",
     "STORIES : text",
+    "SECTION a slots=",
+    "SECTION a slots=video",
+    "SECTION a slots={"text,".repeat(20)}text",
+    "SECTION a fresh=0s",
+    "SECTION a fresh=-1h",
+    "SECTION a position=top",
+    "LAYOUT in=print",
   )
   expect parse(line, noon) fails Refusal { code: :usage, .. }
 }

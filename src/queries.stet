@@ -1,16 +1,30 @@
 // The commands that only read.
+import ./display
+import ./layouts { Layout }
 import ./names { Name }
-import ./protocol { Query, Verb }
+import ./protocol { Query, Source, Verb }
 import ./replies { columns, Reply, time_text }
 import ./state { State }
 import ./stories { Story }
 
 const stories_per_reply = 100
 
-pub fn run(state: State, query: Query, now: Moment) -> Reply {
+pub fn run(state: State, query: Query, editor: Str, now: Moment) -> Reply {
   match query {
     :help => help()
     :stories(after) => list_stories(state, after, now)
+    :layout(source) => {
+      (title, layout) = choose_layout(state, source, editor)
+      Reply { summary: "layout of {title}", lines: display.layout_lines(layout) }
+    }
+  }
+}
+
+// Returns what a reply calls the layout, and the layout.
+fn choose_layout(state: State, source: Source, editor: Str) -> (Text, Layout) {
+  match source {
+    :live => ("edition {state.live.number}", state.live.layout)
+    :draft => ("your draft", state.draft(editor).layout)
   }
 }
 

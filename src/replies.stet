@@ -12,6 +12,7 @@ pub type Code =
   | missing    // It names something that doesn't exist.
   | exists     // The name is taken.
   | withdrawn  // The story has been withdrawn.
+  | no_draft   // The editor has no draft open.
   | full       // One of the desk's limits has been reached.
   | down       // The change couldn't be saved, or may not have been.
 

@@ -1,13 +1,24 @@
 // The stored data, and the rules that every change to it has to follow.
 import server/saved_state
 import server/store
+import ./layouts { Layout }
 import ./names { Name }
 import ./replies { refusal }
 import ./stories { Story }
 
 pub const max_stories = 20_000
 
-pub data State { stories: store.Table<Name, Story> = store.Table(max_rows: max_stories) }
+// The layout that readers see. Edition 0 is the empty page of a new desk.
+pub data Edition { number: Int = 0, layout: Layout = Layout.new() }
+
+// `base` is the number of the edition that the draft was copied from.
+pub data Draft { base: Int, layout: Layout }
+
+pub data State {
+  stories: store.Table<Name, Story> = store.Table(max_rows: max_stories),
+  live: Edition = Edition {},
+  drafts: store.Table<Text, Draft> = store.Table(),  // by editor
+}
 
 pub State is store.Tables
 
@@ -29,4 +40,8 @@ pub State is saved_state.Stored {
 
 pub fn State.story(self, slug: Name) -> Story {
   @stories.get(slug) else fail refusal(:missing, "there's no story called {slug}")
+}
+
+pub fn State.draft(self, editor: Str) -> Draft {
+  @drafts.get(editor) else fail refusal(:no_draft, "open a draft first, with DRAFT")
 }

@@ -30,7 +30,7 @@ pub fn handle_connection(edit connection: listener.Connection, editors: config.T
     line = connection.read_line(max_line_size)
     if line.trim().is_empty() { continue }
 
-    reply = respond(line) catch e {
+    reply = respond(line, editor) catch e {
       match e {
         Refusal(refused) => {
           connection.send(refused.encode())
@@ -67,13 +67,13 @@ fn sign_in(edit connection: listener.Connection, editors: config.Tokens) -> Text
 }
 
 // Returns none if the editor has asked to leave.
-fn respond(line: [u8]) -> Reply? {
+fn respond(line: [u8], editor: Str) -> Reply? {
   now = to_whole_seconds(Clock.now())
   match protocol.parse(line, now) {
     :quit => none
-    :query(query) => queries.run(database.state(), query, now)
+    :query(query) => queries.run(database.state(), query, editor, now)
     :command(command) => database.change(rules.no_caller(), (state, tx) => {
-      commands.run(edit state, command, to_whole_seconds(tx.now))
+      commands.run(edit state, command, editor, to_whole_seconds(tx.now))
     })
   }
 }

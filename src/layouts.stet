@@ -1,0 +1,61 @@
+// What editors decide about the page: its sections, and the rules of each.
+import server/store
+import ./names { Name, Topics }
+import ./replies { refusal }
+
+pub const max_sections = 30
+pub const max_slots = 20  // in each section
+
+pub type SlotKind = text | picture
+pub type SlotKinds = List<SlotKind> where 1 <= it.size <= max_slots
+
+// How long after its release a story may still fill a slot.
+pub type Freshness = any_age | up_to(Duration)
+
+// Which stories a section takes. If it has no topics, any topic will do.
+pub data Rules { topics: Topics = [], freshness: Freshness = :any_age }
+
+pub data Section { name: Name, rules: Rules = Rules {}, kinds: SlotKinds }
+
+// What an editor says about a section. A field that's none is left as it is.
+pub data Settings {
+  kinds: SlotKinds? = none,
+  topics: Topics? = none,
+  freshness: Freshness? = none,
+  position: Int? = none,  // 1 is the top of the page.
+}
+
+pub type Layout { pub readonly sections: List<Section> = [] }
+
+pub Layout is store.Row
+
+pub fn Layout.new() -> Layout { Layout {} }
+
+// Changes a section, or adds it at the bottom. If this fails, discard the layout.
+pub fn Layout.set_section(edit self, name: Name, settings: Settings) {
+  found = @sections.find_where(section => section.name == name)
+  var section = if found is some(index) {
+    @sections.remove(index)
+  } else {
+    if @sections.size >= max_sections {
+      fail refusal(:full, "a page can have at most {max_sections} sections")
+    }
+
+    Section { name, kinds: settings.kinds else fail refusal(:usage, "a new section needs slots=") }
+  }
+
+  if settings.kinds is some(kinds) { section.kinds = kinds }
+  if settings.topics is some(topics) { section.rules.topics = topics }
+  if settings.freshness is some(freshness) { section.rules.freshness = freshness }
+
+  last = @sections.size + 1
+  position = settings.position else found.map(index => index + 1) else last
+  if not (1 <= position <= last) { fail refusal(:usage, "the position has to be 1 to {last}") }
+  @sections.insert(position - 1, section)
+}
+
+pub fn Layout.drop_section(edit self, name: Name) {
+  index = @sections.find_where(section => section.name == name)
+    else fail refusal(:missing, "there's no section called {name}")
+  _ = @sections.remove(index)
+}
