@@ -4,7 +4,7 @@ import ./display
 import ./names { Headline, Name }
 import ./protocol { Command, DraftEdit }
 import ./replies { refusal, Reply, time_text }
-import ./state { Draft, max_stories, State }
+import ./state { Draft, Edition, max_stories, State }
 import ./stories { Details, Story }
 
 pub fn run(edit state: State, command: Command, editor: Str, now: Moment) -> Reply {
@@ -14,6 +14,7 @@ pub fn run(edit state: State, command: Command, editor: Str, now: Moment) -> Rep
     :withdraw(slug) => withdraw(edit state, slug)
     :open_draft => open_draft(edit state, editor)
     :edit_draft(change) => edit_draft(edit state, change, editor)
+    :publish(over) => publish(edit state, over, editor)
     :discard_draft => discard_draft(edit state, editor)
   }
 }
@@ -85,6 +86,20 @@ fn edit_draft(edit state: State, change: DraftEdit, editor: Str) -> Reply {
 
   state.drafts.put(editor, draft)
   Reply { summary }
+}
+
+// An editor can only replace the edition that their draft came from, or one that they name.
+fn publish(edit state: State, over: Int?, editor: Str) -> Reply {
+  draft = state.draft(editor)
+  live = state.live.number
+  if (over else draft.base) != live {
+    advice = "DISCARD your draft, or replace that edition with PUBLISH over={live}"
+    fail refusal(:stale, "{state.live.describe()} is live, so {advice}")
+  }
+
+  state.live = Edition { number: live + 1, editor, layout: draft.layout }
+  state.drafts.remove(editor)
+  Reply { summary: "published edition {state.live.number}" }
 }
 
 fn discard_draft(edit state: State, editor: Str) -> Reply {

@@ -27,7 +27,7 @@ pub data Settings {
 
 pub type Layout { pub readonly sections: List<Section> = [] }
 
-pub Layout is store.Row
+pub Layout is Equal, store.Row
 
 pub fn Layout.new() -> Layout { Layout {} }
 

@@ -1,5 +1,6 @@
 // These tests run the real main on a simulated network, disk and clock.
-import server/scenarios { power_loss, start, wait, write_bytes }
+import tasks
+import server/scenarios { power_loss, set_disk_fault, start, wait, write_bytes }
 
 with scenarios
 
@@ -19,6 +20,10 @@ fn send(connection: Str, line: Str) -> Text {
 fn sign_in(connection: Str, editor: Str) {
   expect send(connection, "LOGIN {token_of(editor)}")
     == "OK hello {editor}, HELP lists the commands"
+}
+
+fn run(connection: Str, lines: [Str]) {
+  for line in lines { expect send(connection, line).starts_with("OK ") }
 }
 
 test "nothing runs without a good token" {
@@ -68,5 +73,54 @@ test "a line that's too long closes the connection" {
     reply = write_bytes("ann", "FILE a : {"x".repeat(5_000)}\n", 1s)
     expect reply.bytes() == "ERR usage a line can have at most 4096 bytes\n\n"
     expect reply.is_closed()
+  })
+}
+
+test "when two editors publish at once, one is refused and keeps their draft" {
+  with_server(() => {
+    editors = ["ann", "bo"]
+    for editor in editors {
+      sign_in(editor, editor)
+      run(editor, ["DRAFT", "SECTION {editor} slots=text"])
+    }
+
+    replies = simulate(only: [], () => tasks.map(editors, editor => send(editor, "PUBLISH")))
+    winner = replies.find("OK published edition 1") else panic("nobody published")
+    loser = editors[1 - winner]
+    expect replies[1 - winner].starts_with("ERR stale")
+    expect send(loser, "LAYOUT").contains("\n  {editors[winner]}  slots=text")
+    expect send(loser, "LAYOUT in=draft").contains("\n  {loser}  slots=text")
+  })
+}
+
+test "a change that can't be saved isn't seen, and the commands behind it don't run" {
+  with_server(() => {
+    sign_in("ann", "ann")
+    run("ann", ["DRAFT"])
+    set_disk_fault(:full)
+    reply = write_bytes("ann", "SECTION lead slots=text\nPUBLISH\n", 10s)
+    expect reply.bytes() == "ERR down that wasn't saved, so try again later\n\n"
+    expect reply.is_closed()
+
+    set_disk_fault(:ok)
+    sign_in("again", "ann")
+    expect send("again", "DRAFT") == "OK resumed your draft of edition 0"
+  })
+}
+
+// This runs many times, with a crash, a power loss or a bad disk at each step in turn.
+test "whatever fails, a draft is either published or still open, and a confirmed edition is kept" {
+  with_server(() => {
+    sign_in("before", "ann")
+    run("before", ["DRAFT", "SECTION lead slots=text"])
+    reply = simulate(() => send("before", "PUBLISH"))
+
+    sign_in("after", "ann")
+    section = "\n  lead  slots=text  topics=  fresh=any"
+    layouts = (send("after", "LAYOUT"), send("after", "LAYOUT in=draft"))
+    was_saved = layouts.0 == "OK layout of edition 1 by ann{section}"
+      and layouts.1.starts_with("ERR no_draft")
+    was_dropped = layouts == ("OK layout of edition 0", "OK layout of your draft{section}")
+    expect was_saved or (was_dropped and not reply.starts_with("OK"))
   })
 }

@@ -17,6 +17,7 @@ pub table Verb | usage: Str {
   section      | "SECTION name [slots=picture,text,...] [topics=a,b] [fresh=AGE|any] [position=n]"
   drop         | "DROP section"
   layout       | "LAYOUT [in=draft]"
+  publish      | "PUBLISH [over=edition]"
   discard      | "DISCARD"
   help         | "HELP"
   quit         | "QUIT"
@@ -36,6 +37,7 @@ pub type Command =
   | withdraw(slug: Name)
   | open_draft
   | edit_draft(DraftEdit)
+  | publish(over: Int?)
   | discard_draft
 
 pub type DraftEdit = set_section(name: Name, settings: Settings) | drop_section(name: Name)
@@ -80,6 +82,7 @@ fn parse_arguments(verb: Verb, edit given: Arguments, now: Moment) -> Request {
       :command(:edit_draft(:set_section(parse_name(name), parse_settings(edit given))))
     (:drop, [name]) => :command(:edit_draft(:drop_section(parse_name(name))))
     (:layout, []) => :query(:layout(parse_source(edit given)))
+    (:publish, []) => :command(:publish(given.option("over", parse_number)))
     (:discard, []) => :command(:discard_draft)
     (:help, []) => :query(:help)
     (:quit, []) => :quit

@@ -23,7 +23,7 @@ pub fn run(state: State, query: Query, editor: Str, now: Moment) -> Reply {
 // Returns what a reply calls the layout, and the layout.
 fn choose_layout(state: State, source: Source, editor: Str) -> (Text, Layout) {
   match source {
-    :live => ("edition {state.live.number}", state.live.layout)
+    :live => (state.live.describe(), state.live.layout)
     :draft => ("your draft", state.draft(editor).layout)
   }
 }

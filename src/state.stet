@@ -9,7 +9,11 @@ import ./stories { Story }
 pub const max_stories = 20_000
 
 // The layout that readers see. Edition 0 is the empty page of a new desk.
-pub data Edition { number: Int = 0, layout: Layout = Layout.new() }
+pub data Edition { number: Int = 0, editor: Text = "", layout: Layout = Layout.new() }
+
+pub fn Edition.describe(self) -> Text {
+  if @number == 0 { "edition 0" } else { "edition {@number} by {@editor}" }
+}
 
 // `base` is the number of the edition that the draft was copied from.
 pub data Draft { base: Int, layout: Layout }
@@ -35,6 +39,9 @@ pub State is saved_state.Stored {
     })
 
     tx.guard_rule("a withdrawn story stays withdrawn", stays_withdrawn)
+
+    is_numbered = after.live == before.live or after.live.number == before.live.number + 1
+    tx.guard_rule("the live layout only changes as the next edition", is_numbered)
   }
 }
 

@@ -18,3 +18,9 @@ test "a withdrawn story can't come back" {
     _ = state.stories.update("a", story => { story.is_withdrawn = false })
   })
 }
+
+test "the live layout can't change without a new edition number" {
+  before = desk_after(["DRAFT", "SECTION lead slots=text", "PUBLISH"]).state
+  expect is_allowed(before, state => { state.live = Edition { number: 2 } })
+  expect not is_allowed(before, state => { state.live.layout = Layout.new() })
+}
