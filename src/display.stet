@@ -1,6 +1,7 @@
 // Writes the desk's values out for an editor to read.
 import time
 import ./layouts { Layout, Section }
+import ./pages { Cell, Page }
 import ./replies { columns }
 
 // Each line has the options that SECTION would take.
@@ -18,6 +19,14 @@ fn section_row(section: Section) -> List<Text> {
     "topics={section.rules.topics.join(",")}",
     "fresh={freshness}",
   ]
+}
+
+pub fn page_lines(page: Page) -> List<Text> { columns(page.cells.map(cell_row)) }
+
+fn cell_row(cell: Cell) -> List<Text> {
+  slot: List<Text> = ["{cell.slot.address()}", cell.slot.kind.name]
+  placement = cell.placement else return slot + ["-", "empty"]
+  slot + [placement.story.slug, placement.reason.name, placement.story.headline]
 }
 
 // As in 6h or 1h30m.

@@ -28,6 +28,13 @@ fn respond(edit state: State, line: Str, editor: Str, now: Moment) -> Reply {
   }
 }
 
+// Sends a line whose reply is a page, and returns the slug in each slot, or - if it's empty.
+pub fn Desk.slugs(edit self, line: Str) -> Text {
+  reply = @send(line)
+  expect reply.starts_with("OK ")
+  reply.lines()[1..].map(row => row.words().list()[2]).join(" ")
+}
+
 // Sends lines that all have to succeed.
 pub fn Desk.run(edit self, lines: [Str]) {
   for line in lines { expect @send(line).starts_with("OK ") }

@@ -17,6 +17,17 @@ pub data Rules { topics: Topics = [], freshness: Freshness = :any_age }
 
 pub data Section { name: Name, rules: Rules = Rules {}, kinds: SlotKinds }
 
+// Where a slot is, as in lead.1. Each section's slots count from 1.
+pub data Address { section: Name, number: Int }
+
+pub Address is Shown {
+  fn text(self) -> Text { "{@section}.{@number}" }
+}
+
+pub data Slot { section: Section, number: Int, kind: SlotKind }
+
+pub fn Slot.address(self) -> Address { Address { section: @section.name, number: @number } }
+
 // What an editor says about a section. A field that's none is left as it is.
 pub data Settings {
   kinds: SlotKinds? = none,
@@ -30,6 +41,16 @@ pub type Layout { pub readonly sections: List<Section> = [] }
 pub Layout is Equal, store.Row
 
 pub fn Layout.new() -> Layout { Layout {} }
+
+// Returns every slot, from the top of the page to the bottom.
+pub fn Layout.slots(self) -> List<Slot> {
+  var slots = List<Slot>()
+  for section in @sections {
+    for index, kind in section.kinds { slots.push(Slot { section, number: index + 1, kind }) }
+  }
+
+  slots
+}
 
 // Changes a section, or adds it at the bottom. If this fails, discard the layout.
 pub fn Layout.set_section(edit self, name: Name, settings: Settings) {

@@ -17,8 +17,10 @@ pub table Verb | usage: Str {
   section      | "SECTION name [slots=picture,text,...] [topics=a,b] [fresh=AGE|any] [position=n]"
   drop         | "DROP section"
   layout       | "LAYOUT [in=draft]"
+  preview      | "PREVIEW [TIME]"
   publish      | "PUBLISH [over=edition]"
   discard      | "DISCARD"
+  page         | "PAGE [TIME]"
   help         | "HELP"
   quit         | "QUIT"
 }
@@ -29,7 +31,7 @@ pub type Request = query(Query) | command(Command) | quit
 pub type Source = live | draft
 
 // A query only reads, and a command is saved.
-pub type Query = help | stories(after: Name?) | layout(Source)
+pub type Query = help | stories(after: Name?) | layout(Source) | page(source: Source, at: Moment)
 
 pub type Command =
   | file(slug: Name, headline: Headline, details: Details)
@@ -82,8 +84,10 @@ fn parse_arguments(verb: Verb, edit given: Arguments, now: Moment) -> Request {
       :command(:edit_draft(:set_section(parse_name(name), parse_settings(edit given))))
     (:drop, [name]) => :command(:edit_draft(:drop_section(parse_name(name))))
     (:layout, []) => :query(:layout(parse_source(edit given)))
+    (:preview, [] | [_]) => :query(:page(:draft, parse_page_time(words.first(), now)))
     (:publish, []) => :command(:publish(given.option("over", parse_number)))
     (:discard, []) => :command(:discard_draft)
+    (:page, [] | [_]) => :query(:page(:live, parse_page_time(words.first(), now)))
     (:help, []) => :query(:help)
     (:quit, []) => :quit
     else => fail misuse(verb)
@@ -113,4 +117,13 @@ fn parse_source(edit given: Arguments) -> Source {
     "in",
     word => Source.from_name(word) else fail refusal(:usage, "say in=live or in=draft"),
   ) else :live
+}
+
+fn parse_page_time(word: Str?, now: Moment) -> Moment {
+  at = parse_time(word else "now", now)
+  if at < now {
+    fail refusal(:past, "the desk keeps no record of earlier pages")
+  }
+
+  at
 }

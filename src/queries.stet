@@ -17,6 +17,13 @@ pub fn run(state: State, query: Query, editor: Str, now: Moment) -> Reply {
       (title, layout) = choose_layout(state, source, editor)
       Reply { summary: "layout of {title}", lines: display.layout_lines(layout) }
     }
+    :page(source, at) => {
+      (title, layout) = choose_layout(state, source, editor)
+      Reply {
+        summary: "page of {title} at {time_text(at)}",
+        lines: display.page_lines(state.page(layout, at)),
+      }
+    }
   }
 }
 

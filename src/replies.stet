@@ -14,6 +14,7 @@ pub type Code =
   | withdrawn  // The story has been withdrawn.
   | no_draft   // The editor has no draft open.
   | stale      // Publishing would replace an edition that the editor may not have seen.
+  | past       // The time has already gone by.
   | full       // One of the desk's limits has been reached.
   | down       // The change couldn't be saved, or may not have been.
 

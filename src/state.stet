@@ -3,6 +3,7 @@ import server/saved_state
 import server/store
 import ./layouts { Layout }
 import ./names { Name }
+import ./pages { Page }
 import ./replies { refusal }
 import ./stories { Story }
 
@@ -51,4 +52,8 @@ pub fn State.story(self, slug: Name) -> Story {
 
 pub fn State.draft(self, editor: Str) -> Draft {
   @drafts.get(editor) else fail refusal(:no_draft, "open a draft first, with DRAFT")
+}
+
+pub fn State.page(self, layout: Layout, at: Moment) -> Page {
+  pages.compose(layout, @stories.all().values(), at)
 }

@@ -19,6 +19,9 @@ pub fn Story.status(self, at: Moment) -> Status {
   if @is_withdrawn { :withdrawn } else if at < @release { :embargoed } else { :released }
 }
 
+// A key that sorts the best story first: the most important, then the newest, then by slug.
+pub fn Story.rank(self) -> (Int, Int, Str) { (-@priority, -@release.micros(), @slug[..]) }
+
 // What an editor says about a story. A field that's none is left as it is.
 pub data Details {
   release: Moment? = none,
