@@ -1,7 +1,7 @@
 // Takes a command's arguments apart, and parses each kind of value.
 import time
 import unicode
-import ./layouts { Freshness, SlotKind, SlotKinds }
+import ./layouts { Address, Freshness, SlotKind, SlotKinds }
 import ./names { Headline, Name, Topics }
 import ./replies { refusal }
 import ./stories { Priority }
@@ -77,6 +77,11 @@ pub fn parse_yes_or_no(word: Str) -> Bool {
 
 pub fn parse_number(word: Str) -> Int {
   word.parse_digits(10) else fail refusal(:usage, "that isn't a whole number")
+}
+
+pub fn parse_address(word: Str) -> Address {
+  (section, some(number)) = word.cut('.') else fail refusal(:usage, "a slot is like lead.1")
+  Address { section: parse_name(section), number: parse_number(number) }
 }
 
 pub fn parse_slot_kinds(word: Str) -> SlotKinds {

@@ -1,6 +1,7 @@
 // The commands that write. Each one edits a copy of the State, which is discarded if the command is
 // refused.
 import ./display
+import ./layouts { Address, Layout, Pin }
 import ./names { Headline, Name }
 import ./protocol { Command, DraftEdit }
 import ./replies { refusal, Reply, time_text }
@@ -13,7 +14,7 @@ pub fn run(edit state: State, command: Command, editor: Str, now: Moment) -> Rep
     :amend(slug, headline, details) => amend(edit state, slug, headline, details)
     :withdraw(slug) => withdraw(edit state, slug)
     :open_draft => open_draft(edit state, editor)
-    :edit_draft(change) => edit_draft(edit state, change, editor)
+    :edit_draft(change) => edit_draft(edit state, change, editor, now)
     :publish(over) => publish(edit state, over, editor)
     :discard_draft => discard_draft(edit state, editor)
   }
@@ -71,7 +72,7 @@ fn open_draft(edit state: State, editor: Str) -> Reply {
   }
 }
 
-fn edit_draft(edit state: State, change: DraftEdit, editor: Str) -> Reply {
+fn edit_draft(edit state: State, change: DraftEdit, editor: Str, now: Moment) -> Reply {
   var draft = state.draft(editor)
   summary = match change {
     :set_section(name, settings) => {
@@ -82,10 +83,39 @@ fn edit_draft(edit state: State, change: DraftEdit, editor: Str) -> Reply {
       draft.layout.drop_section(name)
       "dropped section {name}"
     }
+    :pin(address, slug, until) => pin_story(
+      edit draft.layout,
+      address,
+      usable_story(state, slug),
+      Pin { slug, editor, until },
+      now,
+    )
+    :unpin(address) => "unpinned {draft.layout.unpin(address).slug} from {address}"
   }
 
   state.drafts.put(editor, draft)
   Reply { summary }
+}
+
+// Refuses a pin that, as things stand, would never be seen.
+fn pin_story(edit layout: Layout, address: Address, story: Story, pin: Pin, now: Moment) -> Text {
+  slot = layout.slot(address)
+  if slot.kind is :picture and not story.has_picture {
+    fail refusal(:no_picture, "{address} needs a picture, and {story.slug} has none")
+  }
+
+  if pin.has_expired(now) { fail refusal(:past, "that pin would already have expired") }
+  if pin.has_expired(story.release) {
+    fail refusal(:embargoed, "that pin would expire before {story.slug} is released")
+  }
+
+  var summary = "pinned {story.slug} at {address}"
+  if slot.pin is some(replaced) and replaced.slug != story.slug {
+    summary.add(", in place of {replaced.slug}")
+  }
+
+  layout.pin(address, pin)
+  summary
 }
 
 // An editor can only replace the edition that their draft came from, or one that they name.

@@ -115,3 +115,53 @@ test "an older draft replaces an edition only if the editor names it" {
   expect desk.send("PUBLISH over=1") == "OK published edition 2"
   expect desk.send("LAYOUT").starts_with("OK layout of edition 2 by ann\n  lead")
 }
+
+// ## Pins
+
+fn desk_for_pins() -> Desk {
+  desk_after([
+    "FILE a : A",
+    "FILE b picture=yes : B",
+    "FILE later release=+2h : Later",
+    "DRAFT",
+    "SECTION lead slots=picture,text,text",
+  ])
+}
+
+test "a story has one pin, and a slot has one" {
+  var desk = desk_for_pins()
+  desk.run(["PIN lead.1 b", "PIN lead.2 a", "PIN lead.3 later"])
+  expect desk.send("PIN lead.2 b until=+1h") == "OK pinned b at lead.2, in place of a"
+  expect desk.send("UNPIN lead.3") == "OK unpinned later from lead.3"
+  expect desk.send("LAYOUT in=draft") == """
+    OK layout of your draft
+      lead  slots=picture,text,text  topics=  fresh=any
+      lead.2 has b pinned by ann until 2027-01-07T13:00:00Z
+    """
+}
+
+test "a pin that would never be seen is refused" {
+  var desk = desk_for_pins()
+  desk.run(["WITHDRAW b"])
+  for (line, reply) in [
+    ("PIN lead.1 a", "no_picture lead.1 needs a picture, and a has none"),
+    ("PIN lead.2 b", "withdrawn b has been withdrawn"),
+    ("PIN lead.2 c", "missing there's no story called c"),
+    ("PIN lead.0 a", "missing there's no slot lead.0"),
+    ("PIN lead.4 a", "missing there's no slot lead.4"),
+    ("PIN lead a", "usage a slot is like lead.1"),
+    ("PIN lead.2 a until=now", "past that pin would already have expired"),
+    ("PIN lead.2 later until=+2h", "embargoed that pin would expire before later is released"),
+    ("UNPIN lead.2", "missing nothing is pinned at lead.2"),
+  ] {
+    expect desk.send(line) == "ERR {reply}"
+  }
+}
+
+test "a section can't lose a slot that has a pin" {
+  var desk = desk_for_pins()
+  desk.run(["PIN lead.2 a", "SECTION lead slots=text,text"])
+  for line in ["SECTION lead slots=text", "DROP lead"] {
+    expect desk.send(line) == "ERR pinned a is pinned at lead.2, so UNPIN it first"
+  }
+}

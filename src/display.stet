@@ -1,11 +1,25 @@
 // Writes the desk's values out for an editor to read.
 import time
-import ./layouts { Layout, Section }
+import ./layouts { Layout, Pin, Section }
 import ./pages { Cell, Page }
-import ./replies { columns }
+import ./replies { columns, time_text }
 
-// Each line has the options that SECTION would take.
-pub fn layout_lines(layout: Layout) -> List<Text> { columns(layout.sections.map(section_row)) }
+// Lists the sections, with the options that SECTION would take, and then the pins.
+pub fn layout_lines(layout: Layout) -> List<Text> {
+  var lines = columns(layout.sections.map(section_row))
+  for slot in layout.slots() {
+    if slot.pin is some(pin) {
+      lines.push("{slot.address()} has {pin.slug} {pin_text(pin)}")
+    }
+  }
+
+  lines
+}
+
+pub fn pin_text(pin: Pin) -> Text {
+  until = pin.until else return "pinned by {pin.editor}"
+  "pinned by {pin.editor} until {time_text(until)}"
+}
 
 fn section_row(section: Section) -> List<Text> {
   freshness = match section.rules.freshness {
@@ -21,7 +35,24 @@ fn section_row(section: Section) -> List<Text> {
   ]
 }
 
-pub fn page_lines(page: Page) -> List<Text> { columns(page.cells.map(cell_row)) }
+// Lists the slots, and then has a note for each pin that doesn't apply.
+pub fn page_lines(page: Page) -> List<Text> {
+  var lines = columns(page.cells.map(cell_row))
+  for cell in page.cells {
+    if lapse_text(cell) is some(text) { lines.push("note: {text}") }
+  }
+
+  lines
+}
+
+pub fn lapse_text(cell: Cell) -> Text? {
+  pin = try cell.slot.pin
+  subject = "the pin of {pin.slug} at {cell.slot.address()}"
+  match try cell.lapse {
+    :expired => "{subject} has expired"
+    :blocked(obstacle) => "{subject} doesn't apply, because the story {obstacle.label}"
+  }
+}
 
 fn cell_row(cell: Cell) -> List<Text> {
   slot: List<Text> = ["{cell.slot.address()}", cell.slot.kind.name]

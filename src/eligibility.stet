@@ -2,9 +2,16 @@
 import ./layouts { Rules, Section, SlotKind }
 import ./stories { Story }
 
-pub type Obstacle = withdrawn | embargoed | no_picture | wrong_topic | too_old
+// A label can follow "it", as in "it has no picture".
+pub table Obstacle | label: Str {
+  withdrawn        | "has been withdrawn"
+  embargoed        | "hasn't been released yet"
+  no_picture       | "has no picture"
+  wrong_topic      | "has none of the section's topics"
+  too_old          | "is too old for the section"
+}
 
-// The rules that nothing overrides.
+// The rules that nothing overrides, not even a pin.
 pub fn obstacle_to_showing(story: Story, kind: SlotKind, at: Moment) -> Obstacle? {
   match story.status(at) {
     :withdrawn => :withdrawn

@@ -32,7 +32,10 @@ fn respond(edit state: State, line: Str, editor: Str, now: Moment) -> Reply {
 pub fn Desk.slugs(edit self, line: Str) -> Text {
   reply = @send(line)
   expect reply.starts_with("OK ")
-  reply.lines()[1..].map(row => row.words().list()[2]).join(" ")
+  reply.lines()[1..]
+    .filter(row => not row.starts_with("  note: "))
+    .map(row => row.words().list()[2])
+    .join(" ")
 }
 
 // Sends lines that all have to succeed.

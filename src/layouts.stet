@@ -1,4 +1,4 @@
-// What editors decide about the page: its sections, and the rules of each.
+// What editors decide about the page: its sections, the rules of each, and the pins.
 import server/store
 import ./names { Name, Topics }
 import ./replies { refusal }
@@ -20,11 +20,18 @@ pub data Section { name: Name, rules: Rules = Rules {}, kinds: SlotKinds }
 // Where a slot is, as in lead.1. Each section's slots count from 1.
 pub data Address { section: Name, number: Int }
 
+pub Address is store.Row
+
 pub Address is Shown {
   fn text(self) -> Text { "{@section}.{@number}" }
 }
 
-pub data Slot { section: Section, number: Int, kind: SlotKind }
+// An editor's choice for a slot. It ends at `until`, if there is one.
+pub data Pin { slug: Name, editor: Text, until: Moment? = none }
+
+pub fn Pin.has_expired(self, at: Moment) -> Bool { @until is some(until) and until <= at }
+
+pub data Slot { section: Section, number: Int, kind: SlotKind, pin: Pin? }
 
 pub fn Slot.address(self) -> Address { Address { section: @section.name, number: @number } }
 
@@ -36,7 +43,10 @@ pub data Settings {
   position: Int? = none,  // 1 is the top of the page.
 }
 
-pub type Layout { pub readonly sections: List<Section> = [] }
+pub type Layout {
+  pub readonly sections: List<Section> = [],
+  pub readonly pins: Map<Address, Pin> = Map(),
+}
 
 pub Layout is Equal, store.Row
 
@@ -46,11 +56,22 @@ pub fn Layout.new() -> Layout { Layout {} }
 pub fn Layout.slots(self) -> List<Slot> {
   var slots = List<Slot>()
   for section in @sections {
-    for index, kind in section.kinds { slots.push(Slot { section, number: index + 1, kind }) }
+    for index, kind in section.kinds {
+      number = index + 1
+      pin = @pins.get(Address { section: section.name, number })
+      slots.push(Slot { section, number, kind, pin })
+    }
   }
 
   slots
 }
+
+pub fn Layout.slot(self, address: Address) -> Slot {
+  @slots().first_where(slot => slot.address() == address)
+    else fail refusal(:missing, "there's no slot {address}")
+}
+
+// ## Sections
 
 // Changes a section, or adds it at the bottom. If this fails, discard the layout.
 pub fn Layout.set_section(edit self, name: Name, settings: Settings) {
@@ -69,6 +90,8 @@ pub fn Layout.set_section(edit self, name: Name, settings: Settings) {
   if settings.topics is some(topics) { section.rules.topics = topics }
   if settings.freshness is some(freshness) { section.rules.freshness = freshness }
 
+  check_unpinned(@pins, name, section.kinds.size)
+
   last = @sections.size + 1
   position = settings.position else found.map(index => index + 1) else last
   if not (1 <= position <= last) { fail refusal(:usage, "the position has to be 1 to {last}") }
@@ -78,5 +101,28 @@ pub fn Layout.set_section(edit self, name: Name, settings: Settings) {
 pub fn Layout.drop_section(edit self, name: Name) {
   index = @sections.find_where(section => section.name == name)
     else fail refusal(:missing, "there's no section called {name}")
+  check_unpinned(@pins, name, 0)
   _ = @sections.remove(index)
+}
+
+// Refuses to cut a section down to `slots_left` if that would lose a pin.
+fn check_unpinned(pins: Map<Address, Pin>, section: Name, slots_left: Size) {
+  for address, pin in pins {
+    if address.section == section and address.number > slots_left {
+      fail refusal(:pinned, "{pin.slug} is pinned at {address}, so UNPIN it first")
+    }
+  }
+}
+
+// ## Pins
+
+// Replaces any pin in that slot. If the story was pinned elsewhere, it moves.
+pub fn Layout.pin(edit self, address: Address, pin: Pin) {
+  _ = @slot(address)
+  @pins.retain((_, other) => other.slug != pin.slug)
+  @pins[address] = pin
+}
+
+pub fn Layout.unpin(edit self, address: Address) -> Pin {
+  @pins.swap_remove(address) else fail refusal(:missing, "nothing is pinned at {address}")
 }

@@ -63,3 +63,52 @@ test "a picture slot gets first choice in its section, and otherwise stays empty
   ])
   expect desk.slugs("PREVIEW") == "a photo -"
 }
+
+// ## Pins
+
+test "a pin overrides topics, freshness and rank until it expires" {
+  var desk = desk_after([
+    "FILE cup topics=sport priority=9 : Cup final",
+    "FILE essay release=-9d priority=1 : Long read",
+    "DRAFT",
+    "SECTION sport slots=text topics=sport fresh=6h",
+    "PIN sport.1 essay until=+1h",
+  ])
+  expect desk.slugs("PREVIEW +59m59s") == "essay"
+  expect desk.send("PREVIEW +1h") == """
+    OK page of your draft at 2027-01-07T13:00:00Z
+      sport.1  text  cup  filled  Cup final
+      note: the pin of essay at sport.1 has expired
+    """
+}
+
+test "a pinned story waits for its release, and isn't also used higher up" {
+  var desk = desk_after([
+    "FILE scoop release=+1h priority=9 : Scoop",
+    "FILE a : A",
+    "FILE b : B",
+    "DRAFT",
+    "SECTION lead slots=text,text",
+    "PIN lead.2 scoop",
+  ])
+  expect desk.slugs("PREVIEW") == "a b"
+  expect desk.send("PREVIEW")
+    .ends_with("lead.2 doesn't apply, because the story hasn't been released yet")
+  expect desk.slugs("PREVIEW +1h") == "a scoop"
+}
+
+test "a pin doesn't apply while its story has no picture, or once it's withdrawn" {
+  var desk = desk_after([
+    "FILE photo picture=yes : Photo",
+    "DRAFT",
+    "SECTION lead slots=picture,text",
+    "PIN lead.1 photo",
+    "PUBLISH",
+    "AMEND photo picture=no",
+  ])
+  expect desk.slugs("PAGE") == "- photo"
+  desk.run(["AMEND photo picture=yes"])
+  expect desk.slugs("PAGE") == "photo -"
+  desk.run(["WITHDRAW photo"])
+  expect desk.slugs("PAGE") == "- -"
+}

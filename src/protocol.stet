@@ -1,9 +1,9 @@
 // Parses a line into a request.
 import ./arguments {
-  Arguments, parse_freshness, parse_name, parse_number, parse_slot_kinds, parse_priority,
-  parse_time, parse_topics, parse_yes_or_no,
+  Arguments, parse_address, parse_freshness, parse_name, parse_number, parse_slot_kinds,
+  parse_priority, parse_time, parse_topics, parse_yes_or_no,
 }
-import ./layouts { Settings }
+import ./layouts { Address, Settings }
 import ./names { Headline, Name }
 import ./replies { refusal, Refusal }
 import ./stories { Details }
@@ -16,6 +16,8 @@ pub table Verb | usage: Str {
   draft        | "DRAFT"
   section      | "SECTION name [slots=picture,text,...] [topics=a,b] [fresh=AGE|any] [position=n]"
   drop         | "DROP section"
+  pin          | "PIN section.n slug [until=TIME]"
+  unpin        | "UNPIN section.n"
   layout       | "LAYOUT [in=draft]"
   preview      | "PREVIEW [TIME]"
   publish      | "PUBLISH [over=edition]"
@@ -42,7 +44,11 @@ pub type Command =
   | publish(over: Int?)
   | discard_draft
 
-pub type DraftEdit = set_section(name: Name, settings: Settings) | drop_section(name: Name)
+pub type DraftEdit =
+  | set_section(name: Name, settings: Settings)
+  | drop_section(name: Name)
+  | pin(address: Address, slug: Name, until: Moment?)
+  | unpin(address: Address)
 
 // Returns the token of a line that reads `LOGIN token`.
 pub fn parse_login(line: [u8]) -> Text? {
@@ -83,6 +89,11 @@ fn parse_arguments(verb: Verb, edit given: Arguments, now: Moment) -> Request {
     (:section, [name]) =>
       :command(:edit_draft(:set_section(parse_name(name), parse_settings(edit given))))
     (:drop, [name]) => :command(:edit_draft(:drop_section(parse_name(name))))
+    (:pin, [address, slug]) => {
+      until = given.option("until", word => parse_time(word, now))
+      :command(:edit_draft(:pin(parse_address(address), parse_name(slug), until)))
+    }
+    (:unpin, [address]) => :command(:edit_draft(:unpin(parse_address(address))))
     (:layout, []) => :query(:layout(parse_source(edit given)))
     (:preview, [] | [_]) => :query(:page(:draft, parse_page_time(words.first(), now)))
     (:publish, []) => :command(:publish(given.option("over", parse_number)))
