@@ -5,18 +5,20 @@ import ./layouts { Address, Layout, Pin }
 import ./names { Headline, Name }
 import ./protocol { Command, DraftEdit }
 import ./replies { refusal, Reply, time_text }
-import ./state { Draft, Edition, max_stories, State }
+import ./state { Breaking, Draft, Edition, max_stories, State }
 import ./stories { Details, Story }
 
 pub fn run(edit state: State, command: Command, editor: Str, now: Moment) -> Reply {
   match command {
     :file(slug, headline, details) => file(edit state, slug, headline, details, now)
-    :amend(slug, headline, details) => amend(edit state, slug, headline, details)
-    :withdraw(slug) => withdraw(edit state, slug)
+    :amend(slug, headline, details) => amend(edit state, slug, headline, details, now)
+    :withdraw(slug) => withdraw(edit state, slug, now)
     :open_draft => open_draft(edit state, editor)
     :edit_draft(change) => edit_draft(edit state, change, editor, now)
     :publish(over) => publish(edit state, over, editor)
     :discard_draft => discard_draft(edit state, editor)
+    :start_breaking(slug) => start_breaking(edit state, slug, editor, now)
+    :lift_breaking => lift_breaking(edit state, now)
   }
 }
 
@@ -37,18 +39,38 @@ fn file(edit state: State, slug: Name, headline: Headline, details: Details, now
   Reply { summary: "filed {slug} for release at {time_text(story.release)}" }
 }
 
-fn amend(edit state: State, slug: Name, headline: Headline?, details: Details) -> Reply {
+fn amend(
+  edit state: State,
+  slug: Name,
+  headline: Headline?,
+  details: Details,
+  now: Moment,
+) -> Reply {
   var story = usable_story(state, slug)
   story.apply(details)
   if headline is some(text) { story.headline = text }
-  summary = "amended {slug}, whose release is at {time_text(story.release)}"
-  state.stories.put(slug, story)
-  Reply { summary }
+  save_story(
+    edit state,
+    story,
+    "amended {slug}, whose release is at {time_text(story.release)}",
+    now,
+  )
 }
 
-fn withdraw(edit state: State, slug: Name) -> Reply {
-  state.stories.put(slug, Story { ..state.story(slug), is_withdrawn: true })
-  Reply { summary: "withdrew {slug}" }
+fn withdraw(edit state: State, slug: Name, now: Moment) -> Reply {
+  story = Story { ..state.story(slug), is_withdrawn: true }
+  save_story(edit state, story, "withdrew {slug}", now)
+}
+
+// Breaking news ends if its story may no longer be shown, so that it can't come back by surprise.
+fn save_story(edit state: State, story: Story, summary: Str, now: Moment) -> Reply {
+  state.stories.put(story.slug, story)
+  if state.is_breaking(story.slug) and story.status(now) is not :released {
+    state.breaking = none
+    return Reply { summary: "{summary}, and lifted breaking news" }
+  }
+
+  Reply { summary }
 }
 
 fn usable_story(state: State, slug: Name) -> Story {
@@ -136,4 +158,29 @@ fn discard_draft(edit state: State, editor: Str) -> Reply {
   draft = state.draft(editor)
   state.drafts.remove(editor)
   Reply { summary: "discarded your draft of edition {draft.base}" }
+}
+
+// ## Breaking news
+
+fn start_breaking(edit state: State, slug: Name, editor: Str, now: Moment) -> Reply {
+  story = usable_story(state, slug)
+  if story.status(now) is :embargoed {
+    fail refusal(:embargoed, "{slug} isn't released until {time_text(story.release)}")
+  }
+
+  var summary = "{slug} is breaking news"
+  if state.breaking is some(earlier) and earlier.slug != slug {
+    summary.add(", in place of {earlier.slug}")
+  }
+
+  if not state.is_breaking(slug) { state.breaking = Breaking { slug, editor, since: now } }
+  Reply { summary, lines: display.page_lines(state.page(state.live.layout, now)) }
+}
+
+fn lift_breaking(edit state: State, now: Moment) -> Reply {
+  lifted = state.breaking.take() else fail refusal(:missing, "there's no breaking news")
+  Reply {
+    summary: "{lifted.slug} is no longer breaking news",
+    lines: display.page_lines(state.page(state.live.layout, now)),
+  }
 }

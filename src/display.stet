@@ -35,9 +35,18 @@ fn section_row(section: Section) -> List<Text> {
   ]
 }
 
-// Lists the slots, and then has a note for each pin that doesn't apply.
+// Lists the slots, and then has a note for each pin that doesn't apply and any story pushed off.
 pub fn page_lines(page: Page) -> List<Text> {
-  var lines = columns(page.cells.map(cell_row))
+  var rows = page.cells.map(cell_row)
+  if page.banner is some(story) {
+    rows.insert(0, ["banner", "text", story.slug, "breaking", story.headline])
+  }
+
+  var lines = columns(rows)
+  if page.pushed_off is some(placement) {
+    lines.push("note: breaking news pushed {placement.story.slug} off the page")
+  }
+
   for cell in page.cells {
     if lapse_text(cell) is some(text) { lines.push("note: {text}") }
   }
@@ -57,7 +66,8 @@ pub fn lapse_text(cell: Cell) -> Text? {
 fn cell_row(cell: Cell) -> List<Text> {
   slot: List<Text> = ["{cell.slot.address()}", cell.slot.kind.name]
   placement = cell.placement else return slot + ["-", "empty"]
-  slot + [placement.story.slug, placement.reason.name, placement.story.headline]
+  how = if placement.push is none { placement.reason.name } else { "pushed" }
+  slot + [placement.story.slug, how, placement.story.headline]
 }
 
 // As in 6h or 1h30m.

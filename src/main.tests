@@ -124,3 +124,18 @@ test "whatever fails, a draft is either published or still open, and a confirmed
     expect was_saved or (was_dropped and not reply.starts_with("OK"))
   })
 }
+
+test "breaking news survives a power failure, and so do the pins under it" {
+  with_server(() => {
+    sign_in("before", "ann")
+    run("before", ["FILE a : A", "FILE quake : Quake", "DRAFT", "SECTION lead slots=text"])
+    run("before", ["PIN lead.1 a", "PUBLISH", "BREAKING quake"])
+
+    power_loss()
+    start([])
+    sign_in("after", "bo")
+    expect send("after", "PAGE").contains("lead.1  text  quake  breaking")
+    expect send("after", "LIFT")
+      == "OK quake is no longer breaking news\n  lead.1  text  a  pinned  A"
+  })
+}

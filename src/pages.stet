@@ -5,9 +5,13 @@ import ./layouts { Layout, Section, Slot, SlotKind }
 import ./names { Name }
 import ./stories { Story }
 
-pub type Reason = pinned | filled
+pub type Reason = pinned | filled | breaking
 
-pub data Placement { story: Story, reason: Reason }
+// Breaking news moved a story out of its slot, and `by` took its place.
+pub data Push { from: Slot, by: Name }
+
+// If the story was pushed, `reason` is why it had its earlier slot.
+pub data Placement { story: Story, reason: Reason, push: Push? = none }
 
 // Why a pin doesn't apply.
 pub type Lapse = expired | blocked(Obstacle)
@@ -17,8 +21,10 @@ pub data Cell { slot: Slot, placement: Placement? = none, lapse: Lapse? = none }
 
 pub type Page {
   pub readonly at: Moment,
-  pub readonly cells: List<Cell>,  // from top to bottom
-  used: Set<Name> = Set(),         // the stories that have been given a slot
+  pub readonly cells: List<Cell>,              // from top to bottom
+  pub readonly banner: Story? = none,          // a breaking story that the top slot can't show
+  pub readonly pushed_off: Placement? = none,  // the story that breaking news left no slot for
+  used: Set<Name> = Set(),                     // the stories that have been given a slot
 }
 
 pub fn compose(layout: Layout, stories: [Story], at: Moment) -> Page {
@@ -27,6 +33,24 @@ pub fn compose(layout: Layout, stories: [Story], at: Moment) -> Page {
   page.fill(layout.sections, stories)
   page
 }
+
+// The page with a story pushed to the top. It's laid over the normal page, and the pins are never
+// touched, so lifting it has nothing to undo.
+pub fn compose_breaking(layout: Layout, stories: [Story], at: Moment, top: Story) -> Page {
+  var page = compose(layout, stories, at)
+  if top.status(at) is :released {
+    page.push_to_top(top)
+    page.fill(layout.sections, stories)  // The story may have left a gap further down.
+  }
+
+  page
+}
+
+pub fn Cell.shows(self, slug: Name) -> Bool {
+  @placement is some(placement) and placement.story.slug == slug
+}
+
+// ## The normal page
 
 // A pin overrides its section's topics and freshness. A slot whose pin has lapsed is left to be
 // filled like any other.
@@ -72,4 +96,48 @@ fn Page.fill_slots(edit self, section: Section, kind: SlotKind, ranked: [Story])
 fn Page.place(edit self, index: Size, story: Story, reason: Reason) {
   @cells[index].placement = Placement { story, reason }
   @used.add(story.slug)
+}
+
+// ## Breaking news
+
+fn Page.push_to_top(edit self, story: Story) {
+  if @cells.find_where(cell => cell.shows(story.slug)) is some(index) {
+    @cells[index].placement = none
+  }
+
+  @used.add(story.slug)
+  if @cells.first() is some(top) and obstacle_to_showing(story, top.slot.kind, @at) is none {
+    @cascade(story)
+  } else {
+    @banner = story
+  }
+}
+
+// Each displaced story takes the next slot down that it may go in, and displaces the one there.
+// That ends at an empty slot, or with one story left over at the bottom.
+fn Page.cascade(edit self, story: Story) {
+  var moving = @cells[0].put(Placement { story, reason: :breaking })
+  for index in 1..@cells.size {
+    placement = moving else break
+    if may_move(placement, @cells[index].slot, @at) { moving = @cells[index].put(placement) }
+  }
+
+  @pushed_off = moving
+}
+
+// Returns what was in the cell, marked as pushed.
+fn Cell.put(edit self, placement: Placement) -> Placement? {
+  displaced = try replace(edit @placement, placement)
+  Placement { ..displaced, push: Push { from: @slot, by: placement.story.slug } }
+}
+
+// A pinned story is still exempt from the rules of the section that it's pinned in.
+fn may_move(placement: Placement, to: Slot, at: Moment) -> Bool {
+  if placement.reason is :pinned
+      and placement.push is some(push)
+      and push.from.section == to.section {
+    obstacle_to_showing(placement.story, to.kind, at) is none
+  } else {
+    obstacle_to_filling(placement.story, to.section, to.kind, at) is none
+  }
 }

@@ -22,6 +22,8 @@ pub table Verb | usage: Str {
   preview      | "PREVIEW [TIME]"
   publish      | "PUBLISH [over=edition]"
   discard      | "DISCARD"
+  breaking     | "BREAKING slug"
+  lift         | "LIFT"
   page         | "PAGE [TIME]"
   help         | "HELP"
   quit         | "QUIT"
@@ -43,6 +45,8 @@ pub type Command =
   | edit_draft(DraftEdit)
   | publish(over: Int?)
   | discard_draft
+  | start_breaking(slug: Name)
+  | lift_breaking
 
 pub type DraftEdit =
   | set_section(name: Name, settings: Settings)
@@ -98,6 +102,8 @@ fn parse_arguments(verb: Verb, edit given: Arguments, now: Moment) -> Request {
     (:preview, [] | [_]) => :query(:page(:draft, parse_page_time(words.first(), now)))
     (:publish, []) => :command(:publish(given.option("over", parse_number)))
     (:discard, []) => :command(:discard_draft)
+    (:breaking, [slug]) => :command(:start_breaking(parse_name(slug)))
+    (:lift, []) => :command(:lift_breaking)
     (:page, [] | [_]) => :query(:page(:live, parse_page_time(words.first(), now)))
     (:help, []) => :query(:help)
     (:quit, []) => :quit

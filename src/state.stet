@@ -19,9 +19,12 @@ pub fn Edition.describe(self) -> Text {
 // `base` is the number of the edition that the draft was copied from.
 pub data Draft { base: Int, layout: Layout }
 
+pub data Breaking { slug: Name, editor: Text, since: Moment }
+
 pub data State {
   stories: store.Table<Name, Story> = store.Table(max_rows: max_stories),
   live: Edition = Edition {},
+  breaking: Breaking? = none,
   drafts: store.Table<Text, Draft> = store.Table(),  // by editor
 }
 
@@ -43,6 +46,9 @@ pub State is saved_state.Stored {
 
     is_numbered = after.live == before.live or after.live.number == before.live.number + 1
     tx.guard_rule("the live layout only changes as the next edition", is_numbered)
+
+    leaves_pins = after.breaking == before.breaking or after.live == before.live
+    tx.guard_rule("starting or lifting breaking news never changes the live layout", leaves_pins)
   }
 }
 
@@ -55,5 +61,12 @@ pub fn State.draft(self, editor: Str) -> Draft {
 }
 
 pub fn State.page(self, layout: Layout, at: Moment) -> Page {
-  pages.compose(layout, @stories.all().values(), at)
+  all_stories = @stories.all().values()
+  breaking = @breaking else return pages.compose(layout, all_stories, at)
+  top = @stories.get(breaking.slug) else panic("the breaking story is kept")
+  pages.compose_breaking(layout, all_stories, at, top)
+}
+
+pub fn State.is_breaking(self, slug: Name) -> Bool {
+  @breaking is some(breaking) and breaking.slug == slug
 }

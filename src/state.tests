@@ -24,3 +24,12 @@ test "the live layout can't change without a new edition number" {
   expect is_allowed(before, state => { state.live = Edition { number: 2 } })
   expect not is_allowed(before, state => { state.live.layout = Layout.new() })
 }
+
+test "breaking news can't be lifted by rewriting the layout" {
+  before = desk_after(["FILE a : A", "BREAKING a"]).state
+  expect is_allowed(before, state => { state.breaking = none })
+  expect not is_allowed(before, state => {
+    state.breaking = none
+    state.live = Edition { number: 1 }
+  })
+}
