@@ -25,6 +25,7 @@ pub table Verb | usage: Str {
   breaking     | "BREAKING slug"
   lift         | "LIFT"
   page         | "PAGE [TIME]"
+  why          | "WHY section.n|slug [TIME] [in=draft]"
   help         | "HELP"
   quit         | "QUIT"
 }
@@ -35,7 +36,14 @@ pub type Request = query(Query) | command(Command) | quit
 pub type Source = live | draft
 
 // A query only reads, and a command is saved.
-pub type Query = help | stories(after: Name?) | layout(Source) | page(source: Source, at: Moment)
+pub type Query =
+  | help
+  | stories(after: Name?)
+  | layout(Source)
+  | page(source: Source, at: Moment)
+  | why(subject: Subject, source: Source, at: Moment)
+
+pub type Subject = slot(Address) | story(Name)
 
 pub type Command =
   | file(slug: Name, headline: Headline, details: Details)
@@ -105,6 +113,15 @@ fn parse_arguments(verb: Verb, edit given: Arguments, now: Moment) -> Request {
     (:breaking, [slug]) => :command(:start_breaking(parse_name(slug)))
     (:lift, []) => :command(:lift_breaking)
     (:page, [] | [_]) => :query(:page(:live, parse_page_time(words.first(), now)))
+    (:why, [word] | [word, _]) => {
+      subject: Subject = if word.has('.') {
+        :slot(parse_address(word))
+      } else {
+        :story(parse_name(word))
+      }
+
+      :query(:why(subject, parse_source(edit given), parse_page_time(words.get(1), now)))
+    }
     (:help, []) => :query(:help)
     (:quit, []) => :quit
     else => fail misuse(verb)

@@ -1,8 +1,9 @@
 // The commands that only read.
 import ./display
+import ./explanations { Evidence }
 import ./layouts { Layout }
 import ./names { Name }
-import ./protocol { Query, Source, Verb }
+import ./protocol { Query, Source, Subject, Verb }
 import ./replies { columns, Reply, time_text }
 import ./state { State }
 import ./stories { Story }
@@ -24,6 +25,7 @@ pub fn run(state: State, query: Query, editor: Str, now: Moment) -> Reply {
         lines: display.page_lines(state.page(layout, at)),
       }
     }
+    :why(subject, source, at) => explain(state, choose_layout(state, source, editor).1, subject, at)
   }
 }
 
@@ -32,6 +34,20 @@ fn choose_layout(state: State, source: Source, editor: Str) -> (Text, Layout) {
   match source {
     :live => (state.live.describe(), state.live.layout)
     :draft => ("your draft", state.draft(editor).layout)
+  }
+}
+
+fn explain(state: State, layout: Layout, subject: Subject, at: Moment) -> Reply {
+  evidence = Evidence {
+    page: state.page(layout, at),
+    sections: layout.sections,
+    stories: state.stories.all().values(),
+    breaking: state.breaking,
+  }
+
+  match subject {
+    :slot(address) => evidence.explain_slot(address)
+    :story(slug) => evidence.explain_story(state.story(slug))
   }
 }
 
