@@ -13,6 +13,7 @@ pub fn run(edit state: State, command: Command, editor: Str, now: Moment) -> Rep
     :file(slug, headline, details) => file(edit state, slug, headline, details, now)
     :amend(slug, headline, details) => amend(edit state, slug, headline, details, now)
     :withdraw(slug) => withdraw(edit state, slug, now)
+    :purge(age) => purge(edit state, age, now)
     :open_draft => open_draft(edit state, editor)
     :edit_draft(change) => edit_draft(edit state, change, editor, now)
     :publish(over) => publish(edit state, over, editor)
@@ -30,7 +31,7 @@ fn file(edit state: State, slug: Name, headline: Headline, details: Details, now
   }
 
   if state.stories.size() >= max_stories {
-    fail refusal(:full, "the desk holds {max_stories} stories")
+    fail refusal(:full, "the desk holds {max_stories} stories, so PURGE some")
   }
 
   var story = Story { slug, headline, release: now }
@@ -71,6 +72,21 @@ fn save_story(edit state: State, story: Story, summary: Str, now: Moment) -> Rep
   }
 
   Reply { summary }
+}
+
+// Forgets withdrawn and old stories, apart from any that a layout or the live page needs.
+fn purge(edit state: State, age: Duration, now: Moment) -> Reply {
+  var needed = Set.of(state.all_layouts().flat_map(layout => layout.pinned_slugs()))
+  needed.add_all(state.page(state.live.layout, now).used)
+  if state.breaking is some(breaking) { needed.add(breaking.slug) }
+
+  unwanted = state.stories.all().values().filter(story => {
+    (story.is_withdrawn or now - story.release > age) and not needed.has(story.slug)
+  })
+
+  for story in unwanted { state.stories.remove(story.slug) }
+
+  Reply { summary: "purged {unwanted.size.with_noun("story", "stories")}" }
 }
 
 fn usable_story(state: State, slug: Name) -> Story {

@@ -46,6 +46,29 @@ test "a withdrawal is final, and safe to repeat" {
   expect desk.send("FILE vote : Polls close").starts_with("ERR exists")
 }
 
+test "a purge keeps the stories that are new, shown, pinned or breaking" {
+  var desk = Desk {}
+  for slug in ["old", "pinned", "drafted", "quake"] { desk.run(["FILE {slug} release=-3d : Old"]) }
+
+  desk.run([
+    "FILE filled release=-3d priority=9 : Old",
+    "FILE new release=-2d : New",
+    "FILE hoax release=+9d : Hoax",
+    "WITHDRAW hoax",
+    "DRAFT",
+    "SECTION lead slots=text,text",
+    "PIN lead.1 pinned",
+    "PUBLISH",
+    "DRAFT",
+    "PIN lead.1 drafted",
+    "BREAKING quake",
+  ])
+  desk.editor = "bo"
+  expect desk.send("PURGE 2d") == "OK purged 2 stories"
+  expect desk.state.stories.all().keys() == ["drafted", "filled", "new", "pinned", "quake"]
+  expect desk.slugs("LIFT") == "pinned filled"
+}
+
 // ## Drafts
 
 test "sections are added, changed, moved and dropped" {

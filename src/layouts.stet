@@ -116,6 +116,8 @@ fn check_unpinned(pins: Map<Address, Pin>, section: Name, slots_left: Size) {
 
 // ## Pins
 
+pub fn Layout.pinned_slugs(self) -> List<Name> { @pins.map((_, pin) => copy pin.slug) }
+
 // Replaces any pin in that slot. If the story was pinned elsewhere, it moves.
 pub fn Layout.pin(edit self, address: Address, pin: Pin) {
   _ = @slot(address)

@@ -24,7 +24,7 @@ pub type Page {
   pub readonly cells: List<Cell>,              // from top to bottom
   pub readonly banner: Story? = none,          // a breaking story that the top slot can't show
   pub readonly pushed_off: Placement? = none,  // the story that breaking news left no slot for
-  used: Set<Name> = Set(),                     // the stories that have been given a slot
+  pub readonly used: Set<Name> = Set(),        // the stories that have been given a slot
 }
 
 pub fn compose(layout: Layout, stories: [Story], at: Moment) -> Page {

@@ -1,6 +1,6 @@
 // Parses a line into a request.
 import ./arguments {
-  Arguments, parse_address, parse_freshness, parse_name, parse_number, parse_slot_kinds,
+  Arguments, parse_address, parse_age, parse_freshness, parse_name, parse_number, parse_slot_kinds,
   parse_priority, parse_time, parse_topics, parse_yes_or_no,
 }
 import ./layouts { Address, Settings }
@@ -13,6 +13,7 @@ pub table Verb | usage: Str {
   amend        | "AMEND slug [topics=a,b] [picture=yes|no] [priority=1-9] [release=TIME] [: headline]"
   withdraw     | "WITHDRAW slug"
   stories      | "STORIES [after=slug]"
+  purge        | "PURGE AGE"
   draft        | "DRAFT"
   section      | "SECTION name [slots=picture,text,...] [topics=a,b] [fresh=AGE|any] [position=n]"
   drop         | "DROP section"
@@ -49,6 +50,7 @@ pub type Command =
   | file(slug: Name, headline: Headline, details: Details)
   | amend(slug: Name, headline: Headline?, details: Details)
   | withdraw(slug: Name)
+  | purge(age: Duration)
   | open_draft
   | edit_draft(DraftEdit)
   | publish(over: Int?)
@@ -97,6 +99,7 @@ fn parse_arguments(verb: Verb, edit given: Arguments, now: Moment) -> Request {
     }
     (:withdraw, [slug]) => :command(:withdraw(parse_name(slug)))
     (:stories, []) => :query(:stories(given.option("after", parse_name)))
+    (:purge, [age]) => :command(:purge(parse_age(age)))
     (:draft, []) => :command(:open_draft)
     (:section, [name]) =>
       :command(:edit_draft(:set_section(parse_name(name), parse_settings(edit given))))

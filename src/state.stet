@@ -44,12 +44,24 @@ pub State is saved_state.Stored {
 
     tx.guard_rule("a withdrawn story stays withdrawn", stays_withdrawn)
 
+    keeps_stories = after.stories.size() >= before.stories.size() or after.has_all_chosen_stories()
+    tx.guard_rule("a story isn't removed while it's pinned or breaking", keeps_stories)
+
     is_numbered = after.live == before.live or after.live.number == before.live.number + 1
     tx.guard_rule("the live layout only changes as the next edition", is_numbered)
 
     leaves_pins = after.breaking == before.breaking or after.live == before.live
     tx.guard_rule("starting or lifting breaking news never changes the live layout", leaves_pins)
   }
+}
+
+fn State.has_all_chosen_stories(self) -> Bool {
+  if @breaking is some(breaking) and not @stories.has(breaking.slug) { return false }
+  @all_layouts().all(layout => layout.pins.all((_, pin) => @stories.has(pin.slug)))
+}
+
+pub fn State.all_layouts(self) -> List<Layout> {
+  @drafts.all().values().map(draft => copy draft.layout) + [@live.layout]
 }
 
 pub fn State.story(self, slug: Name) -> Story {
