@@ -14,7 +14,7 @@ pub fn run(edit state: State, command: Command, editor: Str, now: Moment) -> Rep
     :amend(slug, headline, details) => amend(edit state, slug, headline, details, now)
     :withdraw(slug) => withdraw(edit state, slug, now)
     :purge(age) => purge(edit state, age, now)
-    :open_draft => open_draft(edit state, editor)
+    :open_draft => open_draft(edit state, editor, now)
     :edit_draft(change) => edit_draft(edit state, change, editor, now)
     :publish(over) => publish(edit state, over, editor)
     :discard_draft => discard_draft(edit state, editor)
@@ -97,10 +97,15 @@ fn usable_story(state: State, slug: Name) -> Story {
 
 // ## Drafts
 
-fn open_draft(edit state: State, editor: Str) -> Reply {
+// A new draft leaves out the pins that can never apply again.
+fn open_draft(edit state: State, editor: Str, now: Moment) -> Reply {
   is_new = not state.drafts.has(editor)
   if is_new {
-    state.drafts.insert(editor, Draft { base: state.live.number, layout: state.live.layout })
+    var layout = state.live.layout
+    layout.retain_pins(
+      pin => not pin.has_expired(now) and not state.chosen_story(pin.slug).is_withdrawn
+    )
+    state.drafts.insert(editor, Draft { base: state.live.number, layout })
   }
 
   draft = state.draft(editor)

@@ -188,3 +188,10 @@ test "a section can't lose a slot that has a pin" {
     expect desk.send(line) == "ERR pinned a is pinned at lead.2, so UNPIN it first"
   }
 }
+
+test "a new draft leaves out pins that have expired or been withdrawn" {
+  var desk = desk_for_pins()
+  desk.run(["PIN lead.1 b", "PIN lead.2 a until=+1h", "PIN lead.3 later", "PUBLISH", "WITHDRAW b"])
+  desk.now += 1h
+  expect desk.send("DRAFT").lines()[2..] == ["  lead.3 has later pinned by ann"]
+}

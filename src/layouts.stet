@@ -128,3 +128,7 @@ pub fn Layout.pin(edit self, address: Address, pin: Pin) {
 pub fn Layout.unpin(edit self, address: Address) -> Pin {
   @pins.swap_remove(address) else fail refusal(:missing, "nothing is pinned at {address}")
 }
+
+pub fn Layout.retain_pins(edit self, keeps: fn(Pin) -> Bool) {
+  @pins.retain((_, pin) => keeps(pin))
+}

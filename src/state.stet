@@ -68,6 +68,11 @@ pub fn State.story(self, slug: Name) -> Story {
   @stories.get(slug) else fail refusal(:missing, "there's no story called {slug}")
 }
 
+// Returns a story that's pinned or breaking.
+pub fn State.chosen_story(self, slug: Name) -> Story {
+  @stories.get(slug) else panic("a story isn't removed while it's pinned or breaking")
+}
+
 pub fn State.draft(self, editor: Str) -> Draft {
   @drafts.get(editor) else fail refusal(:no_draft, "open a draft first, with DRAFT")
 }
@@ -75,8 +80,7 @@ pub fn State.draft(self, editor: Str) -> Draft {
 pub fn State.page(self, layout: Layout, at: Moment) -> Page {
   all_stories = @stories.all().values()
   breaking = @breaking else return pages.compose(layout, all_stories, at)
-  top = @stories.get(breaking.slug) else panic("the breaking story is kept")
-  pages.compose_breaking(layout, all_stories, at, top)
+  pages.compose_breaking(layout, all_stories, at, @chosen_story(breaking.slug))
 }
 
 pub fn State.is_breaking(self, slug: Name) -> Bool {
