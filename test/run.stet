@@ -1,0 +1,133 @@
+// Runs the built server at its limits: the most stories, with the longest names, on the largest
+// page. It then kills the server, and checks that it comes back with the same page.
+//
+// This starts in an empty folder, with the program's path in PROGRAM and a free port in PORT.
+import exec
+import net
+import settings
+import tasks
+import server/listener
+
+const token: Literal = "a-token-for-this-test"
+const story_count = 20_000
+const connection_count = 50
+const section_count = 30
+const slot_count = 20
+
+// Replies take a fraction of this, so only a change in complexity reaches it.
+const slow_reply = 5s
+
+// These differ only at the end, which makes them slow to compare.
+fn long_name(number: Int) -> Text { number.zero_pad(40) }
+
+fn topics(first: Int) -> Text {
+  List.filled_by(8, index => long_name(first + index)).join(",")
+}
+
+// Sends a line, and returns the reply, which has to begin with `start`.
+fn ask(edit connection: listener.Connection, line: Str, start: Str = "OK ") -> Text {
+  connection.send("{line}\n")
+  var reply = ""
+  while not reply.ends_with("\n\n") { reply.add("{connection.read_line(4_096).utf8_lossy()}\n") }
+
+  if not reply.starts_with(start) { panic("{line} gave {reply.first_bytes(200)}") }
+  reply
+}
+
+fn ask_timed(edit connection: listener.Connection, line: Str) -> Text {
+  started = Clock.monotonic()
+  reply = ask(edit connection, line)
+  elapsed = Clock.monotonic() - started
+  Console.line("{line} took {elapsed}")
+  if elapsed > slow_reply { panic("that's too slow") }
+  reply
+}
+
+fn with_editor(port: net.Port, work: fn(edit listener.Connection) fails listener.EndReason) {
+  socket = net.connect("127.0.0.1", port)
+  var connection = listener.wrap_outgoing(socket.id(), 60s)
+  _ = ask(edit connection, "LOGIN {token}")
+  work(edit connection)
+}
+
+fn file_stories(port: net.Port) {
+  details = "topics={topics(0)} picture=yes release=-1d : {"📰".repeat(200)}"
+  _ = tasks.map_index(connection_count, first => with_editor(port, connection => {
+    for number in first..story_count by connection_count {
+      _ = ask(edit connection, "FILE {long_name(number)} {details}")
+    }
+  }))
+}
+
+// Only the first and last sections take any story, so the rest have to look at every one. Half of
+// the slots are pinned, to the stories that are found last.
+fn publish_largest_page(edit connection: listener.Connection) {
+  _ = ask(edit connection, "DRAFT")
+  slots = List.filled_by(slot_count, index => if index % 4 < 2 { "picture" } else { "text" })
+  for section in 0..section_count {
+    wanted = topics(if section == 0 or section == section_count - 1 { 0 } else { 8 })
+    _ = ask(edit connection, "SECTION s{section} slots={slots.join(",")} topics={wanted} fresh=9d")
+    for number in 1..=slot_count by 2 {
+      slug = long_name(story_count - section * slot_count - number)
+      _ = ask(edit connection, "PIN s{section}.{number} {slug}")
+    }
+  }
+
+  _ = ask_timed(edit connection, "PREVIEW +1d")
+  _ = ask_timed(edit connection, "PUBLISH")
+}
+
+fn start_server(port: net.Port) -> exec.Child {
+  program = Env.get("PROGRAM") else panic("PROGRAM isn't set")
+  command = exec.any_program(program, ["--listen", "127.0.0.1:{port}"])
+  editors = exec.EnvVar { name: "EDITORS", value: "ann:{token}" }
+  :started(server) = exec.start(command, exec.Start {
+    output: :pipe,
+    error: :inherit,
+    settings: [editors],
+  }) else panic("the server didn't start")
+
+  if Exec.stream(server, :output)?.next() is none { panic("the server didn't start") }
+  server
+}
+
+fn rows(reply: Str) -> Text { reply.cut('\n').1 else panic("a reply has a status line") }
+
+fn main() {
+  port = settings.port("PORT") else panic("PORT isn't set")
+  first_server = start_server(port)
+  file_stories(port)
+
+  var normal_page = ""
+  with_editor(port, connection => {
+    _ = ask(edit connection, "FILE one-more : Too many", "ERR full")
+    publish_largest_page(edit connection)
+    normal_page = rows(ask_timed(edit connection, "PAGE"))
+    if normal_page.count("\n") != section_count * slot_count + 1 { panic("slots are missing") }
+
+    for line in [
+      "BREAKING {long_name(9_999)}",
+      "WHY s29.20",
+      "WHY s1.2",
+      "WHY {long_name(999)}",
+      "STORIES",
+      "LAYOUT",
+    ] {
+      _ = ask_timed(edit connection, line)
+    }
+  })
+
+  _ = exec.stop(first_server, :kill, 10s)
+
+  second_server = start_server(port)
+  with_editor(port, connection => {
+    if rows(ask_timed(edit connection, "LIFT")) != normal_page { panic("the page wasn't restored") }
+    _ = ask_timed(edit connection, "PURGE 1h")
+    if rows(ask(edit connection, "PAGE")) != normal_page { panic("the purge changed the page") }
+    _ = ask(edit connection, "FILE one-more : There's room again")
+  })
+
+  if exec.stop(second_server, :term, 10s) is not :exited(0) {
+    panic("the server didn't stop cleanly")
+  }
+}
