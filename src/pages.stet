@@ -39,8 +39,11 @@ pub fn compose(layout: Layout, stories: [Story], at: Moment) -> Page {
 pub fn compose_breaking(layout: Layout, stories: [Story], at: Moment, top: Story) -> Page {
   var page = compose(layout, stories, at)
   if top.status(at) is :released {
+    former_section = page.cells.first_where(cell => cell.shows(top.slug))?.slot.section
     page.push_to_top(top)
-    page.fill(layout.sections, stories)  // The story may have left a gap further down.
+
+    // The cascade may not have closed the gap that the story left.
+    if former_section is some(section) { page.fill([section], stories) }
   }
 
   page

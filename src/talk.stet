@@ -1,5 +1,6 @@
 // Handles one connection. A write gets its reply only once it's safely on disk, and a read sees
 // only what's on disk.
+import cores
 import error
 import net
 import server/auth_throttle
@@ -13,7 +14,8 @@ import ./replies { refusal, Refusal, Reply }
 import ./state { database }
 
 const max_line_size = 4_096
-const editor_idle_timeout = 12h  // A console stays open for a whole shift.
+const query_memory_per_story = 6_000  // WHY holds three copies of each story.
+const editor_idle_timeout = 12h       // A console stays open for a whole shift.
 
 pub const options: listener.Options = listener.Options {
   idle_timeout: 60s,
@@ -30,12 +32,13 @@ pub fn handle_connection(edit connection: listener.Connection, editors: config.T
     line = connection.read_line(max_line_size)
     if line.trim().is_empty() { continue }
 
-    reply = respond(line, editor) catch e {
+    reply = respond(edit connection, line, editor) catch e {
       match e {
         Refusal(refused) => {
           connection.send(refused.encode())
           continue
         }
+        listener.EndReason(reason) => fail reason
         error.Error(failure) => {
           // Any commands that were sent behind this one may depend on it, so they mustn't run.
           Log.line("can't save a change: {failure}")
@@ -67,15 +70,27 @@ fn sign_in(edit connection: listener.Connection, editors: config.Tokens) -> Text
 }
 
 // Returns none if the editor has asked to leave.
-fn respond(line: [u8], editor: Str) -> Reply? {
+fn respond(edit connection: listener.Connection, line: [u8], editor: Str) -> Reply? {
   now = to_whole_seconds(Clock.now())
   match protocol.parse(line, now) {
     :quit => none
-    :query(query) => queries.run(database.state(), query, editor, now)
+    :query(query) => run_query(edit connection, query, editor, now)
     :command(command) => database.change(rules.no_caller(), (state, tx) => {
       commands.run(edit state, command, editor, to_whole_seconds(tx.now))
     })
   }
+}
+
+// A large page takes a while to work out, and breaking news mustn't wait behind previews.
+fn run_query(
+  edit connection: listener.Connection,
+  query: protocol.Query,
+  editor: Str,
+  now: Moment,
+) -> Reply {
+  state = database.state()
+  connection.reserve_memory(state.stories.size() * query_memory_per_story)
+  cores.compute(() => queries.run(state, query, editor, now)) else fail listener.EndReason.aborted
 }
 
 // The desk's clock counts whole seconds. Rounding down means that no story is released early.
