@@ -47,6 +47,16 @@ pub type Layout {
   pub readonly sections: List<Section> = [],
   pub readonly pins: Map<Address, Pin> = Map(),
 }
+  // No two sections have the same name.
+  // allow(slow-guard): a page has at most 30 sections.
+  claim every i in 0..@sections.size {
+    every j in 0..i { @sections[i].name != @sections[j].name }
+  }
+  // No story has two pins.
+  // allow(slow-guard): a page has at most 600 slots.
+  claim every address, pin in @pins {
+    every other_address, other in @pins { address == other_address or pin.slug != other.slug }
+  }
 
 pub Layout is Equal, store.Row
 
@@ -54,9 +64,28 @@ pub fn Layout.new() -> Layout { Layout {} }
 
 // Returns every slot, from the top of the page to the bottom.
 pub fn Layout.slots(self) -> List<Slot> {
+  claim every slot in result {
+    @sections.has(slot.section) and slot.pin == @pins.get(slot.address())
+  }
+
+  claim has_distinct_addresses(result)
+
   var slots = List<Slot>()
-  for section in @sections {
+  for done, section in @sections {
+    invariant every slot in slots {
+      @sections[..done].has(slot.section) and slot.pin == @pins.get(slot.address())
+    }
+
+    invariant has_distinct_addresses(slots)
+
     for index, kind in section.kinds {
+      invariant every slot in slots {
+        (@sections[..done].has(slot.section) or (slot.section == section and slot.number <= index))
+          and slot.pin == @pins.get(slot.address())
+      }
+
+      invariant has_distinct_addresses(slots)
+
       number = index + 1
       pin = @pins.get(Address { section: section.name, number })
       slots.push(Slot { section, number, kind, pin })
@@ -64,6 +93,14 @@ pub fn Layout.slots(self) -> List<Slot> {
   }
 
   slots
+}
+
+spec fn has_distinct_addresses(slots: [Slot]) -> Bool {
+  every i in 0..slots.size {
+    every j in 0..i {
+      slots[i].section.name != slots[j].section.name or slots[i].number != slots[j].number
+    }
+  }
 }
 
 pub fn Layout.slot(self, address: Address) -> Slot {

@@ -26,8 +26,40 @@ pub type Page {
   pub readonly pushed_off: Placement? = none,  // the story that breaking news left no slot for
   pub readonly used: Set<Name> = Set(),        // the stories that have been given a slot
 }
+  // **No story appears twice.**
+  claim has_no_repeats(@cells)
+  claim if @banner is some(story) {
+    every cell in @cells { not cell.shows(story.slug) }
+  }
+
+  // **No story appears before its release or after its withdrawal, or without a needed picture.**
+  claim every cell in @cells {
+    if cell.placement is some(placement) { may_be_shown(placement.story, cell.slot.kind, @at) }
+  }
+  claim if @banner is some(story) { may_be_shown(story, :text, @at) }
+
+  claim every cell in @cells {
+    if cell.placement is some(placement) { @used.has(placement.story.slug) }
+  }
+  claim if @banner is some(story) { @used.has(story.slug) }
+
+spec fn has_no_repeats(cells: [Cell]) -> Bool {
+  every i in 0..cells.size {
+    every j in 0..cells.size {
+      if i != j and cells[i].placement is some(placement) {
+        not cells[j].shows(placement.story.slug)
+      }
+    }
+  }
+}
+
+spec fn may_be_shown(story: Story, kind: SlotKind, at: Moment) -> Bool {
+  story.release <= at and not story.is_withdrawn and (story.has_picture or kind is :text)
+}
 
 pub fn compose(layout: Layout, stories: [Story], at: Moment) -> Page {
+  claim result.at == at and result.banner is none
+
   var page = Page { at, cells: layout.slots().map(slot => Cell { slot }) }
   page.place_pins(stories)
   page.fill(layout.sections, stories)
@@ -37,6 +69,8 @@ pub fn compose(layout: Layout, stories: [Story], at: Moment) -> Page {
 // The page with a story pushed to the top. It's laid over the normal page, and the pins are never
 // touched, so lifting it has nothing to undo.
 pub fn compose_breaking(layout: Layout, stories: [Story], at: Moment, top: Story) -> Page {
+  claim result.at == at
+
   var page = compose(layout, stories, at)
   if top.status(at) is :released {
     former_section = page.cells.first_where(cell => cell.shows(top.slug))?.slot.section
@@ -58,7 +92,14 @@ pub fn Cell.shows(self, slug: Name) -> Bool {
 // A pin overrides its section's topics and freshness. A slot whose pin has lapsed is left to be
 // filled like any other.
 fn Page.place_pins(edit self, stories: [Story]) {
+  proved require @used.is_empty() and has_distinct_pins(@cells)
+
   for index in 0..@cells.size {
+    invariant has_same_slots(@cells, old @cells)
+    invariant every i in index..@cells.size {
+      if @cells[i].slot.pin is some(pin) { not @used.has(pin.slug) }
+    }
+
     slot = @cells[index].slot
     pin = slot.pin else continue
     story = stories.first_where(each => each.slug == pin.slug) else panic("a pinned story is kept")
@@ -70,6 +111,20 @@ fn Page.place_pins(edit self, stories: [Story]) {
       @place(index, story, :pinned)
     }
   }
+}
+
+spec fn has_distinct_pins(cells: [Cell]) -> Bool {
+  every i in 0..cells.size {
+    every j in 0..i {
+      if cells[i].slot.pin is some(pin) and cells[j].slot.pin is some(other) {
+        pin.slug != other.slug
+      }
+    }
+  }
+}
+
+spec fn has_same_slots(cells: [Cell], earlier: [Cell]) -> Bool {
+  cells.size == earlier.size and every i in 0..cells.size { cells[i].slot == earlier[i].slot }
 }
 
 // Higher sections choose first. Within one, the picture slots do, so that a text slot never takes
@@ -97,6 +152,9 @@ fn Page.fill_slots(edit self, section: Section, kind: SlotKind, ranked: [Story])
 }
 
 fn Page.place(edit self, index: Size, story: Story, reason: Reason) {
+  proved require index < @cells.size and may_be_shown(story, @cells[index].slot.kind, @at)
+  proved require not @used.has(story.slug)
+
   @cells[index].placement = Placement { story, reason }
   @used.add(story.slug)
 }
@@ -104,6 +162,8 @@ fn Page.place(edit self, index: Size, story: Story, reason: Reason) {
 // ## Breaking news
 
 fn Page.push_to_top(edit self, story: Story) {
+  proved require @banner is none and may_be_shown(story, :text, @at)
+
   if @cells.find_where(cell => cell.shows(story.slug)) is some(index) {
     @cells[index].placement = none
   }
@@ -119,8 +179,18 @@ fn Page.push_to_top(edit self, story: Story) {
 // Each displaced story takes the next slot down that it may go in, and displaces the one there.
 // That ends at an empty slot, or with one story left over at the bottom.
 fn Page.cascade(edit self, story: Story) {
+  proved require @banner is none
+    and @cells.size > 0
+    and may_be_shown(story, @cells[0].slot.kind, @at)
+  proved require @used.has(story.slug) and every cell in @cells { not cell.shows(story.slug) }
+
   var moving = @cells[0].put(Placement { story, reason: :breaking })
   for index in 1..@cells.size {
+    invariant if moving is some(placement) {
+      @used.has(placement.story.slug)
+        and every cell in @cells { not cell.shows(placement.story.slug) }
+    }
+
     placement = moving else break
     if may_move(placement, @cells[index].slot, @at) { moving = @cells[index].put(placement) }
   }
