@@ -9,6 +9,19 @@ import ./state { Breaking, Draft, Edition, max_stories, State }
 import ./stories { Details, Story }
 
 pub fn run(edit state: State, command: Command, editor: Str, now: Moment) -> Reply {
+  // **Only publishing changes the live layout,** so breaking news can't disturb a pin.
+  claim command is :publish(_) or state.live == old state.live
+
+  // Publishing makes the editor's draft live, just as it is.
+  claim if succeeds and command is :publish(_) {
+    (old state).drafts.get(editor) is some(draft) and state.live.layout == draft.layout
+  }
+
+  // **Lifting always ends breaking news.**
+  claim if command is :lift_breaking {
+    state.breaking is none and succeeds == (old state.breaking is not none)
+  }
+
   match command {
     :file(slug, headline, details) => file(edit state, slug, headline, details, now)
     :amend(slug, headline, details) => amend(edit state, slug, headline, details, now)
@@ -163,6 +176,10 @@ fn pin_story(edit layout: Layout, address: Address, story: Story, pin: Pin, now:
 
 // An editor can only replace the edition that their draft came from, or one that they name.
 fn publish(edit state: State, over: Int?, editor: Str) -> Reply {
+  claim succeeds
+    == ((old state).drafts.get(editor) is some(draft)
+      and (over == old state.live.number or (over is none and draft.base == old state.live.number)))
+
   draft = state.draft(editor)
   live = state.live.number
   if (over else draft.base) != live {

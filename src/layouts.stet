@@ -52,6 +52,13 @@ pub type Layout {
   claim every i in 0..@sections.size {
     every j in 0..i { @sections[i].name != @sections[j].name }
   }
+  // Every pin is in a slot that exists.
+  // allow(slow-guard): a page has at most 30 sections.
+  claim every address, _ in @pins {
+    any section in @sections {
+      section.name == address.section and 1 <= address.number <= section.kinds.size
+    }
+  }
   // No story has two pins.
   // allow(slow-guard): a page has at most 600 slots.
   claim every address, pin in @pins {
@@ -64,26 +71,26 @@ pub fn Layout.new() -> Layout { Layout {} }
 
 // Returns every slot, from the top of the page to the bottom.
 pub fn Layout.slots(self) -> List<Slot> {
-  claim every slot in result {
-    @sections.has(slot.section) and slot.pin == @pins.get(slot.address())
-  }
+  claim every slot in result { @sections.has(slot.section) and @describes(slot) }
+  claim every section in @sections { covers(result, section, section.kinds.size) }
 
   claim has_distinct_addresses(result)
 
   var slots = List<Slot>()
   for done, section in @sections {
-    invariant every slot in slots {
-      @sections[..done].has(slot.section) and slot.pin == @pins.get(slot.address())
-    }
+    invariant every slot in slots { @sections[..done].has(slot.section) and @describes(slot) }
 
+    invariant every earlier in @sections[..done] { covers(slots, earlier, earlier.kinds.size) }
     invariant has_distinct_addresses(slots)
 
     for index, kind in section.kinds {
       invariant every slot in slots {
         (@sections[..done].has(slot.section) or (slot.section == section and slot.number <= index))
-          and slot.pin == @pins.get(slot.address())
+          and @describes(slot)
       }
 
+      invariant every earlier in @sections[..done] { covers(slots, earlier, earlier.kinds.size) }
+      invariant covers(slots, section, index)
       invariant has_distinct_addresses(slots)
 
       number = index + 1
@@ -93,6 +100,17 @@ pub fn Layout.slots(self) -> List<Slot> {
   }
 
   slots
+}
+
+spec fn Layout.describes(self, slot: Slot) -> Bool {
+  slot.section.kinds.get(slot.number - 1) == slot.kind and slot.pin == @pins.get(slot.address())
+}
+
+// The section's first `count` slots are all there.
+spec fn covers(slots: [Slot], section: Section, count: Int) -> Bool {
+  every number in 1..=count {
+    any slot in slots { slot.section == section and slot.number == number }
+  }
 }
 
 spec fn has_distinct_addresses(slots: [Slot]) -> Bool {
@@ -110,29 +128,34 @@ pub fn Layout.slot(self, address: Address) -> Slot {
 
 // ## Sections
 
-// Changes a section, or adds it at the bottom. If this fails, discard the layout.
+// Changes a section, or adds it at the bottom.
 pub fn Layout.set_section(edit self, name: Name, settings: Settings) {
   found = @sections.find_where(section => section.name == name)
-  var section = if found is some(index) {
-    @sections.remove(index)
-  } else {
-    if @sections.size >= max_sections {
-      fail refusal(:full, "a page can have at most {max_sections} sections")
-    }
-
-    Section { name, kinds: settings.kinds else fail refusal(:usage, "a new section needs slots=") }
-  }
-
+  var section = if found is some(index) { @sections[index] } else { @new_section(name, settings) }
   if settings.kinds is some(kinds) { section.kinds = kinds }
   if settings.topics is some(topics) { section.rules.topics = topics }
   if settings.freshness is some(freshness) { section.rules.freshness = freshness }
+  slot_count = section.kinds.size
+  check_unpinned(@pins, name, slot_count)
 
-  check_unpinned(@pins, name, section.kinds.size)
-
-  last = @sections.size + 1
+  last = if found is none { @sections.size + 1 } else { @sections.size }
   position = settings.position else found.map(index => index + 1) else last
   if not (1 <= position <= last) { fail refusal(:usage, "the position has to be 1 to {last}") }
+
+  if found is some(index) { _ = @sections.remove(index) }
+  prove every other in old @sections { other.name == name or @sections.has(other) }
+
   @sections.insert(position - 1, section)
+  prove @sections[position - 1].name == name and @sections[position - 1].kinds.size == slot_count
+  prove every other in old @sections { other.name == name or @sections.has(other) }
+}
+
+fn Layout.new_section(self, name: Name, settings: Settings) -> Section {
+  if @sections.size >= max_sections {
+    fail refusal(:full, "a page can have at most {max_sections} sections")
+  }
+
+  Section { name, kinds: settings.kinds else fail refusal(:usage, "a new section needs slots=") }
 }
 
 pub fn Layout.drop_section(edit self, name: Name) {
@@ -144,6 +167,9 @@ pub fn Layout.drop_section(edit self, name: Name) {
 
 // Refuses to cut a section down to `slots_left` if that would lose a pin.
 fn check_unpinned(pins: Map<Address, Pin>, section: Name, slots_left: Size) {
+  claim succeeds
+    == every address, _ in pins { address.section != section or address.number <= slots_left }
+
   for address, pin in pins {
     if address.section == section and address.number > slots_left {
       fail refusal(:pinned, "{pin.slug} is pinned at {address}, so UNPIN it first")

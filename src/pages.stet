@@ -59,11 +59,24 @@ spec fn may_be_shown(story: Story, kind: SlotKind, at: Moment) -> Bool {
 
 pub fn compose(layout: Layout, stories: [Story], at: Moment) -> Page {
   claim result.at == at and result.banner is none
+  claim result.cells.map(cell => cell.slot) == layout.slots()
+
+  // **A pin that's in force is shown in its slot.**
+  claim every cell in result.cells { honors_pin(cell, stories, at) }
 
   var page = Page { at, cells: layout.slots().map(slot => Cell { slot }) }
   page.place_pins(stories)
   page.fill(layout.sections, stories)
   page
+}
+
+// If the slot's pin hasn't expired, and its story may be shown there, the cell shows that story.
+pub spec fn honors_pin(cell: Cell, stories: [Story], at: Moment) -> Bool {
+  pin = cell.slot.pin else return true
+  if pin.until is some(until) and until <= at { return true }
+  cell.shows(pin.slug) or any story in stories {
+    story.slug == pin.slug and not may_be_shown(story, cell.slot.kind, at)
+  }
 }
 
 // The page with a story pushed to the top. It's laid over the normal page, and the pins are never
@@ -93,9 +106,12 @@ pub fn Cell.shows(self, slug: Name) -> Bool {
 // filled like any other.
 fn Page.place_pins(edit self, stories: [Story]) {
   proved require @used.is_empty() and has_distinct_pins(@cells)
+  claim has_same_slots(@cells, old @cells)
+  claim every cell in @cells { honors_pin(cell, stories, @at) }
 
   for index in 0..@cells.size {
     invariant has_same_slots(@cells, old @cells)
+    invariant every i in 0..index { honors_pin(@cells[i], stories, @at) }
     invariant every i in index..@cells.size {
       if @cells[i].slot.pin is some(pin) { not @used.has(pin.slug) }
     }
@@ -127,18 +143,31 @@ spec fn has_same_slots(cells: [Cell], earlier: [Cell]) -> Bool {
   cells.size == earlier.size and every i in 0..cells.size { cells[i].slot == earlier[i].slot }
 }
 
+spec fn only_fills_gaps(cells: [Cell], earlier: [Cell]) -> Bool {
+  has_same_slots(cells, earlier)
+    and every i in 0..cells.size { earlier[i].placement is none or cells[i] == earlier[i] }
+}
+
 // Higher sections choose first. Within one, the picture slots do, so that a text slot never takes
 // the only story that they could show.
 fn Page.fill(edit self, sections: [Section], stories: [Story]) {
+  claim only_fills_gaps(@cells, old @cells)
+
   ranked = stories.sorted_by(story => story.rank())
   for section in sections {
+    invariant only_fills_gaps(@cells, old @cells)
+
     @fill_slots(section, :picture, ranked)
     @fill_slots(section, :text, ranked)
   }
 }
 
 fn Page.fill_slots(edit self, section: Section, kind: SlotKind, ranked: [Story]) {
+  claim only_fills_gaps(@cells, old @cells)
+
   for story in ranked {
+    invariant only_fills_gaps(@cells, old @cells)
+
     if obstacle_to_filling(story, section, kind, @at) is not none or @used.has(story.slug) {
       continue
     }

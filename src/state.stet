@@ -78,6 +78,14 @@ pub fn State.draft(self, editor: Str) -> Draft {
 }
 
 pub fn State.page(self, layout: Layout, at: Moment) -> Page {
+  claim result.at == at
+
+  // **Without breaking news, every pin that's in force is shown.**
+  claim if @breaking is none {
+    result.cells.map(cell => cell.slot) == layout.slots()
+      and every cell in result.cells { pages.honors_pin(cell, @stories.all().values(), at) }
+  }
+
   all_stories = @stories.all().values()
   breaking = @breaking else return pages.compose(layout, all_stories, at)
   pages.compose_breaking(layout, all_stories, at, @chosen_story(breaking.slug))
