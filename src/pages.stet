@@ -64,6 +64,12 @@ pub fn compose(layout: Layout, stories: [Story], at: Moment) -> Page {
   // **A pin that's in force is shown in its slot.**
   claim every cell in result.cells { honors_pin(cell, stories, at) }
 
+  // **Any other story meets its section's rules, and a slot is only empty if no such story is
+  // left.**
+  claim every cell in result.cells { is_well_placed(cell, stories, at) }
+  claim every cell in result.cells { is_exhausted(cell, result.used, stories, at) }
+  claim result.shows_all_used()
+
   var page = Page { at, cells: layout.slots().map(slot => Cell { slot }) }
   page.place_pins(stories)
   page.fill(layout.sections, stories)
@@ -76,6 +82,40 @@ pub spec fn honors_pin(cell: Cell, stories: [Story], at: Moment) -> Bool {
   if pin.until is some(until) and until <= at { return true }
   cell.shows(pin.slug) or any story in stories {
     story.slug == pin.slug and not may_be_shown(story, cell.slot.kind, at)
+  }
+}
+
+spec fn is_eligible(story: Story, section: Section, kind: SlotKind, at: Moment) -> Bool {
+  rules = section.rules
+  may_be_shown(story, kind, at)
+    and (rules.topics.is_empty() or any topic in story.topics { rules.topics.has(topic) })
+    and (if rules.freshness is :up_to(age) {
+      at.micros() <= story.release.micros() + age.micros()
+    } else {
+      true
+    })
+}
+
+// The cell's story is one of `stories`, and is either pinned there or eligible for the slot.
+spec fn is_well_placed(cell: Cell, stories: [Story], at: Moment) -> Bool {
+  placement = cell.placement else return true
+  story = placement.story
+  is_pinned = cell.slot.pin is some(pin)
+    and pin.slug == story.slug
+    and (pin.until is none or (pin.until is some(until) and at < until))
+  stories.has(story) and (is_pinned or is_eligible(story, cell.slot.section, cell.slot.kind, at))
+}
+
+// If the cell is empty, every story that's eligible for it has been used elsewhere.
+spec fn is_exhausted(cell: Cell, used: Set<Name>, stories: [Story], at: Moment) -> Bool {
+  cell.placement is not none or every story in stories {
+    used.has(story.slug) or not is_eligible(story, cell.slot.section, cell.slot.kind, at)
+  }
+}
+
+spec fn Page.shows_all_used(self) -> Bool {
+  every slug in @used {
+    any cell in @cells { cell.shows(slug) }
   }
 }
 
@@ -107,11 +147,16 @@ pub fn Cell.shows(self, slug: Name) -> Bool {
 fn Page.place_pins(edit self, stories: [Story]) {
   proved require @used.is_empty() and has_distinct_pins(@cells)
   claim has_same_slots(@cells, old @cells)
-  claim every cell in @cells { honors_pin(cell, stories, @at) }
+  claim every cell in @cells {
+    honors_pin(cell, stories, @at) and is_well_placed(cell, stories, @at)
+  }
+
+  claim @shows_all_used()
 
   for index in 0..@cells.size {
     invariant has_same_slots(@cells, old @cells)
     invariant every i in 0..index { honors_pin(@cells[i], stories, @at) }
+    invariant @shows_all_used() and every cell in @cells { is_well_placed(cell, stories, @at) }
     invariant every i in index..@cells.size {
       if @cells[i].slot.pin is some(pin) { not @used.has(pin.slug) }
     }
@@ -143,19 +188,34 @@ spec fn has_same_slots(cells: [Cell], earlier: [Cell]) -> Bool {
   cells.size == earlier.size and every i in 0..cells.size { cells[i].slot == earlier[i].slot }
 }
 
-spec fn only_fills_gaps(cells: [Cell], earlier: [Cell]) -> Bool {
-  has_same_slots(cells, earlier)
-    and every i in 0..cells.size { earlier[i].placement is none or cells[i] == earlier[i] }
+// The pages differ only in that some empty cells now have stories that hadn't been used.
+spec fn Page.only_fills_gaps(self, earlier: Page, stories: [Story]) -> Bool {
+  has_same_slots(@cells, earlier.cells)
+    and (every slug in earlier.used { @used.has(slug) })
+    and (not earlier.shows_all_used() or @shows_all_used())
+    and every i in 0..@cells.size {
+      @cells[i] == earlier.cells[i]
+        or (earlier.cells[i].placement is none
+          and @cells[i].placement is some(placement)
+          and not earlier.used.has(placement.story.slug)
+          and is_well_placed(@cells[i], stories, @at))
+    }
 }
 
 // Higher sections choose first. Within one, the picture slots do, so that a text slot never takes
 // the only story that they could show.
 fn Page.fill(edit self, sections: [Section], stories: [Story]) {
-  claim only_fills_gaps(@cells, old @cells)
+  claim @only_fills_gaps(old self, stories)
+  claim every cell in @cells {
+    if sections.has(cell.slot.section) { is_exhausted(cell, @used, stories, @at) }
+  }
 
   ranked = stories.sorted_by(story => story.rank())
-  for section in sections {
-    invariant only_fills_gaps(@cells, old @cells)
+  for done, section in sections {
+    invariant @only_fills_gaps(old self, ranked)
+    invariant every cell in @cells {
+      if sections[..done].has(cell.slot.section) { is_exhausted(cell, @used, ranked, @at) }
+    }
 
     @fill_slots(section, :picture, ranked)
     @fill_slots(section, :text, ranked)
@@ -163,10 +223,18 @@ fn Page.fill(edit self, sections: [Section], stories: [Story]) {
 }
 
 fn Page.fill_slots(edit self, section: Section, kind: SlotKind, ranked: [Story]) {
-  claim only_fills_gaps(@cells, old @cells)
+  claim @only_fills_gaps(old self, ranked)
+  claim every cell in @cells {
+    if cell.slot.section == section and cell.slot.kind == kind {
+      is_exhausted(cell, @used, ranked, @at)
+    }
+  }
 
-  for story in ranked {
-    invariant only_fills_gaps(@cells, old @cells)
+  for done, story in ranked {
+    invariant @only_fills_gaps(old self, ranked)
+    invariant every earlier in ranked[..done] {
+      @used.has(earlier.slug) or not is_eligible(earlier, section, kind, @at)
+    }
 
     if obstacle_to_filling(story, section, kind, @at) is not none or @used.has(story.slug) {
       continue
