@@ -53,7 +53,7 @@ spec fn has_no_repeats(cells: [Cell]) -> Bool {
   }
 }
 
-spec fn may_be_shown(story: Story, kind: SlotKind, at: Moment) -> Bool {
+pub spec fn may_be_shown(story: Story, kind: SlotKind, at: Moment) -> Bool {
   story.release <= at and not story.is_withdrawn and (story.has_picture or kind is :text)
 }
 
@@ -124,6 +124,12 @@ spec fn Page.shows_all_used(self) -> Bool {
 pub fn compose_breaking(layout: Layout, stories: [Story], at: Moment, top: Story) -> Page {
   claim result.at == at
 
+  // **The breaking story is at the top.**
+  claim if may_be_shown(top, :text, at) { result.leads_with(top) }
+
+  // **Other stories only move down, and at most one leaves the page.**
+  claim result.follows_down(compose(layout, stories, at).cells, top.slug)
+
   var page = compose(layout, stories, at)
   if top.status(at) is :released {
     former_section = page.cells.first_where(cell => cell.shows(top.slug))?.slot.section
@@ -134,6 +140,32 @@ pub fn compose_breaking(layout: Layout, stories: [Story], at: Moment, top: Story
   }
 
   page
+}
+
+// The story is in the top slot if that may show it, and otherwise in the banner.
+pub spec fn Page.leads_with(self, story: Story) -> Bool {
+  if @cells.size > 0 and may_be_shown(story, @cells[0].slot.kind, @at) {
+    @cells[0].shows(story.slug) and @banner is none
+  } else {
+    @banner == story
+  }
+}
+
+// Each story in `earlier`, apart from `top`, is in the same slot or a lower one, or was pushed off.
+spec fn Page.follows_down(self, earlier: [Cell], top: Name) -> Bool {
+  has_same_slots(@cells, earlier) and every i in 0..earlier.size {
+    if earlier[i].placement is some(placement) and placement.story.slug != top {
+      is_at_or_below(placement.story.slug, @cells, i) or is_story(@pushed_off, placement.story.slug)
+    }
+  }
+}
+
+spec fn is_at_or_below(slug: Name, cells: [Cell], index: Int) -> Bool {
+  any lower in 0..cells.size { lower >= index and cells[lower].shows(slug) }
+}
+
+spec fn is_story(placement: Placement?, slug: Name) -> Bool {
+  placement is some(placed) and placed.story.slug == slug
 }
 
 pub fn Cell.shows(self, slug: Name) -> Bool {
@@ -260,6 +292,7 @@ fn Page.place(edit self, index: Size, story: Story, reason: Reason) {
 
 fn Page.push_to_top(edit self, story: Story) {
   proved require @banner is none and may_be_shown(story, :text, @at)
+  claim @leads_with(story) and @follows_down(old @cells, story.slug)
 
   if @cells.find_where(cell => cell.shows(story.slug)) is some(index) {
     @cells[index].placement = none
@@ -280,9 +313,19 @@ fn Page.cascade(edit self, story: Story) {
     and @cells.size > 0
     and may_be_shown(story, @cells[0].slot.kind, @at)
   proved require @used.has(story.slug) and every cell in @cells { not cell.shows(story.slug) }
+  claim @cells[0].shows(story.slug) and @follows_down(old @cells, story.slug)
 
   var moving = @cells[0].put(Placement { story, reason: :breaking })
   for index in 1..@cells.size {
+    invariant has_same_slots(@cells, old @cells) and @cells[0].shows(story.slug)
+    invariant every i in index..@cells.size { @cells[i] == (old @cells)[i] }
+    invariant every i in 0..index {
+      if (old @cells)[i].placement is some(placement) {
+        is_at_or_below(placement.story.slug, @cells[..index], i)
+          or is_story(moving, placement.story.slug)
+      }
+    }
+
     invariant if moving is some(placement) {
       @used.has(placement.story.slug)
         and every cell in @cells { not cell.shows(placement.story.slug) }

@@ -86,6 +86,11 @@ pub fn State.page(self, layout: Layout, at: Moment) -> Page {
       and every cell in result.cells { pages.honors_pin(cell, @stories.all().values(), at) }
   }
 
+  // **With it, its story is at the top.**
+  claim if @breaking is some(breaking) and @stories.get(breaking.slug) is some(top) {
+    not pages.may_be_shown(top, :text, at) or result.leads_with(top)
+  }
+
   all_stories = @stories.all().values()
   breaking = @breaking else return pages.compose(layout, all_stories, at)
   pages.compose_breaking(layout, all_stories, at, @chosen_story(breaking.slug))
