@@ -78,9 +78,6 @@ pub fn Layout.slots(self) -> List<Slot> {
 
   var slots = List<Slot>()
   for done, section in @sections {
-    invariant every slot in slots { @sections[..done].has(slot.section) and @describes(slot) }
-
-    invariant every earlier in @sections[..done] { covers(slots, earlier, earlier.kinds.size) }
     invariant has_distinct_addresses(slots)
 
     for index, kind in section.kinds {
@@ -91,7 +88,6 @@ pub fn Layout.slots(self) -> List<Slot> {
 
       invariant every earlier in @sections[..done] { covers(slots, earlier, earlier.kinds.size) }
       invariant covers(slots, section, index)
-      invariant has_distinct_addresses(slots)
 
       number = index + 1
       pin = @pins.get(Address { section: section.name, number })

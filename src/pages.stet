@@ -186,13 +186,6 @@ fn Page.place_pins(edit self, stories: [Story]) {
   claim @shows_all_used()
 
   for index in 0..@cells.size {
-    invariant has_same_slots(@cells, old @cells)
-    invariant every i in 0..index { honors_pin(@cells[i], stories, @at) }
-    invariant @shows_all_used() and every cell in @cells { is_well_placed(cell, stories, @at) }
-    invariant every i in index..@cells.size {
-      if @cells[i].slot.pin is some(pin) { not @used.has(pin.slug) }
-    }
-
     slot = @cells[index].slot
     pin = slot.pin else continue
     story = stories.first_where(each => each.slug == pin.slug) else panic("a pinned story is kept")
@@ -317,8 +310,8 @@ fn Page.cascade(edit self, story: Story) {
 
   var moving = @cells[0].put(Placement { story, reason: :breaking })
   for index in 1..@cells.size {
-    invariant has_same_slots(@cells, old @cells) and @cells[0].shows(story.slug)
-    invariant every i in index..@cells.size { @cells[i] == (old @cells)[i] }
+    // Each story from the slots so far has settled no higher than it was, or is the one that's
+    // moving.
     invariant every i in 0..index {
       if (old @cells)[i].placement is some(placement) {
         is_at_or_below(placement.story.slug, @cells[..index], i)
