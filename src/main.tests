@@ -139,3 +139,38 @@ test "breaking news survives a power failure, and so do the pins under it" {
       == "OK quake is no longer breaking news\n  lead.1  text  a  pinned  A"
   })
 }
+
+test "a story that's withdrawn as it's made breaking news doesn't stay on the page" {
+  with_server(() => {
+    for editor in ["ann", "bo"] { sign_in(editor, editor) }
+
+    run("ann", ["FILE hoax : Hoax"])
+    replies = simulate(
+      only: [],
+      () => tasks.all(() => send("ann", "BREAKING hoax"), () => send("bo", "WITHDRAW hoax")),
+    )
+    if replies.0.starts_with("OK") {
+      expect replies.1 == "OK withdrew hoax, and lifted breaking news"
+    } else {
+      expect replies == ("ERR withdrawn hoax has been withdrawn", "OK withdrew hoax")
+    }
+
+    expect not send("ann", "PAGE").contains("hoax")
+    expect send("ann", "LIFT") == "ERR missing there's no breaking news"
+  })
+}
+
+test "a story that's pinned as it's purged is either kept or not pinned" {
+  with_server(() => {
+    for editor in ["ann", "bo"] { sign_in(editor, editor) }
+
+    run("ann", ["FILE old release=-9d : Old", "DRAFT", "SECTION lead slots=text"])
+    replies = simulate(
+      only: [],
+      () => tasks.all(() => send("ann", "PIN lead.1 old"), () => send("bo", "PURGE 1d")),
+    )
+    was_kept = replies == ("OK pinned old at lead.1", "OK purged 0 stories")
+    expect was_kept or replies == ("ERR missing there's no story called old", "OK purged 1 story")
+    expect send("ann", "PREVIEW").ends_with(if was_kept { "pinned  Old" } else { "empty" })
+  })
+}
