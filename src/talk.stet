@@ -76,6 +76,8 @@ fn respond(edit connection: listener.Connection, line: [u8], editor: Str) -> Rep
     :quit => none
     :query(query) => run_query(edit connection, query, editor, now)
     :command(command) => database.change(rules.no_caller(), (state, tx) => {
+      // An editor has to be able to take a story down, or make room, however full the server is.
+      if command is :withdraw(_) | :lift_breaking | :purge(_) { tx.allow_when_full() }
       commands.run(edit state, command, editor, to_whole_seconds(tx.now))
     })
   }
