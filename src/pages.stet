@@ -40,13 +40,20 @@ pub type Page {
   }
   claim if @banner is some(story) { may_be_shown(story, :text, @at) }
 
+  // A story that was pushed off doesn't come back higher up.
+  claim if @pushed_off is some(placement) {
+    @used.has(placement.story.slug)
+      and every cell in @cells { not cell.shows(placement.story.slug) }
+  }
+
+  // `used` has every story on the page.
   claim every cell in @cells {
     if cell.placement is some(placement) { @used.has(placement.story.slug) }
   }
   claim if @banner is some(story) { @used.has(story.slug) }
 
 pub fn compose(layout: Layout, stories: [Story], at: Moment) -> Page {
-  claim result.at == at and result.banner is none
+  claim result.at == at and result.banner is none and result.pushed_off is none
   claim result.cells.map(cell => cell.slot) == layout.slots()
 
   // **A pin that's in force is shown in its slot.**
@@ -175,7 +182,7 @@ fn Page.place(edit self, index: Size, story: Story, reason: Reason) {
 // ## Breaking news
 
 fn Page.push_to_top(edit self, story: Story) {
-  proved require @banner is none and may_be_shown(story, :text, @at)
+  proved require @banner is none and @pushed_off is none and may_be_shown(story, :text, @at)
   claim @leads_with(story) and @follows_down(old @cells, story.slug)
 
   if @cells.find_where(cell => cell.shows(story.slug)) is some(index) {
