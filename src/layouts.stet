@@ -86,7 +86,6 @@ pub fn Layout.slots(self) -> List<Slot> {
           and @describes(slot)
       }
 
-      invariant every earlier in @sections[..done] { covers(slots, earlier, earlier.kinds.size) }
       invariant covers(slots, section, index)
 
       number = index + 1
