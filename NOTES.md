@@ -13,3 +13,18 @@
 5. Lifting breaking news restores every earlier pin that hasn't expired or been withdrawn.
 6. A preview shows the page that publishing the draft would give, and nothing in a draft goes live until then.
 7. Nothing that the desk has confirmed is lost, whether to a crash or to another editor's older draft.
+
+## Other rules
+- Every editor may do everything, apart from seeing or changing another's draft. An editor has one draft, which their connections share and which outlasts them.
+- Drafts aren't merged. `PUBLISH over=n` replaces all of edition n.
+- A story is fresh up to and including its section's age, and a pin has expired from its `until` on. Stories that tie on priority and release go in order of slug.
+- The desk's clock counts whole seconds. If the machine's clock is set back, pages follow it.
+- A page can't be shown for a time in the past. A preview assumes that any breaking news is still running.
+- A story has at most one pin in a layout, so pinning it again moves it. A slot whose pin doesn't apply is filled as usual, and that pin's story may fill another slot.
+- A pin is refused if its story is withdrawn or lacks a picture that the slot needs, or if it would expire before it could be seen. A story that isn't released yet may be pinned.
+- A section can't be shrunk or dropped if that would lose a pin. A new draft leaves out the pins that have expired or whose stories were withdrawn.
+- There's one breaking story at a time, and a second replaces the first. It has to be released, but needn't meet the top section's topics or freshness. Withdrawing it, or putting its release back into the future, lifts breaking news.
+- In a cascade, pinned stories move like any others, and stay exempt from their own section's topics and freshness. A gap that the breaking story leaves, and the cascade doesn't close, goes to a story that wasn't on the page.
+- A purged story's slug can be used again.
+- A slug, a section's name or a topic is 1 to 40 of a-z, 0-9 and -. A story or a section has up to 8 topics, a headline up to 200 characters and no control characters, and a line up to 4,096 bytes.
+- A connection is closed after a failed `LOGIN`, a line that's too long or `ERR down`, and after a minute's silence before signing in or 12 hours' after. Any other refusal leaves it open.

@@ -1,3 +1,87 @@
 # Front Page Slot Desk
 
-A TCP console where news editors pin stories, preview the front page at future times, and run breaking news that can be cleanly lifted.
+A TCP console where news editors pin stories, preview the front page at future times, and run breaking news that can be cleanly lifted. The desk fills the slots that aren't pinned, and can explain every placement.
+
+## Running it
+    stet build
+    EDITORS=ann:change-me-0123456789 tmp/main --listen 127.0.0.1:9000 --data data
+
+`EDITORS` is a comma-separated list of `name:token`. Tokens travel in the clear, so reach the desk over a private network or a tunnel. Connect with any line-based client, such as `nc 127.0.0.1 9000`, and type:
+
+    LOGIN change-me-0123456789
+    FILE vote topics=politics picture=yes priority=8 : Polls close at ten
+    FILE essay topics=culture release=-3d : Why we still read novels
+    FILE rain topics=weather : A wet weekend ahead
+    FILE cup topics=sport picture=yes release=+2h : City lift the cup
+    DRAFT
+    SECTION lead slots=picture,text,text topics=politics,weather fresh=6h
+    SECTION sport slots=picture topics=sport
+    PIN lead.2 essay until=+1h
+    PREVIEW +3h
+    PUBLISH
+    FILE quake picture=yes : Earthquake hits the coast
+    BREAKING quake
+    WHY essay
+    LIFT
+
+The last three replies are:
+
+    OK quake is breaking news
+      lead.1   picture  quake  breaking  Earthquake hits the coast
+      lead.2   text     vote   pushed    Polls close at ten
+      lead.3   text     essay  pushed    Why we still read novels
+      sport.1  picture  -      empty
+      note: breaking news pushed rain off the page
+
+    OK essay is in lead.3
+      lead.2 has it pinned by ann until 2027-01-07T13:00:00Z
+      breaking news pushed it out of lead.2, which went to vote
+
+    OK quake is no longer breaking news
+      lead.1   picture  vote   filled  Polls close at ten
+      lead.2   text     essay  pinned  Why we still read novels
+      lead.3   text     rain   filled  A wet weekend ahead
+      sport.1  picture  -      empty
+
+## Commands
+A reply starts with `OK` or `ERR code`, and ends with an empty line. src/replies.stet lists the codes. A refused command changes nothing, except that after `ERR down` or no reply you should check. A TIME is like `now`, `+90m`, `-2h` or `2027-01-07T18:00:00Z`, and an AGE is like `6h` or `2d`.
+
+| Command | What it does |
+|-|-|
+| `LOGIN token` | Has to come first. `HELP` lists the rest, and `QUIT` leaves |
+| `FILE slug [topics=a,b] [picture=yes] [priority=1-9] [release=TIME] : headline` | Adds a story. By default it has no picture, has priority 5 and is released now |
+| `AMEND slug [the same options] [: headline]` | Changes a story, at once |
+| `WITHDRAW slug` | Takes a story down for good |
+| `STORIES [after=slug]` | Lists stories, a hundred at a time |
+| `PURGE AGE` | Forgets withdrawn stories and those older than AGE, unless they're pinned or on the page |
+| `DRAFT`, `DISCARD` | Opens or resumes your own draft of the live layout, or throws it away |
+| `SECTION name [slots=picture,text,...] [topics=a,b] [fresh=AGE] [position=n]` | Adds or changes a section of your draft. `topics=` and `fresh=any` take any story |
+| `DROP section` | Removes a section from your draft |
+| `PIN section.n slug [until=TIME]`, `UNPIN section.n` | Sets or removes a pin in your draft |
+| `LAYOUT [in=draft]` | Lists the sections and pins |
+| `PREVIEW [TIME]`, `PAGE [TIME]` | Shows your draft's page, or the live one, now or later |
+| `PUBLISH [over=edition]` | Makes your draft live. If someone has published since you opened it, you have to name their edition to replace it |
+| `BREAKING slug`, `LIFT` | Starts or ends breaking news, at once |
+| `WHY section.n [TIME] [in=draft]`, `WHY slug …` | Explains what's in a slot, why it's empty, or why a story is or isn't on the page |
+
+## How a page is made
+1. **Pins** go in first. A pin overrides its section's topics and freshness, but never a release time or a slot's need for a picture.
+2. **The other slots** get the best unused story that has one of the section's topics and is fresh enough. The best has the highest priority, and then the latest release. Higher sections choose first, and within a section the picture slots do.
+3. **Breaking news** takes the top slot. Each displaced story moves to the next slot down whose rules it meets, until one finds an empty slot or leaves the page. This is laid over the normal page and never edits a pin, so lifting it has nothing to undo.
+
+## What's proved, and what's tested
+These are proved of the page that the desk works out, for any stories, layout and moment:
+- No story appears twice, before its release, after its withdrawal, or without a picture that its slot needs.
+- Without breaking news, every unexpired pin is shown in its slot, unless that would break the line above. Every other story meets its section's rules, and a slot is empty only if every story that it could take is elsewhere on the page.
+- A released breaking story is in the top slot, or in a banner if that slot can't show it. No other story moves up, and at most one leaves the page.
+
+These are proved of the commands:
+- Only publishing changes the live sections and pins, and `LIFT` ends breaking news. With the above, that means lifting restores the pins.
+- Publishing makes the draft live just as it is. It's refused exactly when the editor has no draft, or would replace an edition other than the one that they named or, failing that, started from.
+
+These are checked on every change, and nothing is saved if one is broken: a withdrawn story stays withdrawn until it's purged, a pinned or breaking story isn't purged, and a new live layout gets the next edition number.
+
+The rest is only tested. That includes parsing commands and times, that each command saves what was asked, that a page is given all of the stored stories and is printed correctly, the ranking of stories, which slot a displaced story lands in, the explanations, signing in, editors acting at once, and that confirmed changes survive a crash. src/model.tests compares the desk with a plain model, and test/run.stet runs the built server at its limits.
+
+## Limits
+The desk holds 20,000 stories, and a page has up to 30 sections of 20 slots. At that size a page takes about 40 ms, or nearly a second if every name and list of topics is as long as it can be.
