@@ -71,14 +71,14 @@ fn sign_in(edit connection: listener.Connection, editors: config.Tokens) -> Text
 
 // Returns none if the editor has asked to leave.
 fn respond(edit connection: listener.Connection, line: [u8], editor: Str) -> Reply? {
-  now = to_whole_seconds(Clock.now())
+  now = desk_time()
   match protocol.parse(line, now) {
     :quit => none
     :query(query) => run_query(edit connection, query, editor, now)
     :command(command) => database.change(rules.no_caller(), (state, tx) => {
       // An editor has to be able to take a story down, or make room, however full the server is.
       if command is :withdraw(_) | :lift_breaking | :purge(_) { tx.allow_when_full() }
-      commands.run(edit state, command, editor, to_whole_seconds(tx.now))
+      commands.run(edit state, command, editor, desk_time())
     })
   }
 }
@@ -96,7 +96,9 @@ fn run_query(
 }
 
 // The desk's clock counts whole seconds. Rounding down means that no story is released early.
-fn to_whole_seconds(moment: Moment) -> Moment { moment.round_down(1s) }
+// A change reads this too, and not `tx.now`, which stands still when the clock is set back a
+// little. It could then confirm breaking news that no page would show.
+fn desk_time() -> Moment { Clock.now().round_down(1s) }
 
 fn save_failure(failure: error.Error) -> Refusal {
   if failure.had_no_effect() {
