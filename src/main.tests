@@ -1,7 +1,7 @@
 // These tests run the real main on a simulated network, disk and clock.
 import tasks
 import server/scenarios {
-  checkpoint, move_clock, power_loss, set_disk_fault, start, wait, write_bytes,
+  checkpoint, main_host, move_clock, power_loss, set_disk_fault, start, wait, write_bytes,
 }
 
 with scenarios
@@ -253,5 +253,34 @@ test "when the clock is set back, commands follow it as pages do" {
     expect send("ann", "BREAKING scoop").starts_with("ERR embargoed")
     run("ann", ["FILE quake : Quake", "BREAKING quake"])
     expect top_story(send("ann", "PAGE")) == "quake"
+  })
+}
+
+// ## A full disk
+
+test "on a full disk, an editor can still lift, withdraw and purge, and that's kept" {
+  has_write_failed = each(false, true)
+  with_server(() => {
+    for editor in ["ann", "bo"] { sign_in(editor, editor) }
+
+    run("ann", ["FILE hoax : Hoax", "FILE quake : Quake", "FILE old release=-2h : Old"])
+    run("ann", ["DRAFT", "SECTION lead slots=text", "PIN lead.1 hoax", "PUBLISH", "BREAKING quake"])
+
+    // Unlike `set_disk_fault(:full)`, this lets the store use the space that it has in reserve.
+    main_host().edit_disk(disk => { disk.free_bytes = 0 })
+    if has_write_failed {
+      expect send("bo", "FILE more : More") == "ERR down that wasn't saved, so try again later"
+    }
+
+    expect send("ann", "LIFT").ends_with("\n  lead.1  text  hoax  pinned  Hoax")
+    expect send("ann", "WITHDRAW hoax") == "OK withdrew hoax"
+    expect send("ann", "PURGE 1h") == "OK purged 1 story"
+    expect top_story(send("ann", "PAGE")) == "quake"
+
+    power_loss()
+    start([])
+    sign_in("after", "ann")
+    expect send("after", "PAGE").contains("\n  lead.1  text  quake  filled")
+    expect send("after", "STORIES").starts_with("OK 2 of 2 stories\n  hoax   withdrawn")
   })
 }
