@@ -8,7 +8,14 @@ import ./replies { refusal, Reply, time_text }
 import ./state { Breaking, Draft, Edition, max_stories, State }
 import ./stories { Details, Story }
 
-pub fn run(edit state: State, command: Command, editor: Str, now: Moment) -> Reply {
+// A purge stops once it has removed `max_purged` stories.
+pub fn run(
+  edit state: State,
+  command: Command,
+  editor: Str,
+  now: Moment,
+  max_purged: Size = max_stories,
+) -> Reply {
   // **Only publishing changes the live layout,** so breaking news can't disturb a pin.
   claim command is :publish(_) or state.live == old state.live
 
@@ -26,7 +33,7 @@ pub fn run(edit state: State, command: Command, editor: Str, now: Moment) -> Rep
     :file(slug, headline, details) => file(edit state, slug, headline, details, now)
     :amend(slug, headline, details) => amend(edit state, slug, headline, details, now)
     :withdraw(slug) => withdraw(edit state, slug, now)
-    :purge(age) => purge(edit state, age, now)
+    :purge(age) => purge(edit state, age, max_purged, now)
     :open_draft => open_draft(edit state, editor, now)
     :edit_draft(change) => edit_draft(edit state, change, editor, now)
     :publish(over) => publish(edit state, over, editor)
@@ -88,19 +95,32 @@ fn save_story(edit state: State, story: Story, summary: Str, now: Moment) -> Rep
 }
 
 // Forgets withdrawn and old stories, apart from any that a layout or the live page needs.
-fn purge(edit state: State, age: Duration, now: Moment) -> Reply {
+fn purge(edit state: State, age: Duration, max_purged: Size, now: Moment) -> Reply {
   var needed = Set.of(state.all_layouts().flat_map(layout => layout.pinned_slugs()))
-  needed.add_all(state.page(state.live.layout, now).used)
+  needed.add_all(state.lean_page(state.live.layout, now).used)
   if state.breaking is some(breaking) { needed.add(breaking.slug) }
 
-  unwanted = state.stories.all().values().filter(story => {
-    (story.is_withdrawn or now - story.release > age) and not needed.has(story.slug)
-  })
+  // The stories are read one at a time, since there may be no room for a copy of them all.
+  earlier = copy state.stories
+  var count = 0
+  for row in earlier.all() {
+    story = row.value()
+    if (story.is_withdrawn or now - story.release > age) and not needed.has(story.slug) {
+      if count == max_purged {
+        return Reply {
+          summary: "{purged_text(count)}, and memory is short, so PURGE again for more",
+        }
+      }
 
-  for story in unwanted { state.stories.remove(story.slug) }
+      state.stories.remove(story.slug)
+      count += 1
+    }
+  }
 
-  Reply { summary: "purged {unwanted.size.with_noun("story", "stories")}" }
+  Reply { summary: purged_text(count) }
 }
+
+fn purged_text(count: Int) -> Text { "purged {count.with_noun("story", "stories")}" }
 
 fn usable_story(state: State, slug: Name) -> Story {
   story = state.story(slug)
@@ -212,13 +232,13 @@ fn start_breaking(edit state: State, slug: Name, editor: Str, now: Moment) -> Re
   }
 
   if not state.is_breaking(slug) { state.breaking = Breaking { slug, editor, since: now } }
-  Reply { summary, lines: display.page_lines(state.page(state.live.layout, now)) }
+  Reply { summary, lines: display.page_lines(state.lean_page(state.live.layout, now)) }
 }
 
 fn lift_breaking(edit state: State, now: Moment) -> Reply {
   lifted = state.breaking.take() else fail refusal(:missing, "there's no breaking news")
   Reply {
     summary: "{lifted.slug} is no longer breaking news",
-    lines: display.page_lines(state.page(state.live.layout, now)),
+    lines: display.page_lines(state.lean_page(state.live.layout, now)),
   }
 }

@@ -69,6 +69,17 @@ test "a purge keeps the stories that are new, shown, pinned or breaking" {
   expect desk.slugs("LIFT") == "pinned filled"
 }
 
+test "a purge that's short of memory stops at its limit, and says if there's more" {
+  var desk = Desk {}
+  for slug in ["a", "b", "c", "d"] { desk.run(["FILE {slug} release=-3d : Old"]) }
+
+  expect run(edit desk.state, :purge(1h), "ann", desk.now, max_purged: 2).summary
+    == "purged 2 stories, and memory is short, so PURGE again for more"
+  expect desk.state.stories.all().keys() == ["c", "d"]
+  expect run(edit desk.state, :purge(1h), "ann", desk.now, max_purged: 2).summary
+    == "purged 2 stories"
+}
+
 // ## Drafts
 
 test "sections are added, changed, moved and dropped" {

@@ -5,6 +5,7 @@ import ./layouts { Layout }
 import ./names { Name }
 import ./pages { Page }
 import ./replies { refusal }
+import ./shortlists { Shortlist }
 import ./stories { Story }
 
 pub const max_stories = 20_000
@@ -91,9 +92,30 @@ pub fn State.page(self, layout: Layout, at: Moment) -> Page {
     not pages.may_be_shown(top, :text, at) or result.leads_with(top)
   }
 
-  all_stories = @stories.all().values()
-  breaking = @breaking else return pages.compose(layout, all_stories, at)
-  pages.compose_breaking(layout, all_stories, at, @chosen_story(breaking.slug))
+  @page_from(@stories.all().values(), layout, at)
+}
+
+// The same page as `page`, which copies every story. This needs only a little memory, so it works
+// when the server is full.
+pub fn State.lean_page(self, layout: Layout, at: Moment) -> Page {
+  @page_from(@candidates(layout, at), layout, at)
+}
+
+// Returns the stories that are pinned in the layout, and the others that could fill its slots.
+fn State.candidates(self, layout: Layout, at: Moment) -> List<Story> {
+  pinned = Set.of(layout.pinned_slugs())
+  var shortlist = Shortlist(layout.sections, at)
+  for row in @stories.all() {
+    story = row.value()
+    if not pinned.has(story.slug) { shortlist.offer(story) }
+  }
+
+  pinned.union(shortlist.slugs()).filter_map(slug => @stories.get(slug))
+}
+
+fn State.page_from(self, candidates: [Story], layout: Layout, at: Moment) -> Page {
+  breaking = @breaking else return pages.compose(layout, candidates, at)
+  pages.compose_breaking(layout, candidates, at, @chosen_story(breaking.slug))
 }
 
 pub fn State.is_breaking(self, slug: Name) -> Bool {

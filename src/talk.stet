@@ -11,11 +11,13 @@ import ./commands
 import ./protocol
 import ./queries
 import ./replies { refusal, Refusal, Reply }
-import ./state { database }
+import ./state { database, max_stories }
 
 const max_line_size = 4_096
 const query_memory_per_story = 6_000  // WHY holds three copies of each story.
-const editor_idle_timeout = 12h       // A console stays open for a whole shift.
+const purge_memory_per_story = 400    // The store holds each removal until the change is saved.
+const max_purged_when_full = 1_000
+const editor_idle_timeout = 12h  // A console stays open for a whole shift.
 
 pub const options: listener.Options = listener.Options {
   idle_timeout: 60s,
@@ -75,12 +77,18 @@ fn respond(edit connection: listener.Connection, line: [u8], editor: Str) -> Rep
   match protocol.parse(line, now) {
     :quit => none
     :query(query) => run_query(edit connection, query, editor, now)
-    :command(command) => database.change(rules.no_caller(), (state, tx) => {
-      // An editor has to be able to take a story down, or make room, however full the server is.
-      if command is :withdraw(_) | :lift_breaking | :purge(_) { tx.allow_when_full() }
-      commands.run(edit state, command, editor, desk_time())
-    })
+    :command(command) => run_command(command, editor)
   }
+}
+
+fn run_command(command: protocol.Command, editor: Str) -> Reply {
+  has_room = config.has_memory_for_growth(database.state().stories.size() * purge_memory_per_story)
+  max_purged = if has_room { max_stories } else { max_purged_when_full }
+  database.change(rules.no_caller(), (state, tx) => {
+    // An editor has to be able to take a story down, or make room, however full the server is.
+    if command is :withdraw(_) | :lift_breaking | :purge(_) { tx.allow_when_full() }
+    commands.run(edit state, command, editor, desk_time(), max_purged)
+  })
 }
 
 // A large page takes a while to work out, and breaking news mustn't wait behind previews.

@@ -7,8 +7,8 @@ import net
 import settings
 import tasks
 import server/listener
+import ./built_desk { ask, large_story, long_name, start_server, topics, with_editor }
 
-const token: Literal = "a-token-for-this-test"
 const story_count = 20_000
 const connection_count = 50
 const section_count = 30
@@ -16,23 +16,6 @@ const slot_count = 20
 
 // Replies take a fraction of this, so only a change in complexity reaches it.
 const slow_reply = 5s
-
-// These differ only at the end, which makes them slow to compare.
-fn long_name(number: Int) -> Text { number.zero_pad(40) }
-
-fn topics(first: Int) -> Text {
-  List.filled_by(8, index => long_name(first + index)).join(",")
-}
-
-// Sends a line, and returns the reply, which has to begin with `start`.
-fn ask(edit connection: listener.Connection, line: Str, start: Str = "OK ") -> Text {
-  connection.send("{line}\n")
-  var reply = ""
-  while not reply.ends_with("\n\n") { reply.add("{connection.read_line(4_096).utf8_lossy()}\n") }
-
-  if not reply.starts_with(start) { panic("{line} gave {reply.first_bytes(200)}") }
-  reply
-}
 
 fn ask_timed(edit connection: listener.Connection, line: Str) -> Text {
   started = Clock.monotonic()
@@ -43,18 +26,10 @@ fn ask_timed(edit connection: listener.Connection, line: Str) -> Text {
   reply
 }
 
-fn with_editor(port: net.Port, work: fn(edit listener.Connection) fails listener.EndReason) {
-  socket = net.connect("127.0.0.1", port)
-  var connection = listener.wrap_outgoing(socket.id(), 60s)
-  _ = ask(edit connection, "LOGIN {token}")
-  work(edit connection)
-}
-
 fn file_stories(port: net.Port) {
-  details = "topics={topics(0)} picture=yes release=-1d : {"📰".repeat(200)}"
   _ = tasks.map_index(connection_count, first => with_editor(port, connection => {
     for number in first..story_count by connection_count {
-      _ = ask(edit connection, "FILE {long_name(number)} {details}")
+      _ = ask(edit connection, "FILE {large_story(number)}")
     }
   }))
 }
@@ -75,20 +50,6 @@ fn publish_largest_page(edit connection: listener.Connection) {
 
   _ = ask_timed(edit connection, "PREVIEW +1d")
   _ = ask_timed(edit connection, "PUBLISH")
-}
-
-fn start_server(port: net.Port) -> exec.Child {
-  program = Env.get("PROGRAM") else panic("PROGRAM isn't set")
-  command = exec.any_program(program, ["--listen", "127.0.0.1:{port}"])
-  editors = exec.EnvVar { name: "EDITORS", value: "ann:{token}" }
-  :started(server) = exec.start(command, exec.Start {
-    output: :pipe,
-    error: :inherit,
-    settings: [editors],
-  }) else panic("the server didn't start")
-
-  if Exec.stream(server, :output)?.next() is none { panic("the server didn't start") }
-  server
 }
 
 fn rows(reply: Str) -> Text { reply.cut('\n').1 else panic("a reply has a status line") }

@@ -1,0 +1,76 @@
+import ./fake_desk { noon }
+import ./layouts { Layout, Pin, Settings }
+import ./state { Breaking, State }
+
+// There are more stories than slots, so most have to be left off the shortlist.
+type StoryId = Int where 0 <= it < 16
+type Hour = Int where -3 <= it <= 1
+type Topic = news | sport | arts
+type FewTopics = List<Topic> where it.size <= 2
+type FewKinds = List<SlotKind> where 1 <= it.size <= 3
+
+data Tale { topics: FewTopics, is_major: Bool, release: Hour, has_picture: Bool }
+data Part { topics: FewTopics, is_fresh: Bool, kinds: FewKinds }
+
+fn slug_of(story: Int) -> Name { Name("s{story}") }
+
+fn names_of(topics: FewTopics) -> List<Name> { topics.map(topic => Name(topic.name)) }
+
+fn state_with(tales: [Tale]) -> State {
+  var state = State {}
+  for number, tale in tales {
+    state.stories.insert(slug_of(number), Story {
+      slug: slug_of(number),
+      headline: "Story",
+      release: noon + tale.release * 1h,
+      topics: names_of(tale.topics),
+      priority: if tale.is_major { 9 } else { 1 },
+      has_picture: tale.has_picture,
+    })
+  }
+
+  state
+}
+
+fn layout_with(parts: [Part], pins: [StoryId?]) -> Layout {
+  var layout = Layout.new()
+  for number, part in parts {
+    layout.set_section(Name("p{number}"), Settings {
+      kinds: part.kinds,
+      topics: names_of(part.topics),
+      freshness: if part.is_fresh { :up_to(2h) } else { :any_age },
+    })
+  }
+
+  for index, slot in layout.slots() {
+    if index % 2 == 1 and pins[index / 2] is some(story) {
+      layout.pin(slot.address(), Pin { slug: slug_of(story), editor: "ann" })
+    }
+  }
+
+  layout
+}
+
+test "a lean page is the same as a full one, whichever story is breaking" (
+  tales: [Tale; 16],
+  parts: [Part; 3],
+  pins: [StoryId?; 4],
+) {
+  var state = state_with(tales)
+  layout = layout_with(parts, pins)
+  expect state.lean_page(layout, noon) == state.page(layout, noon)
+  for story in 0..tales.size {
+    state.breaking = Breaking { slug: slug_of(story), editor: "ann", since: noon }
+    expect state.lean_page(layout, noon) == state.page(layout, noon)
+  }
+}
+
+test "a shortlist has a story for each slot, and one to spare" {
+  section = Section { name: "lead", kinds: [:text, :text] }
+  var shortlist = Shortlist([section], noon)
+  for age in [5, 1, 4, 2, 6, 3] {
+    shortlist.offer(Story { slug: slug_of(age), headline: "Story", release: noon - age * 1h })
+  }
+
+  expect shortlist.slugs().keys() == ["s1", "s2", "s3"]
+}
