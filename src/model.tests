@@ -1,242 +1,262 @@
-// Compares the desk with a slow, plain model of it, which calls none of the desk's code. Stories
-// and slots are numbered, times are whole hours, and there are few of each, so that they often
-// collide.
-import ./fake_desk { Desk, noon }
+// A slow, plain model of the desk, which calls none of the desk's code. Stories and sections are
+// numbered, times are whole hours, and there are few of each, so that they often collide.
+// agreement.tests compares the desk with it.
+import ./replies { Code }
 
-const story_count = 7
+pub const story_count = 7
 
-type StoryId = Int where 0 <= it < story_count
-type SlotId = Int where 0 <= it < 6
-type Hour = Int where -3 <= it <= 2
-type Delay = Int where 0 <= it <= 3
-type Topic = news | sport
+pub type StoryId = Int where 0 <= it < story_count
+pub type PartId = Int where 0 <= it < 4
+pub type Hour = Int where -3 <= it <= 2
+pub type Delay = Int where 0 <= it <= 3
+pub type Age = Int where 1 <= it <= 3
+pub type Position = Int where 1 <= it <= 4
+pub type Pictures = List<Bool> where 1 <= it.size <= 3  // whether each slot needs one
+pub type Topic = news | sport
+pub type Editor = ann | bo
 
-data Tale { topic: Topic, is_major: Bool, release: Hour, has_picture: Bool }
-data Part { topic: Topic?, is_fresh: Bool, pictures: [Bool; 2] }  // A fresh one takes up to 2h.
-data Choice { story: StoryId, until: Int? }
+pub data Tale { topic: Topic, is_major: Bool, release: Hour, has_picture: Bool }
+pub data Part { id: PartId, topic: Topic?, is_fresh: Bool, pictures: Pictures }  // Fresh is 2h.
+pub data Place { part: PartId, index: Int where 0 <= it < 3 }
+pub data Choice { place: Place, story: StoryId, until: Int?, editor: Editor }
+pub data Plan { parts: List<Part> = [], pins: List<Choice> = [] }
+pub data Proposal { base: Int, plan: Plan }
+pub data Flash { story: StoryId, editor: Editor, since: Int }
 
-type Step =
-  | pin(slot: SlotId, story: StoryId, lasts: Delay?, publishes: Bool)
-  | unpin(slot: SlotId)
-  | publish
+// A slot, with all that the plan says about it.
+pub data Spot { place: Place, part: Part, needs_picture: Bool, pin: Choice? }
+
+pub type Step =
+  | file(story: StoryId, tale: Tale)
   | amend(story: StoryId, tale: Tale)
   | withdraw(story: StoryId)
+  | purge(age: Age)
+  | open
+  | change(PlanChange)
+  | publish(over: Int?)
+  | discard
   | breaking(story: StoryId)
   | lift
-  | wait
 
-data Model {
-  tales: [Tale; story_count],
-  parts: [Part; 3],
+pub type PlanChange =
+  | section(part: Part, position: Position?)
+  | drop(part: PartId)
+  | pin(place: Place, story: StoryId, lasts: Delay?)
+  | unpin(place: Place)
+
+pub data Model {
+  tales: Map<StoryId, Tale> = Map(),
   withdrawn: List<StoryId> = [],
-  live: List<Choice?> = List.filled(6, none),
-  draft: List<Choice?> = List.filled(6, none),
-  breaking: StoryId? = none,
+  edition: Int = 0,
+  live: Plan = Plan {},
+  drafts: Map<Editor, Proposal> = Map(),
+  breaking: Flash? = none,
   now: Int = 0,
 }
 
-fn Model.needs_picture(self, slot: SlotId) -> Bool { @parts[slot / 2].pictures[slot % 2] }
+// ## Pages
 
-fn Model.is_out(self, story: StoryId, hour: Int) -> Bool {
+pub fn Plan.spots(self) -> List<Spot> {
+  var spots = List<Spot>()
+  for part in @parts {
+    for index, needs_picture in part.pictures {
+      place = Place { part: part.id, index }
+      pin = @pins.first_where(choice => choice.place == place)
+      spots.push(Spot { place, part, needs_picture, pin })
+    }
+  }
+
+  spots
+}
+
+pub fn Choice.has_ended(self, hour: Int) -> Bool { @until is some(until) and hour >= until }
+
+pub fn Model.is_out(self, story: StoryId, hour: Int) -> Bool {
   @tales[story].release <= hour and not @withdrawn.has(story)
 }
 
-fn Model.may_show(self, story: StoryId, slot: SlotId, hour: Int) -> Bool {
-  @is_out(story, hour) and (@tales[story].has_picture or not @needs_picture(slot))
+pub fn Model.may_show(self, story: StoryId, spot: Spot, hour: Int) -> Bool {
+  @is_out(story, hour) and (@tales[story].has_picture or not spot.needs_picture)
 }
 
-fn Model.may_fill(self, story: StoryId, slot: SlotId, hour: Int) -> Bool {
-  part = @parts[slot / 2]
-  @may_show(story, slot, hour)
-    and (part.topic is none or part.topic == @tales[story].topic)
-    and (not part.is_fresh or hour <= @tales[story].release + 2)
+pub fn Model.may_fill(self, story: StoryId, spot: Spot, hour: Int) -> Bool {
+  @may_show(story, spot, hour)
+    and (spot.part.topic is none or spot.part.topic == @tales[story].topic)
+    and (not spot.part.is_fresh or hour <= @tales[story].release + 2)
 }
 
-fn Model.fill(self, edit slots: List<StoryId?>, barred: [StoryId?], hour: Int) {
-  order = List.filled_by(6, slot => slot).sorted_by(slot => (slot / 2, not @needs_picture(slot)))
-  for slot in order {
-    if slots[slot] is not none { continue }
-    slots[slot] = List
-      .filled_by(story_count, story => StoryId(story))
-      .filter(
-        story => @may_fill(story, slot, hour) and not slots.has(story) and not barred.has(story)
-      )
-      .max_by(story => (@tales[story].is_major, @tales[story].release, -story))
+// Returns the stories, best first.
+pub fn Model.ranking(self) -> List<StoryId> {
+  @tales.keys().sorted_by(story => (not @tales[story].is_major, -@tales[story].release, story))
+}
+
+// A page has the story in each spot, or none.
+pub data Sheet { rows: List<StoryId?>, banner: StoryId? = none, pushed_off: StoryId? = none }
+
+pub fn Sheet.shows(self, story: StoryId) -> Bool { @rows.has(story) or @banner == story }
+
+pub fn Model.pinned_in(self, spot: Spot, hour: Int) -> StoryId? {
+  pin = try spot.pin
+  if not pin.has_ended(hour) and @may_show(pin.story, spot, hour) { pin.story } else { none }
+}
+
+fn Model.fill(self, edit rows: List<StoryId?>, plan: Plan, barred: [StoryId?], hour: Int) {
+  spots = plan.spots()
+  for part in plan.parts {
+    for needs_picture in [true, false] {
+      for slot, spot in spots {
+        if spot.part == part and spot.needs_picture == needs_picture and rows[slot] is none {
+          rows[slot] = @ranking().first_where(story => {
+            @may_fill(story, spot, hour) and not rows.has(story) and not barred.has(story)
+          })
+        }
+      }
+    }
   }
 }
 
-// Returns the story in each row of the page.
-fn Model.page(self, pins: [Choice?], hour: Int) -> List<StoryId?> {
-  var slots = List<StoryId?>()
-  for slot, pin in pins {
-    applies = pin is some(choice)
-      and hour < (choice.until else hour + 1)
-      and @may_show(choice.story, slot, hour)
-    slots.push(if applies { pin?.story } else { none })
-  }
-
-  pinned = copy slots
-  @fill(edit slots, [], hour)
-  top = @breaking else return slots
-
-  normal = copy slots
-  if normal.find(top) is some(slot) { slots[slot] = none }
-  if not @may_show(top, 0, hour) {
-    @fill(edit slots, normal + [top], hour)
-    slots.insert(0, top)
-    return slots
-  }
-
-  @push_down(edit slots, top, 0, pinned, hour)
-  @fill(edit slots, normal + [top], hour)
-  slots
+pub fn Model.normal_rows(self, plan: Plan, hour: Int) -> List<StoryId?> {
+  var rows = plan.spots().map(spot => @pinned_in(spot, hour))
+  @fill(edit rows, plan, [], hour)
+  rows
 }
 
+pub fn Model.page(self, plan: Plan, hour: Int) -> Sheet {
+  normal = @normal_rows(plan, hour)
+  var sheet = Sheet { rows: normal }
+  top = @breaking?.story else return sheet
+
+  if normal.find(top) is some(slot) { sheet.rows[slot] = none }
+  spots = plan.spots()
+  if spots.first() is some(first) and @may_show(top, first, hour) {
+    sheet.pushed_off = @push_down(edit sheet.rows, top, 0, spots, hour)
+  } else {
+    sheet.banner = top
+  }
+
+  @fill(edit sheet.rows, plan, normal + [top], hour)
+  sheet
+}
+
+// Returns the story that's left without a slot.
 fn Model.push_down(
   self,
-  edit slots: List<StoryId?>,
+  edit rows: List<StoryId?>,
   story: StoryId,
-  slot: SlotId,
-  pinned: [StoryId?],
+  slot: Int,
+  spots: [Spot],
   hour: Int,
-) {
-  displaced = replace(edit slots[slot], story) else return
-  for lower in slot + 1..6 {
-    is_exempt = pinned[slot] == displaced and lower / 2 == slot / 2
-    if @may_fill(displaced, lower, hour) or (is_exempt and @may_show(displaced, lower, hour)) {
-      return @push_down(edit slots, displaced, lower, pinned, hour)
+) -> StoryId? {
+  displaced = try replace(edit rows[slot], story)
+  for lower in slot + 1..spots.size {
+    spot = spots[lower]
+    is_exempt = @pinned_in(spots[slot], hour) == displaced and spot.part == spots[slot].part
+    if @may_fill(displaced, spot, hour) or (is_exempt and @may_show(displaced, spot, hour)) {
+      return @push_down(edit rows, displaced, lower, spots, hour)
     }
   }
+
+  displaced
 }
 
-// Returns false if the step is refused.
-fn Model.take_step(edit self, step: Step) -> Bool {
+// ## Steps
+
+// Fails with the code that the desk should refuse the step with, and then changes nothing.
+pub fn Model.take_step(edit self, editor: Editor, step: Step) {
   match step {
-    :pin(slot, story, lasts, _) => {
-      until = lasts.map(hours => @now + hours)
-      if @withdrawn.has(story) or (@needs_picture(slot) and not @tales[story].has_picture) {
-        return false
-      }
-
-      if until is some(hour) and hour <= max(@now, @tales[story].release) { return false }
-      for edit pin in @draft {
-        if pin?.story == story { pin = none }
-      }
-
-      @draft[slot] = Choice { story, until }
-    }
-    :unpin(slot) => return @draft[slot].take() is not none
-    :publish => @publish()
-    :amend(story, tale) => {
-      if @withdrawn.has(story) { return false }
+    :file(story, tale) => {
+      if @tales.has(story) { fail Code.exists }
       @tales[story] = tale
     }
-    :withdraw(story) => @withdrawn.push(story)
+    :amend(story, tale) => {
+      @check_usable(story)
+      @tales[story] = tale
+    }
+    :withdraw(story) => {
+      if not @tales.has(story) { fail Code.missing }
+      @withdrawn.push(story)
+    }
+    :purge(age) => @purge(age)
+    :open => if not @drafts.has(editor) {
+      pins = @live.pins.filter(pin => not pin.has_ended(@now) and not @withdrawn.has(pin.story))
+      @drafts[editor] = Proposal { base: @edition, plan: Plan { ..@live, pins } }
+    }
+    :change(change) => {
+      draft = @drafts.get(editor) else fail Code.no_draft
+      @drafts[editor].plan = @changed(draft.plan, editor, change)
+    }
+    :publish(over) => {
+      if over is some(edition) and edition < 0 { fail Code.usage }
+      draft = @drafts.get(editor) else fail Code.no_draft
+      if (over else draft.base) != @edition { fail Code.stale }
+      @live = draft.plan
+      @edition += 1
+      _ = @drafts.swap_remove(editor)
+    }
+    :discard => if @drafts.swap_remove(editor) is none { fail Code.no_draft }
     :breaking(story) => {
-      if not @is_out(story, @now) { return false }
-      @breaking = story
+      @check_usable(story)
+      if not @is_out(story, @now) { fail Code.embargoed }
+      if @breaking?.story != story { @breaking = Flash { story, editor, since: @now } }
     }
-    :lift => return @breaking.take() is not none
-    :wait => @now += 1
+    :lift => if @breaking.take() is none { fail Code.missing }
   }
 
-  if @breaking is some(story) and not @is_out(story, @now) { @breaking = none }
-  true
+  if @breaking is some(flash) and not @is_out(flash.story, @now) { @breaking = none }
 }
 
-// Publishes the draft, and opens another.
-fn Model.publish(edit self) {
-  @live = @draft
-  for slot, pin in @live {
-    if pin is some(choice)
-        and (@withdrawn.has(choice.story) or (choice.until else @now + 1) <= @now) {
-      @draft[slot] = none
+fn Model.check_usable(self, story: StoryId) {
+  if not @tales.has(story) { fail Code.missing }
+  if @withdrawn.has(story) { fail Code.withdrawn }
+}
+
+fn Model.purge(edit self, age: Age) {
+  pins = @live.pins + @drafts.values().flat_map(draft => copy draft.plan.pins)
+  sheet = @page(@live, @now)
+  for story in @tales.keys() {
+    is_needed =
+      pins.any(pin => pin.story == story) or sheet.shows(story) or sheet.pushed_off == story
+    if not is_needed and (@withdrawn.has(story) or @tales[story].release + age < @now) {
+      _ = @tales.swap_remove(story)
+      @withdrawn.retain(other => other != story)
     }
   }
 }
 
-// ## The same steps, as commands
+fn Model.changed(self, take earlier: Plan, editor: Editor, change: PlanChange) -> Plan {
+  var plan = earlier
+  match change {
+    :section(part, position) => {
+      if plan.pins.any(pin => pin.place.part == part.id and pin.place.index >= part.pictures.size) {
+        fail Code.pinned
+      }
 
-fn address(slot: SlotId) -> Text { "p{slot / 2}.{slot % 2 + 1}" }
-
-fn details(tale: Tale) -> Text {
-  picture = if tale.has_picture { "yes" } else { "no" }
-  priority = if tale.is_major { 9 } else { 1 }
-  "topics={tale.topic.name} priority={priority} picture={picture} release={noon + tale.release * 1h}"
-}
-
-fn desk_like(model: Model) -> Desk {
-  var desk = Desk {}
-  for story, tale in model.tales { desk.run(["FILE s{story} {details(tale)} : Story"]) }
-
-  desk.run(["DRAFT"])
-  for number, part in model.parts {
-    slots = part.pictures.map(picture => if picture { "picture" } else { "text" }).join(",")
-    fresh = if part.is_fresh { "2h" } else { "any" }
-    desk.run(["SECTION p{number} slots={slots} topics={part.topic?.name else ""} fresh={fresh}"])
-  }
-
-  desk.run(["PUBLISH", "DRAFT"])
-  desk
-}
-
-fn take_step(edit desk: Desk, step: Step) -> Bool {
-  line: Text = match step {
-    :pin(slot, story, none, _) => "PIN {address(slot)} s{story}"
-    :pin(slot, story, some(hours), _) => "PIN {address(slot)} s{story} until=+{hours}h"
-    :unpin(slot) => "UNPIN {address(slot)}"
-    :amend(story, tale) => "AMEND s{story} {details(tale)}"
-    :withdraw(story) => "WITHDRAW s{story}"
-    :breaking(story) => "BREAKING s{story}"
-    :lift => "LIFT"
-    :publish => {
-      desk.run(["PUBLISH", "DRAFT"])
-      return true
+      usual = plan.parts.find_where(other => other.id == part.id) else plan.parts.size
+      plan.parts.retain(other => other.id != part.id)
+      index = position.map(number => number - 1) else usual
+      if index > plan.parts.size { fail Code.usage }
+      plan.parts.insert(index, part)
     }
-    :wait => {
-      desk.now += 1h
-      return true
+    :drop(id) => {
+      if not plan.parts.any(part => part.id == id) { fail Code.missing }
+      if plan.pins.any(pin => pin.place.part == id) { fail Code.pinned }
+      plan.parts.retain(part => part.id != id)
+    }
+    :pin(place, story, lasts) => {
+      @check_usable(story)
+      spot = plan.spots().first_where(each => each.place == place) else fail Code.missing
+      if spot.needs_picture and not @tales[story].has_picture { fail Code.no_picture }
+      choice = Choice { place, story, until: lasts.map(hours => @now + hours), editor }
+      if choice.has_ended(@now) { fail Code.past }
+      if choice.has_ended(@tales[story].release) { fail Code.embargoed }
+      plan.pins.retain(pin => pin.place != place and pin.story != story)
+      plan.pins.push(choice)
+    }
+    :unpin(place) => {
+      if not plan.pins.any(pin => pin.place == place) { fail Code.missing }
+      plan.pins.retain(pin => pin.place != place)
     }
   }
 
-  desk.send(line).starts_with("OK ")
-}
-
-fn slugs(rows: [StoryId?]) -> Text {
-  rows.map(row => if row is some(story) { "s{story}" } else { "-" }).join(" ")
-}
-
-test "the desk agrees with the model, and can explain every slot and story" (
-  tales: [Tale; story_count],
-  parts: [Part; 3],
-  steps: List<Step>,
-  ahead: Delay,
-) {
-  var model = Model { tales, parts }
-  var desk = desk_like(model)
-  for step in steps {
-    expect take_step(edit desk, step) == model.take_step(step)
-    if step is :pin(_, _, _, true) {
-      expect take_step(edit desk, :publish) == model.take_step(:publish)
-    }
-
-    expect desk.slugs("PAGE +{ahead}h") == slugs(model.page(model.live, model.now + ahead))
-    expect desk.slugs("PREVIEW +{ahead}h") == slugs(model.page(model.draft, model.now + ahead))
-  }
-
-  rows = model.page(model.live, model.now + ahead)
-  for slot, row in rows.last_items(6) {
-    summary = if row is some(story) {
-      "s{story} is in {address(slot)}"
-    } else {
-      "{address(slot)} is empty"
-    }
-
-    expect desk.send("WHY {address(slot)} +{ahead}h").starts_with("OK {summary}\n  ")
-  }
-
-  for story in 0..story_count {
-    verb = if rows.has(StoryId(story)) { "is in" } else { "isn't on" }
-    expect desk.send("WHY s{story} +{ahead}h").starts_with("OK s{story} {verb} ")
-  }
+  plan
 }

@@ -1,0 +1,192 @@
+// Takes the same steps on the desk and on the model in model.tests, and compares them.
+import ./fake_desk { Desk, noon }
+import ./model {
+  Delay, Editor, Model, Part, Place, Plan, PlanChange, Sheet, Step, story_count, StoryId, Tale,
+  Topic,
+}
+
+// Random steps would seldom get a pin as far as the live page, so some actions take several.
+type Action =
+  | step(Step)
+  | edit_draft(PlanChange)
+  | pin(slot: u8, story: StoryId, lasts: Delay?)
+  | pin_and_publish(slot: u8, story: StoryId, lasts: Delay?)
+  | publish
+  | break_news(StoryId)
+  | wait
+
+data Opening { topic: Topic?, is_fresh: Bool, pictures: [Bool; 2] }
+
+data Pair { desk: Desk = Desk {}, model: Model = Model {} }
+
+// ## Steps, as commands
+
+fn address(place: Place) -> Text { "p{place.part}.{place.index + 1}" }
+
+fn time_of(hour: Int) -> Text { "{noon + hour * 1h}".replace(".000Z", "Z") }
+
+fn details(tale: Tale) -> Text {
+  picture = if tale.has_picture { "yes" } else { "no" }
+  priority = if tale.is_major { 9 } else { 1 }
+  "priority={priority} picture={picture} topics={tale.topic.name}"
+}
+
+fn settings(part: Part) -> Text {
+  slots = part.pictures.map(picture => if picture { "picture" } else { "text" }).join(",")
+  "slots={slots} topics={part.topic?.name else ""} fresh={if part.is_fresh { "2h" } else { "any" }}"
+}
+
+fn command_for(step: Step) -> Text {
+  match step {
+    :file(story, tale) => "FILE s{story} {details(tale)} release={time_of(tale.release)} : Story"
+    :amend(story, tale) => "AMEND s{story} {details(tale)} release={time_of(tale.release)}"
+    :withdraw(story) => "WITHDRAW s{story}"
+    :purge(age) => "PURGE {age}h"
+    :open => "DRAFT"
+    :change(:section(part, none)) => "SECTION p{part.id} {settings(part)}"
+    :change(:section(part, some(position))) =>
+      "SECTION p{part.id} {settings(part)} position={position}"
+    :change(:drop(part)) => "DROP p{part}"
+    :change(:pin(place, story, none)) => "PIN {address(place)} s{story}"
+    :change(:pin(place, story, some(hours))) => "PIN {address(place)} s{story} until=+{hours}h"
+    :change(:unpin(place)) => "UNPIN {address(place)}"
+    :publish(none) => "PUBLISH"
+    :publish(some(edition)) => "PUBLISH over={edition}"
+    :discard => "DISCARD"
+    :breaking(story) => "BREAKING s{story}"
+    :lift => "LIFT"
+  }
+}
+
+// Returns the reply's lines, each with single spaces between its words.
+fn Pair.send(edit self, editor: Editor, line: Str) -> List<Text> {
+  @desk.editor = editor.name
+  @desk.send(line).lines().map(row => row.words().list().join(" "))
+}
+
+fn Pair.take_step(edit self, editor: Editor, step: Step) {
+  reply = @send(editor, command_for(step))
+  @model.take_step(editor, step) catch code {
+    expect reply[0].starts_with("ERR {code.name} ")
+    return
+  }
+
+  expect reply[0].starts_with("OK ")
+  if step is :breaking(_) | :lift { expect reply[1..] == @send(editor, "PAGE")[1..] }
+}
+
+fn Pair.act(edit self, editor: Editor, action: Action) {
+  match action {
+    :step(step) => @take_step(editor, step)
+    :edit_draft(change) => @take_step(editor, :change(change))
+    :pin(slot, story, lasts) | :pin_and_publish(slot, story, lasts) => {
+      @take_step(editor, :open)
+      spots = @model.drafts[editor].plan.spots()
+      if spots.is_empty() { return }
+      @take_step(editor, :change(:pin(spots[slot % spots.size].place, story, lasts)))
+      if action is :pin_and_publish(_, _, _) { @act(editor, :publish) }
+    }
+    :publish => {
+      for step in [Step.publish(none), :publish(@model.edition), :open] { @take_step(editor, step) }
+    }
+    :break_news(story) => @take_step(editor, :breaking(story))
+    :wait => {
+      @desk.now += 1h
+      @model.now += 1
+    }
+  }
+}
+
+// Every story is filed, three sections are live, and both editors have a draft.
+fn pair_with(tales: [Tale], openings: [Opening]) -> Pair {
+  var pair = Pair {}
+  for story, tale in tales { pair.take_step(:ann, :file(story, tale)) }
+
+  pair.take_step(:ann, :open)
+  for id, opening in openings {
+    Opening { topic, is_fresh, pictures } = opening
+    part = Part { id, topic, is_fresh, pictures: [pictures[0], pictures[1]] }
+    pair.take_step(:ann, :change(:section(part, none)))
+  }
+
+  pair.act(:ann, :publish)
+  pair.take_step(:bo, :open)
+  pair
+}
+
+// ## What the desk should say
+
+fn story_lines(model: Model) -> List<Text> {
+  model.tales.keys().sorted().map(story => {
+    tale = model.tales[story]
+    status = if model.is_out(story, model.now) {
+      "released"
+    } else if model.withdrawn.has(story) {
+      "withdrawn"
+    } else {
+      "embargoed"
+    }
+
+    "s{story} {status} {time_of(tale.release)} {details(tale)} Story"
+  })
+}
+
+fn layout_lines(plan: Plan) -> List<Text> {
+  plan.parts.map(part => "p{part.id} {settings(part)}") + plan.spots().filter_map(spot => {
+    pin = try spot.pin
+    until = pin.until.map(hour => " until {time_of(hour)}") else ""
+    "{address(spot.place)} has s{pin.story} pinned by {pin.editor.name}{until}"
+  })
+}
+
+fn slugs(sheet: Sheet) -> Text {
+  rows = if sheet.banner is none { sheet.rows } else { [sheet.banner] + sheet.rows }
+  rows.map(row => if row is some(story) { "s{story}" } else { "-" }).join(" ")
+}
+
+fn Pair.compare(edit self, ahead: Delay) {
+  model = copy @model
+  hour = model.now + ahead
+  expect @send(:ann, "STORIES")[1..] == story_lines(model)
+  expect @send(:ann, "LAYOUT")[1..] == layout_lines(model.live)
+  expect @desk.slugs("PAGE +{ahead}h") == slugs(model.page(model.live, hour))
+  for editor in Editor.all {
+    layout = @send(editor, "LAYOUT in=draft")
+    if model.drafts.get(editor) is some(draft) {
+      expect layout[1..] == layout_lines(draft.plan)
+      expect @desk.slugs("PREVIEW +{ahead}h") == slugs(model.page(draft.plan, hour))
+    } else {
+      expect layout[0].starts_with("ERR no_draft ")
+    }
+  }
+}
+
+test "the desk agrees with the model, and can explain every slot and story" (
+  tales: [Tale; story_count],
+  openings: [Opening; 3],
+  actions: List<(Editor, Action)>,
+  ahead: Delay,
+) {
+  var pair = pair_with(tales, openings)
+  for (editor, action) in actions {
+    pair.act(editor, action)
+    pair.compare(ahead)
+  }
+
+  model = copy pair.model
+  sheet = model.page(model.live, model.now + ahead)
+  for slot, spot in model.live.spots() {
+    summary = if sheet.rows[slot] is some(story) {
+      "s{story} is in {address(spot.place)}"
+    } else {
+      "{address(spot.place)} is empty"
+    }
+
+    expect pair.desk.send("WHY {address(spot.place)} +{ahead}h").starts_with("OK {summary}\n  ")
+  }
+
+  for story in model.tales.keys() {
+    verb = if sheet.shows(story) { "is in" } else { "isn't on" }
+    expect pair.desk.send("WHY s{story} +{ahead}h").starts_with("OK s{story} {verb} ")
+  }
+}
