@@ -25,7 +25,7 @@
 - A pin is refused if its story is withdrawn or lacks a picture that the slot needs, or if it would expire before it could be seen. A story that isn't released yet may be pinned.
 - A section can't be shrunk or dropped if that would lose a pin. A new draft leaves out the pins that have expired or whose stories were withdrawn.
 - There's one breaking story at a time, and a second replaces the first. It has to be released, but needn't meet the top section's topics or freshness. Withdrawing it, or putting its release back into the future, lifts breaking news.
-- In a cascade, pinned stories move like any others, and stay exempt from their own section's topics and freshness. A gap that the breaking story leaves, and the cascade doesn't close, goes to a story that wasn't on the page.
+- In a cascade, pinned stories move like any others, and stay exempt from their own section's topics and freshness. A gap that the breaking story leaves, and the cascade doesn't close, goes to a story that wasn't on the page. So it can stay empty while a story that suits it is pushed off from further down, and `WHY` says so.
 - A purged story's slug can be used again.
 - `WITHDRAW`, `LIFT` and `PURGE` work when memory or the disk is full. While memory is short, a `PURGE` stops at 1,000 stories, and says if there are more.
 - A slug, a section's name or a topic is 1 to 40 of a-z, 0-9 and -. A story or a section has up to 8 topics, a headline up to 200 characters and no control characters, and a line up to 4,096 bytes.

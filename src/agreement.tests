@@ -1,9 +1,10 @@
 // Takes the same steps on the desk and on the model in model.tests, and compares them.
-import ./fake_desk { Desk, noon }
+import ./fake_desk { Desk }
 import ./model {
-  Delay, Editor, Model, Part, Place, Plan, PlanChange, Sheet, Step, story_count, StoryId, Tale,
+  address, Delay, Editor, Model, Part, Plan, PlanChange, Step, story_count, StoryId, Tale, time_of,
   Topic,
 }
+import ./model_reasons { Account }
 
 // Random steps would seldom get a pin as far as the live page, so some actions take several.
 type Action =
@@ -20,10 +21,6 @@ data Opening { topic: Topic?, is_fresh: Bool, pictures: [Bool; 2] }
 data Pair { desk: Desk = Desk {}, model: Model = Model {} }
 
 // ## Steps, as commands
-
-fn address(place: Place) -> Text { "p{place.part}.{place.index + 1}" }
-
-fn time_of(hour: Int) -> Text { "{noon + hour * 1h}".replace(".000Z", "Z") }
 
 fn details(tale: Tale) -> Text {
   picture = if tale.has_picture { "yes" } else { "no" }
@@ -134,14 +131,8 @@ fn story_lines(model: Model) -> List<Text> {
 fn layout_lines(plan: Plan) -> List<Text> {
   plan.parts.map(part => "p{part.id} {settings(part)}") + plan.spots().filter_map(spot => {
     pin = try spot.pin
-    until = pin.until.map(hour => " until {time_of(hour)}") else ""
-    "{address(spot.place)} has s{pin.story} pinned by {pin.editor.name}{until}"
+    "{address(spot.place)} has s{pin.story} {pin.describe()}"
   })
-}
-
-fn slugs(sheet: Sheet) -> Text {
-  rows = if sheet.banner is none { sheet.rows } else { [sheet.banner] + sheet.rows }
-  rows.map(row => if row is some(story) { "s{story}" } else { "-" }).join(" ")
 }
 
 fn Pair.compare(edit self, ahead: Delay) {
@@ -149,19 +140,32 @@ fn Pair.compare(edit self, ahead: Delay) {
   hour = model.now + ahead
   expect @send(:ann, "STORIES")[1..] == story_lines(model)
   expect @send(:ann, "LAYOUT")[1..] == layout_lines(model.live)
-  expect @desk.slugs("PAGE +{ahead}h") == slugs(model.page(model.live, hour))
+  expect @send(:ann, "PAGE +{ahead}h")[1..] == Account(model, model.live, hour).page_lines()
   for editor in Editor.all {
     layout = @send(editor, "LAYOUT in=draft")
     if model.drafts.get(editor) is some(draft) {
       expect layout[1..] == layout_lines(draft.plan)
-      expect @desk.slugs("PREVIEW +{ahead}h") == slugs(model.page(draft.plan, hour))
+      expect @send(editor, "PREVIEW +{ahead}h")[1..]
+        == Account(model, draft.plan, hour).page_lines()
     } else {
       expect layout[0].starts_with("ERR no_draft ")
     }
   }
 }
 
-test "the desk agrees with the model, and can explain every slot and story" (
+fn Pair.compare_reasons(edit self, editor: Editor, plan: Plan, source: Str, ahead: Delay) {
+  account = Account(@model, plan, @model.now + ahead)
+  for slot, spot in plan.spots() {
+    expect @send(editor, "WHY {address(spot.place)} +{ahead}h in={source}")
+      == account.why_slot(slot)
+  }
+
+  for story in @model.tales.keys() {
+    expect @send(editor, "WHY s{story} +{ahead}h in={source}") == account.why_story(story)
+  }
+}
+
+test "the desk agrees with the model, and gives the true reason for every slot and story" (
   tales: [Tale; story_count],
   openings: [Opening; 3],
   actions: List<(Editor, Action)>,
@@ -173,20 +177,8 @@ test "the desk agrees with the model, and can explain every slot and story" (
     pair.compare(ahead)
   }
 
-  model = copy pair.model
-  sheet = model.page(model.live, model.now + ahead)
-  for slot, spot in model.live.spots() {
-    summary = if sheet.rows[slot] is some(story) {
-      "s{story} is in {address(spot.place)}"
-    } else {
-      "{address(spot.place)} is empty"
-    }
-
-    expect pair.desk.send("WHY {address(spot.place)} +{ahead}h").starts_with("OK {summary}\n  ")
-  }
-
-  for story in model.tales.keys() {
-    verb = if sheet.shows(story) { "is in" } else { "isn't on" }
-    expect pair.desk.send("WHY s{story} +{ahead}h").starts_with("OK s{story} {verb} ")
+  pair.compare_reasons(:ann, copy pair.model.live, "live", ahead)
+  for editor, draft in copy pair.model.drafts {
+    pair.compare_reasons(editor, draft.plan, "draft", ahead)
   }
 }

@@ -1,8 +1,11 @@
 // The commands that write. Each one edits a copy of the State, which is discarded if the command is
 // refused.
+part command_terms
+
 import ./display
 import ./layouts { Address, Layout, Pin }
 import ./names { Headline, Name }
+import ./pages { may_be_shown }
 import ./protocol { Command, DraftEdit }
 import ./replies { refusal, Reply, time_text }
 import ./state { Breaking, Draft, Edition, max_stories, State }
@@ -17,17 +20,71 @@ pub fn run(
   max_purged: Size = max_stories,
 ) -> Reply {
   // **Only publishing changes the live layout,** so breaking news can't disturb a pin.
-  claim command is :publish(_) or state.live == old state.live
+  claim command is :publish(_) or identical(state.live, old state.live)
 
   // Publishing makes the editor's draft live, just as it is.
   claim if succeeds and command is :publish(_) {
-    (old state).drafts.get(editor) is some(draft) and state.live.layout == draft.layout
+    (old state).drafts.get(editor) is some(draft) and identical(state.live.layout, draft.layout)
   }
 
   // **Lifting always ends breaking news.**
   claim if command is :lift_breaking {
     state.breaking is none and succeeds == (old state.breaking is not none)
   }
+
+  // **A command does what it was asked to, and is only refused for a good reason.**
+  claim if command is :start_breaking(slug) {
+    succeeds == ((old state).stories.row(slug) is some(story) and may_be_shown(story, :text, now))
+      and (fails or state.breaking?.slug == slug)
+  }
+
+  claim if command is :withdraw(slug) {
+    succeeds == ((old state).stories.row(slug) is not none)
+      and (fails or was_withdrawn(old state, state, slug))
+  }
+
+  claim if command is :file(slug, headline, details) {
+    succeeds == ((old state).stories.row(slug) is none and (old state).stories.size() < 20_000)
+      and (fails or was_filed(state, Story { slug, headline, release: now }, details))
+  }
+
+  claim if command is :amend(slug, headline, details) {
+    succeeds == ((old state).stories.row(slug) is some(story) and not story.is_withdrawn)
+      and (fails or was_amended(old state, state, slug, headline, details))
+  }
+
+  // **A draft loses nothing that its editor didn't remove, and remembers which edition it's of.**
+  claim if command is :open_draft {
+    succeeds and state.drafts.row(editor) is some(draft) and match (old state).drafts.row(editor) {
+      some(earlier) => identical(draft, earlier)
+      none => is_copy_of_live(draft, old state, now)
+    }
+  }
+
+  claim if succeeds and command is :edit_draft(change) {
+    (old state).drafts.row(editor) is some(earlier)
+      and state.drafts.row(editor) is some(later)
+      and later.base == earlier.base
+      and has_pins_after(change, editor, earlier.layout, later.layout)
+  }
+
+  // **It leaves the other editors' drafts, the other stories and any breaking news as they were.**
+  claim every owner: Text {
+    (owner == editor and is_about_draft(command))
+      or identical(state.drafts.row(owner), (old state).drafts.row(owner))
+  }
+
+  claim every slug: Name {
+    is_about_story(command, slug)
+      or state.stories.row(slug) == (old state).stories.row(slug)
+      or (command is :purge(age) and was_purged(old state, state, slug, age, now))
+  }
+
+  claim command is :start_breaking(_) | :lift_breaking
+    or state.breaking == old state.breaking
+    or was_taken_down(old state, state, command, now)
+
+  claim if succeeds and (old state).is_valid() { state.is_valid() }
 
   match command {
     :file(slug, headline, details) => file(edit state, slug, headline, details, now)
@@ -72,6 +129,7 @@ fn amend(
   if headline is some(text) { story.headline = text }
   save_story(
     edit state,
+    slug,
     story,
     "amended {slug}, whose release is at {time_text(story.release)}",
     now,
@@ -80,13 +138,13 @@ fn amend(
 
 fn withdraw(edit state: State, slug: Name, now: Moment) -> Reply {
   story = Story { ..state.story(slug), is_withdrawn: true }
-  save_story(edit state, story, "withdrew {slug}", now)
+  save_story(edit state, slug, story, "withdrew {slug}", now)
 }
 
 // Breaking news ends if its story may no longer be shown, so that it can't come back by surprise.
-fn save_story(edit state: State, story: Story, summary: Str, now: Moment) -> Reply {
-  state.stories.put(story.slug, story)
-  if state.is_breaking(story.slug) and story.status(now) is not :released {
+fn save_story(edit state: State, slug: Name, story: Story, summary: Str, now: Moment) -> Reply {
+  state.stories.put(slug, story)
+  if state.is_breaking(slug) and story.status(now) is not :released {
     state.breaking = none
     return Reply { summary: "{summary}, and lifted breaking news" }
   }
@@ -96,7 +154,12 @@ fn save_story(edit state: State, story: Story, summary: Str, now: Moment) -> Rep
 
 // Forgets withdrawn and old stories, apart from any that a layout or the live page needs.
 fn purge(edit state: State, age: Duration, max_purged: Size, now: Moment) -> Reply {
-  var needed = Set.of(state.all_layouts().flat_map(layout => layout.pinned_slugs()))
+  claim every slug: Name {
+    state.stories.row(slug) == (old state).stories.row(slug)
+      or (was_purged(old state, state, slug, age, now) and not state.is_chosen(slug))
+  }
+
+  var needed = state.pinned_slugs()
   needed.add_all(state.lean_page(state.live.layout, now).used)
   if state.breaking is some(breaking) { needed.add(breaking.slug) }
 
@@ -104,15 +167,15 @@ fn purge(edit state: State, age: Duration, max_purged: Size, now: Moment) -> Rep
   earlier = copy state.stories
   var count = 0
   for row in earlier.all() {
-    story = row.value()
-    if (story.is_withdrawn or now - story.release > age) and not needed.has(story.slug) {
+    (slug, story) = (row.key(), row.value())
+    if (story.is_withdrawn or now - story.release > age) and not needed.has(slug) {
       if count == max_purged {
         return Reply {
           summary: "{purged_text(count)}, and memory is short, so PURGE again for more",
         }
       }
 
-      state.stories.remove(story.slug)
+      state.stories.remove(slug)
       count += 1
     }
   }
@@ -136,7 +199,7 @@ fn open_draft(edit state: State, editor: Str, now: Moment) -> Reply {
   if is_new {
     var layout = state.live.layout
     layout.retain_pins(
-      pin => not pin.has_expired(now) and not state.chosen_story(pin.slug).is_withdrawn
+      pin => not pin.has_expired(now) and state.stories.get(pin.slug)?.is_withdrawn != true
     )
     state.drafts.insert(editor, Draft { base: state.live.number, layout })
   }

@@ -102,7 +102,11 @@ fn Evidence.why_empty(self, slot: Slot) -> List<Text> {
     }
   }
 
-  used = obstacles.count(each => each is none)
+  // A story never moves up, so one that was pushed off may suit a gap that's left higher up.
+  lost_one = @page.pushed_off is some(placement) and @obstacle(placement.story, slot) is none
+  if lost_one { lines.push("1 story: pushed off the page") }
+
+  used = obstacles.count(each => each is none) - if lost_one { 1 } else { 0 }
   if used > 0 {
     lines.push("{used.with_noun("story", "stories")}: already used")
   }

@@ -59,6 +59,14 @@ test "a story that's off the page is told why, section by section" {
   expect desk.send("WHY scoop").ends_with("it isn't released until 2027-01-07T13:00:00Z")
 }
 
+test "only the first five rivals are named" {
+  var desk = desk_after(["DRAFT", "SECTION lead slots={"text,".repeat(7)}text", "PUBLISH"])
+  for number in 1..=8 { desk.run(["FILE s{number} : Story"]) }
+
+  expect desk.send("WHY s6").ends_with("already used: s1, s2, s3, s4, s5")
+  expect desk.send("WHY s8").ends_with("already used: s1, s2, s3, s4, s5 and 2 more")
+}
+
 test "each step of a cascade is explained" {
   var desk = newsroom()
   desk.run(["BREAKING quake"])
@@ -80,6 +88,26 @@ test "each step of a cascade is explained" {
 
   desk.run(["BREAKING cat"])
   expect desk.send("WHY cat").starts_with("OK cat is in the banner\n  ann made it breaking news")
+}
+
+test "a story that was pushed off the page isn't counted as used" {
+  var desk = desk_after([
+    "FILE essay priority=9 : Long read",
+    "FILE quake priority=8 picture=yes : Earthquake",
+    "FILE photo picture=yes : Photo",
+    "DRAFT",
+    "SECTION lead slots=text,picture,text",
+    "PUBLISH",
+  ])
+  expect desk.slugs("PAGE") == "essay quake photo"
+  expect desk.slugs("BREAKING quake") == "quake - essay"
+  expect desk.send("WHY lead.2") == """
+    OK lead.2 is empty
+      lead.2 takes a story with a picture on any topic
+      1 story: no_picture
+      1 story: pushed off the page
+      1 story: already used
+    """
 }
 
 test "WHY can be asked of a draft" {

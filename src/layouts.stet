@@ -174,7 +174,15 @@ fn check_unpinned(pins: Map<Address, Pin>, section: Name, slots_left: Size) {
 
 // ## Pins
 
-pub fn Layout.pinned_slugs(self) -> List<Name> { @pins.map((_, pin) => copy pin.slug) }
+pub spec fn Layout.has_pin_for(self, slug: Name) -> Bool {
+  any _, pin in @pins { pin.slug == slug }
+}
+
+pub fn Layout.pinned_slugs(self) -> Set<Name> {
+  claim every _, pin in @pins { result.has(pin.slug) }
+
+  Set.of(@pins.map((_, pin) => copy pin.slug))
+}
 
 // Replaces any pin in that slot. If the story was pinned elsewhere, it moves.
 pub fn Layout.pin(edit self, address: Address, pin: Pin) {

@@ -1,6 +1,7 @@
 // A slow, plain model of the desk, which calls none of the desk's code. Stories and sections are
 // numbered, times are whole hours, and there are few of each, so that they often collide.
 // agreement.tests compares the desk with it.
+import ./fake_desk { noon }
 import ./replies { Code }
 
 pub const story_count = 7
@@ -52,6 +53,16 @@ pub data Model {
   drafts: Map<Editor, Proposal> = Map(),
   breaking: Flash? = none,
   now: Int = 0,
+}
+
+// ## The desk's words for these
+
+pub fn address(place: Place) -> Text { "p{place.part}.{place.index + 1}" }
+
+pub fn time_of(hour: Int) -> Text { "{noon + hour * 1h}".replace(".000Z", "Z") }
+
+pub fn Choice.describe(self) -> Text {
+  "pinned by {@editor.name}{@until.map(hour => " until {time_of(hour)}") else ""}"
 }
 
 // ## Pages

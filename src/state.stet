@@ -43,26 +43,86 @@ pub State is saved_state.Stored {
         and not later.is_withdrawn)
     })
 
-    tx.guard_rule("a withdrawn story stays withdrawn", stays_withdrawn)
+    kept_stays_withdrawn = tx.keeps_rule("a withdrawn story stays withdrawn", stays_withdrawn)
+    proved require kept_stays_withdrawn
 
     keeps_stories = after.stories.size() >= before.stories.size() or after.has_all_chosen_stories()
     tx.guard_rule("a story isn't removed while it's pinned or breaking", keeps_stories)
 
     is_numbered = after.live == before.live or after.live.number == before.live.number + 1
-    tx.guard_rule("the live layout only changes as the next edition", is_numbered)
+    kept_is_numbered =
+      tx.keeps_rule("the live layout only changes as the next edition", is_numbered)
+    proved require kept_is_numbered
 
     leaves_pins = after.breaking == before.breaking or after.live == before.live
-    tx.guard_rule("starting or lifting breaking news never changes the live layout", leaves_pins)
+    kept_leaves_pins =
+      tx.keeps_rule("starting or lifting breaking news never changes the live layout", leaves_pins)
+    proved require kept_leaves_pins
+
+    if not tx.skips_proof {
+      proved require if before.is_valid() { after.is_valid() }
+    }
+  }
+}
+
+// Each story is stored under its own slug, and none that's pinned or breaking is missing. A
+// breaking story hasn't been withdrawn.
+pub spec fn State.is_valid(self) -> Bool {
+  (every slug: Name {
+    if @stories.row(slug) is some(story) { story.slug == slug }
+  })
+    and (if @breaking is some(breaking) { @stories.row(breaking.slug)?.is_withdrawn == false })
+    and @has_stories_for(@live.layout)
+    and every editor: Text {
+      if @drafts.row(editor) is some(draft) { @has_stories_for(draft.layout) }
+    }
+}
+
+spec fn State.has_stories_for(self, layout: Layout) -> Bool {
+  every _, pin in layout.pins { @stories.row(pin.slug) is not none }
+}
+
+pub proof fn new_state_is_valid() { claim State {}.is_valid() }
+
+// The story is breaking news, or is pinned in the live layout or in anyone's draft.
+pub spec fn State.is_chosen(self, slug: Name) -> Bool {
+  @breaking?.slug == slug or @is_pinned(slug)
+}
+
+spec fn State.is_pinned(self, slug: Name) -> Bool {
+  @live.layout.has_pin_for(slug) or any editor: Text {
+    @drafts.row(editor) is some(draft) and draft.layout.has_pin_for(slug)
   }
 }
 
 fn State.has_all_chosen_stories(self) -> Bool {
   if @breaking is some(breaking) and not @stories.has(breaking.slug) { return false }
-  @all_layouts().all(layout => layout.pins.all((_, pin) => @stories.has(pin.slug)))
+  @pinned_slugs().all(slug => @stories.has(slug))
 }
 
-pub fn State.all_layouts(self) -> List<Layout> {
-  @drafts.all().values().map(draft => copy draft.layout) + [@live.layout]
+pub fn State.pinned_slugs(self) -> Set<Name> {
+  claim every slug: Name {
+    if @is_pinned(slug) { result.has(slug) }
+  }
+
+  var slugs = @live.layout.pinned_slugs()
+  drafts = @drafts.all().values()
+  prove every editor: Text {
+    if @drafts.row(editor) is some(draft) {
+      any i in 0..drafts.size { identical(drafts[i], draft) }
+    }
+  }
+
+  for done, draft in drafts {
+    invariant every _, pin in @live.layout.pins { slugs.has(pin.slug) }
+    invariant every i in 0..done {
+      every _, pin in drafts[i].layout.pins { slugs.has(pin.slug) }
+    }
+
+    slugs.add_all(draft.layout.pinned_slugs())
+  }
+
+  slugs
 }
 
 pub fn State.story(self, slug: Name) -> Story {
@@ -103,7 +163,7 @@ pub fn State.lean_page(self, layout: Layout, at: Moment) -> Page {
 
 // Returns the stories that are pinned in the layout, and the others that could fill its slots.
 fn State.candidates(self, layout: Layout, at: Moment) -> List<Story> {
-  pinned = Set.of(layout.pinned_slugs())
+  pinned = layout.pinned_slugs()
   var shortlist = Shortlist(layout.sections, at)
   for row in @stories.all() {
     story = row.value()
