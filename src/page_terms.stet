@@ -17,7 +17,7 @@ pub spec fn may_be_shown(story: Story, kind: SlotKind, at: Moment) -> Bool {
 }
 
 // If the slot's pin hasn't expired, and its story may be shown there, the cell shows that story.
-pub spec fn honors_pin(cell: Cell, stories: [Story], at: Moment) -> Bool {
+spec fn honors_pin(cell: Cell, stories: [Story], at: Moment) -> Bool {
   pin = cell.slot.pin else return true
   if pin.until is some(until) and until <= at { return true }
   cell.shows(pin.slug) or any story in stories {
@@ -59,6 +59,26 @@ spec fn Page.shows_all_used(self) -> Bool {
   }
 }
 
+pub spec fn Page.is_well_filled(self, stories: [Story]) -> Bool {
+  @shows_all_used() and every cell in @cells {
+    honors_pin(cell, stories, @at)
+      and is_well_placed(cell, stories, @at)
+      and is_exhausted(cell, @used, stories, @at)
+  }
+}
+
+// Any story that's placed is `top` or one of `stories`, with nothing about it changed.
+spec fn is_drawn_from(placement: Placement?, stories: [Story], top: Story) -> Bool {
+  placed = placement else return true
+  placed.story == top or stories.has(placed.story)
+}
+
+// The same, for the stories in `earlier`.
+spec fn is_moved_from(placement: Placement?, earlier: [Cell], top: Story) -> Bool {
+  placed = placement else return true
+  placed.story == top or any cell in earlier { cell.placement?.story == placed.story }
+}
+
 // The story is in the top slot if that may show it, and otherwise in the banner.
 pub spec fn Page.leads_with(self, story: Story) -> Bool {
   if @cells.size > 0 and may_be_shown(story, @cells[0].slot.kind, @at) {
@@ -69,7 +89,7 @@ pub spec fn Page.leads_with(self, story: Story) -> Bool {
 }
 
 // Each story in `earlier`, apart from `top`, is in the same slot or a lower one, or was pushed off.
-spec fn Page.follows_down(self, earlier: [Cell], top: Name) -> Bool {
+pub spec fn Page.follows_down(self, earlier: [Cell], top: Name) -> Bool {
   has_same_slots(@cells, earlier) and every i in 0..earlier.size {
     if earlier[i].placement is some(placement) and placement.story.slug != top {
       is_at_or_below(placement.story.slug, @cells, i) or is_story(@pushed_off, placement.story.slug)

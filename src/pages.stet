@@ -82,6 +82,10 @@ pub fn compose_breaking(layout: Layout, stories: [Story], at: Moment, top: Story
   // **Other stories only move down, and at most one leaves the page.**
   claim result.follows_down(compose(layout, stories, at).cells, top.slug)
 
+  claim result.cells.map(cell => cell.slot) == layout.slots()
+  claim result.banner is none or result.banner == top
+  claim every cell in result.cells { is_drawn_from(cell.placement, stories, top) }
+
   var page = compose(layout, stories, at)
   if top.status(at) is :released {
     former_section = page.cells.first_where(cell => cell.shows(top.slug))?.slot.section
@@ -184,6 +188,7 @@ fn Page.place(edit self, index: Size, story: Story, reason: Reason) {
 fn Page.push_to_top(edit self, story: Story) {
   proved require @banner is none and @pushed_off is none and may_be_shown(story, :text, @at)
   claim @leads_with(story) and @follows_down(old @cells, story.slug)
+  claim every cell in @cells { is_moved_from(cell.placement, old @cells, story) }
 
   if @cells.find_where(cell => cell.shows(story.slug)) is some(index) {
     @cells[index].placement = none
@@ -205,6 +210,7 @@ fn Page.cascade(edit self, story: Story) {
     and may_be_shown(story, @cells[0].slot.kind, @at)
   proved require @used.has(story.slug) and every cell in @cells { not cell.shows(story.slug) }
   claim @cells[0].shows(story.slug) and @follows_down(old @cells, story.slug)
+  claim every cell in @cells { is_moved_from(cell.placement, old @cells, story) }
 
   var moving = @cells[0].put(Placement { story, reason: :breaking })
   for index in 1..@cells.size {
@@ -221,6 +227,9 @@ fn Page.cascade(edit self, story: Story) {
       @used.has(placement.story.slug)
         and every cell in @cells { not cell.shows(placement.story.slug) }
     }
+
+    invariant is_moved_from(moving, old @cells, story)
+    invariant every cell in @cells { is_moved_from(cell.placement, old @cells, story) }
 
     placement = moving else break
     if may_move(placement, @cells[index].slot, @at) { moving = @cells[index].put(placement) }
