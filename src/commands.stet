@@ -32,6 +32,11 @@ pub fn run(
     state.breaking is none and succeeds == (old state.breaking is not none)
   }
 
+  // BREAKING and LIFT print the live page as they leave it.
+  claim if succeeds and command is :start_breaking(_) | :lift_breaking {
+    result.lines == display.page_lines(state.lean_page(state.live.layout, now))
+  }
+
   // **A command does what it was asked to, and is only refused for a good reason.**
   claim if command is :start_breaking(slug) {
     succeeds == ((old state).stories.row(slug) is some(story) and may_be_shown(story, :text, now))

@@ -11,6 +11,18 @@ import ./stories { Story }
 const stories_per_reply = 100
 
 pub fn run(state: State, query: Query, editor: Str, now: Moment) -> Reply {
+  // **PAGE prints the live page, and PREVIEW prints the page of the editor's own draft.**
+  claim if query is :page(:live, at) {
+    succeeds and result.lines == display.page_lines(state.page(state.live.layout, at))
+  }
+
+  claim if query is :page(:draft, at) {
+    match state.drafts.row(editor) {
+      some(draft) => succeeds and result.lines == display.page_lines(state.page(draft.layout, at))
+      none => fails
+    }
+  }
+
   match query {
     :help => help()
     :stories(after) => list_stories(state, after, now)
