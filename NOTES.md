@@ -4,6 +4,7 @@
 - **What if the top slot needs a picture, and the breaking story has none?** The spec wants the story at the top, and the slot never to be without a picture. So the story runs in a banner above the first section, and displaces nothing until it gets a picture.
 - **May editors publish during breaking news?** They may. Lifting it then shows the pins of the latest edition, so a pin that an editor has removed meanwhile counts as withdrawn.
 - **What if a pinned story loses its picture, or its release is put back?** The rules on pictures and release times win. The pin is kept, and applies again once the story may be shown there.
+- **May a purge give away what's pinned in someone else's draft?** It keeps those stories, or the draft would lose its pins. So its count, and the old stories that are left, can show that some draft pins a story, though not whose or where.
 
 ## Rules that must always hold
 1. No story appears twice on a page.
@@ -13,9 +14,10 @@
 5. Lifting breaking news restores every earlier pin that hasn't expired or been withdrawn.
 6. A preview shows the page that publishing the draft would give, and nothing in a draft goes live until then.
 7. Nothing that the desk has confirmed is lost, whether to a crash or to another editor's older draft.
+8. No editor can see or change another's draft, apart from what a purge gives away.
 
 ## Other rules
-- Every editor may do everything, apart from seeing or changing another's draft. An editor has one draft, which their connections share and which outlasts them.
+- Every editor may use every command. An editor has one draft, which their connections share and which outlasts them.
 - Drafts aren't merged. `PUBLISH over=n` replaces all of edition n.
 - A story is fresh up to and including its section's age, and a pin has expired from its `until` on. Stories that tie on priority and release go in order of slug.
 - The desk's clock counts whole seconds. So `+90m` counts from the start of the current second, and a release or an `until` with a fraction takes effect at the next whole one.

@@ -26,6 +26,9 @@ pub const options: listener.Options = listener.Options {
 }
 
 pub fn handle_connection(edit connection: listener.Connection, editors: config.Tokens) {
+  // A line is only carried out after a sign-in, and as that editor.
+  claim before respond(_, _, name) { last sign_in returned some(signed_in) and signed_in == name }
+
   editor = sign_in(edit connection, editors) else return
   connection.send(Reply { summary: "hello {editor}, HELP lists the commands" }.encode())
   connection.idle_timeout = editor_idle_timeout
