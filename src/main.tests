@@ -1,7 +1,8 @@
 // These tests run the real main on a simulated network, disk and clock.
 import tasks
 import server/scenarios {
-  checkpoint, main_host, move_clock, power_loss, set_disk_fault, start, wait, write_bytes,
+  checkpoint, count_writes_containing, main_host, move_clock, power_loss, set_disk_fault, start,
+  wait, write_bytes,
 }
 
 with scenarios
@@ -31,6 +32,7 @@ fn run(connection: Str, lines: [Str]) {
 test "nothing runs without a good token" {
   (first_line, message) = each(
     ("STORIES", "begin with LOGIN token"),
+    ("WITHDRAW 0123456789abcdef-ann", "begin with LOGIN token"),
     ("LOGIN", "begin with LOGIN token"),
     ("LOGIN 0123456789abcdef-eve", "that token is wrong"),
   )
@@ -41,6 +43,22 @@ test "nothing runs without a good token" {
 
     sign_in("ann", "ann")
     expect send("ann", "STORIES") == "OK 0 of 0 stories"
+  })
+}
+
+test "a token never reaches the log or the disk" {
+  with_server(() => {
+    since = checkpoint()
+    expect send("stranger", "LOGIN {token_of("eve")}").starts_with("ERR denied")
+    sign_in("ann", "ann")
+    run("ann", ["FILE vote : Polls close", "DRAFT"])
+    expect send("ann", "LOGIN {token_of("ann")}").starts_with("ERR unknown")
+
+    expect count_writes_containing("Polls close") > 0
+    for editor in ["ann", "eve"] {
+      expect count_writes_containing(token_of(editor)) == 0
+      expect since.places_reached(token_of(editor)) == []
+    }
   })
 }
 
@@ -66,6 +84,45 @@ test "a filed story survives a power failure" {
     start([])
     sign_in("after", "bo")
     expect send("after", "STORIES").starts_with("OK 1 of 1 story\n  vote  released")
+  })
+}
+
+// Returns all that Ann can see of the stored data.
+fn everything_seen(connection: Str) -> List<Text> {
+  sign_in(connection, "ann")
+  ["STORIES", "LAYOUT", "LAYOUT in=draft", "WHY quake 2027-03-02T00:00:00Z"].map(
+    line => send(connection, line)
+  )
+}
+
+test "whatever a command confirms survives a power failure" {
+  line = each(
+    "FILE vote topics=uk picture=yes priority=8 release=2027-03-05T10:00:00.250Z : Polls close",
+    "AMEND essay priority=1 : Longer read",
+    "WITHDRAW quake",
+    "PURGE 1d",
+    "SECTION sport slots=picture topics=sport fresh=90m position=1",
+    "DROP arts",
+    "PIN lead.2 quake until=+2d",
+    "UNPIN lead.1",
+    "PUBLISH",
+    "DISCARD",
+    "BREAKING essay",
+    "LIFT",
+  )
+  with_server(() => {
+    sign_in("ann", "ann")
+    run("ann", ["FILE essay : Long read", "FILE quake : Quake", "FILE old release=-9d : Old"])
+    run("ann", ["DRAFT", "SECTION lead slots=text,text", "PIN lead.1 essay", "PUBLISH"])
+    run("ann", ["BREAKING quake", "DRAFT", "SECTION arts slots=text"])
+    before = everything_seen("before")
+    run("ann", [line])
+    confirmed = everything_seen("confirmed")
+    expect confirmed != before
+
+    power_loss()
+    start([])
+    expect everything_seen("after") == confirmed
   })
 }
 
