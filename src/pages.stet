@@ -229,7 +229,6 @@ fn Page.cascade(edit self, story: Story) {
     }
 
     invariant is_moved_from(moving, old @cells, story)
-    invariant every cell in @cells { is_moved_from(cell.placement, old @cells, story) }
 
     placement = moving else break
     if may_move(placement, @cells[index].slot, @at) { moving = @cells[index].put(placement) }

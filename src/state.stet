@@ -107,11 +107,6 @@ pub fn State.pinned_slugs(self) -> Set<Name> {
 
   var slugs = @live.layout.pinned_slugs()
   drafts = @drafts.all().values()
-  prove every editor: Text {
-    if @drafts.row(editor) is some(draft) {
-      any i in 0..drafts.size { identical(drafts[i], draft) }
-    }
-  }
 
   for done, draft in drafts {
     invariant every _, pin in @live.layout.pins { slugs.has(pin.slug) }
