@@ -71,6 +71,8 @@ pub fn run(
       and state.drafts.row(editor) is some(later)
       and later.base == earlier.base
       and has_pins_after(change, editor, earlier.layout, later.layout)
+      and (change is :set_section(_, _) | :drop_section(_)
+        or later.layout.sections == earlier.layout.sections)
   }
 
   // **It leaves the other editors' drafts, the other stories and any breaking news as they were.**
@@ -88,6 +90,11 @@ pub fn run(
   claim command is :start_breaking(_) | :lift_breaking
     or state.breaking == old state.breaking
     or was_taken_down(old state, state, command, now)
+
+  // An amendment that embargoes the breaking story does end breaking news.
+  claim if succeeds and command is :amend(slug, _, _) and state.breaking?.slug == slug {
+    state.stories.row(slug) is some(story) and story.release <= now
+  }
 
   claim if succeeds and (old state).is_valid() { state.is_valid() }
 

@@ -76,6 +76,9 @@ fn sign_in(edit connection: listener.Connection, editors: config.Tokens) -> Text
 
 // Returns none if the editor has asked to leave.
 fn respond(edit connection: listener.Connection, line: [u8], editor: Str) -> Reply? {
+  claim before queries.run(_, _, name, _) { name == editor }
+  claim before commands.run(_, _, name, _, _) { name == editor }
+
   now = desk_time()
   match protocol.parse(line, now) {
     :quit => none
