@@ -70,18 +70,42 @@ A reply starts with `OK` or `ERR code`, and ends with an empty line. src/replies
 3. **Breaking news** takes the top slot. Each displaced story moves to the next slot down whose rules it meets, until one finds an empty slot or leaves the page. This is laid over the normal page and never edits a pin, so lifting it has nothing to undo.
 
 ## What's proved, and what's tested
-These are proved of the page that the desk works out, for any stories, layout and moment:
-- No story appears twice, before its release, after its withdrawal, or without a picture that its slot needs.
-- Without breaking news, every unexpired pin is shown in its slot, unless that would break the line above. Every other story meets its section's rules, and a slot is empty only if every story that it could take is elsewhere on the page.
-- A released breaking story is in the top slot, or in a banner if that slot can't show it. No other story moves up, and at most one leaves the page.
+**Proved of every page,** for any stories, layout and moment:
+- No story appears twice, before its release, after its withdrawal, or without a picture that its slot needs. Each is the stored story, as it now stands.
+- Without breaking news, every unexpired pin is shown in its slot, unless that would break the line above.
+- A released breaking story is in the top slot, or in a banner if that slot can't show it.
 
-These are proved of the commands:
-- Only publishing changes the live sections and pins, and `LIFT` ends breaking news. With the above, that means lifting restores the pins.
+**Proved of the page that `PAGE` and `PREVIEW` show:**
+- Without breaking news, every story that isn't pinned meets its section's rules, and a slot is empty only if every story that it could take is elsewhere on the page.
+- With it, no other story moves up, and at most one leaves the page.
+- A preview is the page that anyone would get for the same moment right after `PUBLISH`. Until then, nothing that's done to a draft changes the live page.
+- `BREAKING` and then `LIFT` leaves the page as it was.
+
+`BREAKING`, `LIFT` and `PURGE` make their page from a shortlist of the stories, to save memory. That it's the same page is only tested.
+
+**Proved of the commands:**
+- Only publishing changes the live sections and pins, and `LIFT` ends breaking news. With the above, that means lifting restores the live edition's pins, whatever was done meanwhile.
 - Publishing makes the draft live just as it is. It's refused exactly when the editor has no draft, or would replace an edition other than the one that they named or, failing that, started from.
+- `FILE`, `AMEND`, `WITHDRAW` and `BREAKING` save what was asked. `FILE` is refused only if the slug is taken or the desk holds 20,000 stories. The others are refused only if the story is missing, if it's withdrawn (`AMEND`, `BREAKING`) or if it isn't released (`BREAKING`).
+- A new draft has the live sections, and just those live pins that haven't expired or been withdrawn. An accepted `PIN` or `UNPIN` changes only the pin that it names and that story's earlier pin, and `SECTION` and `DROP` change none.
+- No command changes another editor's draft, or a story that it doesn't name, except that `PURGE` removes stories. It removes only withdrawn or old ones, and none that's pinned or breaking.
+- Only `BREAKING` and `LIFT` change the breaking news, except that it ends when its story is withdrawn or embargoed again.
+- No reply depends on another editor's draft, apart from what `PURGE` keeps and counts (see NOTES.md). That says nothing of how long a reply takes.
+- A connection's lines are carried out only after a sign-in, and in that editor's name.
 
-These are checked on every change, and nothing is saved if one is broken: a withdrawn story stays withdrawn until it's purged, a pinned or breaking story isn't purged, and a new live layout gets the next edition number.
+**Proved of every change that's saved,** and also checked as the server runs: a withdrawn story stays withdrawn until it's purged, a pinned or breaking story isn't purged, and a new live layout gets the next edition number.
 
-The rest is only tested. That includes parsing commands and times, that each command saves what was asked, that a page is given all of the stored stories and is printed correctly, the ranking of stories, which slot a displaced story lands in, the explanations, signing in, editors acting at once, and that confirmed changes survive a crash. src/model.tests compares the desk with a plain model, and test/run.stet runs the built server at its limits.
+**Where the proofs stop.** They start from a parsed command and a given time, and end at the page, before it's printed. They cover the calls that return, and take the store's word that it keeps what it's given and discards a refused change. Some rest on each story being stored under its own slug, with none that's pinned or breaking missing. That's proved from an empty desk onward, and isn't checked of a data folder at startup.
+
+**Only tested:**
+- Parsing, printing, checking a token, and reading the clock, including a release or a pin's end within a second of it and a clock that's set back.
+- The ranking of stories, which slot a displaced story lands in, what fills the gap that a breaking story leaves, and every line of `WHY`.
+- What `SECTION`, `DROP` and `DISCARD` do, when a change to a draft is refused, and that `PURGE` removes all that it should and keeps what's on the page.
+- Editors acting at once, that confirmed changes survive a crash, and that `WITHDRAW`, `LIFT` and `PURGE` work when the disk or memory is full.
+
+src/agreement.tests compares the desk with a plain model, for two editors and every command that writes. The scripts in test/ run the built server at its limits, and with its memory full.
 
 ## Limits
 The desk holds 20,000 stories, and a page has up to 30 sections of 20 slots. At that size a page takes about 40 ms, or nearly a second if every name and list of topics is as long as it can be.
+
+Give it 256 MB of memory. A query sets aside 6 KB for each story, and is refused with `ERR full` if that much can't be had.
