@@ -174,7 +174,11 @@ test "whatever fails, a draft is either published or still open, and a confirmed
     run("before", ["DRAFT", "SECTION lead slots=text"])
     reply = simulate(() => send("before", "PUBLISH"))
 
+    // A PUBLISH that got no reply may still be on its way to a slow disk, and could land between
+    // the two queries below. Changes are saved in order, so a later one waits for it.
     sign_in("after", "ann")
+    if reply == "" { run("after", ["FILE later : Later"]) }
+
     section = "\n  lead  slots=text  topics=  fresh=any"
     layouts = (send("after", "LAYOUT"), send("after", "LAYOUT in=draft"))
     was_saved = layouts.0 == "OK layout of edition 1 by ann{section}"
