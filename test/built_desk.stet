@@ -33,6 +33,8 @@ pub fn ask(edit connection: listener.Connection, line: Str, start: Str = "OK ") 
   reply
 }
 
+pub fn rows(reply: Str) -> Text { reply.cut('\n').1 else panic("a reply has a status line") }
+
 pub fn with_editor(port: net.Port, work: fn(edit listener.Connection) fails listener.EndReason) {
   socket = net.connect("127.0.0.1", port)
   var connection = listener.wrap_outgoing(socket.id(), 60s)
@@ -40,9 +42,13 @@ pub fn with_editor(port: net.Port, work: fn(edit listener.Connection) fails list
   work(edit connection)
 }
 
-pub fn start_server(port: net.Port, more_settings: [exec.EnvVar] = []) -> exec.Child {
+pub fn start_server(
+  port: net.Port,
+  folder: Str = "data",
+  more_settings: [exec.EnvVar] = [],
+) -> exec.Child {
   program = Env.get("PROGRAM") else panic("PROGRAM isn't set")
-  command = exec.any_program(program, ["--listen", "127.0.0.1:{port}"])
+  command = exec.any_program(program, ["--listen", "127.0.0.1:{port}", "--data", "{folder}"])
   editors = exec.EnvVar { name: "EDITORS", value: "ann:{token}" }
   :started(server) = exec.start(command, exec.Start {
     output: :pipe,

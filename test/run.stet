@@ -7,7 +7,7 @@ import net
 import settings
 import tasks
 import server/listener
-import ./built_desk { ask, large_story, long_name, start_server, topics, with_editor }
+import ./built_desk { ask, large_story, long_name, rows, start_server, topics, with_editor }
 
 const story_count = 20_000
 const connection_count = 50
@@ -51,8 +51,6 @@ fn publish_largest_page(edit connection: listener.Connection) {
   _ = ask_timed(edit connection, "PREVIEW +1d")
   _ = ask_timed(edit connection, "PUBLISH")
 }
-
-fn rows(reply: Str) -> Text { reply.cut('\n').1 else panic("a reply has a status line") }
 
 fn main() {
   port = settings.port("PORT") else panic("PORT isn't set")
