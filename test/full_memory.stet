@@ -1,25 +1,45 @@
 // Fills the built server's memory with stories, and checks that an editor can still lift breaking
-// news, withdraw a story and make room. A scene can't show this, since it has no memory limit.
+// news, withdraw a story and make room, whatever the size of the page. A scene can't show this,
+// since it has no memory limit.
 import exec
 import net
 import settings
 import server/listener
-import ./built_desk { ask, large_story, rows, send, start_server, topics, with_editor }
+import ./built_desk { ask, large_story, long_name, rows, send, start_server, topics, with_editor }
 
 const memory_limit: Literal = "32M"  // This holds about 14,000 of the largest stories.
+const small_story_count = 15_000
 
-// Returns how many stories were filed.
-fn fill_memory(edit connection: listener.Connection) -> Int {
+// Memory can be filled with new stories, or by making small ones larger.
+type Growth = filing | amending
+
+// Sends a line for each number from 0 until memory is full, and returns how many were accepted.
+fn repeat_until_full(edit connection: listener.Connection, line_for: fn(Int) -> Text) -> Int {
   var count = 0
   loop {
-    reply = send(edit connection, "FILE {large_story(count)}")
+    reply = send(edit connection, line_for(count))
     if reply.starts_with("ERR down that wasn't saved") { return count }
-    if not reply.starts_with("OK ") { panic("memory didn't fill, and FILE gave {reply}") }
+    if not reply.starts_with("OK ") { panic("memory didn't fill, and the reply was {reply}") }
     count += 1
   }
 }
 
-// Below its lead, the page has `section_count` sections that the large stories fill.
+// Returns how many stories were filed.
+fn fill_memory(edit connection: listener.Connection, growth: Growth) -> Int {
+  if growth is :filing {
+    return repeat_until_full(edit connection, number => "FILE {large_story(number)}")
+  }
+
+  for number in 0..small_story_count {
+    _ = ask(edit connection, "FILE {long_name(number)} release=-1d : Small")
+  }
+
+  _ = repeat_until_full(edit connection, number => "AMEND {large_story(number)}")
+  small_story_count
+}
+
+// Below its lead, the page has `section_count` sections of the kind that takes the most memory:
+// each slot is pinned to a large story that's embargoed, and so is filled with another.
 fn publish_page(edit connection: listener.Connection, section_count: Int) {
   for line in [
     "FILE essay : Essay",
@@ -33,19 +53,26 @@ fn publish_page(edit connection: listener.Connection, section_count: Int) {
   }
 
   for section in 0..section_count {
-    _ = ask(edit connection, "SECTION s{section} slots={"text,".repeat(19)}text topics={topics(0)}")
+    name = long_name(section)
+    _ = ask(edit connection, "SECTION {name} slots={"text,".repeat(19)}text topics={topics(0)}")
+    for slot in 1..=20 {
+      number = 100_000 + section * 20 + slot
+      _ = ask(edit connection, "FILE {large_story(number)}")
+      _ = ask(edit connection, "AMEND {long_name(number)} release=+1d")
+      _ = ask(edit connection, "PIN {name}.{slot} {long_name(number)}")
+    }
   }
 
   for line in ["PUBLISH", "BREAKING quake"] { _ = ask(edit connection, line) }
 }
 
-fn try_full_desk(port: net.Port, section_count: Int) {
+fn try_full_desk(port: net.Port, section_count: Int, growth: Growth) {
   limit = exec.EnvVar { name: "STET_MEMORY", value: "{memory_limit}" }
-  server = start_server(port, "data-{section_count}", [limit])
+  server = start_server(port, "{growth.name}-{section_count}", [limit])
   var filed = 0
   with_editor(port, connection => {
     publish_page(edit connection, section_count)
-    filed = fill_memory(edit connection)
+    filed = fill_memory(edit connection, growth)
   })
 
   with_editor(port, connection => {
@@ -63,8 +90,8 @@ fn try_full_desk(port: net.Port, section_count: Int) {
     }
 
     Console.line("memory held {filed} stories, and {purges} purges removed them")
-    shown = 2 + section_count * 20
-    _ = ask(edit connection, "STORIES", "OK {min(shown, 100)} of {shown} stories")
+    kept = 2 + section_count * 40
+    _ = ask(edit connection, "STORIES", "OK {min(kept, 100)} of {kept} stories")
     if rows(ask(edit connection, "PAGE")) != page { panic("the purges changed the page") }
     _ = ask(edit connection, "FILE {large_story(filed)}")
   })
@@ -74,5 +101,7 @@ fn try_full_desk(port: net.Port, section_count: Int) {
 
 fn main() {
   port = settings.port("PORT") else panic("PORT isn't set")
-  for section_count in [0, 10] { try_full_desk(port, section_count) }
+  for section_count in [0, 1, 10, 29] { try_full_desk(port, section_count, :filing) }
+
+  try_full_desk(port, 29, :amending)
 }
