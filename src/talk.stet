@@ -17,6 +17,10 @@ const max_line_size = 4_096
 const query_memory_per_story = 6_000  // WHY holds three copies of each story.
 const purge_memory_per_story = 400    // The store holds each removal until the change is saved.
 const max_purged_when_full = 1_000
+
+// LIFT and PURGE need up to 11 MB to work out the largest page, and are killed if they can't have
+// it. So the desk counts as full while it still has this much to spare.
+const spare_memory = 12 << 20
 const editor_idle_timeout = 12h  // A console stays open for a whole shift.
 
 pub const options: listener.Options = listener.Options {
@@ -88,13 +92,30 @@ fn respond(edit connection: listener.Connection, line: [u8], editor: Str) -> Rep
 }
 
 fn run_command(command: protocol.Command, editor: Str) -> Reply {
-  has_room = config.has_memory_for_growth(database.state().stories.size() * purge_memory_per_story)
-  max_purged = if has_room { max_stories } else { max_purged_when_full }
+  if adds_data(command, editor) and not has_room() {
+    fail refusal(:full, "the desk's memory is full, so PURGE some stories")
+  }
+
+  purge_memory = database.state().stories.size() * purge_memory_per_story
+  max_purged = if has_room(purge_memory) { max_stories } else { max_purged_when_full }
   database.change(rules.no_caller(), (state, tx) => {
     // An editor has to be able to take a story down, or make room, however full the server is.
     if command is :withdraw(_) | :lift_breaking | :purge(_) { tx.allow_when_full() }
     commands.run(edit state, command, editor, desk_time(), max_purged)
   })
+}
+
+fn has_room(bytes: Int = 0) -> Bool { config.has_memory_for_growth(spare_memory + bytes) }
+
+// Publishing only moves a layout, and there's never more than one breaking story.
+fn adds_data(command: protocol.Command, editor: Str) -> Bool {
+  match command {
+    :file(_, _, _) | :edit_draft(:set_section(_, _) | :pin(_, _, _)) => true
+    :amend(_, headline, details) => headline is not none or details.topics is not none
+    :open_draft => not database.state().drafts.has(editor)
+    :withdraw(_) | :purge(_) | :edit_draft(:drop_section(_) | :unpin(_)) | :discard_draft => false
+    :publish(_) | :start_breaking(_) | :lift_breaking => false
+  }
 }
 
 // A large page takes a while to work out, and breaking news mustn't wait behind previews.

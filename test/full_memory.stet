@@ -7,7 +7,7 @@ import settings
 import server/listener
 import ./built_desk { ask, large_story, long_name, rows, send, start_server, topics, with_editor }
 
-const memory_limit: Literal = "32M"  // This holds about 14,000 of the largest stories.
+const memory_limit: Literal = "32M"  // This holds about 6,000 of the largest stories.
 const small_story_count = 15_000
 
 // Memory can be filled with new stories, or by making small ones larger.
@@ -18,7 +18,7 @@ fn repeat_until_full(edit connection: listener.Connection, line_for: fn(Int) -> 
   var count = 0
   loop {
     reply = send(edit connection, line_for(count))
-    if reply.starts_with("ERR down that wasn't saved") { return count }
+    if reply.starts_with("ERR full the desk's memory is full") { return count }
     if not reply.starts_with("OK ") { panic("memory didn't fill, and the reply was {reply}") }
     count += 1
   }
@@ -76,6 +76,8 @@ fn try_full_desk(port: net.Port, section_count: Int, growth: Growth) {
   })
 
   with_editor(port, connection => {
+    _ = ask(edit connection, "AMEND hoax release=+1h")
+    _ = ask(edit connection, "BREAKING quake")
     _ = ask(edit connection, "WITHDRAW hoax", "OK withdrew hoax\n")
     page = rows(ask(edit connection, "LIFT", "OK quake is no longer breaking news\n"))
     lead = page.lines().first_items(2).map(row => row.words().list().join(" "))
@@ -91,7 +93,7 @@ fn try_full_desk(port: net.Port, section_count: Int, growth: Growth) {
 
     Console.line("memory held {filed} stories, and {purges} purges removed them")
     kept = 2 + section_count * 40
-    _ = ask(edit connection, "STORIES", "OK {min(kept, 100)} of {kept} stories")
+    _ = ask(edit connection, "STORIES", "OK {min(kept, 100)} of {kept.with_commas()} stories")
     if rows(ask(edit connection, "PAGE")) != page { panic("the purges changed the page") }
     _ = ask(edit connection, "FILE {large_story(filed)}")
   })
