@@ -20,6 +20,10 @@ pub fn large_story(number: Int) -> Text {
 // Sends a line, and returns the reply.
 pub fn send(edit connection: listener.Connection, line: Str) -> Text {
   connection.send("{line}\n")
+  read_reply(edit connection)
+}
+
+pub fn read_reply(edit connection: listener.Connection) -> Text {
   var reply = ""
   while not reply.ends_with("\n\n") { reply.add("{connection.read_line(4_096).utf8_lossy()}\n") }
 

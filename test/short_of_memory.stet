@@ -1,10 +1,36 @@
 // Gives the built server too little memory to work out a page from all of its stories, and checks
-// that an editor can still find their way around.
+// that this costs an editor nothing but the page.
 import exec
+import net
 import settings
-import ./built_desk { ask, start_server, with_editor }
+import tasks
+import server/listener
+import ./built_desk { ask, read_reply, start_server, with_editor }
 
 const story_count = 6_000  // A page sets aside 36 MB for these.
+
+// A page waits 30 s for memory, and other replies take a fraction of this.
+const slow_reply = 10s
+
+const page_queries: List<Text> = ["PAGE", "PREVIEW", "WHY s0", "WHY lead.1 in=draft"]
+const other_queries: List<Text> = ["HELP", "STORIES", "LAYOUT", "LAYOUT in=draft"]
+
+fn ask_promptly(edit connection: listener.Connection, line: Str) {
+  started = Clock.monotonic()
+  _ = ask(edit connection, line)
+  if Clock.monotonic() - started > slow_reply { panic("{line} had to wait") }
+}
+
+// The query is sent between two commands, before either has had its reply.
+fn try_page_query(port: net.Port, query: Str) {
+  with_editor(port, connection => {
+    ask_promptly(edit connection, "WITHDRAW s1\n{query}\nWITHDRAW s2")
+    for start in ["ERR full ", "OK withdrew s2\n"] {
+      reply = read_reply(edit connection)
+      if not reply.starts_with(start) { panic("after {query} came {reply}") }
+    }
+  })
+}
 
 fn main() {
   port = settings.port("PORT") else panic("PORT isn't set")
@@ -12,8 +38,11 @@ fn main() {
   with_editor(port, connection => {
     for number in 0..story_count { _ = ask(edit connection, "FILE s{number} : Story") }
 
-    _ = ask(edit connection, "STORIES", "OK 100 of 6,000 stories")
+    for line in ["DRAFT", "SECTION lead slots=text"] { _ = ask(edit connection, line) }
+
+    for query in other_queries { ask_promptly(edit connection, query) }
   })
 
+  _ = tasks.map(page_queries, query => try_page_query(port, query))
   if exec.stop(server, :term, 10s) is not :exited(0) { panic("the server didn't stop cleanly") }
 }
