@@ -108,4 +108,4 @@ src/agreement.tests compares the desk with a plain model, for two editors and ev
 ## Limits
 The desk holds 20,000 stories, and a page has up to 30 sections of 20 slots. At that size a page takes about 40 ms, or nearly a second if every name and list of topics is as long as it can be.
 
-Give it 256 MB of memory. A query sets aside 6 KB for each story, and is refused with `ERR full` if that much can't be had. With under about 64 MB the desk may fill up before it has 20,000 stories. If it's restarted with less memory than it was filled with, `LIFT` and `PURGE` may fail until it's given more.
+Give it 256 MB of memory. `PAGE`, `PREVIEW` and `WHY` set aside 6 KB for each story, and get `ERR full` if that much can't be had within 30 s. With under about 64 MB the desk may fill up before it has 20,000 stories. If it's restarted with less memory than it was filled with, `LIFT` and `PURGE` may fail until it's given more.

@@ -14,8 +14,8 @@ import ./replies { refusal, Refusal, Reply }
 import ./state { database, max_stories }
 
 const max_line_size = 4_096
-const query_memory_per_story = 6_000  // WHY holds three copies of each story.
-const purge_memory_per_story = 400    // The store holds each removal until the change is saved.
+const page_memory_per_story = 6_000  // WHY holds three copies of each story.
+const purge_memory_per_story = 400   // The store holds each removal until the change is saved.
 const max_purged_when_full = 1_000
 
 // LIFT and PURGE need up to 11 MB to work out the largest page, and are killed if they can't have
@@ -126,7 +126,13 @@ fn run_query(
   now: Moment,
 ) -> Reply {
   state = database.state()
-  connection.reserve_memory(state.stories.size() * query_memory_per_story)
+  if query is :page(_, _) | :why(_, _, _) {
+    connection.flush()  // Earlier replies mustn't wait for this one.
+    connection.reserve_memory(state.stories.size() * page_memory_per_story) catch :full {
+      fail refusal(:full, "there's no memory for a page, so try again later or PURGE some stories")
+    }
+  }
+
   cores.compute(() => queries.run(state, query, editor, now)) else fail listener.EndReason.aborted
 }
 
