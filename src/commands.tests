@@ -192,6 +192,13 @@ test "a pin that would never be seen is refused" {
   }
 }
 
+test "a pin is refused if it would end on the second that its story is released" {
+  var desk = desk_for_pins()
+  desk.run(["AMEND later release=2027-01-07T12:59:59.990Z"])
+  expect desk.send("PIN lead.2 later until=2027-01-07T13:00:00Z")
+    == "ERR embargoed that pin would expire before later is released"
+}
+
 test "a section can't lose a slot that has a pin" {
   var desk = desk_for_pins()
   desk.run(["PIN lead.2 a", "SECTION lead slots=text,text"])

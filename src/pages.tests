@@ -40,6 +40,15 @@ test "a story appears at its release, and leaves once it's too old or withdrawn"
   expect desk.slugs("PAGE +2h") == "-"
 }
 
+test "a preview within a second shows the page of that whole second" {
+  var desk = desk_after([
+    "FILE vote release=2027-01-07T13:00:00.250Z : Polls close",
+    "DRAFT",
+    "SECTION lead slots=text",
+  ])
+  expect desk.slugs("PREVIEW 2027-01-07T13:00:00.500Z") == "-"
+}
+
 test "a story goes in the highest section that takes it, and nowhere else" {
   var desk = desk_after([
     "FILE deal topics=money,sport priority=9 : Club sold",
