@@ -20,7 +20,7 @@
 - Every editor may use every command. An editor has one draft, which their connections share and which outlasts them.
 - Drafts aren't merged. `PUBLISH over=n` replaces all of edition n.
 - A story is fresh up to and including its section's age, and a pin has expired from its `until` on. Stories that tie on priority and release go in order of slug.
-- The desk's clock counts whole seconds. So `+90m` counts from the start of the current second, and a release or an `until` with a fraction takes effect at the next whole one.
+- The desk's clock counts whole seconds. So `+90m` counts from the start of the current second, a release or an `until` with a fraction takes effect at the next whole one, and a page for a time with a fraction is the page of that whole second.
 - If the machine's clock is set back, pages and commands follow it. A story whose release is then in the future is off the page until that time comes again, even if it's breaking news.
 - A page can't be shown for a time in the past. A preview assumes that any breaking news is still running.
 - A story has at most one pin in a layout, so pinning it again moves it. A slot whose pin doesn't apply is filled as usual, and that pin's story may fill another slot.

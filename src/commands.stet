@@ -9,7 +9,7 @@ import ./pages { may_be_shown }
 import ./protocol { Command, DraftEdit }
 import ./replies { refusal, Reply, time_text }
 import ./state { Breaking, Draft, Edition, max_stories, State }
-import ./stories { Details, Story }
+import ./stories { Details, Story, tick }
 
 // A purge stops once it has removed `max_purged` stories.
 pub fn run(
@@ -256,7 +256,7 @@ fn pin_story(edit layout: Layout, address: Address, story: Story, pin: Pin, now:
   }
 
   if pin.has_expired(now) { fail refusal(:past, "that pin would already have expired") }
-  if pin.has_expired(story.release) {
+  if pin.has_expired(story.release.round_up(tick)) {
     fail refusal(:embargoed, "that pin would expire before {story.slug} is released")
   }
 

@@ -6,7 +6,7 @@ import ./arguments {
 import ./layouts { Address, Settings }
 import ./names { Headline, Name }
 import ./replies { refusal, Refusal }
-import ./stories { Details }
+import ./stories { Details, tick }
 
 pub table Verb | usage: Str {
   file         | "FILE slug [topics=a,b] [picture=yes|no] [priority=1-9] [release=TIME] : headline"
@@ -156,8 +156,9 @@ fn parse_source(edit given: Arguments) -> Source {
   ) else :live
 }
 
+// Returns what the desk's clock will read at the given time.
 fn parse_page_time(word: Str?, now: Moment) -> Moment {
-  at = parse_time(word else "now", now)
+  at = parse_time(word else "now", now).round_down(tick)
   if at < now {
     fail refusal(:past, "the desk keeps no record of earlier pages")
   }

@@ -12,6 +12,7 @@ import ./protocol
 import ./queries
 import ./replies { refusal, Refusal, Reply }
 import ./state { database, max_stories }
+import ./stories { tick }
 
 const max_line_size = 4_096
 const page_memory_per_story = 6_000  // WHY holds three copies of each story.
@@ -136,10 +137,10 @@ fn run_query(
   cores.compute(() => queries.run(state, query, editor, now)) else fail listener.EndReason.aborted
 }
 
-// The desk's clock counts whole seconds. Rounding down means that no story is released early.
+// Rounding down means that no story is released early.
 // A change reads this too, and not `tx.now`, which stands still when the clock is set back a
 // little. It could then confirm breaking news that no page would show.
-fn desk_time() -> Moment { Clock.now().round_down(1s) }
+fn desk_time() -> Moment { Clock.now().round_down(tick) }
 
 fn save_failure(failure: error.Error) -> Refusal {
   if failure.had_no_effect() {
