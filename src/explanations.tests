@@ -108,6 +108,15 @@ test "a story that was pushed off the page isn't counted as used" {
       1 story: pushed off the page
       1 story: already used
     """
+
+  desk.run(["FILE cat priority=1 picture=yes : Cat stuck"])
+  expect desk.send("WHY lead.2") == """
+    OK cat is in lead.2
+      lead.2 takes a story with a picture on any topic
+      it was the best one left, with priority 1 and an age of 0s
+      better ones were already used: quake
+      a better one was pushed off the page: photo
+    """
 }
 
 test "WHY can be asked of a draft" {
