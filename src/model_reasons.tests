@@ -122,11 +122,13 @@ fn Account.why_filled(self, story: StoryId, spot: Spot) -> List<Text> {
 
   ranking = @model.ranking()
   better = ranking[..ranking.find(story) else panic("it's a story")].filter(rival => {
-    @model.may_fill(rival, spot, @hour) and (@normal.has(rival) or @sheet.shows(rival))
+    @model.may_fill(rival, spot, @hour)
   })
 
-  if not better.is_empty() {
-    lines.push("better ones were already used: {name_all(better)}")
+  used = better.filter(rival => @sheet.shows(rival))
+  if not used.is_empty() { lines.push("better ones were already used: {name_all(used)}") }
+  if @sheet.pushed_off is some(rival) and better.has(rival) {
+    lines.push("a better one was pushed off the page: s{rival}")
   }
 
   lines
