@@ -72,11 +72,18 @@ fn Evidence.why_filled(self, story: Story, slot: Slot) -> List<Text> {
     requirements(slot),
     "it was the best one left, with priority {story.priority} and an age of {age}",
   ]
-  var better =
-    @stories.filter(rival => rival.rank() < story.rank() and @obstacle(rival, slot) is none)
-  if not better.is_empty() {
-    better.sort_by(rival => rival.rank())
-    lines.push("better ones were already used: {name_rivals(better)}")
+  lost = @pushed_off_for(slot)
+  var used = @stories.filter(rival => {
+    rival.rank() < story.rank() and @obstacle(rival, slot) is none and rival.slug != lost?.slug
+  })
+
+  if not used.is_empty() {
+    used.sort_by(rival => rival.rank())
+    lines.push("better ones were already used: {name_rivals(used)}")
+  }
+
+  if lost is some(rival) and rival.rank() < story.rank() {
+    lines.push("a better one was pushed off the page: {rival.slug}")
   }
 
   lines
@@ -102,8 +109,7 @@ fn Evidence.why_empty(self, slot: Slot) -> List<Text> {
     }
   }
 
-  // A story never moves up, so one that was pushed off may suit a gap that's left higher up.
-  lost_one = @page.pushed_off is some(placement) and @obstacle(placement.story, slot) is none
+  lost_one = @pushed_off_for(slot) is not none
   if lost_one { lines.push("1 story: pushed off the page") }
 
   used = obstacles.count(each => each is none) - if lost_one { 1 } else { 0 }
@@ -137,6 +143,13 @@ fn Evidence.why_not_in(self, story: Story, section: Section) -> Text {
     .filter(cell => cell.slot.section == section and @obstacle(story, cell.slot) is none)
     .filter_map(cell => cell.placement?.story)
   "the slots that it could fill went to {name_rivals(rivals)}"
+}
+
+// Returns the story that breaking news pushed off the page, if it suits the slot. A story never
+// moves up, so it may suit a gap that's left higher up.
+fn Evidence.pushed_off_for(self, slot: Slot) -> Story? {
+  story = try @page.pushed_off?.story
+  if @obstacle(story, slot) is none { story } else { none }
 }
 
 fn Evidence.obstacle(self, story: Story, slot: Slot) -> Obstacle? {

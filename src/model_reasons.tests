@@ -126,7 +126,10 @@ fn Account.why_filled(self, story: StoryId, spot: Spot) -> List<Text> {
   })
 
   used = better.filter(rival => @sheet.shows(rival))
-  if not used.is_empty() { lines.push("better ones were already used: {name_all(used)}") }
+  if not used.is_empty() {
+    lines.push("better ones were already used: {name_all(used)}")
+  }
+
   if @sheet.pushed_off is some(rival) and better.has(rival) {
     lines.push("a better one was pushed off the page: s{rival}")
   }
