@@ -5,6 +5,9 @@
 - **May editors publish during breaking news?** They may. Lifting it then shows the pins of the latest edition, so a pin that an editor has removed meanwhile counts as withdrawn.
 - **What if a pinned story loses its picture, or its release is put back?** The rules on pictures and release times win. The pin is kept, and applies again once the story may be shown there.
 - **May a purge give away what's pinned in someone else's draft?** It keeps those stories, or the draft would lose its pins. So its count, and the old stories that are left, can show that some draft pins a story, though not whose or where.
+- **Should a draft outlast its editor?** It does. Once an editor is taken out of `EDITORS`, nobody can discard their draft, so the stories that it pins can't be purged, and anyone who's later given that name gets it. The alternative is to discard it at startup, which would lose it to a typo in `EDITORS`.
+- **May `SECTION` turn a pinned text slot into a picture slot, if the story has no picture?** It may, though `PIN` would refuse the same pin. The pin is kept but stops applying, and only the page's note says so. The alternative is to refuse, as when a section is shrunk.
+- **Should a pushed-off story take the gap that the breaking story left higher up?** It doesn't, since stories only move down. So even a pinned story can leave the page while that gap stays empty or goes to a weaker one.
 
 ## Rules that must always hold
 1. No story appears twice on a page.
@@ -27,7 +30,7 @@
 - A pin is refused if its story is withdrawn or lacks a picture that the slot needs, or if it would expire before it could be seen. A story that isn't released yet may be pinned.
 - A section can't be shrunk or dropped if that would lose a pin. A new draft leaves out the pins that have expired or whose stories were withdrawn.
 - There's one breaking story at a time, and a second replaces the first. It has to be released, but needn't meet the top section's topics or freshness. Withdrawing it, or putting its release back into the future, lifts breaking news.
-- In a cascade, pinned stories move like any others, and stay exempt from their own section's topics and freshness. A gap that the breaking story leaves, and the cascade doesn't close, goes to a story that wasn't on the page. So it can stay empty while a story that suits it is pushed off from further down, and `WHY` says so.
+- In a cascade, pinned stories move like any others, and stay exempt from their own section's topics and freshness. A gap that the breaking story leaves, and the cascade doesn't close, goes to a story that wasn't on the page. If a story that suits it better is pushed off from further down, `WHY` says so.
 - A purged story's slug can be used again.
 - `WITHDRAW`, `LIFT` and `PURGE` work when memory or the disk is full. While memory is short, a `PURGE` stops at 1,000 stories, and says if there are more.
 - To keep room for those, memory counts as full 12 MB early. A command that could add data then gets `ERR full`: `FILE`, `SECTION`, `PIN`, a new `DRAFT`, or an `AMEND` of a headline or topics.

@@ -44,7 +44,7 @@ The last three replies are:
       sport.1  picture  -      empty
 
 ## Commands
-A reply starts with `OK` or `ERR code`, and ends with an empty line. src/replies.stet lists the codes. A refused command changes nothing, except that after `ERR down` or no reply you should check. A TIME is like `now`, `+90m`, `-2h` or `2027-01-07T18:00:00Z`, and an AGE is like `6h` or `2d`.
+A reply starts with `OK` or `ERR code`, and ends with an empty line. src/replies.stet lists the codes. A refused command changes nothing, except that after `ERR down` or no reply you should check. A change whose connection was cut may still be being saved, so wait a moment first. A TIME is like `now`, `+90m`, `-2h` or `2027-01-07T18:00:00Z`, and an AGE is like `6h` or `2d`.
 
 | Command | What it does |
 |-|-|
@@ -79,7 +79,7 @@ A reply starts with `OK` or `ERR code`, and ends with an empty line. src/replies
 - Without breaking news, every story that isn't pinned meets its section's rules, and a slot is empty only if every story that it could take is elsewhere on the page.
 - With it, no other story moves up, and at most one leaves the page.
 - A preview is the page that anyone would get for the same moment right after `PUBLISH`. Until then, nothing that's done to a draft changes the live page.
-- `BREAKING` and then `LIFT` leaves the page as it was.
+- If there was no breaking news, `BREAKING` and then `LIFT` leaves the page as it was.
 
 `BREAKING`, `LIFT` and `PURGE` make their page from a shortlist of the stories, to save memory. That it's the same page is only tested.
 
@@ -95,15 +95,15 @@ A reply starts with `OK` or `ERR code`, and ends with an empty line. src/replies
 
 **Proved of every change that's saved,** and also checked as the server runs: a withdrawn story stays withdrawn until it's purged, a pinned or breaking story isn't purged, and a new live layout gets the next edition number.
 
-**Where the proofs stop.** They start from a parsed command and a given time, and end at the page, before it's printed. They cover the calls that return, and take the store's word that it keeps what it's given and discards a refused change. Some rest on each story being stored under its own slug, with none that's pinned or breaking missing. That's proved from an empty desk onward, and isn't checked of a data folder at startup.
+**Where the proofs stop.** They start from a parsed command and a given time, and end at the page, before it's printed. They leave out the refusals for want of memory or disk. They cover the calls that return, and take the store's word that it keeps what it's given and discards a refused change. Some rest on each story being stored under its own slug, with none that's pinned or breaking missing. That's proved from an empty desk onward, and isn't checked of a data folder at startup.
 
 **Only tested:**
-- Parsing, printing, checking a token, and reading the clock, including a release or a pin's end within a second of it and a clock that's set back.
+- Parsing, printing, checking a token, and reading the clock, including times with a fraction of a second and a clock that's set back.
 - The ranking of stories, which slot a displaced story lands in, what fills the gap that a breaking story leaves, and every line of `WHY`.
 - What `SECTION`, `DROP` and `DISCARD` do, when a change to a draft is refused, and that `PURGE` removes all that it should and keeps what's on the page.
 - Editors acting at once, that confirmed changes survive a crash, and that `WITHDRAW`, `LIFT` and `PURGE` work when the disk or memory is full.
 
-src/agreement.tests compares the desk with a plain model, for two editors and every command that writes. The scripts in test/ run the built server at its limits, and with its memory full.
+src/agreement.tests compares the desk with a plain model, for two editors and every command that writes. The scripts in test/ run the built server at its limits, and with its memory short or full.
 
 ## Limits
 The desk holds 20,000 stories, and a page has up to 30 sections of 20 slots. At that size a page takes about 40 ms, or nearly a second if every name and list of topics is as long as it can be.
