@@ -15,6 +15,8 @@ import ./state { database, max_stories }
 import ./stories { tick }
 
 const max_line_size = 4_096
+const editor_idle_timeout = 12h  // A console stays open for a whole shift.
+
 const page_memory_per_story = 6_000  // WHY holds three copies of each story.
 const purge_memory_per_story = 400   // The store holds each removal until the change is saved.
 const max_purged_when_full = 1_000
@@ -22,7 +24,6 @@ const max_purged_when_full = 1_000
 // LIFT and PURGE need up to 11 MB to work out the largest page, and are killed if they can't have
 // it. So the desk counts as full while it still has this much to spare.
 const spare_memory = 12 << 20
-const editor_idle_timeout = 12h  // A console stays open for a whole shift.
 
 pub const options: listener.Options = listener.Options {
   idle_timeout: 60s,
@@ -137,9 +138,9 @@ fn run_query(
   cores.compute(() => queries.run(state, query, editor, now)) else fail listener.EndReason.aborted
 }
 
-// Rounding down means that no story is released early.
-// A change reads this too, and not `tx.now`, which stands still when the clock is set back a
-// little. It could then confirm breaking news that no page would show.
+// Rounding down means that no story is released early. A change reads this too, and not `tx.now`,
+// which stands still when the clock is set back a little. It could then confirm breaking news that
+// no page would show.
 fn desk_time() -> Moment { Clock.now().round_down(tick) }
 
 fn save_failure(failure: error.Error) -> Refusal {
