@@ -1,13 +1,8 @@
 # Notes
 
 ## Open questions
-- **What if the top slot needs a picture, and the breaking story has none?** The spec wants the story at the top, and the slot never to be without a picture. So the story runs in a banner above the first section, and displaces nothing until it gets a picture.
-- **May editors publish during breaking news?** They may. Lifting it then shows the pins of the latest edition, so a pin that an editor has removed meanwhile counts as withdrawn.
-- **What if a pinned story loses its picture, or its release is put back?** The rules on pictures and release times win. The pin is kept, and applies again once the story may be shown there.
-- **May a purge give away what's pinned in someone else's draft?** It keeps those stories, or the draft would lose its pins. So its count, and the old stories that are left, can show that some draft pins a story, though not whose or where.
-- **Should a draft outlast its editor?** It does. Once an editor is taken out of `EDITORS`, nobody can discard their draft, so the stories that it pins can't be purged, and anyone who's later given that name gets it. The alternative is to discard it at startup, which would lose it to a typo in `EDITORS`.
-- **May `SECTION` turn a pinned text slot into a picture slot, if the story has no picture?** It may, though `PIN` would refuse the same pin. The pin is kept but stops applying, and only the page's note says so. The alternative is to refuse, as when a section is shrunk.
-- **Should a pushed-off story take the gap that the breaking story left higher up?** It doesn't, since stories only move down. So even a pinned story can leave the page while that gap stays empty or goes to a weaker one.
+- **In a merge, when does a side already "have it so" that a story with no picture is pinned in a picture slot?** Only if it has that story in that very slot. So moving such a story to a slot that the other side has turned into a picture slot is a clash, though it was in another picture slot before. The alternative is to merge it, and the pin would then stop applying with no warning.
+- **Does the layout that a draft started from include pins that had already expired or been withdrawn?** It does, since it's the edition as it was published. `CHANGES` and `MERGE` ignore those pins, but `PURGE` keeps their stories until the draft is published, merged or discarded.
 
 ## Rules that must always hold
 1. No story appears twice on a page.
@@ -18,21 +13,48 @@
 6. A preview shows the page that publishing the draft would give, and nothing in a draft goes live until then.
 7. Nothing that the desk has confirmed is lost, whether to a crash or to another editor's older draft.
 8. No editor can see or change another's draft, apart from what a purge gives away.
+9. A merge never undoes a published change, and each of the editor's own changes is either kept or named as a clash.
+10. Neither `CHANGES` nor `MERGE` changes the live page.
 
 ## Other rules
 - Every editor may use every command. An editor has one draft, which their connections share and which outlasts them.
-- Drafts aren't merged. `PUBLISH over=n` replaces all of edition n.
+- A draft also outlasts its editor's place in `EDITORS`. Nobody can then discard it, so the stories that it keeps can't be purged, and anyone who's later given that name gets it.
+- `PUBLISH` never merges, and `PUBLISH over=n` replaces all of edition n. Its `ERR stale` suggests `MERGE`, unless the draft can't be merged.
+- Editors may publish during breaking news. Lifting it then shows the pins of the latest edition, so a pin that an editor has removed meanwhile counts as withdrawn.
 - A story is fresh up to and including its section's age, and a pin has expired from its `until` on. Stories that tie on priority and release go in order of slug.
 - The desk's clock counts whole seconds. So `+90m` counts from the start of the current second, a release or an `until` with a fraction takes effect at the next whole one, and a page for a time with a fraction is the page of that whole second.
 - If the machine's clock is set back, pages and commands follow it. A story whose release is then in the future is off the page until that time comes again, even if it's breaking news.
 - A page can't be shown for a time in the past. A preview assumes that any breaking news is still running.
 - A story has at most one pin in a layout, so pinning it again moves it. A slot whose pin doesn't apply is filled as usual, and that pin's story may fill another slot.
 - A pin is refused if its story is withdrawn or lacks a picture that the slot needs, or if it would expire before it could be seen. A story that isn't released yet may be pinned.
+- If a pinned story loses its picture, or its release is put back, the pin is kept, and applies again once the story may be shown there.
+- `SECTION` may turn a pinned text slot into a picture slot, though the story has no picture. The pin is kept but stops applying, and only the page's note says so.
 - A section can't be shrunk or dropped if that would lose a pin. A new draft leaves out the pins that have expired or whose stories were withdrawn.
 - There's one breaking story at a time, and a second replaces the first. It has to be released, but needn't meet the top section's topics or freshness. Withdrawing it, or putting its release back into the future, lifts breaking news.
+- If the top slot needs a picture and the breaking story has none, the story runs in a banner above the first section, and displaces nothing until it gets a picture.
 - In a cascade, pinned stories move like any others, and stay exempt from their own section's topics and freshness. A gap that the breaking story leaves, and the cascade doesn't close, goes to a story that wasn't on the page. If a story that suits it better is pushed off from further down, `WHY` says so.
+- A pushed-off story never takes a gap higher up. So even a pinned story can leave the page while that gap stays empty or goes to a weaker one.
+- `PURGE` keeps the stories that are pinned in any draft, or in the layout that any draft started from. So its count, and the old stories that are left, can show that some draft keeps a story, though not whose or where.
 - A purged story's slug can be used again.
 - `WITHDRAW`, `LIFT` and `PURGE` work when memory or the disk is full. While memory is short, a `PURGE` stops at 1,000 stories, and says if there are more.
-- To keep room for those, memory counts as full 12 MB early. A command that could add data then gets `ERR full`: `FILE`, `SECTION`, `PIN`, a new `DRAFT`, or an `AMEND` of a headline or topics.
+- To keep room for those, memory counts as full 12 MB early. A command that could add data then gets `ERR full`: `FILE`, `SECTION`, `PIN`, `MERGE`, a new `DRAFT`, or an `AMEND` of a headline or topics.
 - A slug, a section's name or a topic is 1 to 40 of a-z, 0-9 and -. A story or a section has up to 8 topics, a headline up to 200 characters and no control characters, and a line up to 4,096 bytes.
 - A connection is closed after a failed `LOGIN`, a line that's too long or `ERR down`, and after a minute's silence before signing in or 12 hours' after. Any other refusal leaves it open.
+
+### Changes and merging
+- A draft remembers the layout that it started from, which is the one that was live when it was opened or last merged. A draft from before `MERGE` existed doesn't, so `CHANGES` and `MERGE` refuse it with `ERR stale`.
+- Pins that have expired, or whose stories are withdrawn, count as absent from the starting layout, the draft and the live layout. So a merged draft has none.
+- Changes are listed as `add`, `drop`, `set`, `order`, `pin` and `unpin`, and then by section name or slug. A section's slots, topics and fresh are separate `set` lines, in that order.
+- Reordering topics is no change. `order` names every section, and appears only if those from the start have changed order among themselves. Moving a story's pin or changing its `until` is one `pin` line, and who pinned it is no change.
+- A merged draft is the live layout plus the editor's changes. One that both sides made is made once. Pins keep their editors, and where both sides agree, the live one stands.
+- Sections follow the draft's order if it has an `order` change that doesn't clash, and otherwise the live order. A section which that order lacks goes straight after the nearest surviving section above it on its own side, or first if there's none.
+- A change clashes if:
+  - the live layout changed the same setting, or the same story's pin, differently
+  - both sides added a section of that name, however alike
+  - both have an `order` change, and they disagree about two sections that both have
+  - one side dropped a section for which the other has a `set`
+  - it would leave two pins in one slot, or a pin in a slot that doesn't exist
+  - it would leave a story that has no picture pinned in a picture slot, where neither side has it so.
+- A clashing change gives way to the live layout, which can make more of them clash, until the rest fit. If both sides added a section, the draft's pins and `order` then apply to the live section of that name.
+- If anything clashes, `MERGE` changes nothing and lists those changes under `ERR clash`. `MERGE under=n` merges the rest and lists them as dropped, and gets `ERR stale` unless n is live, even if nothing clashes.
+- A merge that would otherwise succeed gets `ERR full` if it would make over 30 sections. Merging when nobody has published is allowed.
