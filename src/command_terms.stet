@@ -63,6 +63,8 @@ spec fn was_taken_down(before: State, after: State, command: Command, now: Momen
 spec fn is_copy_of_live(draft: Draft, state: State, now: Moment) -> Bool {
   live = state.live.layout
   draft.base == state.live.number
+    and draft.start is some(start)
+    and identical(start, live)
     and draft.layout.sections == live.sections
     and (every address, pin in draft.layout.pins { live.pins.get(address) == pin })
     and every address, pin in live.pins {

@@ -70,6 +70,7 @@ pub fn run(
     (old state).drafts.row(editor) is some(earlier)
       and state.drafts.row(editor) is some(later)
       and later.base == earlier.base
+      and identical(later.start, earlier.start)
       and has_pins_after(change, editor, earlier.layout, later.layout)
       and (change is :set_section(_, _) | :drop_section(_)
         or later.layout.sections == earlier.layout.sections)
@@ -213,7 +214,7 @@ fn open_draft(edit state: State, editor: Str, now: Moment) -> Reply {
     layout.retain_pins(
       pin => not pin.has_expired(now) and state.stories.get(pin.slug)?.is_withdrawn != true
     )
-    state.drafts.insert(editor, Draft { base: state.live.number, layout })
+    state.drafts.insert(editor, Draft { base: state.live.number, layout, start: state.live.layout })
   }
 
   draft = state.draft(editor)

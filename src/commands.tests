@@ -69,6 +69,18 @@ test "a purge keeps the stories that are new, shown, pinned or breaking" {
   expect desk.slugs("LIFT") == "pinned filled"
 }
 
+test "a purge keeps the stories that were pinned when a draft was opened, until it's closed" {
+  var desk = desk_after(["FILE hoax : Hoax", "DRAFT", "SECTION lead slots=text", "PIN lead.1 hoax"])
+  desk.run(["PUBLISH", "DRAFT", "UNPIN lead.1"])
+  desk.editor = "bo"
+  desk.run(["WITHDRAW hoax", "DRAFT", "PUBLISH"])
+  expect desk.send("PURGE 1d") == "OK purged 0 stories"
+
+  desk.editor = "ann"
+  desk.run([each("DISCARD", "PUBLISH over=2")])
+  expect desk.send("PURGE 1d") == "OK purged 1 story"
+}
+
 test "a purge that's short of memory stops at its limit, and says if there's more" {
   var desk = Desk {}
   for slug in ["a", "b", "c", "d"] { desk.run(["FILE {slug} release=-3d : Old"]) }

@@ -21,7 +21,7 @@ pub data Part { id: PartId, topic: Topic?, is_fresh: Bool, pictures: Pictures } 
 pub data Place { part: PartId, index: Int where 0 <= it < 3 }
 pub data Choice { place: Place, story: StoryId, until: Int?, editor: Editor }
 pub data Plan { parts: List<Part> = [], pins: List<Choice> = [] }
-pub data Proposal { base: Int, plan: Plan }
+pub data Proposal { base: Int, start: Plan, plan: Plan }
 pub data Flash { story: StoryId, editor: Editor, since: Int }
 
 // A slot, with all that the plan says about it.
@@ -190,7 +190,7 @@ pub fn Model.take_step(edit self, editor: Editor, step: Step) {
     :purge(age) => @purge(age)
     :open => if not @drafts.has(editor) {
       pins = @live.pins.filter(pin => not pin.has_ended(@now) and not @withdrawn.has(pin.story))
-      @drafts[editor] = Proposal { base: @edition, plan: Plan { ..@live, pins } }
+      @drafts[editor] = Proposal { base: @edition, start: @live, plan: Plan { ..@live, pins } }
     }
     :change(change) => {
       draft = @drafts.get(editor) else fail Code.no_draft
@@ -222,7 +222,7 @@ fn Model.check_usable(self, story: StoryId) {
 }
 
 fn Model.purge(edit self, age: Age) {
-  pins = @live.pins + @drafts.values().flat_map(draft => copy draft.plan.pins)
+  pins = @live.pins + @drafts.values().flat_map(draft => draft.plan.pins + draft.start.pins)
   sheet = @page(@live, @now)
   for story in @tales.keys() {
     is_needed =

@@ -17,8 +17,9 @@ pub fn Edition.describe(self) -> Text {
   if @number == 0 { "edition 0" } else { "edition {@number} by {@editor}" }
 }
 
-// `base` is the number of the edition that the draft was copied from.
-pub data Draft { base: Int, layout: Layout }
+// `base` is the number of the edition that the draft starts from, and `start` is that edition's
+// layout. A draft that was saved before there was merging has no `start`.
+pub data Draft { base: Int, layout: Layout, start: Layout? = none }
 
 pub data Breaking { slug: Name, editor: Text, since: Moment }
 
@@ -74,7 +75,9 @@ pub spec fn State.is_valid(self) -> Bool {
     and (if @breaking is some(breaking) { @stories.row(breaking.slug)?.is_withdrawn == false })
     and @has_stories_for(@live.layout)
     and every editor: Text {
-      if @drafts.row(editor) is some(draft) { @has_stories_for(draft.layout) }
+      if @drafts.row(editor) is some(draft) {
+        @has_stories_for(draft.layout) and if draft.start is some(start) { @has_stories_for(start) }
+      }
     }
 }
 
@@ -84,14 +87,17 @@ spec fn State.has_stories_for(self, layout: Layout) -> Bool {
 
 pub proof fn new_state_is_valid() { claim State {}.is_valid() }
 
-// The story is breaking news, or is pinned in the live layout or in anyone's draft.
+// The story is breaking news, or is pinned in the live layout, in anyone's draft or in the layout
+// that a draft started from.
 pub spec fn State.is_chosen(self, slug: Name) -> Bool {
   @breaking?.slug == slug or @is_pinned(slug)
 }
 
 spec fn State.is_pinned(self, slug: Name) -> Bool {
   @live.layout.has_pin_for(slug) or any editor: Text {
-    @drafts.row(editor) is some(draft) and draft.layout.has_pin_for(slug)
+    @drafts.row(editor) is some(draft)
+      and (draft.layout.has_pin_for(slug)
+        or (draft.start is some(start) and start.has_pin_for(slug)))
   }
 }
 
@@ -111,10 +117,14 @@ pub fn State.pinned_slugs(self) -> Set<Name> {
   for done, draft in drafts {
     invariant every _, pin in @live.layout.pins { slugs.has(pin.slug) }
     invariant every i in 0..done {
-      every _, pin in drafts[i].layout.pins { slugs.has(pin.slug) }
+      (every _, pin in drafts[i].layout.pins { slugs.has(pin.slug) })
+        and if drafts[i].start is some(start) {
+          every _, pin in start.pins { slugs.has(pin.slug) }
+        }
     }
 
     slugs.add_all(draft.layout.pinned_slugs())
+    if draft.start is some(start) { slugs.add_all(start.pinned_slugs()) }
   }
 
   slugs
