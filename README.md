@@ -59,6 +59,7 @@ A reply starts with `OK` or `ERR code`, and ends with an empty line. src/replies
 | `DROP section` | Removes a section from your draft |
 | `PIN section.n slug [until=TIME]`, `UNPIN section.n` | Sets or removes a pin in your draft |
 | `LAYOUT [in=draft]` | Lists the sections and pins |
+| `CHANGES [in=live]` | Lists how your draft, or the live layout, differs from the layout that your draft started from |
 | `PREVIEW [TIME]`, `PAGE [TIME]` | Shows your draft's page, or the live one, now or later |
 | `PUBLISH [over=edition]` | Makes your draft live. If someone has published since you opened it, you have to name their edition to replace it |
 | `BREAKING slug`, `LIFT` | Starts or ends breaking news, at once |

@@ -206,14 +206,10 @@ fn usable_story(state: State, slug: Name) -> Story {
 
 // ## Drafts
 
-// A new draft leaves out the pins that can never apply again.
 fn open_draft(edit state: State, editor: Str, now: Moment) -> Reply {
   is_new = not state.drafts.has(editor)
   if is_new {
-    var layout = state.live.layout
-    layout.retain_pins(
-      pin => not pin.has_expired(now) and state.stories.get(pin.slug)?.is_withdrawn != true
-    )
+    layout = state.without_dead_pins(state.live.layout, now)
     state.drafts.insert(editor, Draft { base: state.live.number, layout, start: state.live.layout })
   }
 

@@ -1,5 +1,6 @@
 // Writes the desk's values out for an editor to read.
 import time
+import ./changes { Change, Setting }
 import ./layouts { Layout, Pin, Section }
 import ./pages { Cell, Page }
 import ./replies { columns, time_text }
@@ -22,17 +23,43 @@ pub fn pin_text(pin: Pin) -> Text {
 }
 
 fn section_row(section: Section) -> List<Text> {
-  freshness = match section.rules.freshness {
-    :any_age => "any"
-    :up_to(age) => duration_text(age)
-  }
-
   [
     section.name,
-    "slots={section.kinds.map(kind => kind.name).join(",")}",
-    "topics={section.rules.topics.join(",")}",
-    "fresh={freshness}",
+    setting_text(section, :slots),
+    setting_text(section, :topics),
+    setting_text(section, :fresh),
   ]
+}
+
+fn setting_text(section: Section, setting: Setting) -> Text {
+  match (setting, section.rules.freshness) {
+    (:slots, _) => "slots={section.kinds.map(kind => kind.name).join(",")}"
+    (:topics, _) => "topics={section.rules.topics.join(",")}"
+    (:fresh, :any_age) => "fresh=any"
+    (:fresh, :up_to(age)) => "fresh={duration_text(age)}"
+  }
+}
+
+// `later` is the layout that has the change.
+pub fn change_line(change: Change, later: Layout) -> Text {
+  match change {
+    :add(name) => {
+      section = later.section(name) else panic("a layout has the sections that it added")
+      "add {section_row(section).join(" ")}"
+    }
+    :drop(name) => "drop {name}"
+    :set(name, setting) => {
+      section = later.section(name) else panic("a layout has the sections that it set")
+      "set {name} {setting_text(section, setting)}"
+    }
+    :order => "order {later.section_names().join(",")}"
+    :pin(slug) => {
+      address = later.address_of(slug) else panic("a layout has the pins that it set")
+      until = later.pins[address].until else return "pin {address} {slug}"
+      "pin {address} {slug} until={time_text(until)}"
+    }
+    :unpin(slug) => "unpin {slug}"
+  }
 }
 
 // Lists the slots, and then has a note for each pin that doesn't apply and any story pushed off.

@@ -38,6 +38,14 @@ pub fn Desk.slugs(edit self, line: Str) -> Text {
     .join(" ")
 }
 
+// Returns the lines below a reply's status line, which has to begin with `status`. Each has single
+// spaces between its words.
+pub fn Desk.listed(edit self, line: Str, status: Str = "OK ") -> List<Text> {
+  reply = @send(line)
+  expect reply.starts_with(status)
+  reply.lines()[1..].map(row => row.words().list().join(" "))
+}
+
 // Sends lines that all have to succeed.
 pub fn Desk.run(edit self, lines: [Str]) {
   for line in lines { expect @send(line).starts_with("OK ") }

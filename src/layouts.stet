@@ -123,6 +123,12 @@ pub fn Layout.slot(self, address: Address) -> Slot {
 
 // ## Sections
 
+pub fn Layout.section(self, name: Name) -> read Section? {
+  @sections.first_where(section => section.name == name)
+}
+
+pub fn Layout.section_names(self) -> List<Name> { @sections.map(section => copy section.name) }
+
 // Changes a section, or adds it at the bottom.
 pub fn Layout.set_section(edit self, name: Name, settings: Settings) {
   found = @sections.find_where(section => section.name == name)
@@ -182,6 +188,15 @@ pub fn Layout.pinned_slugs(self) -> Set<Name> {
   claim every _, pin in @pins { result.has(pin.slug) }
 
   Set.of(@pins.map((_, pin) => copy pin.slug))
+}
+
+// Returns where the story is pinned.
+pub fn Layout.address_of(self, slug: Name) -> Address? {
+  for address, pin in @pins {
+    if pin.slug == slug { return address }
+  }
+
+  none
 }
 
 // Replaces any pin in that slot. If the story was pinned elsewhere, it moves.

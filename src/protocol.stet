@@ -20,6 +20,7 @@ pub table Verb | usage: Str {
   pin          | "PIN section.n slug [until=TIME]"
   unpin        | "UNPIN section.n"
   layout       | "LAYOUT [in=draft]"
+  changes      | "CHANGES [in=live]"
   preview      | "PREVIEW [TIME]"
   publish      | "PUBLISH [over=edition]"
   discard      | "DISCARD"
@@ -41,6 +42,7 @@ pub type Query =
   | help
   | stories(after: Name?)
   | layout(Source)
+  | changes(Source)
   | page(source: Source, at: Moment)
   | why(subject: Subject, source: Source, at: Moment)
 
@@ -110,6 +112,7 @@ fn parse_arguments(verb: Verb, edit given: Arguments, now: Moment) -> Request {
     }
     (:unpin, [address]) => :command(:edit_draft(:unpin(parse_address(address))))
     (:layout, []) => :query(:layout(parse_source(edit given)))
+    (:changes, []) => :query(:changes(parse_source(edit given, usual: :draft)))
     (:preview, [] | [_]) => :query(:page(:draft, parse_page_time(words.first(), now)))
     (:publish, []) => :command(:publish(given.option("over", parse_number)))
     (:discard, []) => :command(:discard_draft)
@@ -149,11 +152,11 @@ fn parse_settings(edit given: Arguments) -> Settings {
   }
 }
 
-fn parse_source(edit given: Arguments) -> Source {
+fn parse_source(edit given: Arguments, usual: Source = :live) -> Source {
   given.option(
     "in",
     word => Source.from_name(word) else fail refusal(:usage, "say in=live or in=draft"),
-  ) else :live
+  ) else usual
 }
 
 // Returns what the desk's clock will read at the given time.

@@ -27,6 +27,7 @@ test "malformed arguments are refused" {
     "SECTION a fresh=-1h",
     "SECTION a position=top",
     "LAYOUT in=print",
+    "CHANGES live",
   )
   expect parse(line, noon) fails Refusal { code: :usage, .. }
 }

@@ -1,4 +1,5 @@
 // The commands that only read.
+import ./changes
 import ./display
 import ./explanations { Evidence }
 import ./layouts { Layout }
@@ -30,6 +31,7 @@ pub fn run(state: State, query: Query, editor: Str, now: Moment) -> Reply {
       (title, layout) = choose_layout(state, source, editor)
       Reply { summary: "layout of {title}", lines: display.layout_lines(layout) }
     }
+    :changes(source) => list_changes(state, source, editor, now)
     :page(source, at) => {
       (title, layout) = choose_layout(state, source, editor)
       Reply {
@@ -47,6 +49,14 @@ fn choose_layout(state: State, source: Source, editor: Str) -> (Text, Layout) {
     :live => (state.live.describe(), state.live.layout)
     :draft => ("your draft", state.draft(editor).layout)
   }
+}
+
+fn list_changes(state: State, source: Source, editor: Str, now: Moment) -> Reply {
+  draft = state.draft(editor)
+  start = state.without_dead_pins(draft.starting_layout(), now)
+  later = state.without_dead_pins(choose_layout(state, source, editor).1, now)
+  lines = changes.between(start, later).map(change => display.change_line(change, later))
+  Reply { summary: "{lines.size.with_noun("change", "changes")} since edition {draft.base}", lines }
 }
 
 fn explain(state: State, layout: Layout, subject: Subject, at: Moment) -> Reply {

@@ -6,20 +6,20 @@ pub data Reply { summary: Text, lines: List<Text> = [] }
 
 // The word after ERR, for scripts to go by.
 pub type Code =
-  | denied      // The editor hasn't signed in.
-  | unknown     // There's no such command.
-  | usage       // The command's arguments are malformed.
-  | missing     // It names something that doesn't exist.
-  | exists      // The name is taken.
-  | withdrawn   // The story has been withdrawn.
-  | no_draft    // The editor has no draft open.
-  | stale       // Publishing would replace an edition that the editor may not have seen.
-  | past        // The time has already gone by.
-  | pinned      // The change would remove a slot that has a pin.
+  | denied  // The editor hasn't signed in.
+  | unknown  // There's no such command.
+  | usage  // The command's arguments are malformed.
+  | missing  // It names something that doesn't exist.
+  | exists  // The name is taken.
+  | withdrawn  // The story has been withdrawn.
+  | no_draft  // The editor has no draft open.
+  | stale  // The editor may not have seen the live edition, or their draft is too old to merge.
+  | past  // The time has already gone by.
+  | pinned  // The change would remove a slot that has a pin.
   | no_picture  // The slot needs a picture, and the story has none.
-  | embargoed   // The story won't have been released in time.
-  | full        // One of the desk's limits has been reached.
-  | down        // The change couldn't be saved, or may not have been.
+  | embargoed  // The story won't have been released in time.
+  | full  // One of the desk's limits has been reached.
+  | down  // The change couldn't be saved, or may not have been.
 
 pub data Refusal { code: Code, message: Text }
 

@@ -21,6 +21,13 @@ pub fn Edition.describe(self) -> Text {
 // layout. A draft that was saved before there was merging has no `start`.
 pub data Draft { base: Int, layout: Layout, start: Layout? = none }
 
+pub fn Draft.starting_layout(self) -> Layout {
+  @start else fail refusal(
+    :stale,
+    "your draft is from before drafts could be merged, so PUBLISH or DISCARD it",
+  )
+}
+
 pub data Breaking { slug: Name, editor: Text, since: Moment }
 
 pub data State {
@@ -141,6 +148,15 @@ pub fn State.chosen_story(self, slug: Name) -> Story {
 
 pub fn State.draft(self, editor: Str) -> Draft {
   @drafts.get(editor) else fail refusal(:no_draft, "open a draft first, with DRAFT")
+}
+
+// Leaves out the pins that can never apply again.
+pub fn State.without_dead_pins(self, take layout: Layout, now: Moment) -> Layout {
+  var pruned = layout
+  pruned.retain_pins(
+    pin => not pin.has_expired(now) and @stories.get(pin.slug)?.is_withdrawn != true
+  )
+  pruned
 }
 
 pub fn State.page(self, layout: Layout, at: Moment) -> Page {

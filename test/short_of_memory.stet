@@ -13,7 +13,7 @@ const story_count = 6_000  // A page sets aside 36 MB for these.
 const slow_reply = 10s
 
 const page_queries: List<Text> = ["PAGE", "PREVIEW", "WHY s0", "WHY lead.1 in=draft"]
-const other_queries: List<Text> = ["HELP", "STORIES", "LAYOUT", "LAYOUT in=draft"]
+const other_queries: List<Text> = ["HELP", "STORIES", "LAYOUT", "LAYOUT in=draft", "CHANGES"]
 
 fn ask_promptly(edit connection: listener.Connection, line: Str) {
   started = Clock.monotonic()

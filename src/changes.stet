@@ -1,0 +1,58 @@
+// How one layout differs from another.
+import ./layouts { Layout, Section }
+import ./names { Name }
+
+pub type Setting = slots | topics | fresh
+
+// A change only says what differs. The new value is in the later layout.
+pub type Change =
+  | add(section: Name)
+  | drop(section: Name)
+  | set(section: Name, setting: Setting)
+  | order
+  | pin(slug: Name)
+  | unpin(slug: Name)
+
+// Lists the changes by kind, and then by section name or slug.
+pub fn between(start: Layout, later: Layout) -> List<Change> {
+  names = later.section_names().sorted()
+  var possible = names.map(name => Change.add(name))
+  possible.append(start.section_names().sorted().map(name => Change.drop(name)))
+  for name in names {
+    possible.extend([:set(name, :slots), :set(name, :topics), :set(name, :fresh)])
+  }
+
+  possible.push(:order)
+  possible.append(later.pinned_slugs().keys().sorted().map(slug => Change.pin(slug)))
+  possible.append(start.pinned_slugs().keys().sorted().map(slug => Change.unpin(slug)))
+  possible.filter(change => change.is_between(start, later))
+}
+
+pub fn Change.is_between(self, start: Layout, later: Layout) -> Bool {
+  match self {
+    :add(name) => start.section(name) is none and later.section(name) is not none
+    :drop(name) => start.section(name) is not none and later.section(name) is none
+    :set(name, setting) => start.section(name) is some(earlier)
+      and later.section(name) is some(section)
+      and setting.differs(earlier, section)
+    :order => shared_names(start, later) != shared_names(later, start)
+    :pin(slug) => later.address_of(slug) is some(address)
+      and not (start.pins.get(address) is some(earlier)
+        and earlier.slug == slug
+        and earlier.until == later.pins[address].until)
+    :unpin(slug) => start.address_of(slug) is not none and later.address_of(slug) is none
+  }
+}
+
+fn Setting.differs(self, one: Section, other: Section) -> Bool {
+  match self {
+    :slots => one.kinds != other.kinds
+    :topics => Set.of(one.rules.topics) != Set.of(other.rules.topics)
+    :fresh => one.rules.freshness != other.rules.freshness
+  }
+}
+
+// Returns the sections that both layouts have, in the first one's order.
+fn shared_names(layout: Layout, other: Layout) -> List<Name> {
+  layout.section_names().filter(name => other.section(name) is not none)
+}

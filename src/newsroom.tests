@@ -1,0 +1,31 @@
+// The desk on which CHANGES and MERGE are tried.
+import ./fake_desk { Desk, desk_after }
+
+pub const first_edition: List<Text> = [
+  "FILE budget picture=yes : Budget",
+  "FILE honours picture=yes : Honours",
+  "FILE cup picture=yes : Cup",
+  "FILE essay : Essay",
+  "FILE rain : Rain",
+  "DRAFT",
+  "SECTION top slots=picture,text,text",
+  "SECTION sport slots=picture,text",
+  "SECTION arts slots=text",
+  "PIN top.1 budget",
+  "PUBLISH",
+]
+
+// Ann and Bob each edit a draft of edition 1, and Bob publishes his. Ann has the desk.
+pub fn after_edits(ann: [Str], bob: [Str]) -> Desk {
+  var desk = Desk {}
+  for line in first_edition { desk.run([line]) }
+
+  desk.run(["DRAFT"])
+  desk.run(ann)
+  desk.editor = "bob"
+  desk.run(["DRAFT"])
+  desk.run(bob)
+  desk.run(["PUBLISH"])
+  desk.editor = "ann"
+  desk
+}
