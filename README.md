@@ -60,8 +60,9 @@ A reply starts with `OK` or `ERR code`, and ends with an empty line. src/replies
 | `PIN section.n slug [until=TIME]`, `UNPIN section.n` | Sets or removes a pin in your draft |
 | `LAYOUT [in=draft]` | Lists the sections and pins |
 | `CHANGES [in=live]` | Lists how your draft, or the live layout, differs from the layout that your draft started from |
+| `MERGE [under=edition]` | Turns your draft into the live layout plus your changes. If any clash, it lists them and changes nothing, unless you name the live edition, which drops them |
 | `PREVIEW [TIME]`, `PAGE [TIME]` | Shows your draft's page, or the live one, now or later |
-| `PUBLISH [over=edition]` | Makes your draft live. If someone has published since you opened it, you have to name their edition to replace it |
+| `PUBLISH [over=edition]` | Makes your draft live. If someone has published since you opened it, you have to `MERGE` first, or name their edition to replace it |
 | `BREAKING slug`, `LIFT` | Starts or ends breaking news, at once |
 | `WHY section.n [TIME] [in=draft]`, `WHY slug …` | Explains what's in a slot, why it's empty, or why a story is or isn't on the page |
 

@@ -3,7 +3,7 @@
 part of commands
 
 spec fn is_about_draft(command: Command) -> Bool {
-  command is :open_draft | :edit_draft(_) | :publish(_) | :discard_draft
+  command is :open_draft | :edit_draft(_) | :merge(_) | :publish(_) | :discard_draft
 }
 
 spec fn is_about_story(command: Command, slug: Name) -> Bool {

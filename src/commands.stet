@@ -3,11 +3,12 @@
 part command_terms
 
 import ./display
-import ./layouts { Address, Layout, Pin }
+import ./layouts { Address, Layout, max_sections, Pin }
+import ./merging { Sides }
 import ./names { Headline, Name }
 import ./pages { may_be_shown }
 import ./protocol { Command, DraftEdit }
-import ./replies { refusal, Reply, time_text }
+import ./replies { refusal, Refusal, Reply, time_text }
 import ./state { Breaking, Draft, Edition, max_stories, State }
 import ./stories { Details, Story, tick }
 
@@ -106,6 +107,7 @@ pub fn run(
     :purge(age) => purge(edit state, age, max_purged, now)
     :open_draft => open_draft(edit state, editor, now)
     :edit_draft(change) => edit_draft(edit state, change, editor, now)
+    :merge(under) => merge(edit state, under, editor, now)
     :publish(over) => publish(edit state, over, editor)
     :discard_draft => discard_draft(edit state, editor)
     :start_breaking(slug) => start_breaking(edit state, slug, editor, now)
@@ -266,6 +268,48 @@ fn pin_story(edit layout: Layout, address: Address, story: Story, pin: Pin, now:
   summary
 }
 
+// Changes that clash are only dropped if the editor names the edition that they give way to.
+fn merge(edit state: State, under: Int?, editor: Str, now: Moment) -> Reply {
+  sides = sides_of(state, state.draft(editor), now)
+  live = copy state.live
+  if under is some(named) and named != live.number {
+    fail refusal(:stale, "{live.describe()} is live, and not edition {named}")
+  }
+
+  merged = sides.merge()
+  clashes = merged.clashes.map(change => display.change_line(change, sides.mine))
+  if under is none and not clashes.is_empty() {
+    count = clashes.size.with_noun("change", "changes")
+    advice = "which MERGE under={live.number} would drop"
+    message = "{live.describe()} clashes with {count} of yours, {advice}"
+    fail Refusal { code: :clash, message, lines: clashes }
+  }
+
+  size = merged.layout.sections.size
+  if size > max_sections {
+    fail refusal(
+      :full,
+      "that would make {size} sections, and a page can have at most {max_sections}",
+    )
+  }
+
+  state.drafts.put(editor, Draft { base: live.number, layout: merged.layout, start: live.layout })
+  Reply {
+    summary: "your draft now starts from edition {live.number}",
+    lines: clashes.map(line => "dropped: {line}"),
+  }
+}
+
+fn sides_of(state: State, draft: Draft, now: Moment) -> Sides {
+  pinned = draft.layout.pinned_slugs().union(state.live.layout.pinned_slugs())
+  Sides {
+    start: state.without_dead_pins(draft.starting_layout(), now),
+    mine: state.without_dead_pins(draft.layout, now),
+    live: state.without_dead_pins(state.live.layout, now),
+    pictured: pinned.filter(slug => state.chosen_story(slug).has_picture),
+  }
+}
+
 // An editor can only replace the edition that their draft came from, or one that they name.
 fn publish(edit state: State, over: Int?, editor: Str) -> Reply {
   claim succeeds
@@ -275,7 +319,8 @@ fn publish(edit state: State, over: Int?, editor: Str) -> Reply {
   draft = state.draft(editor)
   live = state.live.number
   if (over else draft.base) != live {
-    advice = "DISCARD your draft, or replace that edition with PUBLISH over={live}"
+    verbs = if draft.start is none { "DISCARD" } else { "MERGE or DISCARD" }
+    advice = "{verbs} your draft, or replace that edition with PUBLISH over={live}"
     fail refusal(:stale, "{state.live.describe()} is live, so {advice}")
   }
 

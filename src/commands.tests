@@ -135,7 +135,7 @@ test "a draft belongs to one editor, and isn't live" {
   expect desk.send("LAYOUT") == "OK layout of edition 0"
 
   desk.editor = "bo"
-  for line in ["DROP lead", "LAYOUT in=draft", "DISCARD"] {
+  for line in ["DROP lead", "LAYOUT in=draft", "CHANGES", "MERGE", "DISCARD"] {
     expect desk.send(line) == "ERR no_draft open a draft first, with DRAFT"
   }
 
@@ -154,7 +154,7 @@ test "an older draft replaces an edition only if the editor names it" {
   desk.editor = "ann"
   for line in ["PUBLISH", "PUBLISH over=0", "PUBLISH over=2"] {
     expect desk.send(line)
-      == "ERR stale edition 1 by bo is live, so DISCARD your draft, or replace that edition with PUBLISH over=1"
+      == "ERR stale edition 1 by bo is live, so MERGE or DISCARD your draft, or replace that edition with PUBLISH over=1"
   }
 
   expect desk.send("LAYOUT").starts_with("OK layout of edition 1 by bo\n  sport")

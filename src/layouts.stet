@@ -69,6 +69,24 @@ pub Layout is Equal, store.Row
 
 pub fn Layout.new() -> Layout { Layout {} }
 
+pub fn Layout.of(take sections: List<Section>, take pins: Map<Address, Pin>) -> Layout {
+  require every i in 0..sections.size {
+    every j in 0..i { sections[i].name != sections[j].name }
+  }
+
+  require every address, _ in pins {
+    any section in sections {
+      section.name == address.section and 1 <= address.number <= section.kinds.size
+    }
+  }
+
+  require every address, pin in pins {
+    every other_address, other in pins { pin.slug != other.slug or address == other_address }
+  }
+
+  Layout { sections, pins }
+}
+
 // Returns every slot, from the top of the page to the bottom.
 pub fn Layout.slots(self) -> List<Slot> {
   claim every slot in result { @sections.has(slot.section) and @describes(slot) }
@@ -119,6 +137,11 @@ spec fn has_distinct_addresses(slots: [Slot]) -> Bool {
 pub fn Layout.slot(self, address: Address) -> Slot {
   @slots().first_where(slot => slot.address() == address)
     else fail refusal(:missing, "there's no slot {address}")
+}
+
+// Returns none if there's no such slot.
+pub fn Layout.kind_at(self, address: Address) -> SlotKind? {
+  (try @section(address.section)).kinds.get(address.number - 1)
 }
 
 // ## Sections

@@ -52,6 +52,7 @@ pub fn draft_changes_no_command(
     :amend(_, _, _) | :withdraw(_) => act_alike(edit state, edit other, command, editor, now)
     :open_draft => act_alike(edit state, edit other, command, editor, now)
     :edit_draft(_) => act_alike(edit state, edit other, command, editor, now)
+    :merge(_) => act_alike(edit state, edit other, command, editor, now)
     :publish(_) | :discard_draft => act_alike(edit state, edit other, command, editor, now)
     :start_breaking(_) | :lift_breaking => act_alike(edit state, edit other, command, editor, now)
   }

@@ -33,7 +33,7 @@ pub fn drafting_leaves_live_page(
 ) -> Bool fails nothing {
   claim result
 
-  if command is not :open_draft | :edit_draft(_) | :discard_draft { return true }
+  if command is not :open_draft | :edit_draft(_) | :merge(_) | :discard_draft { return true }
   before = page_seen(state, :live, reader, now, at)
   _ = commands.run(edit state, command, editor, now) catch _ { return true }
   before is not none and page_seen(state, :live, reader, now, at) == before

@@ -21,6 +21,7 @@ pub table Verb | usage: Str {
   unpin        | "UNPIN section.n"
   layout       | "LAYOUT [in=draft]"
   changes      | "CHANGES [in=live]"
+  merge        | "MERGE [under=edition]"
   preview      | "PREVIEW [TIME]"
   publish      | "PUBLISH [over=edition]"
   discard      | "DISCARD"
@@ -55,6 +56,7 @@ pub type Command =
   | purge(age: Duration)
   | open_draft
   | edit_draft(DraftEdit)
+  | merge(under: Int?)
   | publish(over: Int?)
   | discard_draft
   | start_breaking(slug: Name)
@@ -113,6 +115,7 @@ fn parse_arguments(verb: Verb, edit given: Arguments, now: Moment) -> Request {
     (:unpin, [address]) => :command(:edit_draft(:unpin(parse_address(address))))
     (:layout, []) => :query(:layout(parse_source(edit given)))
     (:changes, []) => :query(:changes(parse_source(edit given, usual: :draft)))
+    (:merge, []) => :command(:merge(given.option("under", parse_number)))
     (:preview, [] | [_]) => :query(:page(:draft, parse_page_time(words.first(), now)))
     (:publish, []) => :command(:publish(given.option("over", parse_number)))
     (:discard, []) => :command(:discard_draft)

@@ -28,6 +28,8 @@ test "malformed arguments are refused" {
     "SECTION a position=top",
     "LAYOUT in=print",
     "CHANGES live",
+    "MERGE under=last",
+    "MERGE over=1",
   )
   expect parse(line, noon) fails Refusal { code: :usage, .. }
 }

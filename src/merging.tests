@@ -1,0 +1,159 @@
+import ./fake_desk { Desk }
+import ./newsroom { after_edits }
+
+fn clashes(edit desk: Desk) -> List<Text> { desk.listed("MERGE", "ERR clash ") }
+
+fn draft_pins(edit desk: Desk) -> List<Text> {
+  desk.listed("LAYOUT in=draft").filter(line => line.contains(" has "))
+}
+
+fn draft_order(edit desk: Desk) -> Text { desk.state.draft("ann").layout.section_names().join(",") }
+
+// ## The ticket's cases
+
+test "changes that don't clash are merged, and go live only when they're published" {
+  var desk = after_edits(
+    ["PIN top.2 essay", "SECTION top fresh=6h"],
+    ["PIN top.3 rain", "SECTION top topics=politics"],
+  )
+  lines = "\n  set top fresh=6h\n  pin top.2 essay"
+  expect desk.send("CHANGES") == "OK 2 changes since edition 1{lines}"
+  expect desk.listed("CHANGES in=live") == ["set top topics=politics", "pin top.3 rain"]
+  expect desk.send("PUBLISH").starts_with("ERR stale edition 2 by bob is live, so MERGE ")
+
+  page = desk.send("PAGE")
+  expect desk.send("MERGE") == "OK your draft now starts from edition 2"
+  expect desk.send("PAGE") == page
+  expect desk.send("CHANGES") == "OK 2 changes since edition 2{lines}"
+  expect desk.send("PUBLISH") == "OK published edition 3"
+  expect desk.listed("LAYOUT") == [
+    "top slots=picture,text,text topics=politics fresh=6h",
+    "sport slots=picture,text topics= fresh=any",
+    "arts slots=text topics= fresh=any",
+    "top.1 has budget pinned by ann",
+    "top.2 has essay pinned by ann",
+    "top.3 has rain pinned by bob",
+  ]
+}
+
+test "a change that gives way can make another clash" {
+  var desk =
+    after_edits(["PIN top.2 budget", "PIN top.1 honours", "PIN sport.1 cup"], ["PIN top.2 rain"])
+  before = desk.state.draft("ann")
+  expect desk.send("MERGE") == """
+    ERR clash edition 2 by bob clashes with 2 changes of yours, which MERGE under=2 would drop
+      pin top.2 budget
+      pin top.1 honours
+    """
+  expect desk.send("MERGE under=1") == "ERR stale edition 2 by bob is live, and not edition 1"
+  expect desk.state.draft("ann") == before
+
+  expect desk.send("MERGE under=2") == """
+    OK your draft now starts from edition 2
+      dropped: pin top.2 budget
+      dropped: pin top.1 honours
+    """
+  expect draft_pins(edit desk) == [
+    "top.1 has budget pinned by ann",
+    "top.2 has rain pinned by bob",
+    "sport.1 has cup pinned by ann",
+  ]
+}
+
+test "a change that both sides made is made once, and the live pin stands" {
+  edits = ["UNPIN top.1", "PIN sport.1 cup"]
+  var desk = after_edits(edits, edits)
+  desk.run(["MERGE"])
+  expect draft_pins(edit desk) == ["sport.1 has cup pinned by bob"]
+  expect desk.send("CHANGES") == "OK 0 changes since edition 2"
+
+  desk = after_edits(["UNPIN top.1", "PIN top.3 cup"], edits)
+  expect clashes(edit desk) == ["pin top.3 cup"]
+}
+
+test "a section can't be dropped or shrunk under the other side's changes" {
+  cuts = ["DROP arts", "SECTION sport slots=picture"]
+  uses = ["SECTION arts fresh=2h", "PIN sport.2 rain"]
+  var desk = after_edits(cuts, uses)
+  expect clashes(edit desk) == ["drop arts", "set sport slots=picture"]
+
+  desk = after_edits(uses, cuts)
+  expect clashes(edit desk) == ["set arts fresh=2h", "pin sport.2 rain"]
+}
+
+test "a merge doesn't put a story with no picture in a picture slot" {
+  var desk = after_edits(["PIN top.2 essay"], ["SECTION top slots=picture,picture,text"])
+  expect clashes(edit desk) == ["pin top.2 essay"]
+
+  desk.run(["AMEND essay picture=yes", "MERGE"])
+  expect desk.listed("LAYOUT in=draft")[0] == "top slots=picture,picture,text topics= fresh=any"
+  expect draft_pins(edit desk).has("top.2 has essay pinned by ann")
+}
+
+test "a new order takes in a section that the other side added, unless the orders disagree" {
+  var desk = after_edits(["SECTION arts position=1"], ["SECTION world slots=text position=2"])
+  desk.run(["MERGE"])
+  expect draft_order(edit desk) == "arts,top,world,sport"
+
+  desk = after_edits(["SECTION arts position=1"], ["SECTION sport position=1"])
+  expect clashes(edit desk) == ["order arts,top,sport"]
+}
+
+test "a live pin stops clashing once it's withdrawn or has expired" {
+  expires = each(false, true)
+  pin = if expires { "PIN top.2 rain until=+1h" } else { "PIN top.2 rain" }
+  var desk = after_edits(["PIN top.2 essay"], [pin, "UNPIN top.1"])
+  expect clashes(edit desk) == ["pin top.2 essay"]
+
+  if expires { desk.now += 1h } else { desk.run(["WITHDRAW rain"]) }
+  desk.run(["MERGE"])
+  expect draft_pins(edit desk) == ["top.2 has essay pinned by ann"]
+}
+
+test "a merge lets go of the stories that were pinned when the draft was opened" {
+  var desk = after_edits(["UNPIN top.1"], ["UNPIN top.1"])
+  desk.run(["WITHDRAW budget"])
+  expect desk.send("PURGE 1d") == "OK purged 0 stories"
+  desk.run(["MERGE"])
+  expect desk.send("PURGE 1d") == "OK purged 1 story"
+  expect not desk.state.stories.has("budget")
+}
+
+// ## Refusals
+
+test "MERGE needs a draft that remembers where it started, and any other works as before" {
+  var desk = after_edits([], [])
+  _ = desk.state.drafts.update("ann", draft => { draft.start = none })
+  desk.run(["DRAFT", "PIN top.2 essay", "PREVIEW", "PURGE 1d"])
+  for line in ["MERGE", "MERGE under=2"] {
+    expect desk.send(line).starts_with("ERR stale your draft")
+  }
+
+  expect desk.send("PUBLISH")
+    == "ERR stale edition 2 by bob is live, so DISCARD your draft, or replace that edition with PUBLISH over=2"
+  desk.run(["PUBLISH over=2"])
+  expect desk.send("MERGE under=1") == "ERR no_draft open a draft first, with DRAFT"
+}
+
+test "a draft can be merged when nobody has published" {
+  var desk = Desk {}
+  desk.run(["DRAFT", "SECTION lead slots=text"])
+  expect desk.send("MERGE under=1").starts_with("ERR stale ")
+  expect desk.send(each("MERGE", "MERGE under=0")) == "OK your draft now starts from edition 0"
+  expect desk.listed("CHANGES") == ["add lead slots=text topics= fresh=any"]
+}
+
+test "a merge that would otherwise succeed can't make over 30 sections" {
+  additions =
+    List.filled_by(26, number => "SECTION s{number} slots=text") + ["SECTION top fresh=1h"]
+  var desk = after_edits(
+    ["SECTION one slots=text", "SECTION two slots=text", "SECTION top fresh=2h"],
+    additions.map(line => line[..]),
+  )
+  expect clashes(edit desk) == ["set top fresh=2h"]
+  expect desk.send("MERGE under=2")
+    == "ERR full that would make 31 sections, and a page can have at most 30"
+
+  desk.run(["DROP two", "MERGE under=2"])
+  expect desk.state.draft("ann").layout.sections.size == 30
+}
