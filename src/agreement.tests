@@ -1,9 +1,10 @@
 // Takes the same steps on the desk and on the model in model.tests, and compares them.
 import ./fake_desk { Desk }
 import ./model {
-  address, Delay, Editor, Model, Part, Plan, PlanChange, Step, story_count, StoryId, Tale, time_of,
-  Topic,
+  address, Delay, Editor, Model, Part, PartId, Pictures, Plan, Position, PlanChange, Step,
+  story_count, StoryId, Tale, time_of, Topic,
 }
+import ./model_merges { edits, settings }
 import ./model_reasons { Account }
 
 // Random steps would seldom get a pin as far as the live page, so some actions take several.
@@ -12,6 +13,7 @@ type Action =
   | edit_draft(PlanChange)
   | pin(slot: u8, story: StoryId, lasts: Delay?)
   | pin_and_publish(slot: u8, story: StoryId, lasts: Delay?)
+  | merge
   | publish
   | break_news(StoryId)
   | wait
@@ -28,11 +30,6 @@ fn details(tale: Tale) -> Text {
   "priority={priority} picture={picture} topics={tale.topic.name}"
 }
 
-fn settings(part: Part) -> Text {
-  slots = part.pictures.map(picture => if picture { "picture" } else { "text" }).join(",")
-  "slots={slots} topics={part.topic?.name else ""} fresh={if part.is_fresh { "2h" } else { "any" }}"
-}
-
 fn command_for(step: Step) -> Text {
   match step {
     :file(story, tale) => "FILE s{story} {details(tale)} release={time_of(tale.release)} : Story"
@@ -47,6 +44,8 @@ fn command_for(step: Step) -> Text {
     :change(:pin(place, story, none)) => "PIN {address(place)} s{story}"
     :change(:pin(place, story, some(hours))) => "PIN {address(place)} s{story} until=+{hours}h"
     :change(:unpin(place)) => "UNPIN {address(place)}"
+    :merge(none) => "MERGE"
+    :merge(some(edition)) => "MERGE under={edition}"
     :publish(none) => "PUBLISH"
     :publish(some(edition)) => "PUBLISH over={edition}"
     :discard => "DISCARD"
@@ -63,12 +62,19 @@ fn Pair.send(edit self, editor: Editor, line: Str) -> List<Text> {
 
 fn Pair.take_step(edit self, editor: Editor, step: Step) {
   reply = @send(editor, command_for(step))
+  var clashes = List<Text>()
+  if step is :merge(_) and @model.drafts.get(editor) is some(draft) {
+    clashes = @model.merged(draft).1.map(change => change.line())
+  }
+
   @model.take_step(editor, step) catch code {
     expect reply[0].starts_with("ERR {code.name} ")
+    if code is :clash { expect reply[1..] == clashes }
     return
   }
 
   expect reply[0].starts_with("OK ")
+  if step is :merge(_) { expect reply[1..] == clashes.map(line => "dropped: {line}") }
   if step is :breaking(_) | :lift { expect reply[1..] == @send(editor, "PAGE")[1..] }
 }
 
@@ -82,6 +88,9 @@ fn Pair.act(edit self, editor: Editor, action: Action) {
       if spots.is_empty() { return }
       @take_step(editor, :change(:pin(spots[slot % spots.size].place, story, lasts)))
       if action is :pin_and_publish(_, _, _) { @act(editor, :publish) }
+    }
+    :merge => {
+      for step in [Step.merge(none), :merge(@model.edition)] { @take_step(editor, step) }
     }
     :publish => {
       for step in [Step.publish(none), :publish(@model.edition), :open] { @take_step(editor, step) }
@@ -147,6 +156,10 @@ fn Pair.compare(edit self, ahead: Delay) {
       expect layout[1..] == layout_lines(draft.plan)
       expect @send(editor, "PREVIEW +{ahead}h")[1..]
         == Account(model, draft.plan, hour).page_lines()
+      for (line, plan) in [("CHANGES", draft.plan), ("CHANGES in=live", model.live)] {
+        changes = edits(model.in_force(draft.start), model.in_force(plan))
+        expect @send(editor, line)[1..] == changes.map(change => change.line())
+      }
     } else {
       expect layout[0].starts_with("ERR no_draft ")
     }
@@ -181,4 +194,79 @@ test "the desk agrees with the model, and gives the true reason for every slot a
   for editor, draft in copy pair.model.drafts {
     pair.compare_reasons(editor, draft.plan, "draft", ahead)
   }
+}
+
+// ## Merging
+
+// A small edit, which leaves room for the other editor's to fit or to clash.
+type Tweak =
+  | slots(PartId, Pictures)
+  | topic(PartId, Topic?)
+  | fresh(PartId, Bool)
+  | move(PartId, Position)
+  | drop(PartId)
+  | pin(slot: u8, story: StoryId, lasts: Delay?)
+  | pin_for_good(slot: u8, story: StoryId)
+  | unpin(nth: u8)
+
+type Author = ann | bo | both
+type Event = wait | withdraw(StoryId) | amend(StoryId, Tale) | purge
+
+fn Pair.tweak(edit self, editor: Editor, tweak: Tweak) {
+  plan = copy @model.drafts[editor].plan
+  match tweak {
+    :slots(id, _) | :topic(id, _) | :fresh(id, _) | :move(id, _) => {
+      var part: Part = plan.parts.first_where(other => other.id == id)
+        else Part { id, topic: none, is_fresh: false, pictures: [false] }
+      if tweak is :slots(_, pictures) { part.pictures = pictures }
+      if tweak is :topic(_, topic) { part.topic = topic }
+      if tweak is :fresh(_, is_fresh) { part.is_fresh = is_fresh }
+      position: Position? = if tweak is :move(_, to) { to } else { none }
+      @act(editor, :edit_draft(:section(part, position)))
+    }
+    :drop(id) => {
+      for pin in plan.pins {
+        if pin.place.part == id { @act(editor, :edit_draft(:unpin(pin.place))) }
+      }
+
+      @act(editor, :edit_draft(:drop(id)))
+    }
+    :pin(slot, story, lasts) => @act(editor, :pin(slot, story, lasts))
+    :pin_for_good(slot, story) => @act(editor, :pin(slot, story, none))
+    :unpin(nth) => if not plan.pins.is_empty() {
+      @act(editor, :edit_draft(:unpin(plan.pins[nth % plan.pins.size].place)))
+    }
+  }
+}
+
+test "two editors' drafts merge as they do in the model" (
+  tales: [Tale; story_count],
+  openings: [Opening; 3],
+  first_pins: [(u8, StoryId); 4],
+  tweaks: [(Author, Tweak); 12],
+  events: [Event?; 2],
+) {
+  var pair = pair_with(tales, openings)
+  for (slot, story) in first_pins { pair.tweak(:ann, :pin_for_good(slot, story)) }
+
+  pair.act(:ann, :publish)
+  pair.act(:bo, :merge)
+  for (author, tweak) in tweaks {
+    if author is not :bo { pair.tweak(:ann, tweak) }
+    if author is not :ann { pair.tweak(:bo, tweak) }
+  }
+
+  pair.act(:bo, :publish)
+  for event in events.filter_map(event => event) {
+    pair.act(:bo, match event {
+      :wait => :wait
+      :withdraw(story) => :step(:withdraw(story))
+      :amend(story, tale) => :step(:amend(story, tale))
+      :purge => :step(:purge(1))
+    })
+  }
+
+  pair.compare(0)
+  pair.act(:ann, :merge)
+  pair.compare(0)
 }

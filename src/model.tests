@@ -2,6 +2,7 @@
 // numbered, times are whole hours, and there are few of each, so that they often collide.
 // agreement.tests compares the desk with it.
 import ./fake_desk { noon }
+import ./model_merges { Edit }
 import ./replies { Code }
 
 pub const story_count = 7
@@ -34,6 +35,7 @@ pub type Step =
   | purge(age: Age)
   | open
   | change(PlanChange)
+  | merge(under: Int?)
   | publish(over: Int?)
   | discard
   | breaking(story: StoryId)
@@ -189,12 +191,19 @@ pub fn Model.take_step(edit self, editor: Editor, step: Step) {
     }
     :purge(age) => @purge(age)
     :open => if not @drafts.has(editor) {
-      pins = @live.pins.filter(pin => not pin.has_ended(@now) and not @withdrawn.has(pin.story))
-      @drafts[editor] = Proposal { base: @edition, start: @live, plan: Plan { ..@live, pins } }
+      @drafts[editor] = Proposal { base: @edition, start: @live, plan: @in_force(@live) }
     }
     :change(change) => {
       draft = @drafts.get(editor) else fail Code.no_draft
       @drafts[editor].plan = @changed(draft.plan, editor, change)
+    }
+    :merge(under) => {
+      if under is some(edition) and edition < 0 { fail Code.usage }
+      draft = @drafts.get(editor) else fail Code.no_draft
+      if (under else @edition) != @edition { fail Code.stale }
+      (plan, clashes) = @merged(draft)
+      if under is none and not clashes.is_empty() { fail Code.clash }
+      @drafts[editor] = Proposal { base: @edition, start: @live, plan }
     }
     :publish(over) => {
       if over is some(edition) and edition < 0 { fail Code.usage }
@@ -214,6 +223,15 @@ pub fn Model.take_step(edit self, editor: Editor, step: Step) {
   }
 
   if @breaking is some(flash) and not @is_out(flash.story, @now) { @breaking = none }
+}
+
+pub fn Model.in_force(self, plan: Plan) -> Plan {
+  pins = plan.pins.filter(pin => not pin.has_ended(@now) and not @withdrawn.has(pin.story))
+  Plan { ..plan, pins }
+}
+
+pub fn Model.merged(self, draft: Proposal) -> (Plan, List<Edit>) {
+  model_merges.merged(self, @in_force(draft.start), @in_force(draft.plan), @in_force(@live))
 }
 
 fn Model.check_usable(self, story: StoryId) {
