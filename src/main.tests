@@ -1,9 +1,10 @@
 // These tests run the real main on a simulated network, disk and clock.
 import tasks
 import server/scenarios {
-  checkpoint, count_writes_containing, main_host, move_clock, power_loss, set_disk_fault, start,
-  wait, write_bytes,
+  checkpoint, count_writes_containing, kill, main_host, move_clock, power_loss, set_disk_fault,
+  start, wait, write_bytes,
 }
+import ./newsroom { first_edition }
 
 with scenarios
 
@@ -67,7 +68,10 @@ test "an editor's console outlasts a typo and a long pause, until QUIT" {
     sign_in("ann", "ann")
     expect send("ann", "\r\nHLEP\r").starts_with("ERR unknown")
     wait(2h, jumps: 4)
-    expect send("ann", "help\r").contains("\n  STORIES [after=slug]\n")
+    help = send("ann", "help\r")
+    for usage in ["STORIES [after=slug]", "CHANGES [in=live]", "MERGE [under=edition]"] {
+      expect help.contains("\n  {usage}\n")
+    }
 
     reply = write_bytes("ann", "QUIT\n", 1s)
     expect reply.bytes() == "OK goodbye\n\n"
@@ -235,6 +239,101 @@ test "a story that's pinned as it's purged is either kept or not pinned" {
     was_kept = replies == ("OK pinned old at lead.1", "OK purged 0 stories")
     expect was_kept or replies == ("ERR missing there's no story called old", "OK purged 1 story")
     expect send("ann", "PREVIEW").ends_with(if was_kept { "pinned  Old" } else { "empty" })
+  })
+}
+
+// ## Merging
+
+// Ann and Bo have each edited a draft of edition 1, and Bo has published edition 2.
+fn edit_apart() {
+  for editor in ["ann", "bo"] { sign_in(editor, editor) }
+
+  for line in first_edition { run("ann", [line]) }
+
+  run("ann", ["DRAFT", "PIN top.2 essay", "SECTION top fresh=6h"])
+  run("bo", ["DRAFT", "PIN top.3 rain", "SECTION top topics=politics", "PUBLISH"])
+}
+
+const anns_changes = "\n  set top fresh=6h\n  pin top.2 essay"
+
+fn publish_and_expect_both(connection: Str) {
+  expect send(connection, "CHANGES") == "OK 2 changes since edition 2{anns_changes}"
+  expect send(connection, "PUBLISH") == "OK published edition 3"
+  expect send(connection, "LAYOUT") == """
+    OK layout of edition 3 by ann
+      top    slots=picture,text,text  topics=politics  fresh=6h
+      sport  slots=picture,text       topics=          fresh=any
+      arts   slots=text               topics=          fresh=any
+      top.1 has budget pinned by ann
+      top.2 has essay pinned by ann
+      top.3 has rain pinned by bo
+    """
+}
+
+test "a merge goes the same if the desk is restarted before it or after it" {
+  (is_merged_first, is_power_cut) = (each(false, true), each(false, true))
+  merged = "OK your draft now starts from edition 2"
+  with_server(() => {
+    edit_apart()
+    if is_merged_first { expect send("ann", "MERGE") == merged }
+
+    if is_power_cut { power_loss() } else { kill() }
+    start([])
+    sign_in("after", "ann")
+    if not is_merged_first {
+      expect send("after", "CHANGES") == "OK 2 changes since edition 1{anns_changes}"
+      expect send("after", "PUBLISH").starts_with("ERR stale")
+      expect send("after", "MERGE") == merged
+    }
+
+    publish_and_expect_both("after")
+  })
+}
+
+// This runs many times, with a crash, a power loss or a bad disk at each step in turn.
+test "whatever fails, a draft is merged wholly or not at all, and MERGE is safe to repeat" {
+  with_server(() => {
+    edit_apart()
+    reply = simulate(() => send("ann", "MERGE"))
+
+    sign_in("after", "ann")
+    changes = send("after", "CHANGES")
+    was_dropped = changes == "OK 2 changes since edition 1{anns_changes}"
+    expect changes == "OK 2 changes since edition 2{anns_changes}"
+      or (was_dropped and not reply.starts_with("OK"))
+    run("after", ["MERGE"])
+    publish_and_expect_both("after")
+  })
+}
+
+test "an edition that's published during a merge is neither undone nor allowed to win unnamed" {
+  with_server(() => {
+    edit_apart()
+    run("bo", ["DRAFT", "PIN top.2 cup"])
+    replies = simulate(
+      only: [],
+      () => tasks.all(() => send("ann", "MERGE under=2"), () => send("bo", "PUBLISH")),
+    )
+    expect replies.1 == "OK published edition 3"
+    expect replies.0 == "OK your draft now starts from edition 2"
+      or replies.0 == "ERR stale edition 3 by bo is live, and not edition 2"
+
+    expect send("ann", "PUBLISH").starts_with("ERR stale")
+    expect send("ann", "MERGE").ends_with(" would drop\n  pin top.2 essay")
+    expect send("ann", "MERGE under=3")
+      == "OK your draft now starts from edition 3\n  dropped: pin top.2 essay"
+  })
+}
+
+test "an edit that's made on another connection during a merge is kept" {
+  with_server(() => {
+    edit_apart()
+    sign_in("other", "ann")
+    _ = simulate(
+      only: [],
+      () => tasks.all(() => send("ann", "MERGE"), () => send("other", "UNPIN top.1")),
+    )
+    expect send("ann", "CHANGES") == "OK 3 changes since edition 2{anns_changes}\n  unpin budget"
   })
 }
 

@@ -157,3 +157,60 @@ test "a merge that would otherwise succeed can't make over 30 sections" {
   desk.run(["DROP two", "MERGE under=2"])
   expect desk.state.draft("ann").layout.sections.size == 30
 }
+
+// ## Cases that the ticket leaves to its rules
+
+test "a section that both sides added clashes, and the draft's pins go in the live one if they fit" {
+  var desk = after_edits(
+    ["SECTION world slots=text,text", "PIN world.1 essay", "PIN world.2 rain"],
+    ["SECTION world slots=text"],
+  )
+  expect desk.listed("MERGE under=2")
+    == ["dropped: add world slots=text,text topics= fresh=any", "dropped: pin world.2 rain"]
+  expect desk.listed("CHANGES") == ["pin world.1 essay"]
+
+  desk = after_edits(["SECTION world slots=text"], ["SECTION world slots=text"])
+  expect clashes(edit desk) == ["add world slots=text topics= fresh=any"]
+}
+
+test "the same topics in another order are the same change, and the live order stands" {
+  var desk = after_edits(["SECTION top topics=uk,world"], ["SECTION top topics=world,uk"])
+  desk.run(["MERGE"])
+  expect desk.listed("LAYOUT in=draft") == desk.listed("LAYOUT")
+}
+
+test "a story with no picture stays in a picture slot only if one side has it in that slot" {
+  var desk = after_edits(["PIN top.2 essay", "SECTION top slots=picture,picture"], ["DROP arts"])
+  desk.run(["MERGE", "PUBLISH", "DRAFT", "PIN sport.2 essay"])
+  desk.editor = "bob"
+  desk.run(["DRAFT", "SECTION sport slots=picture,picture", "PUBLISH"])
+  desk.editor = "ann"
+  expect clashes(edit desk) == ["pin sport.2 essay"]
+}
+
+test "a section that the order lacks goes after the nearest survivor above it, or first" {
+  var desk = after_edits(
+    [
+      "SECTION first slots=text position=1",
+      "SECTION second slots=text position=2",
+      "SECTION books slots=text position=5",
+    ],
+    ["DROP sport", "SECTION world slots=text position=2", "SECTION lead slots=text position=1"],
+  )
+  desk.run(["MERGE"])
+  expect draft_order(edit desk) == "first,second,lead,top,books,world,arts"
+
+  desk = after_edits(["DROP sport", "SECTION arts position=1"], ["PIN sport.2 rain"])
+  expect desk.listed("MERGE under=2") == ["dropped: drop sport"]
+  expect draft_order(edit desk) == "arts,top,sport"
+}
+
+test "two stories can trade slots in a merge" {
+  var desk = after_edits([], ["PIN top.2 essay", "PIN top.3 rain"])
+  desk.run(["MERGE", "PIN top.2 rain", "PIN top.3 essay"])
+  desk.editor = "bob"
+  desk.run(["DRAFT", "UNPIN top.1", "PUBLISH"])
+  desk.editor = "ann"
+  desk.run(["MERGE"])
+  expect draft_pins(edit desk) == ["top.2 has rain pinned by ann", "top.3 has essay pinned by ann"]
+}
