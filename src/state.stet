@@ -119,17 +119,21 @@ pub fn State.pinned_slugs(self) -> Set<Name> {
   }
 
   var slugs = @live.layout.pinned_slugs()
-  drafts = @drafts.all().values()
 
-  for done, draft in drafts {
+  // The drafts are read one at a time, since there may be no room for a copy of them all.
+  editors = @drafts.all().keys()
+  for done, editor in editors {
     invariant every _, pin in @live.layout.pins { slugs.has(pin.slug) }
     invariant every i in 0..done {
-      (every _, pin in drafts[i].layout.pins { slugs.has(pin.slug) })
-        and if drafts[i].start is some(start) {
-          every _, pin in start.pins { slugs.has(pin.slug) }
-        }
+      if @drafts.row(editors[i]) is some(draft) {
+        (every _, pin in draft.layout.pins { slugs.has(pin.slug) })
+          and if draft.start is some(start) {
+            every _, pin in start.pins { slugs.has(pin.slug) }
+          }
+      }
     }
 
+    draft = @drafts.get(editor) else panic("each key has a row")
     slugs.add_all(draft.layout.pinned_slugs())
     if draft.start is some(start) { slugs.add_all(start.pinned_slugs()) }
   }

@@ -3,7 +3,9 @@ import exec
 import net
 import server/listener
 
-const token: Literal = "a-token-for-this-test"
+pub const editor_count = 72
+
+fn token_of(editor: Int) -> Text { "a-token-for-this-test-{editor}" }
 
 // These differ only at the end, which makes them slow to compare.
 pub fn long_name(number: Int) -> Text { number.zero_pad(40) }
@@ -39,10 +41,14 @@ pub fn ask(edit connection: listener.Connection, line: Str, start: Str = "OK ") 
 
 pub fn rows(reply: Str) -> Text { reply.cut('\n').1 else panic("a reply has a status line") }
 
-pub fn with_editor(port: net.Port, work: fn(edit listener.Connection) fails listener.EndReason) {
+pub fn with_editor(
+  port: net.Port,
+  work: fn(edit listener.Connection) fails listener.EndReason,
+  editor: Int = 0,
+) {
   socket = net.connect("127.0.0.1", port)
   var connection = listener.wrap_outgoing(socket.id(), 60s)
-  _ = ask(edit connection, "LOGIN {token}")
+  _ = ask(edit connection, "LOGIN {token_of(editor)}")
   work(edit connection)
 }
 
@@ -53,7 +59,8 @@ pub fn start_server(
 ) -> exec.Child {
   program = Env.get("PROGRAM") else panic("PROGRAM isn't set")
   command = exec.any_program(program, ["--listen", "127.0.0.1:{port}", "--data", "{folder}"])
-  editors = exec.EnvVar { name: "EDITORS", value: "ann:{token}" }
+  tokens = List.filled_by(editor_count, editor => "e{editor}:{token_of(editor)}")
+  editors = exec.any_env("EDITORS", tokens.join(","))
   :started(server) = exec.start(command, exec.Start {
     output: :pipe,
     error: :inherit,
