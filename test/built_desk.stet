@@ -5,6 +5,9 @@ import server/listener
 
 pub const editor_count = 72
 
+// Replies take a fraction of this, so only a change in complexity reaches it.
+const slow_reply = 5s
+
 fn token_of(editor: Int) -> Text { "a-token-for-this-test-{editor}" }
 
 // These differ only at the end, which makes them slow to compare.
@@ -36,6 +39,15 @@ pub fn read_reply(edit connection: listener.Connection) -> Text {
 pub fn ask(edit connection: listener.Connection, line: Str, start: Str = "OK ") -> Text {
   reply = send(edit connection, line)
   if not reply.starts_with(start) { panic("{line} gave {reply.first_bytes(200)}") }
+  reply
+}
+
+pub fn ask_timed(edit connection: listener.Connection, line: Str, start: Str = "OK ") -> Text {
+  started = Clock.monotonic()
+  reply = ask(edit connection, line, start)
+  elapsed = Clock.monotonic() - started
+  Console.line("{line} took {elapsed}")
+  if elapsed > slow_reply { panic("that's too slow") }
   reply
 }
 

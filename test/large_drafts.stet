@@ -4,7 +4,8 @@ import net
 import settings
 import server/listener
 import ./built_desk {
-  ask, editor_count, large_story, long_name, send, start_server, topics, with_editor,
+  ask, ask_timed, editor_count, large_story, long_name, rows, send, start_server, topics,
+  with_editor,
 }
 
 const section_count = 30
@@ -30,6 +31,40 @@ fn publish_pinned_page(edit connection: listener.Connection) {
   _ = ask(edit connection, "PUBLISH")
 }
 
+// One editor moves every story down a slot, and another takes the last slot. So each move clashes
+// only once the one below it has given way.
+fn merge_longest_chain(port: net.Port) {
+  last = pin_count - 1
+  with_editor(port, connection => {
+    _ = ask(edit connection, "DRAFT")
+    for slot in reverse 0..last {
+      _ = ask(edit connection, "PIN {address(slot + 1)} {long_name(slot)}")
+    }
+  })
+
+  with_editor(port, editor: 1, work: connection => {
+    for line in ["FILE late : Late", "DRAFT", "PIN {address(last)} late", "PUBLISH"] {
+      _ = ask(edit connection, line)
+    }
+  })
+
+  with_editor(port, connection => {
+    _ = ask_timed(edit connection, "CHANGES", "OK {pin_count} changes since edition 1\n")
+    _ = ask_timed(
+      edit connection,
+      "MERGE",
+      "ERR clash edition 2 by e1 clashes with {last} changes ",
+    )
+    if ask_timed(edit connection, "MERGE under=2").count("dropped: pin ") != last {
+      panic("a dropped change wasn't listed")
+    }
+
+    if rows(ask(edit connection, "LAYOUT in=draft")) != rows(ask(edit connection, "LAYOUT")) {
+      panic("the live layout didn't win")
+    }
+  })
+}
+
 // The drafts take most of the memory, and stories take the rest.
 fn purge_among_drafts(port: net.Port) {
   for editor in 0..editor_count {
@@ -50,6 +85,7 @@ fn main() {
   port = settings.port("PORT") else panic("PORT isn't set")
   server = start_server(port, more_settings: [exec.EnvVar { name: "STET_MEMORY", value: "64M" }])
   with_editor(port, connection => publish_pinned_page(edit connection))
+  merge_longest_chain(port)
   purge_among_drafts(port)
   if exec.stop(server, :term, 10s) is not :exited(0) { panic("the server didn't stop cleanly") }
 }

@@ -7,24 +7,14 @@ import net
 import settings
 import tasks
 import server/listener
-import ./built_desk { ask, large_story, long_name, rows, start_server, topics, with_editor }
+import ./built_desk {
+  ask, ask_timed, large_story, long_name, rows, start_server, topics, with_editor,
+}
 
 const story_count = 20_000
 const connection_count = 50
 const section_count = 30
 const slot_count = 20
-
-// Replies take a fraction of this, so only a change in complexity reaches it.
-const slow_reply = 5s
-
-fn ask_timed(edit connection: listener.Connection, line: Str) -> Text {
-  started = Clock.monotonic()
-  reply = ask(edit connection, line)
-  elapsed = Clock.monotonic() - started
-  Console.line("{line} took {elapsed}")
-  if elapsed > slow_reply { panic("that's too slow") }
-  reply
-}
 
 fn file_stories(port: net.Port) {
   _ = tasks.map_index(connection_count, first => with_editor(port, connection => {
