@@ -59,10 +59,10 @@ pub type Layout {
       section.name == address.section and 1 <= address.number <= section.kinds.size
     }
   }
-  // No story has two pins.
+  // No story has two pins. The store tests this at each write, and comparing slugs first is faster.
   // allow(slow-guard): a page has at most 600 slots.
   claim every address, pin in @pins {
-    every other_address, other in @pins { address == other_address or pin.slug != other.slug }
+    every other_address, other in @pins { pin.slug != other.slug or address == other_address }
   }
 
 pub Layout is Equal, store.Row
