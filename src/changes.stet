@@ -15,17 +15,72 @@ pub type Change =
 
 // Lists the changes by kind, and then by section name or slug.
 pub fn between(start: Layout, later: Layout) -> List<Change> {
-  names = later.section_names().sorted()
-  var possible = names.map(name => Change.add(name))
-  possible.append(start.section_names().sorted().map(name => Change.drop(name)))
-  for name in names {
-    possible.extend([:set(name, :slots), :set(name, :topics), :set(name, :fresh)])
+  claim every change: Change { result.has(change) == change.is_between(start, later) }
+
+  possible = candidates(start, later)
+  prove every name: Name {
+    if Change.add(name).is_between(start, later) { possible.has(:add(name)) }
   }
 
-  possible.push(:order)
-  possible.append(later.pinned_slugs().keys().sorted().map(slug => Change.pin(slug)))
-  possible.append(start.pinned_slugs().keys().sorted().map(slug => Change.unpin(slug)))
+  prove every name: Name {
+    if Change.drop(name).is_between(start, later) { possible.has(:drop(name)) }
+  }
+
+  prove every name: Name {
+    every setting: Setting {
+      if Change.set(name, setting).is_between(start, later) { possible.has(:set(name, setting)) }
+    }
+  }
+
+  prove every name: Name {
+    if Change.pin(name).is_between(start, later) { possible.has(:pin(name)) }
+  }
+
+  prove every name: Name {
+    if Change.unpin(name).is_between(start, later) { possible.has(:unpin(name)) }
+  }
+
+  prove every change: Change {
+    if change.is_between(start, later) { possible.has(change) }
+  } by {
+    cases change
+  }
+
   possible.filter(change => change.is_between(start, later))
+}
+
+fn candidates(start: Layout, later: Layout) -> List<Change> {
+  claim every section in start.sections { result.has(:drop(section.name)) }
+  claim every section in later.sections { result.has(:add(section.name)) }
+  claim every section in later.sections {
+    every setting: Setting { result.has(:set(section.name, setting)) }
+  }
+
+  claim result.has(:order)
+  claim every _, pin in later.pins { result.has(:pin(pin.slug)) }
+  claim every _, pin in start.pins { result.has(:unpin(pin.slug)) }
+
+  names = later.section_names().sorted()
+  var all = names.map(name => Change.add(name))
+  all.append(start.section_names().sorted().map(name => Change.drop(name)))
+  for done, name in names {
+    invariant every earlier in names[..done] {
+      every setting: Setting { all.has(:set(earlier, setting)) }
+    }
+
+    all.extend([:set(name, :slots), :set(name, :topics), :set(name, :fresh)])
+  }
+
+  all.push(:order)
+  all.append(sorted_slugs(later).map(slug => Change.pin(slug)))
+  all.append(sorted_slugs(start).map(slug => Change.unpin(slug)))
+  all
+}
+
+fn sorted_slugs(layout: Layout) -> List<Name> {
+  claim every _, pin in layout.pins { result.has(pin.slug) }
+
+  layout.pins.values().map(pin => copy pin.slug).sorted()
 }
 
 pub fn Change.is_between(self, start: Layout, later: Layout) -> Bool {

@@ -59,16 +59,20 @@ spec fn was_taken_down(before: State, after: State, command: Command, now: Momen
     and not may_be_shown(story, :text, now)
 }
 
-// The draft has the live sections, and just those live pins that could still apply.
 spec fn is_copy_of_live(draft: Draft, state: State, now: Moment) -> Bool {
-  live = state.live.layout
-  draft.base == state.live.number
-    and draft.start is some(start)
-    and identical(start, live)
-    and draft.layout.sections == live.sections
-    and (every address, pin in draft.layout.pins { live.pins.get(address) == pin })
-    and every address, pin in live.pins {
-      draft.layout.pins.has(address) == not is_dead(pin, state, now)
+  starts_from(draft, state.live) and is_pruned(draft.layout, state.live.layout, state, now)
+}
+
+spec fn starts_from(draft: Draft, edition: Edition) -> Bool {
+  draft.base == edition.number and draft.start is some(start) and identical(start, edition.layout)
+}
+
+// It has the whole layout's sections, and just those of its pins that could still apply.
+spec fn is_pruned(pruned: Layout, whole: Layout, state: State, now: Moment) -> Bool {
+  pruned.sections == whole.sections
+    and (every address, pin in pruned.pins { whole.pins.get(address) == pin })
+    and every address, pin in whole.pins {
+      pruned.pins.has(address) == not is_dead(pin, state, now)
     }
 }
 
@@ -89,4 +93,14 @@ spec fn has_pins_after(change: DraftEdit, editor: Str, earlier: Layout, later: L
       else => now == was
     }
   }
+}
+
+// The layout is the merged one, and there's a line for each change that clashed.
+spec fn is_merge_of(sides: Sides, layout: Layout, lines: [Text]) -> Bool {
+  merged = sides.merge()
+  identical(layout, merged.layout)
+    and lines.size == merged.clashes.size
+    and every i in 0..lines.size {
+      lines[i] == "dropped: {display.change_line(merged.clashes[i], sides.mine)}"
+    }
 }

@@ -77,6 +77,17 @@ pub fn run(
         or later.layout.sections == earlier.layout.sections)
   }
 
+  // **MERGE saves the merged layout, and only drops changes that it lists, for the edition named.**
+  claim if succeeds and command is :merge(under) {
+    (old state).drafts.row(editor) is some(earlier)
+      and state.drafts.row(editor) is some(later)
+      and (under is none or under == state.live.number)
+      and starts_from(later, state.live)
+      and is_merge_of(sides_of(old state, earlier, now), later.layout, result.lines)
+      and (under is not none or result.lines.is_empty())
+      and later.layout.sections.size <= 30
+  }
+
   // **It leaves the other editors' drafts, the other stories and any breaking news as they were.**
   claim every owner: Text {
     (owner == editor and is_about_draft(command))
@@ -270,6 +281,8 @@ fn pin_story(edit layout: Layout, address: Address, story: Story, pin: Pin, now:
 
 // Changes that clash are only dropped if the editor names the edition that they give way to.
 fn merge(edit state: State, under: Int?, editor: Str, now: Moment) -> Reply {
+  claim if succeeds and (old state).is_valid() { state.is_valid() }
+
   sides = sides_of(state, state.draft(editor), now)
   live = copy state.live
   if under is some(named) and named != live.number {
@@ -301,6 +314,13 @@ fn merge(edit state: State, under: Int?, editor: Str, now: Moment) -> Reply {
 }
 
 fn sides_of(state: State, draft: Draft, now: Moment) -> Sides {
+  claim if succeeds {
+    draft.start is some(start)
+      and is_pruned(result.start, start, state, now)
+      and is_pruned(result.mine, draft.layout, state, now)
+      and is_pruned(result.live, state.live.layout, state, now)
+  }
+
   pinned = draft.layout.pinned_slugs().union(state.live.layout.pinned_slugs())
   Sides {
     start: state.without_dead_pins(draft.starting_layout(), now),

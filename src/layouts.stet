@@ -147,6 +147,11 @@ pub fn Layout.kind_at(self, address: Address) -> SlotKind? {
 // ## Sections
 
 pub fn Layout.section(self, name: Name) -> read Section? {
+  claim match result {
+    some(section) => section.name == name and @sections.has(section)
+    none => every section in @sections { section.name != name }
+  }
+
   @sections.first_where(section => section.name == name)
 }
 
@@ -215,6 +220,11 @@ pub fn Layout.pinned_slugs(self) -> Set<Name> {
 
 // Returns where the story is pinned.
 pub fn Layout.address_of(self, slug: Name) -> Address? {
+  claim match result {
+    some(address) => @pins.get(address)?.slug == slug
+    none => not @has_pin_for(slug)
+  }
+
   for address, pin in @pins {
     if pin.slug == slug { return address }
   }

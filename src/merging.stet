@@ -1,4 +1,6 @@
 // Lays a draft's changes over the live layout. A change that clashes gives way.
+part merge_terms
+
 import ./changes { Change, Setting }
 import ./layouts { Address, Layout, Pin, Section }
 import ./names { Name }
@@ -14,20 +16,88 @@ pub data Sides {
 pub data Merged { layout: Layout, clashes: List<Change> }
 
 pub fn Sides.merge(self) -> Merged {
+  // **No published change is undone.**
+  claim every name: Name { keeps_add(@start, @live, result.layout, name) }
+  claim every name: Name { keeps_drop(@start, @live, result.layout, name) }
+  claim every name: Name {
+    every setting: Setting { keeps_set(@start, @live, result.layout, name, setting) }
+  }
+
+  // The sections only differ from the live ones where I changed them.
+  claim every name: Name {
+    every setting: Setting { @follows_live(result.layout, name, setting) }
+  }
+
+  // A live pin stands, with its editor, unless only I changed it. Any other pin is such a change.
+  claim every address, pin in @live.pins {
+    result.layout.pins.get(address) == pin
+      or (has_pin(@start, address, pin) and not has_pin(@mine, address, pin))
+  }
+
+  claim every address, pin in result.layout.pins {
+    @live.pins.get(address) == pin
+      or (@mine.pins.get(address) == pin
+        and not has_pin(@start, address, pin)
+        and has_same_pin(@start, @live, pin.slug))
+  }
+
+  // **Each change of mine is kept, or named as a clash.**
+  claim every name: Name {
+    keeps_add(@start, @mine, result.layout, name) or result.clashes.has(:add(name))
+  }
+
+  claim every name: Name {
+    keeps_drop(@start, @mine, result.layout, name) or result.clashes.has(:drop(name))
+  }
+
+  claim every name: Name {
+    every setting: Setting {
+      keeps_set(@start, @mine, result.layout, name, setting)
+        or result.clashes.has(:set(name, setting))
+    }
+  }
+
+  claim every address, pin in @mine.pins {
+    has_pin(@start, address, pin)
+      or has_pin(result.layout, address, pin)
+      or result.clashes.has(:pin(pin.slug))
+  }
+
+  claim every _, pin in @start.pins {
+    @mine.has_pin_for(pin.slug)
+      or not result.layout.has_pin_for(pin.slug)
+      or result.clashes.has(:unpin(pin.slug))
+  }
+
+  // **Nor is either side's new order of sections undone, unless it's mine and named as a clash.**
+  tested claim keeps_order(@start, @live, result.layout)
+  tested claim keeps_order(@start, @mine, result.layout) or result.clashes.has(:order)
+
+  (kept, clashes) = @settle()
+  layout = @layout(kept)
+  prove every name: Name { @keeps_sections(layout, clashes, name) } by {
+    section_is_merged(self, kept, clashes, layout, name)
+  }
+
+  prove every name: Name {
+    every setting: Setting { @keeps_setting(layout, clashes, name, setting) }
+  } by {
+    setting_is_merged(self, kept, clashes, layout, name, setting)
+  }
+
+  proof pins_are_merged(self, kept, clashes, layout)
+  Merged { layout, clashes }
+}
+
+// Returns the changes to make, and those that clash.
+fn Sides.settle(self) -> (Set<Change>, List<Change>) {
+  claim every change: Change { @is_settled(change, result.0, result.1) }
+  claim @has_room_for_pins(result.0)
+
   wanted = changes.between(@start, @mine).filter(change => not @is_made_by_both(change))
   var kept = Set.of(wanted.filter(change => not @is_contradicted(change)))
-
-  // Giving way only brings back more of the live layout, so it never makes room for another change.
-  loop {
-    misfits = @misfits(kept)
-    if not kept.has_any(misfits) { break }
-    kept.remove_all(misfits)
-  }
-
-  Merged {
-    layout: Layout.of(@sections(kept), @pins(kept)),
-    clashes: wanted.filter(change => not kept.has(change)),
-  }
+  @give_way(edit kept)
+  (kept, wanted.filter(change => not kept.has(change)))
 }
 
 // ## Changes to the same thing
@@ -52,9 +122,29 @@ fn Sides.is_contradicted(self, change: Change) -> Bool {
 
 // ## Pins that don't fit
 
+// Giving way only brings back more of the live layout, so it never makes room for another change.
+fn Sides.give_way(self, edit kept: Set<Change>) {
+  claim every change in kept { (old kept).has(change) }
+  claim @has_room_for_pins(kept)
+
+  loop {
+    invariant every change in kept { (old kept).has(change) }
+
+    misfits = @misfits(kept)
+    if not kept.has_any(misfits) { return }
+    kept.remove_all(misfits)
+  }
+}
+
 // Returns the changes to blame. Each side fits by itself, so a pin of mine can only be up against
 // the live layout, and a live pin against what I did to its section.
 fn Sides.misfits(self, kept: Set<Change>) -> Set<Change> {
+  claim every address, pin in @mine.pins {
+    if kept.has(:pin(pin.slug)) and @live.pins.get(address) is some(rival) and stands(rival, kept) {
+      result.has(:pin(pin.slug))
+    }
+  }
+
   var misfits = Set<Change>()
   for address, pin in @mine.pins {
     if not kept.has(:pin(pin.slug)) { continue }
@@ -94,7 +184,16 @@ fn has_in_picture_slot(layout: Layout, slug: Name, address: Address) -> Bool {
 
 // ## The merged layout
 
+fn Sides.layout(self, kept: Set<Change>) -> Layout {
+  claim every name: Name { result.section(name) == @section(name, kept) }
+  claim @has_pins_for(kept, result.pins)
+
+  Layout.of(@sections(kept), @pins(kept))
+}
+
 fn Sides.pins(self, kept: Set<Change>) -> Map<Address, Pin> {
+  claim @has_pins_for(kept, result)
+
   var pins = @live.pins.filter((_, pin) => stands(pin, kept))
   for address, pin in @mine.pins {
     if kept.has(:pin(pin.slug)) { pins[address] = pin }
@@ -104,6 +203,11 @@ fn Sides.pins(self, kept: Set<Change>) -> Map<Address, Pin> {
 }
 
 fn Sides.sections(self, kept: Set<Change>) -> List<Section> {
+  claim every section in result { @section(section.name, kept) == section }
+  claim every name: Name {
+    if @section(name, kept) is some(section) { result.has(section) }
+  }
+
   mine = @mine.section_names().filter_map(name => @section(name, kept))
   live = @live.section_names().filter_map(name => @section(name, kept))
   if kept.has(:order) { interleave(mine, live) } else { interleave(live, mine) }
@@ -125,6 +229,12 @@ fn Sides.section(self, name: Name, kept: Set<Change>) -> Section? {
 
 // Each of `others` that `ordered` lacks goes straight after the one before it, or first.
 fn interleave(take ordered: List<Section>, others: [Section]) -> List<Section> {
+  claim every section in result { (old ordered).has(section) or others.has(section) }
+  claim every section in old ordered { result.has(section) }
+  claim every other in others {
+    any section in result { section.name == other.name }
+  }
+
   var sections = ordered, next = 0
   for other in others {
     if sections.find_where(section => section.name == other.name) is some(index) {

@@ -1,0 +1,186 @@
+// The terms that the claims of `Sides.merge` use, and then their proof. The terms compare the
+// layouts directly, and don't call changes.stet, so that a slip there can't hide in both.
+part of merging
+
+// The layout has that story in that slot until that time, whoever pinned it.
+spec fn has_pin(layout: Layout, address: Address, pin: Pin) -> Bool {
+  layout.pins.get(address) is some(held) and held.slug == pin.slug and held.until == pin.until
+}
+
+spec fn has_same_pin(one: Layout, other: Layout, slug: Name) -> Bool {
+  (every address, pin in one.pins { pin.slug != slug or has_pin(other, address, pin) })
+    and every address, pin in other.pins { pin.slug != slug or has_pin(one, address, pin) }
+}
+
+spec fn agree_on(setting: Setting, one: Section, other: Section) -> Bool {
+  match setting {
+    :slots => one.kinds == other.kinds
+    :topics => (every topic in one.rules.topics { other.rules.topics.has(topic) })
+      and every topic in other.rules.topics { one.rules.topics.has(topic) }
+    :fresh => one.rules.freshness == other.rules.freshness
+  }
+}
+
+// These say that if `side` has made such a change since `start`, then `merged` has it too.
+spec fn keeps_add(start: Layout, side: Layout, merged: Layout, name: Name) -> Bool {
+  if start.section(name) is none and side.section(name) is not none {
+    merged.section(name) == side.section(name)
+  }
+}
+
+spec fn keeps_drop(start: Layout, side: Layout, merged: Layout, name: Name) -> Bool {
+  if start.section(name) is not none and side.section(name) is none { merged.section(name) is none }
+}
+
+spec fn keeps_set(
+  start: Layout,
+  side: Layout,
+  merged: Layout,
+  name: Name,
+  setting: Setting,
+) -> Bool {
+  if start.section(name) is some(was)
+      and side.section(name) is some(now)
+      and not agree_on(setting, was, now) {
+    merged.section(name) is some(section) and agree_on(setting, section, now)
+  }
+}
+
+spec fn Sides.follows_live(self, merged: Layout, name: Name, setting: Setting) -> Bool {
+  match (@live.section(name), merged.section(name)) {
+    (none, none) => true
+    (none, some(_)) => @start.section(name) is none and @mine.section(name) is not none
+    (some(_), none) => @start.section(name) is not none and @mine.section(name) is none
+    (some(live), some(section)) => agree_on(setting, section, live)
+      or (@start.section(name) is some(was)
+        and @mine.section(name) is some(now)
+        and not agree_on(setting, was, now))
+  }
+}
+
+spec fn keeps_order(start: Layout, side: Layout, merged: Layout) -> Bool {
+  if has_swap(start, side) { not has_swap(side, merged) }
+}
+
+// Two sections are in both layouts, and not the same way round.
+spec fn has_swap(one: Layout, other: Layout) -> Bool {
+  any lower in 0..one.sections.size {
+    any upper in 0..lower {
+      any index in 0..other.sections.size {
+        other.sections[index].name == one.sections[upper].name
+          and any section in other.sections[..index] { section.name == one.sections[lower].name }
+      }
+    }
+  }
+}
+
+// ## The steps of the proof
+
+// A change that only I made is either kept or a clash, and any other is neither.
+spec fn Sides.is_settled(self, change: Change, kept: Set<Change>, clashes: [Change]) -> Bool {
+  is_wanted = change.is_between(@start, @mine) and not @is_made_by_both(change)
+  if kept.has(change) {
+    is_wanted and not @is_contradicted(change) and not clashes.has(change)
+  } else {
+    clashes.has(change) == is_wanted
+  }
+}
+
+spec fn Sides.has_room_for_pins(self, kept: Set<Change>) -> Bool {
+  every address, pin in @mine.pins {
+    not (kept.has(:pin(pin.slug))
+      and @live.pins.get(address) is some(rival)
+      and stands(rival, kept))
+  }
+}
+
+spec fn Sides.has_pins_for(self, kept: Set<Change>, pins: Map<Address, Pin>) -> Bool {
+  every address: Address {
+    if @mine.pins.get(address) is some(pin) and kept.has(:pin(pin.slug)) {
+      pins.get(address) == pin
+    } else if @live.pins.get(address) is some(pin) and stands(pin, kept) {
+      pins.get(address) == pin
+    } else {
+      pins.get(address) is none
+    }
+  }
+}
+
+spec fn Sides.keeps_sections(self, merged: Layout, clashes: [Change], name: Name) -> Bool {
+  keeps_add(@start, @live, merged, name)
+    and keeps_drop(@start, @live, merged, name)
+    and (keeps_add(@start, @mine, merged, name) or clashes.has(:add(name)))
+    and (keeps_drop(@start, @mine, merged, name) or clashes.has(:drop(name)))
+}
+
+spec fn Sides.keeps_setting(
+  self,
+  merged: Layout,
+  clashes: [Change],
+  name: Name,
+  setting: Setting,
+) -> Bool {
+  keeps_set(@start, @live, merged, name, setting)
+    and @follows_live(merged, name, setting)
+    and (keeps_set(@start, @mine, merged, name, setting) or clashes.has(:set(name, setting)))
+}
+
+proof fn section_is_merged(
+  sides: Sides,
+  kept: Set<Change>,
+  clashes: [Change],
+  merged: Layout,
+  name: Name,
+) {
+  require merged.section(name) == sides.section(name, kept)
+  require sides.is_settled(:add(name), kept, clashes), sides.is_settled(:drop(name), kept, clashes)
+  require sides.is_settled(:set(name, :slots), kept, clashes),
+    sides.is_settled(:set(name, :topics), kept, clashes),
+    sides.is_settled(:set(name, :fresh), kept, clashes)
+  claim sides.keeps_sections(merged, clashes, name)
+}
+
+proof fn setting_is_merged(
+  sides: Sides,
+  kept: Set<Change>,
+  clashes: [Change],
+  merged: Layout,
+  name: Name,
+  setting: Setting,
+) {
+  require merged.section(name) == sides.section(name, kept)
+  require sides.is_settled(:add(name), kept, clashes), sides.is_settled(:drop(name), kept, clashes)
+  require sides.is_settled(:set(name, setting), kept, clashes)
+  claim sides.keeps_setting(merged, clashes, name, setting)
+}
+
+proof fn pins_are_merged(sides: Sides, kept: Set<Change>, clashes: [Change], merged: Layout) {
+  require sides.has_pins_for(kept, merged.pins), sides.has_room_for_pins(kept)
+  require every slug: Name {
+    sides.is_settled(:pin(slug), kept, clashes) and sides.is_settled(:unpin(slug), kept, clashes)
+  }
+
+  claim every address, pin in sides.live.pins {
+    merged.pins.get(address) == pin
+      or (has_pin(sides.start, address, pin) and not has_pin(sides.mine, address, pin))
+  }
+
+  claim every address, pin in merged.pins {
+    sides.live.pins.get(address) == pin
+      or (sides.mine.pins.get(address) == pin
+        and not has_pin(sides.start, address, pin)
+        and has_same_pin(sides.start, sides.live, pin.slug))
+  }
+
+  claim every address, pin in sides.mine.pins {
+    has_pin(sides.start, address, pin)
+      or has_pin(merged, address, pin)
+      or clashes.has(:pin(pin.slug))
+  }
+
+  claim every _, pin in sides.start.pins {
+    sides.mine.has_pin_for(pin.slug)
+      or not merged.has_pin_for(pin.slug)
+      or clashes.has(:unpin(pin.slug))
+  }
+}
