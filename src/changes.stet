@@ -18,32 +18,9 @@ pub fn between(start: Layout, later: Layout) -> List<Change> {
   claim every change: Change { result.has(change) == change.is_between(start, later) }
 
   possible = candidates(start, later)
-  prove every name: Name {
-    if Change.add(name).is_between(start, later) { possible.has(:add(name)) }
-  }
-
-  prove every name: Name {
-    if Change.drop(name).is_between(start, later) { possible.has(:drop(name)) }
-  }
-
-  prove every name: Name {
-    every setting: Setting {
-      if Change.set(name, setting).is_between(start, later) { possible.has(:set(name, setting)) }
-    }
-  }
-
-  prove every name: Name {
-    if Change.pin(name).is_between(start, later) { possible.has(:pin(name)) }
-  }
-
-  prove every name: Name {
-    if Change.unpin(name).is_between(start, later) { possible.has(:unpin(name)) }
-  }
 
   prove every change: Change {
     if change.is_between(start, later) { possible.has(change) }
-  } by {
-    cases change
   }
 
   possible.filter(change => change.is_between(start, later))

@@ -125,21 +125,6 @@ spec fn Sides.keeps_setting(
     and (keeps_set(@start, @mine, merged, name, setting) or clashes.has(:set(name, setting)))
 }
 
-proof fn section_is_merged(
-  sides: Sides,
-  kept: Set<Change>,
-  clashes: [Change],
-  merged: Layout,
-  name: Name,
-) {
-  require merged.section(name) == sides.section(name, kept)
-  require sides.is_settled(:add(name), kept, clashes), sides.is_settled(:drop(name), kept, clashes)
-  require sides.is_settled(:set(name, :slots), kept, clashes),
-    sides.is_settled(:set(name, :topics), kept, clashes),
-    sides.is_settled(:set(name, :fresh), kept, clashes)
-  claim sides.keeps_sections(merged, clashes, name)
-}
-
 proof fn setting_is_merged(
   sides: Sides,
   kept: Set<Change>,

@@ -75,9 +75,7 @@ pub fn Sides.merge(self) -> Merged {
 
   (kept, clashes) = @settle()
   layout = @layout(kept)
-  prove every name: Name { @keeps_sections(layout, clashes, name) } by {
-    section_is_merged(self, kept, clashes, layout, name)
-  }
+  prove every name: Name { @keeps_sections(layout, clashes, name) }
 
   prove every name: Name {
     every setting: Setting { @keeps_setting(layout, clashes, name, setting) }
@@ -128,8 +126,6 @@ fn Sides.give_way(self, edit kept: Set<Change>) {
   claim @has_room_for_pins(kept)
 
   loop {
-    invariant every change in kept { (old kept).has(change) }
-
     misfits = @misfits(kept)
     if not kept.has_any(misfits) { return }
     kept.remove_all(misfits)
