@@ -53,7 +53,7 @@ A reply starts with `OK` or `ERR code`, and ends with an empty line. src/replies
 | `AMEND slug [the same options] [: headline]` | Changes a story, at once |
 | `WITHDRAW slug` | Takes a story down for good |
 | `STORIES [after=slug]` | Lists stories, a hundred at a time |
-| `PURGE AGE` | Forgets withdrawn stories and those older than AGE, unless they're pinned or on the page |
+| `PURGE AGE` | Forgets withdrawn stories and those older than AGE, unless they're on the page, pinned, or pinned in the layout that a draft started from |
 | `DRAFT`, `DISCARD` | Opens or resumes your own draft of the live layout, or throws it away |
 | `SECTION name [slots=picture,text,...] [topics=a,b] [fresh=AGE] [position=n]` | Adds or changes a section of your draft. `topics=` and `fresh=any` take any story |
 | `DROP section` | Removes a section from your draft |
@@ -70,6 +70,24 @@ A reply starts with `OK` or `ERR code`, and ends with an empty line. src/replies
 1. **Pins** go in first. A pin overrides its section's topics and freshness, but never a release time or a slot's need for a picture.
 2. **The other slots** get the best unused story that has one of the section's topics and is fresh enough. The best has the highest priority, and then the latest release. Higher sections choose first, and within a section the picture slots do.
 3. **Breaking news** takes the top slot. Each displaced story moves to the next slot down whose rules it meets, until one finds an empty slot or leaves the page. This is laid over the normal page and never edits a pin, so lifting it has nothing to undo.
+
+## Merging
+If someone publishes while your draft is open, `PUBLISH` gets `ERR stale`. `CHANGES in=live` shows what they did, and `MERGE` brings it into your draft, which you then preview and publish as usual. Here Bob has pinned another story at top.2:
+
+    CHANGES
+    OK 2 changes since edition 1
+      set top fresh=6h
+      pin top.2 essay
+
+    MERGE
+    ERR clash edition 2 by bob clashes with 1 change of yours, which MERGE under=2 would drop
+      pin top.2 essay
+
+    MERGE under=2
+    OK your draft now starts from edition 2
+      dropped: pin top.2 essay
+
+NOTES.md says what counts as a change, and when one clashes.
 
 ## What's proved, and what's tested
 **Proved of every page,** for any stories, layout and moment:
@@ -89,11 +107,18 @@ A reply starts with `OK` or `ERR code`, and ends with an empty line. src/replies
 - Only publishing changes the live sections and pins, and `LIFT` ends breaking news. With the above, that means lifting restores the live edition's pins, whatever was done meanwhile.
 - Publishing makes the draft live just as it is. It's refused exactly when the editor has no draft, or would replace an edition other than the one that they named or, failing that, started from.
 - `FILE`, `AMEND`, `WITHDRAW` and `BREAKING` save what was asked. `FILE` is refused only if the slug is taken or the desk holds 20,000 stories. The others are refused only if the story is missing, if it's withdrawn (`AMEND`, `BREAKING`) or if it isn't released (`BREAKING`).
-- A new draft has the live sections, and just those live pins that haven't expired or been withdrawn. An accepted `PIN` or `UNPIN` changes only the pin that it names and that story's earlier pin, and `SECTION` and `DROP` change none.
-- No command changes another editor's draft, or a story that it doesn't name, except that `PURGE` removes stories. It removes only withdrawn or old ones, and none that's pinned or breaking.
+- A new draft has the live sections, and just those live pins that haven't expired or been withdrawn. It remembers the live layout until it's merged. An accepted `PIN` or `UNPIN` changes only the pin that it names and that story's earlier pin, and `SECTION` and `DROP` change none.
+- No command changes another editor's draft, or a story that it doesn't name, except that `PURGE` removes stories. It removes only withdrawn or old ones, and none that's breaking, pinned, or pinned in the layout that a draft started from.
 - Only `BREAKING` and `LIFT` change the breaking news, except that it ends when its story is withdrawn or embargoed again.
 - No reply depends on another editor's draft, apart from what `PURGE` keeps and counts (see NOTES.md). That says nothing of how long a reply takes.
 - A connection's lines are carried out only after a sign-in, and in that editor's name.
+
+**Proved of a `MERGE` that succeeds,** leaving aside the order of sections, and pins that have expired or been withdrawn:
+- No published change is undone. The draft differs from the live layout only where you changed a section, a setting or a pin. Every other live pin stands, with its editor.
+- Each change of yours is kept or listed as dropped, and none is dropped unless you named the live edition.
+- The draft then starts from the live edition, and has at most 30 sections.
+
+That the merged layout has one pin for each story, each in a slot that exists, is checked on every merge.
 
 **Proved of every change that's saved,** and also checked as the server runs: a withdrawn story stays withdrawn until it's purged, a pinned or breaking story isn't purged, and a new live layout gets the next edition number.
 
@@ -103,11 +128,12 @@ A reply starts with `OK` or `ERR code`, and ends with an empty line. src/replies
 - Parsing, printing, checking a token, and reading the clock, including times with a fraction of a second and a clock that's set back.
 - The ranking of stories, which slot a displaced story lands in, what fills the gap that a breaking story leaves, and every line of `WHY`.
 - What `SECTION`, `DROP` and `DISCARD` do, when a change to a draft is refused, and that `PURGE` removes all that it should and keeps what's on the page.
+- What `CHANGES` lists, which changes clash, when `MERGE` is refused and what `ERR clash` lists, and the order of the merged sections, including that neither side's new order is undone.
 - Editors acting at once, that confirmed changes survive a crash, and that `WITHDRAW`, `LIFT` and `PURGE` work when the disk or memory is full.
 
 src/agreement.tests compares the desk with a plain model, for two editors and every command that writes. The scripts in test/ run the built server at its limits, and with its memory short or full.
 
 ## Limits
-The desk holds 20,000 stories, and a page has up to 30 sections of 20 slots. At that size a page takes about 40 ms, or nearly a second if every name and list of topics is as long as it can be.
+The desk holds 20,000 stories, and a page has up to 30 sections of 20 slots. At that size a page takes about 40 ms, or nearly a second if every name and list of topics is as long as it can be. The largest `MERGE` takes about 0.1 s.
 
-Give it 256 MB of memory. `PAGE`, `PREVIEW` and `WHY` set aside 6 KB for each story, and get `ERR full` if that much can't be had within 30 s. With under about 64 MB the desk may fill up before it has 20,000 stories. If it's restarted with less memory than it was filled with, `LIFT` and `PURGE` may fail until it's given more.
+Give it 256 MB of memory. `PAGE`, `PREVIEW` and `WHY` set aside 6 KB for each story, and get `ERR full` if that much can't be had within 30 s. An open draft of the largest page takes about 0.4 MB. With under about 64 MB the desk may fill up before it has 20,000 stories. If it's restarted with less memory than it was filled with, `LIFT` and `PURGE` may fail until it's given more.
