@@ -214,3 +214,40 @@ test "two stories can trade slots in a merge" {
   desk.run(["MERGE"])
   expect draft_pins(edit desk) == ["top.2 has rain pinned by ann", "top.3 has essay pinned by ann"]
 }
+
+// ## The order of sections
+
+const orders: List<Text> = [
+  "top,sport,arts", "top,arts,sport", "sport,top,arts", "sport,arts,top", "arts,top,sport",
+  "arts,sport,top",
+]
+
+const further_edits: List<Text> = [
+  "SECTION arts fresh=2h",
+  "DROP arts",
+  "DROP sport",
+  "SECTION world slots=text position=2",
+]
+
+fn reordering(order: Str, further_edit: Str) -> List<Text> {
+  order.split(',').list().reversed().map(name => "SECTION {name} position=1") + ["{further_edit}"]
+}
+
+// Each section that both lists have is in the same place among the others.
+fn is_same_way_round(one: [Name], other: [Name]) -> Bool {
+  one.filter(name => other.has(name)) == other.filter(name => one.has(name))
+}
+
+test "a published order is never undone, and a draft's is kept or named" {
+  (ann, bob) =
+    (reordering(each(orders), each(further_edits)), reordering(each(orders), each(further_edits)))
+  var desk = after_edits(ann.map(line => line[..]), bob.map(line => line[..]))
+  (mine, live) =
+    (desk.state.draft("ann").layout.section_names(), desk.state.live.layout.section_names())
+  is_dropped = desk.listed("MERGE under=2").any(line => line.starts_with("dropped: order "))
+
+  start: List<Name> = ["top", "sport", "arts"]
+  merged = desk.state.draft("ann").layout.section_names()
+  expect is_same_way_round(start, live) or is_same_way_round(live, merged)
+  expect is_same_way_round(start, mine) or is_same_way_round(mine, merged) != is_dropped
+}
