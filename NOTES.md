@@ -1,8 +1,8 @@
 # Notes
 
 ## Open questions
-- **In a merge, when does a side already "have it so" that a story with no picture is pinned in a picture slot?** Only if it has that story in that very slot. So moving such a story to a slot that the other side has turned into a picture slot is a clash, though it was in another picture slot before. The alternative is to merge it, and the pin would then stop applying with no warning.
-- **Does the layout that a draft started from include pins that had already expired or been withdrawn?** It does, since it's the edition as it was published. `CHANGES` and `MERGE` ignore those pins, but `PURGE` keeps their stories until the draft is published, merged or discarded.
+- **May `LIFT to=` replace another story's pin, as `PIN` does?** The ticket reads that way, but rule 5 and SPEC.md say that lifting restores every earlier pin. So it gets `ERR pinned` if the slot has another story's pin that hasn't expired or been withdrawn. Allowing it would need an exception to that rule.
+- **May it move the breaking story's own earlier pin, or make it end sooner?** That pin wouldn't be restored either, so this also gets `ERR pinned`. A plain `LIFT` puts such a story back in its pinned slot.
 
 ## Rules that must always hold
 1. No story appears twice on a page.
@@ -15,6 +15,8 @@
 8. No editor can see or change another's draft, apart from what a purge gives away.
 9. A merge never undoes a published change, and each of the editor's own changes is either kept or named as a clash.
 10. Neither `CHANGES` nor `MERGE` changes the live page.
+11. With `LIFT to=`, the lift and the pin happen together or not at all, even across a crash.
+12. `LIFT` never publishes or changes anyone's draft.
 
 ## Other rules
 - Every editor may use every command. An editor has one draft, which their connections share and which outlasts them.
@@ -36,14 +38,22 @@
 - A pushed-off story never takes a gap higher up. So even a pinned story can leave the page while that gap stays empty or goes to a weaker one.
 - `PURGE` keeps the stories that are pinned in any draft, or in the layout that any draft started from. So its count, and the old stories that are left, can show that some draft keeps a story, though not whose or where.
 - A purged story's slug can be used again.
-- `WITHDRAW`, `LIFT` and `PURGE` work when memory or the disk is full. While memory is short, a `PURGE` stops at 1,000 stories, and says if there are more.
-- To keep room for those, memory counts as full 12 MB early. A command that could add data then gets `ERR full`: `FILE`, `SECTION`, `PIN`, `MERGE`, a new `DRAFT`, or an `AMEND` of a headline or topics.
+- `WITHDRAW`, a plain `LIFT` and `PURGE` work when memory or the disk is full. While memory is short, a `PURGE` stops at 1,000 stories, and says if there are more.
+- To keep room for those, memory counts as full 12 MB early. A command that could add data then gets `ERR full`: `FILE`, `SECTION`, `PIN`, `MERGE`, `LIFT to=`, a new `DRAFT`, or an `AMEND` of a headline or topics.
 - A slug, a section's name or a topic is 1 to 40 of a-z, 0-9 and -. A story or a section has up to 8 topics, a headline up to 200 characters and no control characters, and a line up to 4,096 bytes.
 - A connection is closed after a failed `LOGIN`, a line that's too long or `ERR down`, and after a minute's silence before signing in or 12 hours' after. Any other refusal leaves it open.
 
+### Lifting to a slot
+- `LIFT to=` makes the next edition, which is the live layout plus an ordinary pin of the breaking story. Both are in the lifter's name. Open drafts meet it like any other edition, the lifter's own included.
+- It gets `ERR missing` if there's no breaking news, then any refusal that `PIN` would get for the slot, the story or the `until`, and then `ERR pinned` if it would break rule 5. After a refusal, the news is still breaking.
+- Rule 5 also protects a pin that doesn't apply just now, because its story is embargoed or lacks a picture. A pin that has expired or been withdrawn is replaced if it's in the way, and otherwise stays in the layout.
+- If the story is already pinned in that slot, the lifter's pin takes over, so long as it lasts at least as long.
+- On a full disk it gets `ERR down`, as `PUBLISH` does, which keeps the space in reserve for a plain `LIFT`.
+
 ### Changes and merging
 - A draft remembers the layout that it started from, which is the one that was live when it was opened or last merged. A draft from before `MERGE` existed doesn't, so `CHANGES` and `MERGE` refuse it with `ERR stale`.
-- Pins that have expired, or whose stories are withdrawn, count as absent from the starting layout, the draft and the live layout. So a merged draft has none.
+- That starting layout is the edition as it was published, including pins that had already expired or been withdrawn. So `PURGE` keeps their stories until the draft is published, merged or discarded.
+- To `CHANGES` and `MERGE`, pins that have expired, or whose stories are withdrawn, count as absent from the starting layout, the draft and the live layout. So a merged draft has none.
 - Changes are listed as `add`, `drop`, `set`, `order`, `pin` and `unpin`, and then by section name or slug. A section's slots, topics and fresh are separate `set` lines, in that order.
 - Reordering topics is no change. `order` names every section, and appears only if those from the start have changed order among themselves. Moving a story's pin or changing its `until` is one `pin` line, and who pinned it is no change.
 - A merged draft is the live layout plus the editor's changes. One that both sides made is made once. Pins keep their editors, and where both sides agree, the live one stands.
@@ -54,7 +64,7 @@
   - both have an `order` change, and they disagree about two sections that both have
   - one side dropped a section for which the other has a `set`
   - it would leave two pins in one slot, or a pin in a slot that doesn't exist
-  - it would leave a story that has no picture pinned in a picture slot, where neither side has it so.
+  - it would leave a story that has no picture pinned in a picture slot, where neither side has that story in that very slot as a picture slot. Having it in another picture slot doesn't count.
 - A clashing change gives way to the live layout, which can make more of them clash, until the rest fit. If both sides added a section, the draft's pins and `order` then apply to the live section of that name.
 - If anything clashes, `MERGE` changes nothing and lists those changes under `ERR clash`. `MERGE under=n` merges the rest and lists them as dropped, and gets `ERR stale` unless n is live, even if nothing clashes.
 - A merge that would otherwise succeed gets `ERR full` if it would make over 30 sections. Merging when nobody has published is allowed.
