@@ -20,21 +20,21 @@ pub fn run(
   now: Moment,
   max_purged: Size = max_stories,
 ) -> Reply {
-  // **Only publishing changes the live layout,** so breaking news can't disturb a pin.
-  claim command is :publish(_) or identical(state.live, old state.live)
+  // **Only publishing and LIFT to= change the live layout,** so nothing else can disturb a pin.
+  claim command is :publish(_) | :lift_and_pin(_, _) or identical(state.live, old state.live)
 
   // Publishing makes the editor's draft live, just as it is.
   claim if succeeds and command is :publish(_) {
     (old state).drafts.get(editor) is some(draft) and identical(state.live.layout, draft.layout)
   }
 
-  // **Lifting always ends breaking news.**
+  // **A plain LIFT always ends breaking news.**
   claim if command is :lift_breaking {
     state.breaking is none and succeeds == (old state.breaking is not none)
   }
 
   // BREAKING and LIFT print the live page as they leave it.
-  claim if succeeds and command is :start_breaking(_) | :lift_breaking {
+  claim if succeeds and command is :start_breaking(_) | :lift_breaking | :lift_and_pin(_, _) {
     result.lines == display.page_lines(state.lean_page(state.live.layout, now))
   }
 
@@ -100,7 +100,7 @@ pub fn run(
       or (command is :purge(age) and was_purged(old state, state, slug, age, now))
   }
 
-  claim command is :start_breaking(_) | :lift_breaking
+  claim command is :start_breaking(_) | :lift_breaking | :lift_and_pin(_, _)
     or state.breaking == old state.breaking
     or was_taken_down(old state, state, command, now)
 
@@ -123,6 +123,7 @@ pub fn run(
     :discard_draft => discard_draft(edit state, editor)
     :start_breaking(slug) => start_breaking(edit state, slug, editor, now)
     :lift_breaking => lift_breaking(edit state, now)
+    :lift_and_pin(address, until) => lift_and_pin(edit state, address, until, editor, now)
   }
 }
 
@@ -377,5 +378,38 @@ fn lift_breaking(edit state: State, now: Moment) -> Reply {
   Reply {
     summary: "{lifted.slug} is no longer breaking news",
     lines: display.page_lines(state.lean_page(state.live.layout, now)),
+  }
+}
+
+// The new edition is made from the live layout, so no draft has any part in it.
+fn lift_and_pin(
+  edit state: State,
+  address: Address,
+  until: Moment?,
+  editor: Str,
+  now: Moment,
+) -> Reply {
+  slug = state.breaking?.slug else fail refusal(:missing, "there's no breaking news")
+  var layout = state.live.layout
+  _ = pin_story(edit layout, address, usable_story(state, slug), Pin { slug, editor, until }, now)
+  check_restored(state.without_dead_pins(state.live.layout, now), layout)
+
+  state.live = Edition { number: state.live.number + 1, editor, layout }
+  lifted = lift_breaking(edit state, now)
+  Reply {
+    summary: "{lifted.summary}, and is pinned at {address} in edition {state.live.number}",
+    lines: lifted.lines,
+  }
+}
+
+// Lifting has to restore the earlier pins, so unlike PIN it can't replace, move or shorten one.
+fn check_restored(earlier: Layout, later: Layout) {
+  for address, pin in earlier.pins {
+    if not (later.pins.get(address) is some(kept) and kept.continues(pin)) {
+      fail refusal(
+        :pinned,
+        "{address} has {pin.slug} {display.pin_text(pin)}, which lifting has to restore",
+      )
+    }
   }
 }

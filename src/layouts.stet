@@ -31,6 +31,12 @@ pub data Pin { slug: Name, editor: Text, until: Moment? = none }
 
 pub fn Pin.has_expired(self, at: Moment) -> Bool { @until is some(until) and until <= at }
 
+// It's of the same story, and ends no sooner.
+pub fn Pin.continues(self, earlier: Pin) -> Bool {
+  @slug == earlier.slug
+    and (@until is none or (@until is some(until) and earlier.has_expired(until)))
+}
+
 pub data Slot { section: Section, number: Int, kind: SlotKind, pin: Pin? }
 
 pub fn Slot.address(self) -> Address { Address { section: @section.name, number: @number } }
@@ -230,6 +236,14 @@ pub fn Layout.address_of(self, slug: Name) -> Address? {
   }
 
   none
+}
+
+// Returns true if this is `earlier` with the story pinned in some slot, and no other change.
+pub fn Layout.only_pins(self, slug: Name, earlier: Layout) -> Bool {
+  @sections == earlier.sections
+    and @address_of(slug) is not none
+    and @pins.all((address, pin) => pin.slug == slug or earlier.pins.get(address) == pin)
+    and earlier.pins.all((address, pin) => pin.slug == slug or @pins.has(address))
 }
 
 // Replaces any pin in that slot. If the story was pinned elsewhere, it moves.

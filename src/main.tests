@@ -69,7 +69,12 @@ test "an editor's console outlasts a typo and a long pause, until QUIT" {
     expect send("ann", "\r\nHLEP\r").starts_with("ERR unknown")
     wait(2h, jumps: 4)
     help = send("ann", "help\r")
-    for usage in ["STORIES [after=slug]", "CHANGES [in=live]", "MERGE [under=edition]"] {
+    for usage in [
+      "STORIES [after=slug]",
+      "CHANGES [in=live]",
+      "MERGE [under=edition]",
+      "LIFT [to=section.n [until=TIME]]",
+    ] {
       expect help.contains("\n  {usage}\n")
     }
 

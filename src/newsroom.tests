@@ -1,4 +1,4 @@
-// The desk on which CHANGES and MERGE are tried.
+// The desks on which CHANGES, MERGE and LIFT to= are tried.
 import ./fake_desk { Desk, desk_after }
 
 pub const first_edition: List<Text> = [
@@ -29,3 +29,18 @@ pub fn after_edits(ann: [Str], bob: [Str]) -> Desk {
   desk.editor = "ann"
   desk
 }
+
+// The page is budget (pinned), rain, essay, cup.
+pub const quiet_day: List<Text> = [
+  "FILE budget topics=news picture=yes : Budget",
+  "FILE rain topics=news priority=6 : Rain",
+  "FILE essay topics=news priority=4 : Essay",
+  "FILE cup topics=sport picture=yes : Cup",
+  "FILE quake picture=yes : Quake",
+  "FILE flood : Flood",
+  "DRAFT",
+  "SECTION top slots=picture,text,text topics=news",
+  "SECTION sport slots=picture topics=sport",
+  "PIN top.1 budget",
+  "PUBLISH",
+]

@@ -55,6 +55,7 @@ pub fn draft_changes_no_command(
     :merge(_) => act_alike(edit state, edit other, command, editor, now)
     :publish(_) | :discard_draft => act_alike(edit state, edit other, command, editor, now)
     :start_breaking(_) | :lift_breaking => act_alike(edit state, edit other, command, editor, now)
+    :lift_and_pin(_, _) => act_alike(edit state, edit other, command, editor, now)
   }
 }
 

@@ -26,7 +26,7 @@ pub table Verb | usage: Str {
   publish      | "PUBLISH [over=edition]"
   discard      | "DISCARD"
   breaking     | "BREAKING slug"
-  lift         | "LIFT"
+  lift         | "LIFT [to=section.n [until=TIME]]"
   page         | "PAGE [TIME]"
   why          | "WHY section.n|slug [TIME] [in=draft]"
   help         | "HELP"
@@ -61,6 +61,7 @@ pub type Command =
   | discard_draft
   | start_breaking(slug: Name)
   | lift_breaking
+  | lift_and_pin(address: Address, until: Moment?)
 
 pub type DraftEdit =
   | set_section(name: Name, settings: Settings)
@@ -120,7 +121,11 @@ fn parse_arguments(verb: Verb, edit given: Arguments, now: Moment) -> Request {
     (:publish, []) => :command(:publish(given.option("over", parse_number)))
     (:discard, []) => :command(:discard_draft)
     (:breaking, [slug]) => :command(:start_breaking(parse_name(slug)))
-    (:lift, []) => :command(:lift_breaking)
+    (:lift, []) => {
+      // Without `to`, any `until` is left over, and so is refused.
+      address = given.option("to", parse_address) else return :command(:lift_breaking)
+      :command(:lift_and_pin(address, given.option("until", word => parse_time(word, now))))
+    }
     (:page, [] | [_]) => :query(:page(:live, parse_page_time(words.first(), now)))
     (:why, [word] | [word, _]) => {
       subject: Subject = if word.has('.') {

@@ -30,6 +30,12 @@ test "malformed arguments are refused" {
     "CHANGES live",
     "MERGE under=last",
     "MERGE over=1",
+    "LIFT top.2",
+    "LIFT to=",
+    "LIFT to=top",
+    "LIFT to=top.2 to=top.3",
+    "LIFT to=top.2 until=soon",
+    "LIFT until=+1h",
   )
   expect parse(line, noon) fails Refusal { code: :usage, .. }
 }

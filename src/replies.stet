@@ -16,7 +16,7 @@ pub type Code =
   | stale       // The editor may not have seen the live edition, or the draft is too old to merge.
   | clash       // Some of the draft's changes can't be merged with the live layout.
   | past        // The time has already gone by.
-  | pinned      // The change would remove a slot that has a pin.
+  | pinned      // The change would remove a slot that has a pin, or a lift wouldn't restore a pin.
   | no_picture  // The slot needs a picture, and the story has none.
   | embargoed   // The story won't have been released in time.
   | full        // One of the desk's limits has been reached.

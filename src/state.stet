@@ -62,9 +62,13 @@ pub State is saved_state.Stored {
       tx.keeps_rule("the live layout only changes as the next edition", is_numbered)
     proved require kept_is_numbered
 
-    leaves_pins = after.breaking == before.breaking or after.live == before.live
+    leaves_pins = after.breaking == before.breaking
+      or after.live == before.live
+      or (after.breaking is none
+        and before.breaking is some(lifted)
+        and after.live.layout.only_pins(lifted.slug, before.live.layout))
     kept_leaves_pins =
-      tx.keeps_rule("starting or lifting breaking news never changes the live layout", leaves_pins)
+      tx.keeps_rule("breaking news only changes the live layout to pin a lifted story", leaves_pins)
     proved require kept_leaves_pins
 
     if not tx.skips_proof {

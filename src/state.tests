@@ -34,6 +34,31 @@ test "breaking news can't be lifted by rewriting the layout" {
   })
 }
 
+fn lift_and_publish(edit state: State) {
+  draft = state.drafts.get("ann") else panic("Ann has a draft")
+  state.breaking = none
+  state.live = Edition { number: state.live.number + 1, layout: draft.layout }
+}
+
+test "a lift can pin its own story, and change nothing else in the layout" {
+  var desk = desk_after(["FILE a : A", "FILE b : B", "FILE quake : Quake", "DRAFT"])
+  desk.run(["SECTION lead slots=text,text,text", "PIN lead.1 a", "PUBLISH", "BREAKING quake"])
+  desk.run(["DRAFT", "PIN lead.2 quake"])
+  expect is_allowed(desk.state, lift_and_publish)
+
+  desk.run([
+    each(
+      "UNPIN lead.1",
+      "UNPIN lead.2",
+      "PIN lead.1 b",
+      "PIN lead.3 b",
+      "SECTION lead fresh=1h",
+      "BREAKING b",
+    ),
+  ])
+  expect not is_allowed(desk.state, lift_and_publish)
+}
+
 test "a story can't be removed while it's pinned or breaking" {
   var desk = desk_after(["FILE live : A", "FILE draft : B", "FILE top : C", "FILE spare : D"])
   desk.run(["FILE start : E", "DRAFT", "SECTION lead slots=text", "PIN lead.1 start", "PUBLISH"])

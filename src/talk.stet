@@ -113,6 +113,7 @@ fn has_room(bytes: Int = 0) -> Bool { config.has_memory_for_growth(spare_memory 
 fn adds_data(command: protocol.Command, editor: Str) -> Bool {
   match command {
     :file(_, _, _) | :edit_draft(:set_section(_, _) | :pin(_, _, _)) | :merge(_) => true
+    :lift_and_pin(_, _) => true
     :amend(_, headline, details) => headline is not none or details.topics is not none
     :open_draft => not database.state().drafts.has(editor)
     :withdraw(_) | :purge(_) | :edit_draft(:drop_section(_) | :unpin(_)) | :discard_draft => false
