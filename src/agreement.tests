@@ -16,6 +16,7 @@ type Action =
   | merge
   | publish
   | break_news(StoryId)
+  | break_and_lift_to(slot: u8, story: StoryId, lasts: Delay?)
   | wait
 
 data Opening { topic: Topic?, is_fresh: Bool, pictures: [Bool; 2] }
@@ -51,6 +52,8 @@ fn command_for(step: Step) -> Text {
     :discard => "DISCARD"
     :breaking(story) => "BREAKING s{story}"
     :lift => "LIFT"
+    :lift_to(place, none) => "LIFT to={address(place)}"
+    :lift_to(place, some(hours)) => "LIFT to={address(place)} until=+{hours}h"
   }
 }
 
@@ -75,7 +78,9 @@ fn Pair.take_step(edit self, editor: Editor, step: Step) {
 
   expect reply[0].starts_with("OK ")
   if step is :merge(_) { expect reply[1..] == clashes.map(line => "dropped: {line}") }
-  if step is :breaking(_) | :lift { expect reply[1..] == @send(editor, "PAGE")[1..] }
+  if step is :breaking(_) | :lift | :lift_to(_, _) {
+    expect reply[1..] == @send(editor, "PAGE")[1..]
+  }
 }
 
 fn Pair.act(edit self, editor: Editor, action: Action) {
@@ -96,6 +101,12 @@ fn Pair.act(edit self, editor: Editor, action: Action) {
       for step in [Step.publish(none), :publish(@model.edition), :open] { @take_step(editor, step) }
     }
     :break_news(story) => @take_step(editor, :breaking(story))
+    :break_and_lift_to(slot, story, lasts) => {
+      @take_step(editor, :breaking(story))
+      spots = @model.live.spots()
+      if spots.is_empty() { return }
+      @take_step(editor, :lift_to(spots[slot % spots.size].place, lasts))
+    }
     :wait => {
       @desk.now += 1h
       @model.now += 1
@@ -148,7 +159,9 @@ fn Pair.compare(edit self, ahead: Delay) {
   model = copy @model
   hour = model.now + ahead
   expect @send(:ann, "STORIES")[1..] == story_lines(model)
-  expect @send(:ann, "LAYOUT")[1..] == layout_lines(model.live)
+  live = @send(:ann, "LAYOUT")
+  expect live[0].starts_with("OK layout of edition {model.edition} by ")
+  expect live[1..] == layout_lines(model.live)
   expect @send(:ann, "PAGE +{ahead}h")[1..] == Account(model, model.live, hour).page_lines()
   for editor in Editor.all {
     layout = @send(editor, "LAYOUT in=draft")
@@ -212,6 +225,15 @@ type Tweak =
 type Author = ann | bo | both
 type Event = wait | withdraw(StoryId) | amend(StoryId, Tale) | purge
 
+fn Event.action(self) -> Action {
+  match self {
+    :wait => :wait
+    :withdraw(story) => :step(:withdraw(story))
+    :amend(story, tale) => :step(:amend(story, tale))
+    :purge => :step(:purge(1))
+  }
+}
+
 fn Pair.tweak(edit self, editor: Editor, tweak: Tweak) {
   plan = copy @model.drafts[editor].plan
   match tweak {
@@ -257,16 +279,32 @@ test "two editors' drafts merge as they do in the model" (
   }
 
   pair.act(:bo, :publish)
-  for event in events.filter_map(event => event) {
-    pair.act(:bo, match event {
-      :wait => :wait
-      :withdraw(story) => :step(:withdraw(story))
-      :amend(story, tale) => :step(:amend(story, tale))
-      :purge => :step(:purge(1))
-    })
-  }
+  for event in events.filter_map(event => event) { pair.act(:bo, event.action()) }
 
   pair.compare(0)
   pair.act(:ann, :merge)
+  pair.compare(0)
+}
+
+// ## Lifting to a slot
+
+// There are only three stories and three slots to choose from, so lifts often meet earlier pins.
+type Few = Int where 0 <= it < 3
+
+data Lift { editor: Editor, slot: Few, story: Few, lasts: Delay?, then: Event? }
+
+test "a run of lifts to slots goes as it does in the model" (
+  tales: [Tale; story_count],
+  openings: [Opening; 3],
+  lifts: [Lift; 6],
+) {
+  var pair = pair_with(tales, openings)
+  for lift in lifts {
+    pair.act(lift.editor, :break_and_lift_to(u8(lift.slot), lift.story, lift.lasts))
+    if lift.then is some(event) { pair.act(lift.editor, event.action()) }
+    pair.compare(0)
+  }
+
+  pair.act(:bo, :merge)
   pair.compare(0)
 }

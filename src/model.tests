@@ -40,6 +40,7 @@ pub type Step =
   | discard
   | breaking(story: StoryId)
   | lift
+  | lift_to(place: Place, lasts: Delay?)
 
 pub type PlanChange =
   | section(part: Part, position: Position?)
@@ -220,6 +221,21 @@ pub fn Model.take_step(edit self, editor: Editor, step: Step) {
       if @breaking?.story != story { @breaking = Flash { story, editor, since: @now } }
     }
     :lift => if @breaking.take() is none { fail Code.missing }
+    :lift_to(place, lasts) => {
+      story = @breaking?.story else fail Code.missing
+      plan = @changed(@live, editor, :pin(place, story, lasts))
+      for pin in @in_force(@live).pins {
+        is_same = pin.place == place and pin.story == story
+        is_cut_short = lasts is some(hours) and not pin.has_ended(@now + hours)
+        if (pin.place == place or pin.story == story) and (not is_same or is_cut_short) {
+          fail Code.pinned
+        }
+      }
+
+      @live = plan
+      @edition += 1
+      @breaking = none
+    }
   }
 
   if @breaking is some(flash) and not @is_out(flash.story, @now) { @breaking = none }
