@@ -4,7 +4,7 @@ import server/scenarios {
   checkpoint, count_writes_containing, kill, main_host, move_clock, power_loss, set_disk_fault,
   start, wait, write_bytes,
 }
-import ./newsroom { first_edition }
+import ./newsroom { first_edition, quiet_day }
 
 with scenarios
 
@@ -339,6 +339,114 @@ test "an edit that's made on another connection during a merge is kept" {
       () => tasks.all(() => send("ann", "MERGE"), () => send("other", "UNPIN top.1")),
     )
     expect send("ann", "CHANGES") == "OK 3 changes since edition 2{anns_changes}\n  unpin budget"
+  })
+}
+
+// ## Lifting to a slot
+
+// Edition 1 is live, quake is breaking news, and Ann has a draft with one change.
+fn break_quiet_day() {
+  for editor in ["ann", "bo"] { sign_in(editor, editor) }
+
+  for line in quiet_day { run("ann", [line]) }
+
+  run("ann", ["DRAFT", "SECTION sport fresh=6h", "BREAKING quake"])
+}
+
+const lifted_to_top_2 = "OK quake is no longer breaking news, and is pinned at top.2 in edition 2\n"
+
+// Returns the live edition and its page, and checks that Ann's draft is as she left it.
+fn live_view(connection: Str) -> Text {
+  edition = send(connection, "LAYOUT").lines()[0].trim_prefix("OK layout of ")
+  page = send(connection, "PAGE").lines()[1..].map(row => {
+    row.strip_prefix("  note: ").map(note => copy note) else row.words().list()[2..4].join(" ")
+  })
+
+  expect send(connection, "CHANGES") == "OK 1 change since edition 1\n  set sport fresh=6h"
+  "{edition}: {page.join(", ")}"
+}
+
+const before_lift = "edition 1 by ann: quake breaking, budget pushed, rain pushed, cup filled, breaking news pushed essay off the page"
+const after_lift = "edition 2 by bo: budget pinned, quake pinned, rain filled, cup filled"
+
+test "a lift to a slot is the same after a restart" {
+  is_power_cut = each(false, true)
+  with_server(() => {
+    break_quiet_day()
+    expect send("bo", "LIFT to=top.2").starts_with(lifted_to_top_2)
+    layout = send("bo", "LAYOUT")
+    expect layout.ends_with("\n  top.2 has quake pinned by bo")
+
+    if is_power_cut { power_loss() } else { kill() }
+    start([])
+    sign_in("after", "ann")
+    expect live_view("after") == after_lift
+    expect send("after", "LAYOUT") == layout
+    expect send("after", "LIFT") == "ERR missing there's no breaking news"
+  })
+}
+
+// This runs many times, with a crash, a power loss or a bad disk at each step in turn.
+test "whatever fails, the lift and the pin happen together or not at all" {
+  with_server(() => {
+    break_quiet_day()
+    reply = simulate(() => send("bo", "LIFT to=top.2"))
+
+    // Changes are saved in order, so this waits for a LIFT that's still on its way to the disk.
+    sign_in("after", "ann")
+    if reply == "" { run("after", ["WITHDRAW flood"]) }
+
+    view = live_view("after")
+    expect view == after_lift or (view == before_lift and not reply.starts_with("OK"))
+  })
+}
+
+test "when two editors lift to different slots at once, one is refused" {
+  with_server(() => {
+    break_quiet_day()
+    replies = simulate(
+      only: [],
+      () => tasks.all(() => send("ann", "LIFT to=top.3"), () => send("bo", "LIFT to=top.2")),
+    )
+    if replies.1.starts_with(lifted_to_top_2) {
+      expect replies.0 == "ERR missing there's no breaking news"
+      expect live_view("ann") == after_lift
+    } else {
+      expect replies.1 == "ERR missing there's no breaking news"
+      expect live_view("ann")
+        == "edition 2 by ann: budget pinned, rain filled, quake pinned, cup filled"
+    }
+  })
+}
+
+test "a pin that's published during a lift to its slot is neither lost nor allowed to win unseen" {
+  with_server(() => {
+    break_quiet_day()
+    run("ann", ["PIN top.2 essay"])
+    replies = simulate(
+      only: [],
+      () => tasks.all(() => send("ann", "PUBLISH"), () => send("bo", "LIFT to=top.2")),
+    )
+    if replies.0 == "OK published edition 2" {
+      expect replies.1 == "ERR pinned top.2 has essay pinned by ann, which lifting has to restore"
+      expect send("bo", "LIFT").contains("top.2    text     essay   pinned")
+    } else {
+      expect replies.0.starts_with("ERR stale ") and replies.1.starts_with(lifted_to_top_2)
+      expect send("ann", "MERGE").ends_with(" would drop\n  pin top.2 essay")
+    }
+  })
+}
+
+test "on a full disk, a lift to a slot changes nothing, and a plain LIFT still works" {
+  with_server(() => {
+    break_quiet_day()
+    main_host().edit_disk(disk => { disk.free_bytes = 0 })
+    expect send("bo", "LIFT to=top.2") == "ERR down that wasn't saved, so try again later"
+    expect live_view("ann") == before_lift
+
+    run("ann", ["LIFT"])
+    expect live_view("ann")
+      == "edition 1 by ann: budget pinned, rain filled, essay filled, cup filled"
   })
 }
 
