@@ -78,6 +78,7 @@ fn try_full_desk(port: net.Port, section_count: Int, growth: Growth) {
   with_editor(port, connection => {
     _ = ask(edit connection, "AMEND hoax release=+1h")
     _ = ask(edit connection, "BREAKING quake")
+    _ = ask(edit connection, "LIFT to=lead.2", "ERR full the desk's memory is full")
     _ = ask(edit connection, "WITHDRAW hoax", "OK withdrew hoax\n")
     page = rows(ask(edit connection, "LIFT", "OK quake is no longer breaking news\n"))
     lead = page.lines().first_items(2).map(row => row.words().list().join(" "))
@@ -101,9 +102,36 @@ fn try_full_desk(port: net.Port, section_count: Int, growth: Growth) {
   if exec.stop(server, :term, 10s) is not :exited(0) { panic("the server didn't stop cleanly") }
 }
 
+// Lifts to a slot as memory fills, so that the last lifts only just have room. Each has to be
+// answered, and the one that's refused has to leave the news breaking.
+fn lift_until_full(port: net.Port) {
+  limit = exec.EnvVar { name: "STET_MEMORY", value: "{memory_limit}" }
+  server = start_server(port, "lifting", [limit])
+  with_editor(port, connection => {
+    publish_page(edit connection, 29)
+    var filed = 0
+    loop {
+      reply = send(edit connection, "LIFT to=lead.2")
+      if reply.starts_with("ERR full the desk's memory is full") { break }
+      if not reply.starts_with("OK ") { panic("a lift gave {reply}") }
+
+      _ = ask(edit connection, "BREAKING quake")
+      for number in filed..filed + 200 { _ = send(edit connection, "FILE {large_story(number)}") }
+
+      filed += 200
+    }
+
+    if filed == 0 { panic("there was never room to lift") }
+    _ = ask(edit connection, "LIFT", "OK quake is no longer breaking news\n")
+  })
+
+  if exec.stop(server, :term, 10s) is not :exited(0) { panic("the server didn't stop cleanly") }
+}
+
 fn main() {
   port = settings.port("PORT") else panic("PORT isn't set")
   for section_count in [0, 1, 10, 29] { try_full_desk(port, section_count, :filing) }
 
   try_full_desk(port, 29, :amending)
+  lift_until_full(port)
 }

@@ -65,6 +65,15 @@ fn merge_longest_chain(port: net.Port) {
   })
 }
 
+// Every slot is pinned, so a lift can only renew its story's own pin.
+fn lift_among_pins(port: net.Port) {
+  with_editor(port, connection => {
+    _ = ask(edit connection, "BREAKING late")
+    _ = ask_timed(edit connection, "LIFT to={address(pin_count - 2)}", "ERR pinned ")
+    _ = ask_timed(edit connection, "LIFT to={address(pin_count - 1)}")
+  })
+}
+
 // The drafts take most of the memory, and stories take the rest.
 fn purge_among_drafts(port: net.Port) {
   for editor in 0..editor_count {
@@ -86,6 +95,7 @@ fn main() {
   server = start_server(port, more_settings: [exec.EnvVar { name: "STET_MEMORY", value: "64M" }])
   with_editor(port, connection => publish_pinned_page(edit connection))
   merge_longest_chain(port)
+  lift_among_pins(port)
   purge_among_drafts(port)
   if exec.stop(server, :term, 10s) is not :exited(0) { panic("the server didn't stop cleanly") }
 }

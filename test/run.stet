@@ -71,8 +71,14 @@ fn main() {
   second_server = start_server(port)
   with_editor(port, connection => {
     if rows(ask_timed(edit connection, "LIFT")) != normal_page { panic("the page wasn't restored") }
+
+    _ = ask(edit connection, "BREAKING {long_name(9_999)}")
+    lifted_page = rows(ask_timed(edit connection, "LIFT to=s29.20"))
+    last_slot = lifted_page.trim_end().cut_last('\n').1 else panic("slots are missing")
+    if not last_slot.contains("{long_name(9_999)}  pinned") { panic("the story wasn't pinned") }
+
     _ = ask_timed(edit connection, "PURGE 1h")
-    if rows(ask(edit connection, "PAGE")) != normal_page { panic("the purge changed the page") }
+    if rows(ask(edit connection, "PAGE")) != lifted_page { panic("the purge changed the page") }
     _ = ask(edit connection, "FILE one-more : There's room again")
   })
 
