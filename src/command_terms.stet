@@ -95,6 +95,55 @@ spec fn has_pins_after(change: DraftEdit, editor: Str, earlier: Layout, later: L
   }
 }
 
+// Each live pin that would have been in force at that moment still has its story in its slot then.
+spec fn keeps_live_pins(before: State, after: State, at: Moment) -> Bool {
+  every address, pin in before.live.layout.pins {
+    is_dead(pin, before, at)
+      or (after.live.layout.pins.get(address) is some(kept)
+        and kept.slug == pin.slug
+        and not is_dead(kept, after, at))
+  }
+}
+
+spec fn may_lift_to(state: State, address: Address, until: Moment?, now: Moment) -> Bool {
+  state.breaking is some(lifted)
+    and state.stories.row(lifted.slug) is some(story)
+    and could_be_seen(story, state.live.layout, address, until, now)
+    and spares_live_pins(state, lifted.slug, address, until, now)
+}
+
+// The slot exists and suits the story, and the pin wouldn't end before it could be shown.
+spec fn could_be_seen(
+  story: Story,
+  layout: Layout,
+  address: Address,
+  until: Moment?,
+  now: Moment,
+) -> Bool {
+  (any section in layout.sections {
+    section.name == address.section
+      and 1 <= address.number <= section.kinds.size
+      and (story.has_picture or section.kinds[address.number - 1] is :text)
+  }) and if until is some(end) { now < end and story.release.round_up(tick) < end }
+}
+
+// The only pin in force that has this slot or this story has both, and wouldn't outlast `until`.
+spec fn spares_live_pins(
+  state: State,
+  slug: Name,
+  named: Address,
+  until: Moment?,
+  now: Moment,
+) -> Bool {
+  every address, pin in state.live.layout.pins {
+    if (address == named or pin.slug == slug) and not is_dead(pin, state, now) {
+      address == named
+        and pin.slug == slug
+        and if until is some(end) { pin.until is some(earlier) and earlier <= end }
+    }
+  }
+}
+
 // The layout is the merged one, and there's a line for each change that clashed.
 spec fn is_merge_of(sides: Sides, layout: Layout, lines: [Text]) -> Bool {
   merged = sides.merge()

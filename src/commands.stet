@@ -33,6 +33,26 @@ pub fn run(
     state.breaking is none and succeeds == (old state.breaking is not none)
   }
 
+  // **LIFT to= ends it and pins its story, in an edition that has no other change.**
+  claim if succeeds and command is :lift_and_pin(address, until) {
+    (old state).breaking is some(lifted)
+      and state.breaking is none
+      and state.live.number == old state.live.number + 1
+      and state.live.editor == editor
+      and state.live.layout.sections == old state.live.layout.sections
+      and has_pins_after(
+        :pin(address, lifted.slug, until),
+        editor,
+        old state.live.layout,
+        state.live.layout,
+      )
+  }
+
+  // **No lift costs an editor a pin, either now or later.**
+  claim if succeeds and command is :lift_breaking | :lift_and_pin(_, _) {
+    every at: Moment { at < now or keeps_live_pins(old state, state, at) }
+  }
+
   // BREAKING and LIFT print the live page as they leave it.
   claim if succeeds and command is :start_breaking(_) | :lift_breaking | :lift_and_pin(_, _) {
     result.lines == display.page_lines(state.lean_page(state.live.layout, now))
@@ -42,6 +62,10 @@ pub fn run(
   claim if command is :start_breaking(slug) {
     succeeds == ((old state).stories.row(slug) is some(story) and may_be_shown(story, :text, now))
       and (fails or state.breaking?.slug == slug)
+  }
+
+  claim if command is :lift_and_pin(address, until) and (old state).is_valid() {
+    succeeds == may_lift_to(old state, address, until, now)
   }
 
   claim if command is :withdraw(slug) {
@@ -389,6 +413,13 @@ fn lift_and_pin(
   editor: Str,
   now: Moment,
 ) -> Reply {
+  claim if succeeds {
+    every at: Moment { at < now or keeps_live_pins(old state, state, at) }
+  }
+
+  claim if (old state).is_valid() { succeeds == may_lift_to(old state, address, until, now) }
+  claim if succeeds and (old state).is_valid() { state.is_valid() }
+
   slug = state.breaking?.slug else fail refusal(:missing, "there's no breaking news")
   var layout = state.live.layout
   _ = pin_story(edit layout, address, usable_story(state, slug), Pin { slug, editor, until }, now)
@@ -404,6 +435,10 @@ fn lift_and_pin(
 
 // Lifting has to restore the earlier pins, so unlike PIN it can't replace, move or shorten one.
 fn check_restored(earlier: Layout, later: Layout) {
+  claim succeeds == every address, pin in earlier.pins {
+    later.pins.get(address) is some(kept) and kept.continues(pin)
+  }
+
   for address, pin in earlier.pins {
     if not (later.pins.get(address) is some(kept) and kept.continues(pin)) {
       fail refusal(
