@@ -63,13 +63,29 @@ A reply starts with `OK` or `ERR code`, and ends with an empty line. src/replies
 | `MERGE [under=edition]` | Turns your draft into the live layout plus your changes. If any clash, it lists them and changes nothing, unless you name the live edition, which drops them |
 | `PREVIEW [TIME]`, `PAGE [TIME]` | Shows your draft's page, or the live one, now or later |
 | `PUBLISH [over=edition]` | Makes your draft live. If someone has published since you opened it, you have to `MERGE` first, or name their edition to replace it |
-| `BREAKING slug`, `LIFT` | Starts or ends breaking news, at once |
+| `BREAKING slug` | Starts breaking news, at once |
+| `LIFT [to=section.n [until=TIME]]` | Ends breaking news, at once. With `to`, it also pins the story in that slot of the live layout, as the next edition |
 | `WHY section.n [TIME] [in=draft]`, `WHY slug …` | Explains what's in a slot, why it's empty, or why a story is or isn't on the page |
 
 ## How a page is made
 1. **Pins** go in first. A pin overrides its section's topics and freshness, but never a release time or a slot's need for a picture.
 2. **The other slots** get the best unused story that has one of the section's topics and is fresh enough. The best has the highest priority, and then the latest release. Higher sections choose first, and within a section the picture slots do.
 3. **Breaking news** takes the top slot. Each displaced story moves to the next slot down whose rules it meets, until one finds an empty slot or leaves the page. This is laid over the normal page and never edits a pin, so lifting it has nothing to undo.
+
+## Keeping a breaking story on the page
+`LIFT to=` needs no draft, and publishes none. The edition and the pin are in your name, and open drafts, yours included, `MERGE` it like any other edition. In place of the plain `LIFT` above:
+
+    LIFT to=lead.2
+    ERR pinned lead.2 has essay pinned by ann until 2027-01-07T13:00:00Z, which lifting has to restore
+
+    LIFT to=lead.3
+    OK quake is no longer breaking news, and is pinned at lead.3 in edition 2
+      lead.1   picture  vote   filled  Polls close at ten
+      lead.2   text     essay  pinned  Why we still read novels
+      lead.3   text     quake  pinned  Earthquake hits the coast
+      sport.1  picture  -      empty
+
+It's refused where `PIN` would be, and when memory or the disk is full. Since lifting restores every earlier pin, it also won't replace, move or shorten one that hasn't expired or been withdrawn. Use a draft for that. After a refusal, the news is still breaking.
 
 ## Merging
 If someone publishes while your draft is open, `PUBLISH` gets `ERR stale`. `CHANGES in=live` shows what they did, and `MERGE` brings it into your draft, which you then preview and publish as usual. Here Bob has pinned another story at top.2:
@@ -99,12 +115,14 @@ NOTES.md says what counts as a change, and when one clashes.
 - Without breaking news, every story that isn't pinned meets its section's rules, and a slot is empty only if every story that it could take is elsewhere on the page.
 - With it, no other story moves up, and at most one leaves the page.
 - A preview is the page that anyone would get for the same moment right after `PUBLISH`. Until then, nothing that's done to a draft changes the live page.
-- If there was no breaking news, `BREAKING` and then `LIFT` leaves the page as it was.
+- If there was no breaking news, `BREAKING` and then a plain `LIFT` leaves the page as it was.
 
 `BREAKING`, `LIFT` and `PURGE` make their page from a shortlist of the stories, to save memory. That it's the same page is only tested.
 
 **Proved of the commands:**
-- Only publishing changes the live sections and pins, and `LIFT` ends breaking news. With the above, that means lifting restores the live edition's pins, whatever was done meanwhile.
+- Only publishing and `LIFT to=` change the live layout. A lift ends breaking news, and each live pin that hasn't expired or been withdrawn keeps its story in its slot for at least as long. With the above, that means lifting restores the live edition's pins, whatever was done meanwhile.
+- `LIFT to=` makes the next edition, which differs only by pinning the breaking story as asked, and both are in the lifter's name. No lift changes any draft.
+- `LIFT to=` is refused exactly when there's no breaking news, the slot doesn't exist or needs a picture that the story lacks, the pin would end before it could be seen, or an earlier pin wouldn't be restored.
 - Publishing makes the draft live just as it is. It's refused exactly when the editor has no draft, or would replace an edition other than the one that they named or, failing that, started from.
 - `FILE`, `AMEND`, `WITHDRAW` and `BREAKING` save what was asked. `FILE` is refused only if the slug is taken or the desk holds 20,000 stories. The others are refused only if the story is missing, if it's withdrawn (`AMEND`, `BREAKING`) or if it isn't released (`BREAKING`).
 - A new draft has the live sections, and just those live pins that haven't expired or been withdrawn. It remembers the live layout until it's merged. An accepted `PIN` or `UNPIN` changes only the pin that it names and that story's earlier pin, and `SECTION` and `DROP` change none.
@@ -120,7 +138,7 @@ NOTES.md says what counts as a change, and when one clashes.
 
 That the merged layout has one pin for each story, each in a slot that exists, is checked on every merge.
 
-**Proved of every change that's saved,** and also checked as the server runs: a withdrawn story stays withdrawn until it's purged, a pinned or breaking story isn't purged, and a new live layout gets the next edition number.
+**Proved of every change that's saved,** and also checked as the server runs: a withdrawn story stays withdrawn until it's purged, a pinned or breaking story isn't purged, a new live layout gets the next edition number, and a change to the breaking news leaves the live layout alone, except to pin the story that's lifted.
 
 **Where the proofs stop.** They start from a parsed command and a given time, and end at the page, before it's printed. They leave out the refusals for want of memory or disk. They cover the calls that return, and take the store's word that it keeps what it's given and discards a refused change. Some rest on each story being stored under its own slug, with none that's pinned or breaking missing. That's proved from an empty desk onward, and isn't checked of a data folder at startup.
 
@@ -129,7 +147,8 @@ That the merged layout has one pin for each story, each in a slot that exists, i
 - The ranking of stories, which slot a displaced story lands in, what fills the gap that a breaking story leaves, and every line of `WHY`.
 - What `SECTION`, `DROP` and `DISCARD` do, when a change to a draft is refused, and that `PURGE` removes all that it should and keeps what's on the page.
 - What `CHANGES` lists, which changes clash, when `MERGE` is refused and what `ERR clash` lists, and the order of the merged sections, including that neither side's new order is undone.
-- Editors acting at once, that confirmed changes survive a crash, and that `WITHDRAW`, `LIFT` and `PURGE` work when the disk or memory is full.
+- Which code a refused `LIFT to=` gets, and that a crash never parts its lift from its pin.
+- Editors acting at once, that confirmed changes survive a crash, and that `WITHDRAW`, a plain `LIFT` and `PURGE` work when the disk or memory is full.
 
 src/agreement.tests compares the desk with a plain model, for two editors and every command that writes. The scripts in test/ run the built server at its limits, and with its memory short or full.
 
