@@ -107,48 +107,56 @@ NOTES.md says what counts as a change, and when one clashes.
 
 ## What's proved, and what's tested
 **Proved of every page,** for any stories, layout and moment:
-- No story appears twice, before its release, after its withdrawal, or without a picture that its slot needs. Each is the stored story, as it now stands.
-- Without breaking news, every unexpired pin is shown in its slot, unless that would break the line above.
+- No story appears twice, before its release, after its withdrawal, or without a picture that its slot needs. Each is the stored story, as it stood when the page was asked for.
+- Without breaking news, every unexpired pin is shown in its slot, unless its story is embargoed or withdrawn, or lacks a picture that the slot needs.
 - A released breaking story is in the top slot, or in a banner if that slot can't show it.
 
 **Proved of the page that `PAGE` and `PREVIEW` show:**
 - Without breaking news, every story that isn't pinned meets its section's rules, and a slot is empty only if every story that it could take is elsewhere on the page.
-- With it, no other story moves up, and at most one leaves the page.
+- With breaking news, no other story moves up, and at most one leaves the page. That one may be a pinned story.
 - A preview is the page that anyone would get for the same moment right after `PUBLISH`. Until then, nothing that's done to a draft changes the live page.
 - If there was no breaking news, `BREAKING` and then a plain `LIFT` leaves the page as it was.
 
 `BREAKING`, `LIFT` and `PURGE` make their page from a shortlist of the stories, to save memory. That it's the same page is only tested.
 
 **Proved of the commands:**
-- Only publishing and `LIFT to=` change the live layout. A lift ends breaking news, and each live pin that hasn't expired or been withdrawn keeps its story in its slot for at least as long. With the above, that means lifting restores the live edition's pins, whatever was done meanwhile.
+- Only `PUBLISH` and `LIFT to=` change the live layout.
+- A lift ends breaking news and restores the latest edition's pins. A pin that hasn't expired or been withdrawn is never removed, moved or shortened by it.
 - `LIFT to=` makes the next edition, which differs only by pinning the breaking story as asked, and both are in the lifter's name. No lift changes any draft.
 - `LIFT to=` is refused exactly when there's no breaking news, the slot doesn't exist or needs a picture that the story lacks, the pin would end before it could be seen, or an earlier pin wouldn't be restored.
-- Publishing makes the draft live just as it is. It's refused exactly when the editor has no draft, or would replace an edition other than the one that they named or, failing that, started from.
+- `PUBLISH` makes your draft live just as it is.
+- `PUBLISH` is refused exactly when you have no draft, or it would replace an edition that you didn't mean to. You mean the one that you name with `over=`, or else the one that your draft started from. The check is proved, but passing your `over=` to it is only tested.
 - `FILE`, `AMEND`, `WITHDRAW` and `BREAKING` save what was asked. `FILE` is refused only if the slug is taken or the desk holds 20,000 stories. The others are refused only if the story is missing, if it's withdrawn (`AMEND`, `BREAKING`) or if it isn't released (`BREAKING`).
-- A new draft has the live sections, and just those live pins that haven't expired or been withdrawn. It remembers the live layout until it's merged. An accepted `PIN` or `UNPIN` changes only the pin that it names and that story's earlier pin, and `SECTION` and `DROP` change none.
+- A new draft has the live sections, and just those live pins that haven't expired or been withdrawn. Editing it doesn't change its record of the layout that it started from.
+- An accepted `PIN` or `UNPIN` changes only the slot that it names, except that `PIN` removes that story's earlier pin. `SECTION` and `DROP` change no pin.
 - No command changes another editor's draft, or a story that it doesn't name, except that `PURGE` removes stories. It removes only withdrawn or old ones, and none that's breaking, pinned, or pinned in the layout that a draft started from.
 - Only `BREAKING` and `LIFT` change the breaking news, except that it ends when its story is withdrawn or embargoed again.
 - No reply depends on another editor's draft, apart from what `PURGE` keeps and counts (see NOTES.md). That says nothing of how long a reply takes.
 - A connection's lines are carried out only after a sign-in, and in that editor's name.
 
-**Proved of a `MERGE` that succeeds,** leaving aside the order of sections, and pins that have expired or been withdrawn:
+**Proved of a `MERGE` that succeeds,** apart from the order of sections and the two gaps below:
 - No published change is undone. The draft differs from the live layout only where you changed a section, a setting or a pin. Every other live pin stands, with its editor.
 - Each change of yours is kept or listed as dropped, and none is dropped unless you named the live edition.
 - The draft then starts from the live edition, and has at most 30 sections.
 
-That the merged layout has one pin for each story, each in a slot that exists, is checked on every merge.
+A merge doesn't see these as changes, so it can undo them without naming a clash:
+- Removing a pin that has since expired, because a merge ignores expired and withdrawn pins. Say that Bob unpins a story and you extend its pin. Once the old pin's time is up, your merge pins the story again. If you unpin it and he extends it, it stays pinned.
+- Pinning a story again in the same slot until the same time, as `LIFT to=` can. If your draft unpins that story, it's unpinned.
+
+That the merged layout has at most one pin for each story, each in a slot that exists, is checked on every merge.
 
 **Proved of every change that's saved,** and also checked as the server runs: a withdrawn story stays withdrawn until it's purged, a pinned or breaking story isn't purged, a new live layout gets the next edition number, and a change to the breaking news leaves the live layout alone, except to pin the story that's lifted.
 
-**Where the proofs stop.** They start from a parsed command and a given time, and end at the page, before it's printed. They leave out the refusals for want of memory or disk. They cover the calls that return, and take the store's word that it keeps what it's given and discards a refused change. Some rest on each story being stored under its own slug, with none that's pinned or breaking missing. That's proved from an empty desk onward, and isn't checked of a data folder at startup.
+**Where the proofs stop.** They start from a parsed command and a given time, and end at the page, before it's printed. They leave out the refusals for want of memory or disk. They cover the calls that return, and take the store's word that it keeps what it's given and discards a refused change. Some assume that each story is stored under its own slug, and that no pinned or breaking story is missing. That's proved for a desk that began empty, but a data folder isn't checked for it at startup.
 
 **Only tested:**
 - Parsing, printing, checking a token, and reading the clock, including times with a fraction of a second and a clock that's set back.
+- That a page's slots come in the layout's order. Above, "top" and "up" go by the page's own order.
 - The ranking of stories, which slot a displaced story lands in, what fills the gap that a breaking story leaves, and every line of `WHY`.
 - What `SECTION`, `DROP` and `DISCARD` do, when a change to a draft is refused, and that `PURGE` removes all that it should and keeps what's on the page.
 - What `CHANGES` lists, which changes clash, when `MERGE` is refused and what `ERR clash` lists, and the order of the merged sections, including that neither side's new order is undone.
 - Which code a refused `LIFT to=` gets, and that a crash never parts its lift from its pin.
-- Editors acting at once, that confirmed changes survive a crash, and that `WITHDRAW`, a plain `LIFT` and `PURGE` work when the disk or memory is full.
+- Editors acting at once, that confirmed changes survive a crash, and that `WITHDRAW`, a plain `LIFT` and `PURGE` work when the disk or memory is full. With memory full, many queries at once can still make `LIFT` and `PURGE` fail (see REVIEWS.md).
 
 src/agreement.tests compares the desk with a plain model, for two editors and every command that writes. The scripts in test/ run the built server at its limits, and with its memory short or full.
 
