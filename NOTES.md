@@ -1,9 +1,5 @@
 # Notes
 
-## Open questions
-- **May `LIFT to=` replace another story's pin, as `PIN` does?** The ticket reads that way, but rule 5 and SPEC.md say that lifting restores every earlier pin. So it gets `ERR pinned` if the slot has another story's pin that hasn't expired or been withdrawn. Allowing it would need an exception to that rule.
-- **May it move the breaking story's own earlier pin, or make it end sooner?** That pin wouldn't be restored either, so this also gets `ERR pinned`. A plain `LIFT` puts such a story back in its pinned slot.
-
 ## Rules that must always hold
 1. No story appears twice on a page.
 2. No story appears before its release time, or after it has been withdrawn.
@@ -46,6 +42,7 @@
 ### Lifting to a slot
 - `LIFT to=` makes the next edition, which is the live layout plus an ordinary pin of the breaking story. Both are in the lifter's name. Open drafts meet it like any other edition, the lifter's own included.
 - It gets `ERR missing` if there's no breaking news, then any refusal that `PIN` would get for the slot, the story or the `until`, and then `ERR pinned` if it would break rule 5. After a refusal, the news is still breaking.
+- So it never replaces another story's pin, and never moves or shortens its own story's, unless that pin has expired or been withdrawn. A plain `LIFT` puts a pinned breaking story back in its slot.
 - Rule 5 also protects a pin that doesn't apply just now, because its story is embargoed or lacks a picture. A pin that has expired or been withdrawn is replaced if it's in the way, and otherwise stays in the layout.
 - If the story is already pinned in that slot, the lifter's pin takes over, so long as it lasts at least as long.
 - On a full disk it gets `ERR down`, as `PUBLISH` does, which keeps the space in reserve for a plain `LIFT`.
