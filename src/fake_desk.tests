@@ -51,6 +51,13 @@ pub fn Desk.run(edit self, lines: [Str]) {
   for line in lines { expect @send(line).starts_with("OK ") }
 }
 
+// The same, from another editor.
+pub fn Desk.run_as(edit self, editor: Str, lines: [Str]) {
+  own = replace(edit @editor, editor)
+  @run(lines)
+  @editor = own
+}
+
 pub fn desk_after(lines: [Str]) -> Desk {
   var desk = Desk {}
   desk.run(lines)

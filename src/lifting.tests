@@ -1,15 +1,6 @@
 // LIFT to=, which ends breaking news and pins its story.
 import ./fake_desk { Desk }
-import ./newsroom { quiet_day }
-
-// Ann has published edition 1, and then sent these lines.
-fn quiet_day_and(lines: [Str]) -> Desk {
-  var desk = Desk {}
-  for line in quiet_day { desk.run([line]) }
-
-  desk.run(lines)
-  desk
-}
+import ./newsroom { quiet_day_and }
 
 fn live_pins(edit desk: Desk) -> List<Text> {
   desk.listed("LAYOUT").filter(line => line.contains(" has "))

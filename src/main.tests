@@ -342,6 +342,26 @@ test "an edit that's made on another connection during a merge is kept" {
   })
 }
 
+test "a pin that was taken off still clashes after its time is up and the desk is restarted" {
+  (ann, bo, clash) = each(
+    ("PIN top.2 flood", "UNPIN top.2", "pin top.2 flood"),
+    ("UNPIN top.2", "PIN top.2 flood", "unpin flood"),
+  )
+  with_server(() => {
+    for editor in ["ann", "bo"] { sign_in(editor, editor) }
+
+    for line in quiet_day { run("ann", [line]) }
+
+    run("ann", ["DRAFT", "PIN top.2 flood until=+1m", "PUBLISH", "DRAFT", ann])
+    run("bo", ["DRAFT", bo, "PUBLISH"])
+    kill()
+    start([])
+    wait(2m)
+    sign_in("after", "ann")
+    expect send("after", "MERGE").ends_with(" would drop\n  {clash}")
+  })
+}
+
 // ## Lifting to a slot
 
 // Edition 1 is live, quake is breaking news, and Ann has a draft with one change.

@@ -44,3 +44,12 @@ pub const quiet_day: List<Text> = [
   "PIN top.1 budget",
   "PUBLISH",
 ]
+
+// Ann has published edition 1, and then sent these lines.
+pub fn quiet_day_and(lines: [Str]) -> Desk {
+  var desk = Desk {}
+  for line in quiet_day { desk.run([line]) }
+
+  desk.run(lines)
+  desk
+}
