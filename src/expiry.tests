@@ -57,3 +57,113 @@ test "a draft that's opened after a pin ran out hasn't taken it off" {
   desk.run(["MERGE"])
   expect desk.listed("LAYOUT in=draft").last() == extended_by_bob
 }
+
+// ## Any wait, and whatever happens during it
+
+// None of these is about flood.
+type Interlude = nothing | wait | other_edition | own_edit | merge_by_ann | merge_by_bob | purge
+
+// An editor who no longer has a draft does nothing.
+fn Desk.play(edit self, interlude: Interlude) {
+  (editor, lines): (Text, List<Str>) = match interlude {
+    :nothing => return
+    :wait => {
+      @now += 1s
+      return
+    }
+    :other_edition => return @run_as("cy", ["DRAFT", "SECTION arts slots=text", "PUBLISH"])
+    :purge => return @run(["PURGE 1d"])
+    :own_edit => ("ann", ["PIN sport.1 cup"])
+    :merge_by_ann => ("ann", ["MERGE"])
+    :merge_by_bob => ("bob", ["MERGE"])
+  }
+
+  if @state.drafts.has(editor) { @run_as(editor, lines) }
+}
+
+fn Desk.about_flood(edit self, line: Str, status: Str = "OK ") -> List<Text> {
+  @listed(line, status).filter(row => row.contains("flood"))
+}
+
+table Removal | line: Str {
+  unpin       | "UNPIN top.2"
+  replace     | "PIN top.2 rain"
+  shorten     | "PIN top.2 flood until=+1s"
+}
+
+table Extension | pin: Str {
+  longer        | "top.2 flood until=2028-01-01T00:00:00Z"
+  moved         | "top.3 flood until=2028-01-01T00:00:00Z"
+  for_good      | "top.2 flood"
+}
+
+test "taking off a running pin is listed and clashes, however long either editor waits" (
+  removal: Removal,
+  extension: Extension,
+  is_removal_published: Bool,
+  before_publishing: [Interlude; 8],
+  after_publishing: [Interlude; 8],
+) {
+  (remover, extender) = if is_removal_published { ("bob", "ann") } else { ("ann", "bob") }
+  var desk = flood_pinned()
+  desk.run_as(remover, [removal.line])
+  desk.run_as(extender, ["PIN {extension.pin}"])
+  for interlude in before_publishing { desk.play(interlude) }
+
+  desk.run_as("bob", ["MERGE", "PUBLISH"])
+  for interlude in after_publishing {
+    if interlude is :merge_by_ann {
+      expect desk.about_flood("MERGE", "ERR clash ").size == 1
+    } else {
+      desk.play(interlude)
+    }
+  }
+
+  desk.now += 3s
+  (mine, published) = if is_removal_published {
+    ("pin {extension.pin}", "unpin flood")
+  } else {
+    ("unpin flood", "pin {extension.pin}")
+  }
+
+  expect desk.about_flood("CHANGES") == [mine]
+  expect desk.about_flood("CHANGES in=live") == [published]
+  expect desk.about_flood("MERGE", "ERR clash ") == [mine]
+  expect desk.about_flood("MERGE under={desk.state.live.number}") == ["dropped: {mine}"]
+  expect desk.about_flood("CHANGES") == [] and desk.about_flood("CHANGES in=live") == []
+}
+
+// Each leaves the pin to run out, and the late ones come after it has.
+type Tidying = nothing | undone(Removal) | late_unpin | late_replacement | late_lift
+
+test "a pin that ran out is no change and in nobody's way, however it left the layout" (
+  tidying: Tidying,
+  is_tidying_published: Bool,
+  before_publishing: [Interlude; 8],
+  after_publishing: [Interlude; 8],
+) {
+  (tidier, extender) = if is_tidying_published { ("bob", "ann") } else { ("ann", "bob") }
+  pin = Extension.moved.pin
+  var desk = flood_pinned()
+  desk.run_as(extender, ["PIN {pin}"])
+  if tidying is :late_unpin | :late_replacement | :late_lift { desk.now += 3s }
+  match tidying {
+    :nothing => {}
+    :undone(removal) => desk.run_as(tidier, [removal.line, "PIN top.2 flood until=+3s"])
+    :late_unpin => desk.run_as(tidier, ["UNPIN top.2"])
+    :late_replacement => desk.run_as(tidier, ["PIN top.2 rain"])
+    :late_lift => desk.run_as(tidier, ["BREAKING quake", "LIFT to=top.2"])
+  }
+
+  for interlude in before_publishing { desk.play(interlude) }
+
+  desk.run_as("bob", ["MERGE", "PUBLISH"])
+  for interlude in after_publishing { desk.play(interlude) }
+
+  desk.now += 3s
+  for line in ["CHANGES", "CHANGES in=live"] { expect not desk.listed(line).has("unpin flood") }
+
+  desk.run(["MERGE"])
+  expect desk.about_flood("LAYOUT in=draft")
+    == ["top.3 has flood pinned by {extender} until 2028-01-01T00:00:00Z"]
+}
