@@ -9,7 +9,7 @@
 6. A preview shows the page that publishing the draft would give, and nothing in a draft goes live until then.
 7. Nothing that the desk has confirmed is lost, whether to a crash or to another editor's older draft.
 8. No editor can see or change another's draft, apart from what a purge gives away.
-9. A merge never undoes a published change, and each of the editor's own changes is either kept or named as a clash.
+9. A merge never undoes a published change, and each of the editor's own changes is either kept or named as a clash, however long they wait to merge.
 10. Neither `CHANGES` nor `MERGE` changes the live page.
 11. With `LIFT to=`, the lift and the pin happen together or not at all, even across a crash.
 12. `LIFT` never publishes or changes anyone's draft.
@@ -32,7 +32,7 @@
 - If the top slot needs a picture and the breaking story has none, the story runs in a banner above the first section, and displaces nothing until it gets a picture.
 - In a cascade, pinned stories move like any others, and stay exempt from their own section's topics and freshness. A gap that the breaking story leaves, and the cascade doesn't close, goes to a story that wasn't on the page. If a story that suits it better is pushed off from further down, `WHY` says so.
 - A pushed-off story never takes a gap higher up. So even a pinned story can leave the page while that gap stays empty or goes to a weaker one.
-- `PURGE` keeps the stories that are pinned in any draft, or in the layout that any draft started from. So its count, and the old stories that are left, can show that some draft keeps a story, though not whose or where.
+- `PURGE` keeps the stories that are pinned in any draft, or in the layout that any draft started from, and those that a draft has taken off. So its count, and the old stories that are left, can show that some draft keeps a story, though not whose or where.
 - A purged story's slug can be used again.
 - `WITHDRAW`, a plain `LIFT` and `PURGE` work when memory or the disk is full. While memory is short, a `PURGE` stops at 1,000 stories, and says if there are more.
 - To keep room for those, memory counts as full 12 MB early. A command that could add data then gets `ERR full`: `FILE`, `SECTION`, `PIN`, `MERGE`, `LIFT to=`, a new `DRAFT`, or an `AMEND` of a headline or topics.
@@ -50,7 +50,10 @@
 ### Changes and merging
 - A draft remembers the layout that it started from, which is the one that was live when it was opened or last merged. A draft from before `MERGE` existed doesn't, so `CHANGES` and `MERGE` refuse it with `ERR stale`.
 - That starting layout is the edition as it was published, including pins that had already expired or been withdrawn. So `PURGE` keeps their stories until the draft is published, merged or discarded.
-- To `CHANGES` and `MERGE`, pins that have expired, or whose stories are withdrawn, count as absent from the starting layout, the draft and the live layout. So a merged draft has none.
+- To `CHANGES` and `MERGE`, pins that have expired, or whose stories are withdrawn, count as absent from the starting layout, the draft and the live layout. So a merged draft has none, and they're in nobody's way.
+- But taking off a running pin stays a change after that pin's time is up, on either side, until its story is withdrawn. It's listed as `unpin`. Replacing the pin or making it end sooner takes it off too, and pinning the story again for at least as long undoes that.
+- A pin is taken off when the draft is edited, even if that's only published after the pin's time is up. Removing a pin that has already run out is no change, and a draft ignores what becomes of one that ran out before it started.
+- A draft's change to a pin that has since run out outlasts a merge that keeps it, so it can still clash with a later edition.
 - Changes are listed as `add`, `drop`, `set`, `order`, `pin` and `unpin`, and then by section name or slug. A section's slots, topics and fresh are separate `set` lines, in that order.
 - Reordering topics is no change. `order` names every section, and appears only if those from the start have changed order among themselves. Moving a story's pin or changing its `until` is one `pin` line, and who pinned it is no change.
 - A merged draft is the live layout plus the editor's changes. One that both sides made is made once. Pins keep their editors, and where both sides agree, the live one stands.

@@ -4,7 +4,7 @@ import ./model {
   address, Delay, Editor, Model, Part, PartId, Pictures, Plan, Position, PlanChange, Step,
   story_count, StoryId, Tale, time_of, Topic,
 }
-import ./model_merges { edits, settings }
+import ./model_merges { settings }
 import ./model_reasons { Account }
 
 // Random steps would seldom get a pin as far as the live page, so some actions take several.
@@ -169,8 +169,10 @@ fn Pair.compare(edit self, ahead: Delay) {
       expect layout[1..] == layout_lines(draft.plan)
       expect @send(editor, "PREVIEW +{ahead}h")[1..]
         == Account(model, draft.plan, hour).page_lines()
-      for (line, plan) in [("CHANGES", draft.plan), ("CHANGES in=live", model.live)] {
-        changes = edits(model.in_force(draft.start), model.in_force(plan))
+      for (line, changes) in [
+        ("CHANGES", model.own_edits(draft)),
+        ("CHANGES in=live", model.published_edits(draft)),
+      ] {
         expect @send(editor, line)[1..] == changes.map(change => change.line())
       }
     } else {
@@ -286,10 +288,36 @@ test "two editors' drafts merge as they do in the model" (
   pair.compare(0)
 }
 
-// ## Lifting to a slot
-
-// There are only three stories and three slots to choose from, so lifts often meet earlier pins.
+// There are only three stories and three slots to choose from, so pins often meet earlier ones.
 type Few = Int where 0 <= it < 3
+
+type Turn = pin(slot: Few, story: Few, lasts: Delay?) | unpin(nth: Few) | merge | publish | wait
+
+test "pins that are taken off or run out are merged as they are in the model" (
+  tales: [Tale; story_count],
+  openings: [Opening; 3],
+  first_pins: [Delay; 3],
+  turns: [(Editor, Turn); 16],
+) {
+  var pair = pair_with(tales, openings)
+  for story, lasts in first_pins { pair.tweak(:ann, :pin(u8(story), story, lasts)) }
+
+  pair.act(:ann, :publish)
+  pair.act(:bo, :merge)
+  for (editor, turn) in turns {
+    match turn {
+      :pin(slot, story, lasts) => pair.tweak(editor, :pin(u8(slot), story, lasts))
+      :unpin(nth) => pair.tweak(editor, :unpin(u8(nth)))
+      :merge => pair.act(editor, :merge)
+      :publish => pair.act(editor, :publish)
+      :wait => pair.act(editor, :wait)
+    }
+
+    pair.compare(0)
+  }
+}
+
+// ## Lifting to a slot
 
 data Lift { editor: Editor, slot: Few, story: Few, lasts: Delay?, then: Event? }
 

@@ -13,20 +13,21 @@ pub type Change =
   | pin(slug: Name)
   | unpin(slug: Name)
 
-// Lists the changes by kind, and then by section name or slug.
-pub fn between(start: Layout, later: Layout) -> List<Change> {
-  claim every change: Change { result.has(change) == change.is_between(start, later) }
+// Lists the changes by kind, and then by section name or slug. The pins of the `touched` stories
+// count as changed, even if they're the same in both layouts, or in neither.
+pub fn between(start: Layout, later: Layout, touched: Set<Name>) -> List<Change> {
+  claim every change: Change { result.has(change) == change.was_made(start, later, touched) }
 
-  possible = candidates(start, later)
+  possible = candidates(start, later, touched)
 
   prove every change: Change {
-    if change.is_between(start, later) { possible.has(change) }
+    if change.was_made(start, later, touched) { possible.has(change) }
   }
 
-  possible.filter(change => change.is_between(start, later))
+  possible.filter(change => change.was_made(start, later, touched))
 }
 
-fn candidates(start: Layout, later: Layout) -> List<Change> {
+fn candidates(start: Layout, later: Layout, touched: Set<Name>) -> List<Change> {
   claim every section in start.sections { result.has(:drop(section.name)) }
   claim every section in later.sections { result.has(:add(section.name)) }
   claim every section in later.sections {
@@ -36,6 +37,7 @@ fn candidates(start: Layout, later: Layout) -> List<Change> {
   claim result.has(:order)
   claim every _, pin in later.pins { result.has(:pin(pin.slug)) }
   claim every _, pin in start.pins { result.has(:unpin(pin.slug)) }
+  claim every slug in touched { result.has(:unpin(slug)) }
 
   names = later.section_names().sorted()
   var all = names.map(name => Change.add(name))
@@ -49,15 +51,17 @@ fn candidates(start: Layout, later: Layout) -> List<Change> {
   }
 
   all.push(:order)
-  all.append(sorted_slugs(later).map(slug => Change.pin(slug)))
-  all.append(sorted_slugs(start).map(slug => Change.unpin(slug)))
+  all.append(later.pinned_slugs().keys().sorted().map(slug => Change.pin(slug)))
+  all.append(start.pinned_slugs().union(touched).keys().sorted().map(slug => Change.unpin(slug)))
   all
 }
 
-fn sorted_slugs(layout: Layout) -> List<Name> {
-  claim every _, pin in layout.pins { result.has(pin.slug) }
-
-  layout.pins.values().map(pin => copy pin.slug).sorted()
+pub fn Change.was_made(self, start: Layout, later: Layout, touched: Set<Name>) -> Bool {
+  match self {
+    :pin(slug) if touched.has(slug) => later.address_of(slug) is not none
+    :unpin(slug) if touched.has(slug) => later.address_of(slug) is none
+    else => @is_between(start, later)
+  }
 }
 
 pub fn Change.is_between(self, start: Layout, later: Layout) -> Bool {

@@ -11,6 +11,7 @@ import ./protocol { Command, DraftEdit }
 import ./replies { refusal, Refusal, Reply, time_text }
 import ./state { Breaking, Draft, Edition, max_stories, State }
 import ./stories { Details, Story, tick }
+import ./timed_pins { TimedPins }
 
 // A purge stops once it has removed `max_purged` stories.
 pub fn run(
@@ -143,7 +144,7 @@ pub fn run(
     :open_draft => open_draft(edit state, editor, now)
     :edit_draft(change) => edit_draft(edit state, change, editor, now)
     :merge(under) => merge(edit state, under, editor, now)
-    :publish(over) => publish(edit state, over, editor)
+    :publish(over) => publish(edit state, over, editor, now)
     :discard_draft => discard_draft(edit state, editor)
     :start_breaking(slug) => start_breaking(edit state, slug, editor, now)
     :lift_breaking => lift_breaking(edit state, now)
@@ -227,6 +228,7 @@ fn purge(edit state: State, age: Duration, max_purged: Size, now: Moment) -> Rep
       }
 
       state.stories.remove(slug)
+      state.run_outs.remove(slug)
       count += 1
     }
   }
@@ -248,7 +250,12 @@ fn open_draft(edit state: State, editor: Str, now: Moment) -> Reply {
   is_new = not state.drafts.has(editor)
   if is_new {
     layout = state.without_dead_pins(state.live.layout, now)
-    state.drafts.insert(editor, Draft { base: state.live.number, layout, start: state.live.layout })
+    state.drafts.insert(editor, Draft {
+      base: state.live.number,
+      layout,
+      start: state.live.layout,
+      timed_pins: TimedPins.of(layout),
+    })
   }
 
   draft = state.draft(editor)
@@ -279,6 +286,7 @@ fn edit_draft(edit state: State, change: DraftEdit, editor: Str, now: Moment) ->
     :unpin(address) => "unpinned {draft.layout.unpin(address).slug} from {address}"
   }
 
+  if edit draft.timed_pins is some(timed) { timed.note_draft(draft.layout, now) }
   state.drafts.put(editor, draft)
   Reply { summary }
 }
@@ -308,7 +316,8 @@ fn pin_story(edit layout: Layout, address: Address, story: Story, pin: Pin, now:
 fn merge(edit state: State, under: Int?, editor: Str, now: Moment) -> Reply {
   claim if succeeds and (old state).is_valid() { state.is_valid() }
 
-  sides = sides_of(state, state.draft(editor), now)
+  draft = state.draft(editor)
+  sides = sides_of(state, draft, now)
   live = copy state.live
   if under is some(named) and named != live.number {
     fail refusal(:stale, "{live.describe()} is live, and not edition {named}")
@@ -331,7 +340,14 @@ fn merge(edit state: State, under: Int?, editor: Str, now: Moment) -> Reply {
     )
   }
 
-  state.drafts.put(editor, Draft { base: live.number, layout: merged.layout, start: live.layout })
+  timed = draft.timed_pins else TimedPins {}
+  state.drafts.put(editor, Draft {
+    base: live.number,
+    layout: merged.layout,
+    start: live.layout,
+    timed_pins: timed.after_merge(sides.live, sides.touched_in_live, merged.layout, now),
+  })
+
   Reply {
     summary: "your draft now starts from edition {live.number}",
     lines: clashes.map(line => "dropped: {line}"),
@@ -351,12 +367,14 @@ fn sides_of(state: State, draft: Draft, now: Moment) -> Sides {
     start: state.without_dead_pins(draft.starting_layout(), now),
     mine: state.without_dead_pins(draft.layout, now),
     live: state.without_dead_pins(state.live.layout, now),
+    touched_in_mine: state.touched_in_draft(draft),
+    touched_in_live: state.touched_in_live(draft),
     pictured: pinned.filter(slug => state.chosen_story(slug).has_picture),
   }
 }
 
 // An editor can only replace the edition that their draft came from, or one that they name.
-fn publish(edit state: State, over: Int?, editor: Str) -> Reply {
+fn publish(edit state: State, over: Int?, editor: Str, now: Moment) -> Reply {
   claim succeeds
     == ((old state).drafts.get(editor) is some(draft)
       and (over == old state.live.number or (over is none and draft.base == old state.live.number)))
@@ -369,7 +387,9 @@ fn publish(edit state: State, over: Int?, editor: Str) -> Reply {
     fail refusal(:stale, "{state.live.describe()} is live, so {advice}")
   }
 
-  state.live = Edition { number: live + 1, editor, layout: draft.layout }
+  // A draft that kept no record may have taken off any pin that it lacks.
+  taken_off = draft.timed_pins?.taken_off_in_draft() else state.live.layout.pinned_slugs()
+  state.publish(draft.layout, editor, taken_off, now)
   state.drafts.remove(editor)
   Reply { summary: "published edition {state.live.number}" }
 }
@@ -425,7 +445,7 @@ fn lift_and_pin(
   _ = pin_story(edit layout, address, usable_story(state, slug), Pin { slug, editor, until }, now)
   check_restored(state.without_dead_pins(state.live.layout, now), layout)
 
-  state.live = Edition { number: state.live.number + 1, editor, layout }
+  state.publish(layout, editor, Set(), now)
   lifted = lift_breaking(edit state, now)
   Reply {
     summary: "{lifted.summary}, and is pinned at {address} in edition {state.live.number}",

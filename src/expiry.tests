@@ -58,6 +58,50 @@ test "a draft that's opened after a pin ran out hasn't taken it off" {
   expect desk.listed("LAYOUT in=draft").last() == extended_by_bob
 }
 
+// ## Other cases
+
+test "taking a pin off is no change once its story is withdrawn" {
+  var desk = flood_pinned()
+  desk.run(["UNPIN top.2"])
+  desk.run_as("bob", ["UNPIN top.2", "PUBLISH", "WITHDRAW flood"])
+  desk.now += each(0s, 4s)
+  expect desk.listed("CHANGES") == [] and desk.listed("CHANGES in=live") == []
+}
+
+test "a purge keeps a story that a draft has taken off, and then forgets it wholly" {
+  var desk = flood_pinned()
+  desk.run(["UNPIN top.2"])
+  desk.now += 2h
+  desk.run_as("bob", ["MERGE", "PUBLISH"])
+  desk.run(["MERGE"])
+  expect desk.send("PURGE 1h") == "OK purged 1 story"
+  expect desk.listed("CHANGES") == ["unpin flood"]
+
+  desk.run(["DISCARD"])
+  expect desk.send("PURGE 1h") == "OK purged 1 story"
+  expect desk.state.run_outs.size() == 0
+}
+
+test "a draft from an older desk merges as if expired pins had never been there" {
+  var desk = flood_pinned()
+  _ = desk.state.drafts.update("ann", draft => { draft.timed_pins = none })
+  desk.run(["PIN {extended}"])
+  desk.now += 4s
+  desk.run_as("bob", ["MERGE", "PUBLISH"])
+  expect desk.listed("CHANGES in=live") == []
+  desk.run(["MERGE"])
+  expect desk.listed("CHANGES") == ["pin {extended}"]
+}
+
+test "an expired pin that an older desk's draft lacks counts as taken off when it's published" {
+  var desk = flood_pinned()
+  _ = desk.state.drafts.update("bob", draft => { draft.timed_pins = none })
+  desk.run(["PIN {extended}"])
+  desk.now += 4s
+  desk.run_as("bob", ["UNPIN top.2", "PUBLISH"])
+  expect desk.listed("MERGE", "ERR clash ") == ["pin {extended}"]
+}
+
 // ## Any wait, and whatever happens during it
 
 // None of these is about flood.

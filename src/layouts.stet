@@ -31,6 +31,8 @@ pub data Pin { slug: Name, editor: Text, until: Moment? = none }
 
 pub fn Pin.has_expired(self, at: Moment) -> Bool { @until is some(until) and until <= at }
 
+pub fn Pin.lasts_to(self, end: Moment) -> Bool { not (@until is some(until) and until < end) }
+
 // It's of the same story, and ends no sooner.
 pub fn Pin.continues(self, earlier: Pin) -> Bool {
   @slug == earlier.slug
@@ -222,6 +224,10 @@ pub fn Layout.pinned_slugs(self) -> Set<Name> {
   claim every _, pin in @pins { result.has(pin.slug) }
 
   Set.of(@pins.map((_, pin) => copy pin.slug))
+}
+
+pub fn Layout.pins_by_slug(self) -> Map<Name, Pin> {
+  Map.of(@pins.values(), pin => (copy pin.slug, copy pin))
 }
 
 // Returns where the story is pinned.

@@ -7,6 +7,14 @@ spec fn has_pin(layout: Layout, address: Address, pin: Pin) -> Bool {
   layout.pins.get(address) is some(held) and held.slug == pin.slug and held.until == pin.until
 }
 
+spec fn Sides.is_as_it_was(self, address: Address, pin: Pin, touched: Set<Name>) -> Bool {
+  has_pin(@start, address, pin) and not touched.has(pin.slug)
+}
+
+spec fn Sides.is_unpinned_by_me(self, slug: Name) -> Bool {
+  (@start.has_pin_for(slug) or @touched_in_mine.has(slug)) and not @mine.has_pin_for(slug)
+}
+
 spec fn has_same_pin(one: Layout, other: Layout, slug: Name) -> Bool {
   (every address, pin in one.pins { pin.slug != slug or has_pin(other, address, pin) })
     and every address, pin in other.pins { pin.slug != slug or has_pin(one, address, pin) }
@@ -78,7 +86,7 @@ spec fn has_swap(one: Layout, other: Layout) -> Bool {
 
 // A change that only I made is either kept or a clash, and any other is neither.
 spec fn Sides.is_settled(self, change: Change, kept: Set<Change>, clashes: [Change]) -> Bool {
-  is_wanted = change.is_between(@start, @mine) and not @is_made_by_both(change)
+  is_wanted = change.was_made(@start, @mine, @touched_in_mine) and not @is_made_by_both(change)
   if kept.has(change) {
     is_wanted and not @is_contradicted(change) and not clashes.has(change)
   } else {
@@ -147,25 +155,25 @@ proof fn pins_are_merged(sides: Sides, kept: Set<Change>, clashes: [Change], mer
 
   claim every address, pin in sides.live.pins {
     merged.pins.get(address) == pin
-      or (has_pin(sides.start, address, pin) and not has_pin(sides.mine, address, pin))
+      or (sides.is_as_it_was(address, pin, sides.touched_in_live)
+        and not has_pin(sides.mine, address, pin))
   }
 
   claim every address, pin in merged.pins {
     sides.live.pins.get(address) == pin
       or (sides.mine.pins.get(address) == pin
-        and not has_pin(sides.start, address, pin)
-        and has_same_pin(sides.start, sides.live, pin.slug))
+        and not sides.is_as_it_was(address, pin, sides.touched_in_mine)
+        and has_same_pin(sides.start, sides.live, pin.slug)
+        and not sides.touched_in_live.has(pin.slug))
   }
 
   claim every address, pin in sides.mine.pins {
-    has_pin(sides.start, address, pin)
+    sides.is_as_it_was(address, pin, sides.touched_in_mine)
       or has_pin(merged, address, pin)
       or clashes.has(:pin(pin.slug))
   }
 
-  claim every _, pin in sides.start.pins {
-    sides.mine.has_pin_for(pin.slug)
-      or not merged.has_pin_for(pin.slug)
-      or clashes.has(:unpin(pin.slug))
+  claim every slug: Name {
+    if sides.is_unpinned_by_me(slug) { not merged.has_pin_for(slug) or clashes.has(:unpin(slug)) }
   }
 }

@@ -5,11 +5,14 @@ import ./changes { Change, Setting }
 import ./layouts { Address, Layout, Pin, Section }
 import ./names { Name }
 
-// The draft is `mine`. Both it and `live` came from `start`.
+// The draft is `mine`. Both it and `live` came from `start`. If a side has touched a story, it has
+// changed that story's pin, whether or not the layouts show it.
 pub data Sides {
   start: Layout,
   mine: Layout,
   live: Layout,
+  touched_in_mine: Set<Name>,
+  touched_in_live: Set<Name>,
   pictured: Set<Name>,  // those of the two sides' pinned stories that have a picture
 }
 
@@ -31,14 +34,15 @@ pub fn Sides.merge(self) -> Merged {
   // A live pin stands, with its editor, unless only I changed it. Any other pin is such a change.
   claim every address, pin in @live.pins {
     result.layout.pins.get(address) == pin
-      or (has_pin(@start, address, pin) and not has_pin(@mine, address, pin))
+      or (@is_as_it_was(address, pin, @touched_in_live) and not has_pin(@mine, address, pin))
   }
 
   claim every address, pin in result.layout.pins {
     @live.pins.get(address) == pin
       or (@mine.pins.get(address) == pin
-        and not has_pin(@start, address, pin)
-        and has_same_pin(@start, @live, pin.slug))
+        and not @is_as_it_was(address, pin, @touched_in_mine)
+        and has_same_pin(@start, @live, pin.slug)
+        and not @touched_in_live.has(pin.slug))
   }
 
   // **Each change of mine is kept, or named as a clash.**
@@ -58,15 +62,15 @@ pub fn Sides.merge(self) -> Merged {
   }
 
   claim every address, pin in @mine.pins {
-    has_pin(@start, address, pin)
+    @is_as_it_was(address, pin, @touched_in_mine)
       or has_pin(result.layout, address, pin)
       or result.clashes.has(:pin(pin.slug))
   }
 
-  claim every _, pin in @start.pins {
-    @mine.has_pin_for(pin.slug)
-      or not result.layout.has_pin_for(pin.slug)
-      or result.clashes.has(:unpin(pin.slug))
+  claim every slug: Name {
+    if @is_unpinned_by_me(slug) {
+      not result.layout.has_pin_for(slug) or result.clashes.has(:unpin(slug))
+    }
   }
 
   // **Nor is either side's new order of sections undone, unless it's mine and named as a clash.**
@@ -92,7 +96,8 @@ fn Sides.settle(self) -> (Set<Change>, List<Change>) {
   claim every change: Change { @is_settled(change, result.0, result.1) }
   claim @has_room_for_pins(result.0)
 
-  wanted = changes.between(@start, @mine).filter(change => not @is_made_by_both(change))
+  wanted =
+    changes.between(@start, @mine, @touched_in_mine).filter(change => not @is_made_by_both(change))
   var kept = Set.of(wanted.filter(change => not @is_contradicted(change)))
   @give_way(edit kept)
   (kept, wanted.filter(change => not kept.has(change)))
@@ -100,7 +105,9 @@ fn Sides.settle(self) -> (Set<Change>, List<Change>) {
 
 // ## Changes to the same thing
 
-fn Sides.is_published(self, change: Change) -> Bool { change.is_between(@start, @live) }
+fn Sides.is_published(self, change: Change) -> Bool {
+  change.was_made(@start, @live, @touched_in_live)
+}
 
 // Two sections that were added are never the same one, and an order also places the new sections.
 fn Sides.is_made_by_both(self, change: Change) -> Bool {

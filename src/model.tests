@@ -2,7 +2,7 @@
 // numbered, times are whole hours, and there are few of each, so that they often collide.
 // agreement.tests compares the desk with it.
 import ./fake_desk { noon }
-import ./model_merges { Edit }
+import ./model_merges { Edit, edits }
 import ./replies { Code }
 
 pub const story_count = 7
@@ -22,8 +22,20 @@ pub data Part { id: PartId, topic: Topic?, is_fresh: Bool, pictures: Pictures } 
 pub data Place { part: PartId, index: Int where 0 <= it < 3 }
 pub data Choice { place: Place, story: StoryId, until: Int?, editor: Editor }
 pub data Plan { parts: List<Part> = [], pins: List<Choice> = [] }
-pub data Proposal { base: Int, start: Plan, plan: Plan }
 pub data Flash { story: StoryId, editor: Editor, since: Int }
+
+// `watched` has the pins that were running when the draft started, and `taken_off` those of them
+// that it removed or shortened before they ended.
+pub data Proposal {
+  base: Int,
+  start: Plan,
+  plan: Plan,
+  watched: List<Choice>,
+  taken_off: List<Choice> = [],
+}
+
+// An edition that has been replaced, with when that was and what the next one took off.
+pub data Replaced { plan: Plan, hour: Int, taken_off: List<Choice> }
 
 // A slot, with all that the plan says about it.
 pub data Spot { place: Place, part: Part, needs_picture: Bool, pin: Choice? }
@@ -53,6 +65,7 @@ pub data Model {
   withdrawn: List<StoryId> = [],
   edition: Int = 0,
   live: Plan = Plan {},
+  history: List<Replaced> = [],
   drafts: Map<Editor, Proposal> = Map(),
   breaking: Flash? = none,
   now: Int = 0,
@@ -192,7 +205,8 @@ pub fn Model.take_step(edit self, editor: Editor, step: Step) {
     }
     :purge(age) => @purge(age)
     :open => if not @drafts.has(editor) {
-      @drafts[editor] = Proposal { base: @edition, start: @live, plan: @in_force(@live) }
+      plan = @in_force(@live)
+      @drafts[editor] = Proposal { base: @edition, start: @live, plan, watched: plan.pins }
     }
     :change(change) => {
       draft = @drafts.get(editor) else fail Code.no_draft
@@ -204,12 +218,21 @@ pub fn Model.take_step(edit self, editor: Editor, step: Step) {
       if (under else @edition) != @edition { fail Code.stale }
       (plan, clashes) = @merged(draft)
       if under is none and not clashes.is_empty() { fail Code.clash }
-      @drafts[editor] = Proposal { base: @edition, start: @live, plan }
+      running = @in_force(@live).pins
+      ran_out = draft.watched.filter(pin => {
+        not @withdrawn.has(pin.story) and @lasted(pin) and not pins_story(running, pin.story)
+      })
+
+      taken_off = ran_out.filter(pin => draft.taken_off.has(pin))
+      watched =
+        running + ran_out.filter(pin => taken_off.has(pin) or pins_story(plan.pins, pin.story))
+      @drafts[editor] = Proposal { base: @edition, start: @live, plan, watched, taken_off }
     }
     :publish(over) => {
       if over is some(edition) and edition < 0 { fail Code.usage }
       draft = @drafts.get(editor) else fail Code.no_draft
       if (over else draft.base) != @edition { fail Code.stale }
+      @history.push(Replaced { plan: @live, hour: @now, taken_off: draft.taken_off })
       @live = draft.plan
       @edition += 1
       _ = @drafts.swap_remove(editor)
@@ -232,6 +255,7 @@ pub fn Model.take_step(edit self, editor: Editor, step: Step) {
         }
       }
 
+      @history.push(Replaced { plan: @live, hour: @now, taken_off: [] })
       @live = plan
       @edition += 1
       @breaking = none
@@ -239,6 +263,35 @@ pub fn Model.take_step(edit self, editor: Editor, step: Step) {
   }
 
   if @breaking is some(flash) and not @is_out(flash.story, @now) { @breaking = none }
+  if step is :change(_) | :merge(_) {
+    edit draft = @drafts[editor]
+    draft.taken_off = draft.watched.filter(pin => {
+      if pin.has_ended(@now) {
+        draft.taken_off.has(pin)
+      } else {
+        pin.until is not none and not draft.plan.pins.any(other => lasts_as_long(other, pin))
+      }
+    })
+  }
+}
+
+fn pins_story(pins: [Choice], story: StoryId) -> Bool { pins.any(pin => pin.story == story) }
+
+fn lasts_as_long(pin: Choice, other: Choice) -> Bool {
+  pin.story == other.story and (pin.until else 1_000_000) >= (other.until else 1_000_000)
+}
+
+// The story's last live pin was to last as long as this one, and nobody took it off before it
+// ended.
+fn Model.lasted(self, pin: Choice) -> Bool {
+  if pins_story(@live.pins, pin.story) { return @live.pins.any(last => lasts_as_long(last, pin)) }
+  for replaced in @history.reversed() {
+    if pins_story(replaced.taken_off, pin.story) { return false }
+    last = replaced.plan.pins.first_where(other => other.story == pin.story) else continue
+    return last.has_ended(replaced.hour) and lasts_as_long(last, pin)
+  }
+
+  panic("a watched pin was once live")
 }
 
 pub fn Model.in_force(self, plan: Plan) -> Plan {
@@ -246,8 +299,23 @@ pub fn Model.in_force(self, plan: Plan) -> Plan {
   Plan { ..plan, pins }
 }
 
+pub fn Model.own_edits(self, draft: Proposal) -> List<Edit> {
+  edits(@starting_with(draft, draft.taken_off), @in_force(draft.plan))
+}
+
+pub fn Model.published_edits(self, draft: Proposal) -> List<Edit> {
+  edits(@starting_with(draft, draft.watched.filter(pin => not @lasted(pin))), @in_force(@live))
+}
+
+// A pin that was taken off never expires from the plan that the draft started from.
+fn Model.starting_with(self, draft: Proposal, taken_off: [Choice]) -> Plan {
+  start = @in_force(draft.start)
+  Plan { ..start, pins: start.pins + taken_off.filter(pin => not @withdrawn.has(pin.story)) }
+}
+
 pub fn Model.merged(self, draft: Proposal) -> (Plan, List<Edit>) {
-  model_merges.merged(self, @in_force(draft.start), @in_force(draft.plan), @in_force(@live))
+  (own, theirs) = (@own_edits(draft), @published_edits(draft))
+  model_merges.merged(self, own, theirs, @in_force(draft.plan), @in_force(@live))
 }
 
 fn Model.check_usable(self, story: StoryId) {
@@ -256,7 +324,8 @@ fn Model.check_usable(self, story: StoryId) {
 }
 
 fn Model.purge(edit self, age: Age) {
-  pins = @live.pins + @drafts.values().flat_map(draft => draft.plan.pins + draft.start.pins)
+  pins = @live.pins
+    + @drafts.values().flat_map(draft => draft.plan.pins + draft.start.pins + draft.watched)
   sheet = @page(@live, @now)
   for story in @tales.keys() {
     is_needed =

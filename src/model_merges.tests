@@ -171,8 +171,13 @@ fn in_order(parts: [Part], leading: [PartId], other: [PartId]) -> List<Part> {
 }
 
 // Returns the merged plan, and the edits that clash.
-pub fn merged(model: Model, start: Plan, mine: Plan, live: Plan) -> (Plan, List<Edit>) {
-  (own, theirs) = (edits(start, mine), edits(start, live))
+pub fn merged(
+  model: Model,
+  own: [Edit],
+  theirs: [Edit],
+  mine: Plan,
+  live: Plan,
+) -> (Plan, List<Edit>) {
   var kept = own.filter(change => not theirs.any(other => contradicts(change, other)))
   var plan = applied(live, kept)
 

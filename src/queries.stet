@@ -55,7 +55,12 @@ fn list_changes(state: State, source: Source, editor: Str, now: Moment) -> Reply
   draft = state.draft(editor)
   start = state.without_dead_pins(draft.starting_layout(), now)
   later = state.without_dead_pins(choose_layout(state, source, editor).1, now)
-  lines = changes.between(start, later).map(change => display.change_line(change, later))
+  touched = match source {
+    :live => state.touched_in_live(draft)
+    :draft => state.touched_in_draft(draft)
+  }
+
+  lines = changes.between(start, later, touched).map(change => display.change_line(change, later))
   Reply { summary: "{lines.size.with_noun("change", "changes")} since edition {draft.base}", lines }
 }
 

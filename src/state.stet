@@ -7,6 +7,7 @@ import ./pages { Page }
 import ./replies { refusal }
 import ./shortlists { Shortlist }
 import ./stories { Story }
+import ./timed_pins { RunOuts, TimedPins }
 
 pub const max_stories = 20_000
 
@@ -18,8 +19,8 @@ pub fn Edition.describe(self) -> Text {
 }
 
 // `base` is the number of the edition that the draft starts from, and `start` is that edition's
-// layout. A draft that was saved before there was merging has no `start`.
-pub data Draft { base: Int, layout: Layout, start: Layout? = none }
+// layout. A draft that an older desk saved may have no `start` or no `timed_pins`.
+pub data Draft { base: Int, layout: Layout, start: Layout? = none, timed_pins: TimedPins? = none }
 
 pub fn Draft.starting_layout(self) -> Layout {
   @start else fail refusal(
@@ -35,6 +36,7 @@ pub data State {
   live: Edition = Edition {},
   breaking: Breaking? = none,
   drafts: store.Table<Text, Draft> = store.Table(),  // by editor
+  run_outs: RunOuts = store.Table(),
 }
 
 pub State is store.Tables
@@ -140,6 +142,7 @@ pub fn State.pinned_slugs(self) -> Set<Name> {
     draft = @drafts.get(editor) else panic("each key has a row")
     slugs.add_all(draft.layout.pinned_slugs())
     if draft.start is some(start) { slugs.add_all(start.pinned_slugs()) }
+    if draft.timed_pins is some(timed) { slugs.extend(timed.by_slug.keys()) }
   }
 
   slugs
@@ -161,10 +164,34 @@ pub fn State.draft(self, editor: Str) -> Draft {
 // Leaves out the pins that can never apply again.
 pub fn State.without_dead_pins(self, take layout: Layout, now: Moment) -> Layout {
   var pruned = layout
-  pruned.retain_pins(
-    pin => not pin.has_expired(now) and @stories.get(pin.slug)?.is_withdrawn != true
-  )
+  pruned.retain_pins(pin => not pin.has_expired(now) and not @is_withdrawn(pin.slug))
   pruned
+}
+
+fn State.is_withdrawn(self, slug: Name) -> Bool { @stories.get(slug)?.is_withdrawn == true }
+
+// These return the stories whose pins the draft, or the editions since it started, have changed in
+// a way that comparing layouts may not show.
+pub fn State.touched_in_draft(self, draft: Draft) -> Set<Name> {
+  timed = draft.timed_pins else return Set()
+  timed.taken_off_in_draft().filter(slug => not @is_withdrawn(slug))
+}
+
+pub fn State.touched_in_live(self, draft: Draft) -> Set<Name> {
+  timed = draft.timed_pins else return Set()
+  timed.taken_off_in_live(@live.layout, @run_outs).filter(slug => not @is_withdrawn(slug))
+}
+
+// `taken_off` has the stories whose pins the editor took off while they were running.
+pub fn State.publish(
+  edit self,
+  take layout: Layout,
+  editor: Str,
+  taken_off: Set<Name>,
+  now: Moment,
+) {
+  timed_pins.note_edition(edit @run_outs, @live.layout, layout, taken_off, now)
+  @live = Edition { number: @live.number + 1, editor, layout }
 }
 
 pub fn State.page(self, layout: Layout, at: Moment) -> Page {
