@@ -126,6 +126,35 @@ test "a story whose own pin has expired can be lifted to another slot" {
   expect live_pins(edit desk) == ["top.1 has budget pinned by ann", "top.3 has quake pinned by ann"]
 }
 
+// ## Older drafts
+
+// Edition 2 pins quake. Ann edits a draft of it, and then Bob lifts quake to the slot that it had.
+fn renewed_by_lift(anns_edit: Str) -> Desk {
+  var desk = quiet_day_and([])
+  desk.run_as("bob", ["DRAFT", "PIN top.2 quake", "PUBLISH"])
+  desk.run(["DRAFT", anns_edit])
+  desk.run_as("bob", ["BREAKING quake", "LIFT to=top.2"])
+  desk
+}
+
+test "a lift's pin clashes with an older draft, even if the story was already pinned just so" {
+  var desk = renewed_by_lift("PIN top.2 rain")
+  expect desk.listed("CHANGES in=live") == ["pin top.2 quake"]
+  expect desk.listed("MERGE", "ERR clash ") == ["pin top.2 rain", "unpin quake"]
+  expect desk.listed("MERGE under=3") == ["dropped: pin top.2 rain", "dropped: unpin quake"]
+  expect desk.slugs("PREVIEW") == "budget quake rain cup"
+
+  desk.run(["PIN top.2 rain", "MERGE", "PUBLISH"])
+  expect desk.slugs("PAGE") == "budget rain essay cup"
+}
+
+test "a lift's pin is kept by an older draft that leaves it alone, or pins it again as it was" {
+  var desk = renewed_by_lift(each("SECTION sport fresh=6h", "PIN top.2 quake"))
+  expect not desk.send("CHANGES").contains("quake")
+  desk.run(["MERGE"])
+  expect desk.listed("LAYOUT in=draft").last() == "top.2 has quake pinned by bob"
+}
+
 // ## Other cases
 
 test "a lift goes by the live layout's slots and pins, and not by a draft's" {

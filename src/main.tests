@@ -406,6 +406,20 @@ test "a lift to a slot is the same after a restart" {
   })
 }
 
+test "a pin that a lift renewed still clashes with an older draft after a restart" {
+  with_server(() => {
+    break_quiet_day()
+    run("bo", ["DRAFT", "PIN top.2 quake", "PUBLISH"])
+    run("ann", ["MERGE", "PIN top.2 rain"])
+    run("bo", ["LIFT to=top.2"])
+    kill()
+    start([])
+    sign_in("after", "ann")
+    expect send("after", "CHANGES in=live") == "OK 1 change since edition 2\n  pin top.2 quake"
+    expect send("after", "MERGE").ends_with(" would drop\n  pin top.2 rain\n  unpin quake")
+  })
+}
+
 // This runs many times, with a crash, a power loss or a bad disk at each step in turn.
 test "whatever fails, the lift and the pin happen together or not at all" {
   with_server(() => {
