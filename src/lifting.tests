@@ -155,6 +155,66 @@ test "a lift's pin is kept by an older draft that leaves it alone, or pins it ag
   expect desk.listed("LAYOUT in=draft").last() == "top.2 has quake pinned by bob"
 }
 
+table Ending | option: Str {
+  in_an_hour | " until=2027-01-07T13:00:00Z"
+  for_good   | ""
+}
+
+type Lifter = ann | bob
+
+table Edit | lines: Str {
+  unpin    | "UNPIN top.2"
+  replace  | "PIN top.2 rain"
+  move     | "PIN top.3 quake"
+  shorten  | "PIN top.2 quake until=+1m"
+  drop     | "UNPIN top.1;UNPIN top.2;DROP top"
+  shrink   | "UNPIN top.2;SECTION top slots=picture"
+  other    | "PIN sport.1 cup"
+}
+
+// Each makes another edition, in which quake's pin is still as the lift left it.
+type Sequel = nothing | other_edit | same_pin | unpin_and_pin | other_lift | older_draft
+
+fn Desk.publish_sequel(edit self, sequel: Sequel, pin: Str) {
+  match sequel {
+    :nothing => {}
+    :other_edit => @run_as("cy", ["DRAFT", "SECTION arts slots=text", "PUBLISH"])
+    :same_pin => @run_as("cy", ["DRAFT", pin, "PUBLISH"])
+    :unpin_and_pin => @run_as("cy", ["DRAFT", "UNPIN top.2", pin, "PUBLISH"])
+    :other_lift => @run_as("cy", ["BREAKING budget", "LIFT to=top.1"])
+    :older_draft => @run_as("di", ["DRAFT", pin, "PUBLISH over={@state.live.number}"])
+  }
+}
+
+test "whatever a lift pinned is listed as published, and outlasts the merge of any older draft" (
+  earlier: Ending?,
+  lifter: Lifter,
+  lasts_for_good: Bool,
+  anns_edit: Edit,
+  sequels: [Sequel; 3],
+) {
+  var desk = quiet_day_and([])
+  occupant = earlier.map(ending => "quake{ending.option}") else "essay until=+1s"
+  desk.run_as("bob", ["DRAFT", "PIN top.2 {occupant}", "PUBLISH"])
+  desk.run_as("di", ["DRAFT"])
+  desk.run(["DRAFT"])
+  desk.run(anns_edit.lines.split(';').list())
+  desk.now += 1s
+
+  ending = if lasts_for_good { Ending.for_good } else { earlier else Ending.in_an_hour }
+  desk.run_as(lifter.name, ["BREAKING quake", "LIFT to=top.2{ending.option}"])
+  for sequel in sequels {
+    desk.publish_sequel(sequel, "PIN top.2 quake{ending.option}")
+  }
+
+  expect desk.listed("CHANGES in=live").has("pin top.2 quake{ending.option}")
+  confirmed = live_pins(edit desk).filter(line => line.contains("quake"))
+  desk.run(["MERGE under={desk.state.live.number}"])
+  expect desk.listed("CHANGES in=live") == []
+  desk.run(["PUBLISH"])
+  expect live_pins(edit desk).filter(line => line.contains("quake")) == confirmed
+}
+
 // ## Other cases
 
 test "a lift goes by the live layout's slots and pins, and not by a draft's" {
