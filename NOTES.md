@@ -56,6 +56,7 @@
 - A draft's change to a pin that has since run out outlasts a merge that keeps it, so it can still clash with a later edition.
 - Changes are listed as `add`, `drop`, `set`, `order`, `pin` and `unpin`, and then by section name or slug. A section's slots, topics and fresh are separate `set` lines, in that order.
 - Reordering topics is no change. `order` names every section, and appears only if those from the start have changed order among themselves. Moving a story's pin or changing its `until` is one `pin` line, and who pinned it is no change.
+- A pin that `LIFT to=` has made since a draft started is a published change, even if the story was already pinned just so, for as long as the story stays pinned. Pinning a story again in a draft, just as it was, is no change.
 - A merged draft is the live layout plus the editor's changes. One that both sides made is made once. Pins keep their editors, and where both sides agree, the live one stands.
 - Sections follow the draft's order if it has an `order` change that doesn't clash, and otherwise the live order. A section which that order lacks goes straight after the nearest surviving section above it on its own side, or first if there's none.
 - A change clashes if:

@@ -291,9 +291,15 @@ test "two editors' drafts merge as they do in the model" (
 // There are only three stories and three slots to choose from, so pins often meet earlier ones.
 type Few = Int where 0 <= it < 3
 
-type Turn = pin(slot: Few, story: Few, lasts: Delay?) | unpin(nth: Few) | merge | publish | wait
+type Turn =
+  | pin(slot: Few, story: Few, lasts: Delay?)
+  | unpin(nth: Few)
+  | lift_in_place(nth: Few)
+  | merge
+  | publish
+  | wait
 
-test "pins that are taken off or run out are merged as they are in the model" (
+test "pins that are taken off, run out or are renewed by a lift are merged as they are in the model" (
   tales: [Tale; story_count],
   openings: [Opening; 3],
   first_pins: [Delay; 3],
@@ -308,6 +314,11 @@ test "pins that are taken off or run out are merged as they are in the model" (
     match turn {
       :pin(slot, story, lasts) => pair.tweak(editor, :pin(u8(slot), story, lasts))
       :unpin(nth) => pair.tweak(editor, :unpin(u8(nth)))
+      :lift_in_place(nth) => if (copy pair.model.live.pins).get(nth) is some(pin) {
+        lasts = pin.until.map(hour => max(hour - pair.model.now, 0))
+        pair.take_step(editor, :breaking(pin.story))
+        pair.take_step(editor, :lift_to(pin.place, lasts))
+      }
       :merge => pair.act(editor, :merge)
       :publish => pair.act(editor, :publish)
       :wait => pair.act(editor, :wait)

@@ -368,7 +368,7 @@ fn sides_of(state: State, draft: Draft, now: Moment) -> Sides {
     mine: state.without_dead_pins(draft.layout, now),
     live: state.without_dead_pins(state.live.layout, now),
     touched_in_mine: state.touched_in_draft(draft),
-    touched_in_live: state.touched_in_live(draft),
+    touched_in_live: state.touched_in_live(draft, now),
     pictured: pinned.filter(slug => state.chosen_story(slug).has_picture),
   }
 }
@@ -446,6 +446,7 @@ fn lift_and_pin(
   check_restored(state.without_dead_pins(state.live.layout, now), layout)
 
   state.publish(layout, editor, Set(), now)
+  state.live.lifted_in[slug] = state.live.number
   lifted = lift_breaking(edit state, now)
   Reply {
     summary: "{lifted.summary}, and is pinned at {address} in edition {state.live.number}",

@@ -34,8 +34,8 @@ pub data Proposal {
   taken_off: List<Choice> = [],
 }
 
-// An edition that has been replaced, with when that was and what the next one took off.
-pub data Replaced { plan: Plan, hour: Int, taken_off: List<Choice> }
+// An edition that has been replaced, with when that was and what the next one took off or lifted.
+pub data Replaced { plan: Plan, hour: Int, taken_off: List<Choice> = [], lifted: StoryId? = none }
 
 // A slot, with all that the plan says about it.
 pub data Spot { place: Place, part: Part, needs_picture: Bool, pin: Choice? }
@@ -255,7 +255,7 @@ pub fn Model.take_step(edit self, editor: Editor, step: Step) {
         }
       }
 
-      @history.push(Replaced { plan: @live, hour: @now, taken_off: [] })
+      @history.push(Replaced { plan: @live, hour: @now, lifted: story })
       @live = plan
       @edition += 1
       @breaking = none
@@ -304,7 +304,22 @@ pub fn Model.own_edits(self, draft: Proposal) -> List<Edit> {
 }
 
 pub fn Model.published_edits(self, draft: Proposal) -> List<Edit> {
-  edits(@starting_with(draft, draft.watched.filter(pin => not @lasted(pin))), @in_force(@live))
+  live = @in_force(@live)
+  var start = @starting_with(draft, draft.watched.filter(pin => not @lasted(pin)))
+  start.pins.retain(
+    pin => not (pins_story(live.pins, pin.story) and @was_lifted(pin.story, draft.base))
+  )
+  edits(start, live)
+}
+
+// A lift has pinned the story since that edition, and it has stayed pinned.
+fn Model.was_lifted(self, story: StoryId, since: Int) -> Bool {
+  for replaced in @history[since..].reversed() {
+    if replaced.lifted == story { return true }
+    if not pins_story(replaced.plan.pins, story) { return false }
+  }
+
+  false
 }
 
 // A pin that was taken off never expires from the plan that the draft started from.

@@ -56,7 +56,7 @@ fn list_changes(state: State, source: Source, editor: Str, now: Moment) -> Reply
   start = state.without_dead_pins(draft.starting_layout(), now)
   later = state.without_dead_pins(choose_layout(state, source, editor).1, now)
   touched = match source {
-    :live => state.touched_in_live(draft)
+    :live => state.touched_in_live(draft, now)
     :draft => state.touched_in_draft(draft)
   }
 

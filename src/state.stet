@@ -12,7 +12,12 @@ import ./timed_pins { RunOuts, TimedPins }
 pub const max_stories = 20_000
 
 // The layout that readers see. Edition 0 is the empty page of a new desk.
-pub data Edition { number: Int = 0, editor: Text = "", layout: Layout = Layout.new() }
+pub data Edition {
+  number: Int = 0,
+  editor: Text = "",
+  layout: Layout = Layout.new(),
+  lifted_in: Map<Name, Int> = Map(),  // the last edition in which LIFT to= pinned each pinned story
+}
 
 pub fn Edition.describe(self) -> Text {
   if @number == 0 { "edition 0" } else { "edition {@number} by {@editor}" }
@@ -177,9 +182,14 @@ pub fn State.touched_in_draft(self, draft: Draft) -> Set<Name> {
   timed.taken_off_in_draft().filter(slug => not @is_withdrawn(slug))
 }
 
-pub fn State.touched_in_live(self, draft: Draft) -> Set<Name> {
-  timed = draft.timed_pins else return Set()
-  timed.taken_off_in_live(@live.layout, @run_outs).filter(slug => not @is_withdrawn(slug))
+pub fn State.touched_in_live(self, draft: Draft, now: Moment) -> Set<Name> {
+  var touched = draft.timed_pins?.taken_off_in_live(@live.layout, @run_outs) else Set()
+  for _, pin in @live.layout.pins {
+    is_lifted = @live.lifted_in.get(pin.slug) is some(edition) and edition > draft.base
+    if is_lifted and not pin.has_expired(now) { touched.add(pin.slug) }
+  }
+
+  touched.filter(slug => not @is_withdrawn(slug))
 }
 
 // `taken_off` has the stories whose pins the editor took off while they were running.
@@ -191,7 +201,9 @@ pub fn State.publish(
   now: Moment,
 ) {
   timed_pins.note_edition(edit @run_outs, @live.layout, layout, taken_off, now)
-  @live = Edition { number: @live.number + 1, editor, layout }
+  pinned = layout.pinned_slugs()
+  lifted_in = @live.lifted_in.filter((slug, _) => pinned.has(slug))
+  @live = Edition { number: @live.number + 1, editor, layout, lifted_in }
 }
 
 pub fn State.page(self, layout: Layout, at: Moment) -> Page {
