@@ -1,5 +1,5 @@
 import ./fake_desk { Desk }
-import ./newsroom { after_edits }
+import ./newsroom { after_edits, quiet_day_and }
 
 fn clashes(edit desk: Desk) -> List<Text> { desk.listed("MERGE", "ERR clash ") }
 
@@ -216,6 +216,18 @@ test "two stories can trade slots in a merge" {
 }
 
 // ## The order of sections
+
+test "a section that both sides added goes where it was published" {
+  (position, order) = each((1, "election,sport,top"), (2, "sport,top,election"))
+  add = "SECTION election slots=text topics=news"
+  var desk = quiet_day_and(["DRAFT", add, "SECTION sport position=1", "PIN election.1 flood"])
+  desk.run_as("bob", ["DRAFT", "{add} position={position}", "PUBLISH"])
+  expect clashes(edit desk) == ["add election slots=text topics=news fresh=any"]
+
+  desk.run(["MERGE under=2"])
+  expect draft_order(edit desk) == order
+  expect draft_pins(edit desk).has("election.1 has flood pinned by ann")
+}
 
 const orders: List<Text> = [
   "top,sport,arts", "top,arts,sport", "sport,top,arts", "sport,arts,top", "arts,top,sport",
