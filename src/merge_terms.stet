@@ -82,6 +82,12 @@ spec fn has_swap(one: Layout, other: Layout) -> Bool {
   }
 }
 
+// The nearest section above this one in `layout`, of those that `other` has too.
+spec fn name_above(name: Name, layout: Layout, other: Layout) -> Name? {
+  names = layout.section_names()
+  names[..try names.find(name)].last_where(above => other.section(above) is not none)
+}
+
 // ## The steps of the proof
 
 // A change that only I made is either kept or a clash, and any other is neither.

@@ -77,6 +77,13 @@ pub fn Sides.merge(self) -> Merged {
   tested claim keeps_order(@start, @live, result.layout)
   tested claim keeps_order(@start, @mine, result.layout) or result.clashes.has(:order)
 
+  // **A section that was published since the start still follows the same live section, or none.**
+  tested claim every section in @live.sections {
+    @start.section(section.name) is not none
+      or name_above(section.name, result.layout, @live)
+        == name_above(section.name, @live, result.layout)
+  }
+
   (kept, clashes) = @settle()
   layout = @layout(kept)
   prove every name: Name { @keeps_sections(layout, clashes, name) }

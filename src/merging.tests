@@ -263,3 +263,22 @@ test "a published order is never undone, and a draft's is kept or named" {
   expect is_same_way_round(start, live) or is_same_way_round(live, merged)
   expect is_same_way_round(start, mine) or is_same_way_round(mine, merged) != is_dropped
 }
+
+// Also returns whether Ann's order was dropped.
+fn merged_order(ann: [Text], bob: [Text]) -> (Text, Bool) {
+  var desk = after_edits(ann.map(line => line[..]), bob.map(line => line[..]))
+  is_dropped = desk.listed("MERGE under=2").any(line => line.starts_with("dropped: order "))
+  (draft_order(edit desk), is_dropped)
+}
+
+type Position = Int where 1 <= it <= 4
+type Order = Int where 0 <= it < 6
+
+test "a dropped section has no say in the merged order, or in whether the orders clash" (
+  anns: (Order, Position),
+  bobs: (Order, Position),
+) {
+  ann = reordering(orders[anns.0], "SECTION world slots=text position={anns.1}")
+  bob = reordering(orders[bobs.0], "SECTION world slots=text position={bobs.1}")
+  expect merged_order(ann, bob) == merged_order(ann[..ann.size - 1], bob)
+}
