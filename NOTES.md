@@ -1,5 +1,8 @@
 # Notes
 
+## Open questions
+- **Where does a draft's new section go, if it's straight below one that both sides added?** The ticket only says where the shared section goes. So unless the draft's `order` is kept, its other section still follows the live one of that name, wherever that is.
+
 ## Rules that must always hold
 1. No story appears twice on a page.
 2. No story appears before its release time, or after it has been withdrawn.
@@ -66,6 +69,6 @@
   - one side dropped a section for which the other has a `set`
   - it would leave two pins in one slot, or a pin in a slot that doesn't exist
   - it would leave a story that has no picture pinned in a picture slot, where neither side has that story in that very slot as a picture slot. Having it in another picture slot doesn't count.
-- A clashing change gives way to the live layout, which can make more of them clash, until the rest fit. If both sides added a section, the draft's pins and `order` then apply to the live section of that name.
+- A clashing change gives way to the live layout, which can make more of them clash, until the rest fit. If both sides added a section, the draft's pins then apply to the live section of that name. The draft's order counts as lacking it, both in placing it and in deciding whether the orders clash.
 - If anything clashes, `MERGE` changes nothing and lists those changes under `ERR clash`. `MERGE under=n` merges the rest and lists them as dropped, and gets `ERR stale` unless n is live, even if nothing clashes.
 - A merge that would otherwise succeed gets `ERR full` if it would make over 30 sections. Merging when nobody has published is allowed.

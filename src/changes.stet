@@ -71,7 +71,7 @@ pub fn Change.is_between(self, start: Layout, later: Layout) -> Bool {
     :set(name, setting) => start.section(name) is some(earlier)
       and later.section(name) is some(section)
       and setting.differs(earlier, section)
-    :order => shared_names(start, later) != shared_names(later, start)
+    :order => orders_differ(start.section_names(), later.section_names())
     :pin(slug) => later.address_of(slug) is some(address)
       and not (start.pins.get(address) is some(earlier)
         and earlier.slug == slug
@@ -88,7 +88,7 @@ fn Setting.differs(self, one: Section, other: Section) -> Bool {
   }
 }
 
-// Returns the sections that both layouts have, in the first one's order.
-fn shared_names(layout: Layout, other: Layout) -> List<Name> {
-  layout.section_names().filter(name => other.section(name) is not none)
+// Only the sections that both orders have are compared.
+pub fn orders_differ(one: [Name], other: [Name]) -> Bool {
+  one.filter(name => other.has(name)) != other.filter(name => one.has(name))
 }

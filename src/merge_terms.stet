@@ -66,17 +66,18 @@ spec fn Sides.follows_live(self, merged: Layout, name: Name, setting: Setting) -
   }
 }
 
-spec fn keeps_order(start: Layout, side: Layout, merged: Layout) -> Bool {
-  if has_swap(start, side) { not has_swap(side, merged) }
+spec fn keeps_order(start: Layout, side: Layout, merged: Layout, clashes: [Change]) -> Bool {
+  order = side.sections.filter(section => not clashes.has(:add(section.name)))
+  if has_swap(start.sections, order) { not has_swap(order, merged.sections) }
 }
 
-// Two sections are in both layouts, and not the same way round.
-spec fn has_swap(one: Layout, other: Layout) -> Bool {
-  any lower in 0..one.sections.size {
+// Two sections are in both lists, and not the same way round.
+spec fn has_swap(one: [Section], other: [Section]) -> Bool {
+  any lower in 0..one.size {
     any upper in 0..lower {
-      any index in 0..other.sections.size {
-        other.sections[index].name == one.sections[upper].name
-          and any section in other.sections[..index] { section.name == one.sections[lower].name }
+      any index in 0..other.size {
+        other[index].name == one[upper].name
+          and any section in other[..index] { section.name == one[lower].name }
       }
     }
   }

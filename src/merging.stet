@@ -74,8 +74,10 @@ pub fn Sides.merge(self) -> Merged {
   }
 
   // **Nor is either side's new order of sections undone, unless it's mine and named as a clash.**
-  tested claim keeps_order(@start, @live, result.layout)
-  tested claim keeps_order(@start, @mine, result.layout) or result.clashes.has(:order)
+  // My order leaves out any section of mine that was dropped.
+  tested claim keeps_order(@start, @live, result.layout, [])
+  tested claim keeps_order(@start, @mine, result.layout, result.clashes)
+    or result.clashes.has(:order)
 
   // **A section that was published since the start still follows the same live section, or none.**
   tested claim every section in @live.sections {
@@ -127,9 +129,14 @@ fn Sides.is_contradicted(self, change: Change) -> Bool {
     :add(_) => @is_published(change)
     :drop(name) => Setting.all.any(setting => @is_published(:set(name, setting)))
     :set(name, _) => @is_published(change) or @is_published(:drop(name))
-    :order => @is_published(change) and change.is_between(@live, @mine)
+    :order => @is_published(change) and changes.orders_differ(@live.section_names(), @my_order())
     :pin(slug) | :unpin(slug) => @is_published(:pin(slug)) or @is_published(:unpin(slug))
   }
+}
+
+// If both sides added a section, mine gives way, and so does the place that I gave it.
+fn Sides.my_order(self) -> List<Name> {
+  @mine.section_names().filter(name => not @is_published(:add(name)))
 }
 
 // ## Pins that don't fit
@@ -218,9 +225,12 @@ fn Sides.sections(self, kept: Set<Change>) -> List<Section> {
     if @section(name, kept) is some(section) { result.has(section) }
   }
 
-  mine = @mine.section_names().filter_map(name => @section(name, kept))
   live = @live.section_names().filter_map(name => @section(name, kept))
-  if kept.has(:order) { interleave(mine, live) } else { interleave(live, mine) }
+  if kept.has(:order) {
+    interleave(@my_order().filter_map(name => @section(name, kept)), live)
+  } else {
+    interleave(live, @mine.section_names().filter_map(name => @section(name, kept)))
+  }
 }
 
 // Returns none if the section doesn't survive.

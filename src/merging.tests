@@ -261,7 +261,8 @@ test "a published order is never undone, and a draft's is kept or named" {
   start: List<Name> = ["top", "sport", "arts"]
   merged = desk.state.draft("ann").layout.section_names()
   expect is_same_way_round(start, live) or is_same_way_round(live, merged)
-  expect is_same_way_round(start, mine) or is_same_way_round(mine, merged) != is_dropped
+  own_order = mine.filter(name => start.has(name) or not live.has(name))
+  expect is_same_way_round(start, mine) or is_same_way_round(own_order, merged) != is_dropped
 }
 
 // Also returns whether Ann's order was dropped.

@@ -178,7 +178,13 @@ pub fn merged(
   mine: Plan,
   live: Plan,
 ) -> (Plan, List<Edit>) {
-  var kept = own.filter(change => not theirs.any(other => contradicts(change, other)))
+  own_order =
+    ids_of(mine).filter(id => not theirs.any(other => other is :add(part) and part.id == id))
+  var kept = own.filter(change => {
+    compared: Edit = if change is :order(_) { :order(own_order) } else { change }
+    not theirs.any(other => contradicts(compared, other))
+  })
+
   var plan = applied(live, kept)
 
   // The desk drops every misfit at once. This drops the last, and looks again.
@@ -189,11 +195,11 @@ pub fn merged(
   }
 
   (leading, other) = if kept.any(change => change is :order(_)) {
-    (mine, live)
+    (own_order, ids_of(live))
   } else {
-    (live, mine)
+    (ids_of(live), ids_of(mine))
   }
 
-  plan.parts = in_order(plan.parts, ids_of(leading), ids_of(other))
+  plan.parts = in_order(plan.parts, leading, other)
   (plan, own.filter(change => not kept.has(change)))
 }
