@@ -2,7 +2,7 @@
 import tasks
 import server/scenarios {
   checkpoint, count_writes_containing, kill, main_host, move_clock, power_loss, set_disk_fault,
-  start, wait, write_bytes,
+  start, wait, write_bytes, write_bytes_until,
 }
 import ./newsroom { first_edition, quiet_day }
 
@@ -589,5 +589,57 @@ test "on a full disk, an editor can still lift, withdraw and purge, and that's k
     sign_in("after", "ann")
     expect send("after", "PAGE").contains("\n  lead.1  text  quake  filled")
     expect send("after", "STORIES").starts_with("OK 2 of 2 stories\n  hoax   withdrawn")
+  })
+}
+
+// Files stories whose slugs take the most space to remove, many at a time.
+fn file_long_slugs(count: Int, hours_old: fn(Int) -> Int) {
+  lines = List.filled_by(count, number => {
+    "FILE {number.zero_pad(40)} topics=news release=-{hours_old(number)}h : {"x".repeat(60)}\n"
+  })
+
+  _ = tasks.map_index(count / 100, share => {
+    sign_in("filer {share}", "bo")
+    text = lines[share * 100..share * 100 + 100].join("") + "QUIT\n"
+    _ = write_bytes_until("filer {share}", text, 60s, reply => reply.is_closed())
+  })
+
+  expect send("ann", "STORIES").starts_with("OK 100 of {(count + 6).with_commas()} stories")
+}
+
+// The store's files have some slack, so this writes until it's refused.
+fn fill_disk() {
+  main_host().edit_disk(disk => { disk.free_bytes = 0 })
+  sign_in("filler", "bo")
+  for number in 0..9_999 {
+    if send("filler", "AMEND flood : {number} {"📰".repeat(195)}").starts_with("ERR down ") {
+      return
+    }
+  }
+
+  panic("the disk didn't fill")
+}
+
+fn withdraw_and_lift(connection: Str) {
+  sign_in(connection, "ann")
+  expect send(connection, "WITHDRAW rain") == "OK withdrew rain"
+  expect send(connection, "LIFT").starts_with("OK quake is no longer breaking news\n")
+}
+
+test "on a full disk, an editor can still withdraw and lift after a large purge" {
+  set_time_limit(120s)
+  is_restarted = each(false, true)
+  with_server(() => {
+    break_quiet_day()
+    file_long_slugs(19_900, number => if number < 17_000 { 30 * 24 } else { 24 })
+    fill_disk()
+    for _ in 0..2 { _ = send("bo", "PURGE 7d") }
+
+    if is_restarted {
+      kill()
+      start([])
+    }
+
+    withdraw_and_lift("after")
   })
 }
