@@ -643,3 +643,52 @@ test "on a full disk, an editor can still withdraw and lift after a large purge"
     withdraw_and_lift("after")
   })
 }
+
+// Sends a purge on a connection of its own, and returns how many stories it says that it removed.
+fn try_purge(connection: Str, hours: Int) -> Int {
+  sign_in(connection, "bo")
+  reply = send(connection, "PURGE {hours}h")
+  if reply == "ERR down that wasn't saved, so try again later" { return 0 }
+  count = reply.strip_prefix("OK purged ") else panic("a purge gave {reply}")
+  count.cut(' ').0.replace(",", "").to_int() else panic("a purge gave {reply}")
+}
+
+type Purges = one_large | many_small | all_at_once
+
+test "whatever purges come first on a full disk, they're counted, and leave room to take news down" {
+  set_time_limit(120s)
+  (purges, has_some_room) =
+    each((Purges.one_large, true), (Purges.many_small, false), (Purges.all_at_once, true))
+  ages = List.filled_by(20, step => 20 - step)
+  with_server(() => {
+    break_quiet_day()
+    file_long_slugs(19_900, number => if number < 17_000 { number % 20 + 2 } else { 0 })
+    fill_disk()
+
+    // This is too little for the purges, but the store no longer knows that it's short.
+    if has_some_room {
+      main_host().edit_disk(disk => { disk.free_bytes = 20_000 })
+      wait(10s)
+      run("ann", ["AMEND flood : Flood"])
+    }
+
+    counts = match purges {
+      :one_large => List.filled(1, try_purge("purger", 1))
+      :all_at_once => tasks.map(ages, hours => try_purge("purger {hours}", hours))
+      :many_small => ages.map(hours => {
+        if hours % 7 == 0 { start([]) }
+        try_purge("purger {hours}", hours)
+      })
+    }
+
+    withdraw_and_lift("after")
+    purged = counts.sum()
+    expect send("after", "STORIES")
+      .starts_with("OK 100 of {(19_906 - purged).with_commas()} stories")
+
+    // With room again, one purge removes all the rest, and the story that was withdrawn.
+    main_host().edit_disk(disk => { disk.free_bytes = 1 << 30 })
+    wait(10s)
+    expect try_purge("last purger", 1) == 17_001 - purged
+  })
+}
