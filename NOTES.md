@@ -16,6 +16,7 @@
 10. Neither `CHANGES` nor `MERGE` changes the live page.
 11. With `LIFT to=`, the lift and the pin happen together or not at all, even across a crash.
 12. `LIFT` never publishes or changes anyone's draft.
+13. `WITHDRAW` and a plain `LIFT` work when the disk or memory is full, whatever purges or queries others have sent.
 
 ## Other rules
 - Every editor may use every command. An editor has one draft, which their connections share and which outlasts them.
@@ -37,8 +38,9 @@
 - A pushed-off story never takes a gap higher up. So even a pinned story can leave the page while that gap stays empty or goes to a weaker one.
 - `PURGE` keeps the stories that are pinned in any draft, or in the layout that any draft started from, and those that a draft has taken off. So its count, and the old stories that are left, can show that some draft keeps a story, though not whose or where.
 - A purged story's slug can be used again.
-- `WITHDRAW`, a plain `LIFT` and `PURGE` work when memory or the disk is full. While memory is short, a `PURGE` stops at 1,000 stories, and says if there are more.
-- To keep room for those, memory counts as full 12 MB early. A command that could add data then gets `ERR full`: `FILE`, `SECTION`, `PIN`, `MERGE`, `LIFT to=`, a new `DRAFT`, or an `AMEND` of a headline or topics.
+- `PURGE` and `BREAKING` also work when memory is full. While memory is short, a `PURGE` stops at 1,000 stories, and says if there are more.
+- A `PURGE` is saved up to 5,000 stories at a time, so other commands can come between its parts, and a crash can leave it partly done.
+- To keep room for the commands that have to work, memory counts as full 12 MB early. A command that could add data then gets `ERR full`: `FILE`, `SECTION`, `PIN`, `MERGE`, `LIFT to=`, a new `DRAFT`, or an `AMEND` of a headline or topics.
 - A slug, a section's name or a topic is 1 to 40 of a-z, 0-9 and -. A story or a section has up to 8 topics, a headline up to 200 characters and no control characters, and a line up to 4,096 bytes.
 - A connection is closed after a failed `LOGIN`, a line that's too long or `ERR down`, and after a minute's silence before signing in or 12 hours' after. Any other refusal leaves it open.
 

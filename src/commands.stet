@@ -13,13 +13,16 @@ import ./state { Breaking, Draft, Edition, max_stories, State }
 import ./stories { Details, Story, tick }
 import ./timed_pins { TimedPins }
 
-// A purge stops once it has removed `max_purged` stories.
+// A large PURGE is run again after each check of the disk. It has removed `count` stories so far,
+// and stops for good at `max_count`.
+pub data Purging { count: Size = 0, max_count: Size = max_stories }
+
 pub fn run(
   edit state: State,
   command: Command,
   editor: Str,
   now: Moment,
-  max_purged: Size = max_stories,
+  purging: Purging = Purging {},
 ) -> Reply {
   // **Only publishing and LIFT to= change the live layout,** so nothing else can disturb a pin.
   claim command is :publish(_) | :lift_and_pin(_, _) or identical(state.live, old state.live)
@@ -140,7 +143,7 @@ pub fn run(
     :file(slug, headline, details) => file(edit state, slug, headline, details, now)
     :amend(slug, headline, details) => amend(edit state, slug, headline, details, now)
     :withdraw(slug) => withdraw(edit state, slug, now)
-    :purge(age) => purge(edit state, age, max_purged, now)
+    :purge(age) => purge(edit state, age, purging, now)
     :open_draft => open_draft(edit state, editor, now)
     :edit_draft(change) => edit_draft(edit state, change, editor, now)
     :merge(under) => merge(edit state, under, editor, now)
@@ -205,7 +208,7 @@ fn save_story(edit state: State, slug: Name, story: Story, summary: Str, now: Mo
 }
 
 // Forgets withdrawn and old stories, apart from any that a layout or the live page needs.
-fn purge(edit state: State, age: Duration, max_purged: Size, now: Moment) -> Reply {
+fn purge(edit state: State, age: Duration, purging: Purging, now: Moment) -> Reply {
   claim every slug: Name {
     state.stories.row(slug) == (old state).stories.row(slug)
       or (was_purged(old state, state, slug, age, now) and not state.is_chosen(slug))
@@ -217,18 +220,25 @@ fn purge(edit state: State, age: Duration, max_purged: Size, now: Moment) -> Rep
 
   // The stories are read one at a time, since there may be no room for a copy of them all.
   earlier = copy state.stories
-  var count = 0
+  var count: Int = purging.count
   for row in earlier.all() {
     (slug, story) = (row.key(), row.value())
     if (story.is_withdrawn or now - story.release > age) and not needed.has(slug) {
-      if count == max_purged {
+      if count == purging.max_count {
         return Reply {
           summary: "{purged_text(count)}, and memory is short, so PURGE again for more",
         }
       }
 
+      if state.needs_disk_check() {
+        return Reply {
+          summary: "{purged_text(count)}, and the disk is full, so PURGE again once it has room",
+        }
+      }
+
       state.stories.remove(slug)
       state.run_outs.remove(slug)
+      state.unchecked_removals += 1
       count += 1
     }
   }

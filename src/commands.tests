@@ -85,10 +85,10 @@ test "a purge that's short of memory stops at its limit, and says if there's mor
   var desk = Desk {}
   for slug in ["a", "b", "c", "d"] { desk.run(["FILE {slug} release=-3d : Old"]) }
 
-  expect run(edit desk.state, :purge(1h), "ann", desk.now, max_purged: 2).summary
+  expect run(edit desk.state, :purge(1h), "ann", desk.now, Purging { max_count: 2 }).summary
     == "purged 2 stories, and memory is short, so PURGE again for more"
   expect desk.state.stories.all().keys() == ["c", "d"]
-  expect run(edit desk.state, :purge(1h), "ann", desk.now, max_purged: 2).summary
+  expect run(edit desk.state, :purge(1h), "ann", desk.now, Purging { max_count: 2 }).summary
     == "purged 2 stories"
 }
 

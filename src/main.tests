@@ -633,8 +633,9 @@ test "on a full disk, an editor can still withdraw and lift after a large purge"
     break_quiet_day()
     file_long_slugs(19_900, number => if number < 17_000 { 30 * 24 } else { 24 })
     fill_disk()
-    for _ in 0..2 { _ = send("bo", "PURGE 7d") }
-
+    expect send("bo", "PURGE 7d")
+      == "OK purged 5,000 stories, and the disk is full, so PURGE again once it has room"
+    expect send("bo", "PURGE 7d") == "ERR down that wasn't saved, so try again later"
     if is_restarted {
       kill()
       start([])

@@ -7,7 +7,7 @@ import server/auth_throttle
 import server/config
 import server/listener
 import server/rules
-import ./commands
+import ./commands { Purging }
 import ./protocol
 import ./queries
 import ./replies { refusal, Refusal, Reply }
@@ -98,12 +98,48 @@ fn run_command(command: protocol.Command, editor: Str) -> Reply {
     fail refusal(:full, "the desk's memory is full, so PURGE some stories")
   }
 
+  if command is :purge(_) { run_purge(command, editor) } else { save(command, editor).reply }
+}
+
+// Purges in as many changes as it takes, with a check of the disk between them.
+fn run_purge(command: protocol.Command, editor: Str) -> Reply {
   purge_memory = database.state().stories.size() * purge_memory_per_story
-  max_purged = if has_room(purge_memory) { max_stories } else { max_purged_when_full }
+  var purging = Purging {
+    max_count: if has_room(purge_memory) { max_stories } else { max_purged_when_full },
+  }
+
+  loop {
+    saved = save(command, editor, purging) catch error.Error(failure) {
+      fail if purging.count > 0 { failure.as_partly_done() } else { failure }
+    }
+
+    if not saved.needs_disk_check { return saved.reply }
+    purging.count += saved.removed
+    check_disk() catch failure {
+      if purging.count == 0 { fail failure }
+      return saved.reply
+    }
+  }
+}
+
+// The store refuses this change if the disk is full, since it removes no row.
+fn check_disk() {
+  database.change(rules.no_caller(), (state, _) => state.unchecked_removals = 0)
+}
+
+data Saved { reply: Reply, removed: Int, needs_disk_check: Bool }
+
+fn save(command: protocol.Command, editor: Str, purging: Purging = Purging {}) -> Saved {
   database.change(rules.no_caller(), (state, tx) => {
     // An editor has to be able to take a story down, or make room, however full the server is.
     if command is :withdraw(_) | :lift_breaking | :purge(_) { tx.allow_when_full() }
-    commands.run(edit state, command, editor, desk_time(), max_purged)
+    before = state.stories.size()
+    reply = commands.run(edit state, command, editor, desk_time(), purging)
+    Saved {
+      reply,
+      removed: before - state.stories.size(),
+      needs_disk_check: state.needs_disk_check(),
+    }
   })
 }
 
