@@ -8,8 +8,11 @@ import ./newsroom { first_edition, quiet_day }
 
 with scenarios
 
+const other_editors: List<Text> = List.filled_by(20, number => "e{number}")
+
 fn with_server(scenario: fn()) {
-  editors = "EDITORS=ann:{token_of("ann")},bo:{token_of("bo")}"
+  names: List<Text> = ["ann", "bo"] + other_editors
+  editors = "EDITORS={names.map(name => "{name}:{token_of(name)}").join(",")}"
   scenarios.run(main, settings: ["--listen", "127.0.0.1:8090", editors], scenario)
 }
 
@@ -691,5 +694,41 @@ test "whatever purges come first on a full disk, they're counted, and leave room
     main_host().edit_disk(disk => { disk.free_bytes = 1 << 30 })
     wait(10s)
     expect try_purge("last purger", 1) == 17_001 - purged
+  })
+}
+
+test "on a full disk, an editor can still withdraw and lift after others publish large drafts" {
+  set_time_limit(120s)
+  with_server(() => {
+    break_quiet_day()
+    file_long_slugs(500, _ => 0)
+    for number in 0..500 {
+      section = (number / 20).zero_pad(40)
+      if number % 20 == 0 {
+        run("ann", ["SECTION {section} slots={"text,".repeat(19)}text"])
+      }
+
+      run("ann", ["PIN {section}.{number % 20 + 1} {number.zero_pad(40)}"])
+    }
+
+    run("ann", ["PUBLISH"])
+    for editor in other_editors {
+      sign_in(editor, editor)
+      run(editor, ["DRAFT"])
+    }
+
+    fill_disk()
+    var live = 2
+    for editor in other_editors {
+      reply = send(editor, "PUBLISH over={live}")
+      if reply == "ERR down that wasn't saved, so try again later" { continue }
+      live += 1
+      expect reply == "OK published edition {live}"
+    }
+
+    withdraw_and_lift("after")
+    main_host().edit_disk(disk => { disk.free_bytes = 1 << 30 })
+    wait(10s)
+    run("after", ["DRAFT", "PUBLISH"])
   })
 }
