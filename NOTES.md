@@ -50,7 +50,7 @@
 - So it never replaces another story's pin, and never moves or shortens its own story's, unless that pin has expired or been withdrawn. A plain `LIFT` puts a pinned breaking story back in its slot.
 - Rule 5 also protects a pin that doesn't apply just now, because its story is embargoed or lacks a picture. A pin that has expired or been withdrawn is replaced if it's in the way, and otherwise stays in the layout.
 - If the story is already pinned in that slot, the lifter's pin takes over, so long as it lasts at least as long.
-- On a full disk it gets `ERR down`, as `PUBLISH` does, which keeps the space in reserve for a plain `LIFT`.
+- On a full disk it gets `ERR down`, which keeps the space in reserve for a plain `LIFT`.
 
 ### Changes and merging
 - A draft remembers the layout that it started from, which is the one that was live when it was opened or last merged. A draft from before `MERGE` existed doesn't, so `CHANGES` and `MERGE` refuse it with `ERR stale`.

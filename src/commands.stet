@@ -401,6 +401,9 @@ fn publish(edit state: State, over: Int?, editor: Str, now: Moment) -> Reply {
   taken_off = draft.timed_pins?.taken_off_in_draft() else state.live.layout.pinned_slugs()
   state.publish(draft.layout, editor, taken_off, now)
   state.drafts.remove(editor)
+
+  // Removing the draft lets the edition into the store's reserve, where it takes this much space.
+  state.unchecked_removals += 1 + 8 * draft.layout.sections.size + 2 * draft.layout.pins.size
   Reply { summary: "published edition {state.live.number}" }
 }
 

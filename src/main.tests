@@ -636,8 +636,10 @@ test "on a full disk, an editor can still withdraw and lift after a large purge"
     break_quiet_day()
     file_long_slugs(19_900, number => if number < 17_000 { 30 * 24 } else { 24 })
     fill_disk()
+
+    // Publishing edition 1 counted as 19 of the 5,000 removals.
     expect send("bo", "PURGE 7d")
-      == "OK purged 5,000 stories, and the disk is full, so PURGE again once it has room"
+      == "OK purged 4,981 stories, and the disk is full, so PURGE again once it has room"
     expect send("bo", "PURGE 7d") == "ERR down that wasn't saved, so try again later"
     if is_restarted {
       kill()

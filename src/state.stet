@@ -13,7 +13,7 @@ pub const max_stories = 20_000
 
 // On a full disk, the store saves any change that removes rows in the space that WITHDRAW and LIFT
 // depend on, which is about 650 KB. So the desk only removes this many stories, at up to 90 bytes
-// each, before it checks that the disk has room.
+// each, before it checks that the disk has room. A PUBLISH counts as several.
 pub const max_unchecked_removals = 5_000
 
 // The layout that readers see. Edition 0 is the empty page of a new desk.

@@ -101,36 +101,41 @@ fn run_command(command: protocol.Command, editor: Str) -> Reply {
   if command is :purge(_) { run_purge(command, editor) } else { save(command, editor).reply }
 }
 
-// Purges in as many changes as it takes, with a check of the disk between them.
+// A large purge takes several changes, and stops early if the disk is full.
 fn run_purge(command: protocol.Command, editor: Str) -> Reply {
   purge_memory = database.state().stories.size() * purge_memory_per_story
   var purging = Purging {
     max_count: if has_room(purge_memory) { max_stories } else { max_purged_when_full },
   }
 
-  loop {
-    saved = save(command, editor, purging) catch error.Error(failure) {
-      fail if purging.count > 0 { failure.as_partly_done() } else { failure }
-    }
-
-    if not saved.needs_disk_check { return saved.reply }
+  var saved = save(command, editor, purging)
+  while saved.needs_disk_check {
     purging.count += saved.removed
-    check_disk() catch failure {
-      if purging.count == 0 { fail failure }
-      return saved.reply
+    saved = save(command, editor, purging) catch error.Error(failure) {
+      if failure.had_no_effect() { break }
+      fail failure
     }
   }
-}
 
-// The store refuses this change if the disk is full, since it removes no row.
-fn check_disk() {
-  database.change(rules.no_caller(), (state, _) => state.unchecked_removals = 0)
+  saved.reply
 }
 
 data Saved { reply: Reply, removed: Int, needs_disk_check: Bool }
 
 fn save(command: protocol.Command, editor: Str, purging: Purging = Purging {}) -> Saved {
+  loop {
+    if try_save(command, editor, purging) is some(saved) { return saved }
+
+    // This checks the disk. It removes no row, so the store refuses it if that's full.
+    database.change(rules.no_caller(), (state, _) => state.unchecked_removals = 0)
+  }
+}
+
+// Returns none if the disk has to be checked first.
+fn try_save(command: protocol.Command, editor: Str, purging: Purging) -> Saved? {
   database.change(rules.no_caller(), (state, tx) => {
+    if command is :purge(_) | :publish(_) and state.needs_disk_check() { return none }
+
     // An editor has to be able to take a story down, or make room, however full the server is.
     if command is :withdraw(_) | :lift_breaking | :purge(_) { tx.allow_when_full() }
     before = state.stories.size()
