@@ -9,6 +9,22 @@ import ./built_desk { ask, large_story, long_name, send, start_server, topics, w
 
 const draft_count = 10
 
+const every_query: List<Text> = [
+  "HELP",
+  "STORIES",
+  "LAYOUT",
+  "LAYOUT in=draft",
+  "CHANGES",
+  "CHANGES in=live",
+  "PAGE",
+  "PREVIEW",
+  "WHY {long_name(0)}",
+  "WHY {long_name(0)}.1 in=draft",
+]
+
+// A client that stalls sends many queries ahead, and never reads a reply.
+type Client = patient | stalled
+
 // The largest page, on which every slot but one is pinned to a story that's embargoed.
 fn publish_page(edit connection: listener.Connection) {
   for number in 0..600 { _ = ask(edit connection, "FILE {large_story(number)}") }
@@ -36,8 +52,15 @@ fn fill_memory(edit connection: listener.Connection) {
 }
 
 // Each query has to get a reply.
-fn keep_asking(edit connection: listener.Connection, query: Str) {
+fn keep_asking(edit connection: listener.Connection, query: Str, client: Client) {
   _ = tasks.sleep(200ms)  // The server queues new connections' first queries, and not later ones.
+  if client is :stalled {
+    connection.send("{query}\n".repeat(100))
+    connection.flush()
+    _ = tasks.sleep(forever)
+    return
+  }
+
   loop {
     reply = send(edit connection, query)
     if not reply.starts_with("OK ") and not reply.starts_with("ERR full ") {
@@ -56,13 +79,13 @@ fn send_commands(edit connection: listener.Connection) {
   }
 }
 
-fn try_beside(port: net.Port, count: Int, query: Str) {
-  Console.line("beside {count} connections that send {query}")
+fn try_beside(port: net.Port, count: Int, queries: [Text], client: Client = :patient) {
+  Console.line("beside {count} {client.name} connections that send {queries.join(", ")}")
   tasks.cancel_when(
     () => with_editor(port, connection => send_commands(edit connection)),
     () => tasks.each_index(count, index => {
-      editor = 1 + index % draft_count
-      with_editor(port, connection => keep_asking(edit connection, query), editor) catch _ {
+      (editor, query) = (1 + index % draft_count, queries[index % queries.size])
+      with_editor(port, connection => keep_asking(edit connection, query, client), editor) catch _ {
         if not tasks.is_canceled() { panic("{query} lost its connection") }
       }
     }),
@@ -77,9 +100,16 @@ fn main() {
     with_editor(port, connection => { _ = ask(edit connection, "DRAFT") }, editor)
   }
 
+  // Until memory is full, there's room for pages too, and the queries can fill it by themselves.
+  for client in Client.all { try_beside(port, 200, every_query, client) }
+
   with_editor(port, connection => fill_memory(edit connection))
-  try_beside(port, 10, "CHANGES")
-  try_beside(port, 40, "CHANGES")
-  try_beside(port, 40, "STORIES")
+  try_beside(port, 10, ["CHANGES"])
+  for query in ["CHANGES", "STORIES"] { try_beside(port, 40, [query]) }
+
+  for client in Client.all { try_beside(port, 200, every_query, client) }
+
+  // Once the crowd has gone, a query works even with memory full.
+  with_editor(port, connection => { _ = ask(edit connection, "STORIES") })
   if exec.stop(server, :term, 10s) is not :exited(0) { panic("the server didn't stop cleanly") }
 }
