@@ -85,7 +85,7 @@ fn purge_among_drafts(port: net.Port) {
     while send(edit connection, "FILE {large_story(number)}").starts_with("OK ") { number += 1 }
 
     _ = ask(edit connection, "MERGE", "ERR full the desk's memory is full")
-    _ = ask(edit connection, "CHANGES in=live", "OK 0 changes ")
+    _ = ask(edit connection, "CHANGES in=live", "OK 1 change since edition 2\n")  // the lift's pin
     _ = ask(edit connection, "PURGE 1h", "OK purged 1,000 stories")
   })
 }
