@@ -39,6 +39,7 @@
 - `PURGE` keeps the stories that are pinned in any draft, or in the layout that any draft started from, and those that a draft has taken off. So its count, and the old stories that are left, can show that some draft keeps a story, though not whose or where.
 - A purged story's slug can be used again.
 - `PURGE` and `BREAKING` also work when memory is full. While memory is short, a `PURGE` stops at 1,000 stories, and says if there are more.
+- Queries take turns, with pages in a line of their own, and each shows the desk as it is when its turn comes. While memory is short, a client that doesn't read its reply holds up its line until it's disconnected, and `WITHDRAW`, `LIFT`, `BREAKING` and `PURGE` wait for a query that's running.
 - A `PURGE` is saved up to 5,000 stories at a time, so other commands can come between its parts, and a crash can leave it partly done.
 - To keep room for the commands that have to work, memory counts as full 12 MB early. A command that could add data then gets `ERR full`: `FILE`, `SECTION`, `PIN`, `MERGE`, `LIFT to=`, a new `DRAFT`, or an `AMEND` of a headline or topics.
 - A slug, a section's name or a topic is 1 to 40 of a-z, 0-9 and -. A story or a section has up to 8 topics, a headline up to 200 characters and no control characters, and a line up to 4,096 bytes.

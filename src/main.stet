@@ -3,11 +3,13 @@
 // A console where news editors lay out a front page. README.md lists the commands.
 import cli
 import net
+import semaphore { Semaphore }
 import system
 import tasks
 import server/config
 import server/listener
 import server/saved_state
+import ./memory { PageTurn, QuickTurn, Spare }
 import ./privacy
 import ./promises
 import ./state { database }
@@ -37,7 +39,10 @@ fn main() {
   options = cli.read<Options>("desk")
   editors = config.tokens_from_env("EDITORS")
   data: Path = options.data?.path() else "data"
-  with saved_state.Store = database.open_in(data) {
+  with saved_state.Store = database.open_in(data),
+      Spare = Semaphore(1),
+      PageTurn = Semaphore(1),
+      QuickTurn = Semaphore(1) {
     database.upkeep().run(() => run_listener(options.listen, editors))
   }
 }

@@ -3,11 +3,14 @@
 import cores
 import error
 import net
+import semaphore { Semaphore, with_permit }
+import tasks
 import server/auth_throttle
 import server/config
 import server/listener
 import server/rules
 import ./commands { Purging }
+import ./memory { has_room, PageTurn, QuickTurn, Spare }
 import ./protocol
 import ./queries
 import ./replies { refusal, Refusal, Reply }
@@ -17,13 +20,11 @@ import ./stories { tick }
 const max_line_size = 4_096
 const editor_idle_timeout = 12h  // A console stays open for a whole shift.
 
-const page_memory_per_story = 6_000  // WHY holds three copies of each story.
-const purge_memory_per_story = 400   // The store holds each removal until the change is saved.
+const quick_query_memory = 4 << 20
+const largest_page_memory = 12 << 20  // besides what it needs for each story
+const page_memory_per_story = 6_000   // WHY holds three copies of each story.
+const purge_memory_per_story = 400    // The store holds each removal until the change is saved.
 const max_purged_when_full = 1_000
-
-// LIFT and PURGE need up to 11 MB to work out the largest page, and are killed if they can't have
-// it. So the desk counts as full while it still has this much to spare.
-const spare_memory = 12 << 20
 
 pub const options: listener.Options = listener.Options {
   idle_timeout: 60s,
@@ -43,13 +44,14 @@ pub fn handle_connection(edit connection: listener.Connection, editors: config.T
     line = connection.read_line(max_line_size)
     if line.trim().is_empty() { continue }
 
-    reply = respond(edit connection, line, editor) catch e {
+    is_staying = respond(edit connection, line, editor) catch e {
       match e {
         Refusal(refused) => {
           connection.send(refused.encode())
           continue
         }
         listener.EndReason(reason) => fail reason
+        tasks.CancelReason(_) => fail listener.EndReason.aborted
         error.Error(failure) => {
           // Any commands that were sent behind this one may depend on it, so they mustn't run.
           Log.line("can't save a change: {failure}")
@@ -58,8 +60,9 @@ pub fn handle_connection(edit connection: listener.Connection, editors: config.T
       }
     }
 
-    answer = reply else return connection.send(Reply { summary: "goodbye" }.encode())
-    connection.send(answer.encode())
+    if not is_staying {
+      return connection.send(Reply { summary: "goodbye" }.encode())
+    }
   }
 }
 
@@ -80,18 +83,21 @@ fn sign_in(edit connection: listener.Connection, editors: config.Tokens) -> Text
   none
 }
 
-// Returns none if the editor has asked to leave.
-fn respond(edit connection: listener.Connection, line: [u8], editor: Str) -> Reply? {
+// Sends the reply, or returns false if the editor has asked to leave.
+fn respond(edit connection: listener.Connection, line: [u8], editor: Str) -> Bool {
   claim before queries.run(_, _, name, _) { name == editor }
   claim before commands.run(_, _, name, _, _) { name == editor }
 
-  now = desk_time()
-  match protocol.parse(line, now) {
-    :quit => none
-    :query(query) => run_query(edit connection, query, editor, now)
-    :command(command) => run_command(command, editor)
+  match protocol.parse(line, desk_time()) {
+    :quit => return false
+    :query(query) => answer_query(edit connection, query, editor)
+    :command(command) => connection.send(run_command(command, editor).encode())
   }
+
+  true
 }
+
+// ## Commands
 
 fn run_command(command: protocol.Command, editor: Str) -> Reply {
   if adds_data(command, editor) and not has_room() {
@@ -124,7 +130,13 @@ data Saved { reply: Reply, removed: Int, needs_disk_check: Bool }
 
 fn save(command: protocol.Command, editor: Str, purging: Purging = Purging {}) -> Saved {
   loop {
-    if try_save(command, editor, purging) is some(saved) { return saved }
+    attempt = if needs_spare_memory(command) {
+      with_permit(Spare, () => try_save(command, editor, purging))
+    } else {
+      try_save(command, editor, purging)
+    }
+
+    if attempt is some(saved) { return saved }
 
     // This checks the disk. It removes no row, so the store refuses it if that's full.
     database.change(rules.no_caller(), (state, _) => state.unchecked_removals = 0)
@@ -148,7 +160,10 @@ fn try_save(command: protocol.Command, editor: Str, purging: Purging) -> Saved? 
   })
 }
 
-fn has_room(bytes: Int = 0) -> Bool { config.has_memory_for_growth(spare_memory + bytes) }
+// These print or work out a page, apart from WITHDRAW, which mustn't be killed either.
+fn needs_spare_memory(command: protocol.Command) -> Bool {
+  command is :withdraw(_) | :purge(_) | :start_breaking(_) | :lift_breaking | :lift_and_pin(_, _)
+}
 
 // Publishing only moves a layout, and there's never more than one breaking story.
 fn adds_data(command: protocol.Command, editor: Str) -> Bool {
@@ -162,23 +177,54 @@ fn adds_data(command: protocol.Command, editor: Str) -> Bool {
   }
 }
 
-// A large page takes a while to work out, and breaking news mustn't wait behind previews.
-fn run_query(
+// ## Queries
+
+fn answer_query(edit connection: listener.Connection, query: protocol.Query, editor: Str) {
+  connection.flush()  // Earlier replies mustn't wait for this one.
+  if query is not :page(_, _) | :why(_, _, _) {
+    return answer_in_turn(edit connection, query, editor, QuickTurn, quick_query_memory, 30s)
+  }
+
+  story_memory = database.state().stories.size() * page_memory_per_story
+  connection.reserve_memory(story_memory) catch :full {
+    fail refusal(:full, "there's no memory for a page, so try again later or PURGE some stories")
+  }
+
+  bytes = story_memory + largest_page_memory
+  answer_in_turn(edit connection, query, editor, PageTurn, bytes, forever)
+}
+
+// If memory is short, the query borrows the spare. It then keeps its turn until the reply has gone,
+// so that replies can't pile up for clients that don't read them.
+fn answer_in_turn(
   edit connection: listener.Connection,
   query: protocol.Query,
   editor: Str,
-  now: Moment,
-) -> Reply {
-  state = database.state()
-  if query is :page(_, _) | :why(_, _, _) {
-    connection.flush()  // Earlier replies mustn't wait for this one.
-    connection.reserve_memory(state.stories.size() * page_memory_per_story) catch :full {
-      fail refusal(:full, "there's no memory for a page, so try again later or PURGE some stories")
-    }
+  turn: port Semaphore,
+  bytes: Int,
+  max_wait: Duration,
+) {
+  unsent = with_permit(turn, max_wait, () => {
+    if memory.has_room_for_query(bytes) { return some(run_query(query, editor)) }
+    connection.send(with_permit(Spare, () => run_query(query, editor)))
+    connection.flush()
+    none
+  }) catch :timed_out {
+    fail refusal(:full, "memory is short and other queries are waiting, so try again later")
   }
 
-  cores.compute(() => queries.run(state, query, editor, now)) else fail listener.EndReason.aborted
+  if unsent is some(reply) { connection.send(reply) }
 }
+
+// A large page takes a while to work out, so other tasks run meanwhile.
+fn run_query(query: protocol.Query, editor: Str) -> Text {
+  // A query that held the state while it waited would keep old data in memory.
+  (state, now) = (database.state(), desk_time())
+  cores.compute(() => queries.run(state, query, editor, now).encode())
+    else fail listener.EndReason.aborted
+}
+
+// ## Time and failures
 
 // Rounding down means that no story is released early. A change reads this too, and not `tx.now`,
 // which stands still when the clock is set back a little. It could then confirm breaking news that
