@@ -51,9 +51,16 @@ fn candidates(start: Layout, later: Layout, touched: Set<Name>) -> List<Change> 
   }
 
   all.push(:order)
-  all.append(later.pinned_slugs().keys().sorted().map(slug => Change.pin(slug)))
-  all.append(start.pinned_slugs().union(touched).keys().sorted().map(slug => Change.unpin(slug)))
+  all.append(sorted_slugs(later, Set()).map(slug => Change.pin(slug)))
+  all.append(sorted_slugs(start, touched).map(slug => Change.unpin(slug)))
   all
+}
+
+fn sorted_slugs(layout: Layout, others: Set<Name>) -> List<Name> {
+  claim every _, pin in layout.pins { result.has(pin.slug) }
+  claim every slug in others { result.has(slug) }
+
+  layout.pinned_slugs().union(others).keys().sorted()
 }
 
 pub fn Change.was_made(self, start: Layout, later: Layout, touched: Set<Name>) -> Bool {

@@ -43,6 +43,7 @@ pub fn run(
       and state.breaking is none
       and state.live.number == old state.live.number + 1
       and state.live.editor == editor
+      and state.live.lifted_in.get(lifted.slug) == state.live.number
       and state.live.layout.sections == old state.live.layout.sections
       and has_pins_after(
         :pin(address, lifted.slug, until),
@@ -50,6 +51,14 @@ pub fn run(
         old state.live.layout,
         state.live.layout,
       )
+  }
+
+  // **No later edition forgets such a lift while its story is still pinned.**
+  claim every slug, edition in old state.live.lifted_in {
+    if succeeds and state.live.layout.has_pin_for(slug) {
+      state.live.lifted_in.get(slug) is some(later)
+        and (later == edition or later == state.live.number)
+    }
   }
 
   // **No lift costs an editor a pin, either now or later.**
@@ -370,6 +379,15 @@ fn sides_of(state: State, draft: Draft, now: Moment) -> Sides {
       and is_pruned(result.start, start, state, now)
       and is_pruned(result.mine, draft.layout, state, now)
       and is_pruned(result.live, state.live.layout, state, now)
+  }
+
+  // **A pin that was lifted to its slot since the draft started counts as a published change.**
+  claim if succeeds {
+    every _, pin in result.live.pins {
+      if state.live.lifted_in.get(pin.slug) is some(edition) and edition > draft.base {
+        result.touched_in_live.has(pin.slug)
+      }
+    }
   }
 
   pinned = draft.layout.pinned_slugs().union(state.live.layout.pinned_slugs())

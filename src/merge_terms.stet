@@ -11,6 +11,11 @@ spec fn Sides.is_as_it_was(self, address: Address, pin: Pin, touched: Set<Name>)
   has_pin(@start, address, pin) and not touched.has(pin.slug)
 }
 
+spec fn Sides.is_changed_only_by_me(self, address: Address, live_pin: Pin) -> Bool {
+  @is_as_it_was(address, live_pin, @touched_in_live)
+    and (not has_pin(@mine, address, live_pin) or @touched_in_mine.has(live_pin.slug))
+}
+
 spec fn Sides.is_unpinned_by_me(self, slug: Name) -> Bool {
   (@start.has_pin_for(slug) or @touched_in_mine.has(slug)) and not @mine.has_pin_for(slug)
 }
@@ -161,9 +166,7 @@ proof fn pins_are_merged(sides: Sides, kept: Set<Change>, clashes: [Change], mer
   }
 
   claim every address, pin in sides.live.pins {
-    merged.pins.get(address) == pin
-      or (sides.is_as_it_was(address, pin, sides.touched_in_live)
-        and not has_pin(sides.mine, address, pin))
+    merged.pins.get(address) == pin or sides.is_changed_only_by_me(address, pin)
   }
 
   claim every address, pin in merged.pins {

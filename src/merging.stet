@@ -33,8 +33,7 @@ pub fn Sides.merge(self) -> Merged {
 
   // A live pin stands, with its editor, unless only I changed it. Any other pin is such a change.
   claim every address, pin in @live.pins {
-    result.layout.pins.get(address) == pin
-      or (@is_as_it_was(address, pin, @touched_in_live) and not has_pin(@mine, address, pin))
+    result.layout.pins.get(address) == pin or @is_changed_only_by_me(address, pin)
   }
 
   claim every address, pin in result.layout.pins {

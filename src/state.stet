@@ -189,13 +189,22 @@ pub fn State.touched_in_draft(self, draft: Draft) -> Set<Name> {
 }
 
 pub fn State.touched_in_live(self, draft: Draft, now: Moment) -> Set<Name> {
-  var touched = draft.timed_pins?.taken_off_in_live(@live.layout, @run_outs) else Set()
-  for _, pin in @live.layout.pins {
-    is_lifted = @live.lifted_in.get(pin.slug) is some(edition) and edition > draft.base
-    if is_lifted and not pin.has_expired(now) { touched.add(pin.slug) }
+  claim every _, pin in @live.layout.pins {
+    if @live.lifted_in.get(pin.slug) is some(edition) and edition > draft.base {
+      result.has(pin.slug) or pin.has_expired(now) or @stories.row(pin.slug)?.is_withdrawn == true
+    }
   }
 
-  touched.filter(slug => not @is_withdrawn(slug))
+  taken_off = draft.timed_pins?.taken_off_in_live(@live.layout, @run_outs) else Set()
+  var touched = taken_off.filter(slug => not @is_withdrawn(slug))
+  for _, pin in @live.layout.pins {
+    is_lifted = @live.lifted_in.get(pin.slug) is some(edition) and edition > draft.base
+    if is_lifted and not pin.has_expired(now) and not @is_withdrawn(pin.slug) {
+      touched.add(pin.slug)
+    }
+  }
+
+  touched
 }
 
 // `taken_off` has the stories whose pins the editor took off while they were running.

@@ -209,7 +209,7 @@ fn answer_in_turn(
     connection.send(with_permit(Spare, () => run_query(query, editor)))
     connection.flush()
     none
-  }) catch :timed_out {
+  }) catch tasks.CancelReason.timed_out {
     fail refusal(:full, "memory is short and other queries are waiting, so try again later")
   }
 
