@@ -53,7 +53,7 @@ A reply starts with `OK` or `ERR code`, and ends with an empty line. src/replies
 | `AMEND slug [the same options] [: headline]` | Changes a story, at once |
 | `WITHDRAW slug` | Takes a story down for good |
 | `STORIES [after=slug]` | Lists stories, a hundred at a time |
-| `PURGE AGE` | Forgets withdrawn stories and those older than AGE, unless they're on the page, pinned, or pinned in the layout that a draft started from |
+| `PURGE AGE` | Forgets withdrawn stories and those older than AGE, unless they're on the page, pinned, pinned in the layout that a draft started from, or taken off in a draft |
 | `DRAFT`, `DISCARD` | Opens or resumes your own draft of the live layout, or throws it away |
 | `SECTION name [slots=picture,text,...] [topics=a,b] [fresh=AGE] [position=n]` | Adds or changes a section of your draft. `topics=` and `fresh=any` take any story |
 | `DROP section` | Removes a section from your draft |
@@ -103,11 +103,13 @@ If someone publishes while your draft is open, `PUBLISH` gets `ERR stale`. `CHAN
     OK your draft now starts from edition 2
       dropped: pin top.2 essay
 
-NOTES.md says what counts as a change, and when one clashes.
+Taking off a pin that's still running stays a change after that pin's time is up, but a pin that merely ran out is no change. A pin that `LIFT to=` made is always one. NOTES.md says what else counts as a change, and when one clashes.
+
+The desk can tell a pin that was taken off from one that ran out, except in a draft that was opened before it kept that record. If such a draft is published without a pin that has expired, the pin counts as taken off, and clashes with another draft's longer one. The older draft's own `CHANGES` and first `MERGE` ignore expired pins, and any pin that the older desk's `LIFT to=` renewed.
 
 ## What's proved, and what's tested
 **Proved of every page,** for any stories, layout and moment:
-- No story appears twice, before its release, after its withdrawal, or without a picture that its slot needs. Each is the stored story, as it stood when the page was asked for.
+- No story appears twice, before its release, after its withdrawal, or without a picture that its slot needs. Each is the stored story, as it stood when the page was made.
 - Without breaking news, every unexpired pin is shown in its slot, unless its story is embargoed or withdrawn, or lacks a picture that the slot needs.
 - A released breaking story is in the top slot, or in a banner if that slot can't show it.
 
@@ -134,14 +136,13 @@ NOTES.md says what counts as a change, and when one clashes.
 - No reply depends on another editor's draft, apart from what `PURGE` keeps and counts (see NOTES.md). That says nothing of how long a reply takes.
 - A connection's lines are carried out only after a sign-in, and in that editor's name.
 
-**Proved of a `MERGE` that succeeds,** apart from the order of sections and the two gaps below:
+**Proved of a `MERGE` that succeeds,** apart from the order of sections and the gap below:
 - No published change is undone. The draft differs from the live layout only where you changed a section, a setting or a pin. Every other live pin stands, with its editor.
+- A pin that `LIFT to=` made since your draft started counts as published, even if the story was already pinned just so, unless the story has since been unpinned.
 - Each change of yours is kept or listed as dropped, and none is dropped unless you named the live edition.
 - The draft then starts from the live edition, and has at most 30 sections.
 
-A merge doesn't see these as changes, so it can undo them without naming a clash:
-- Removing a pin that has since expired, because a merge ignores expired and withdrawn pins. Say that Bob unpins a story and you extend its pin. Once the old pin's time is up, your merge pins the story again. If you unpin it and he extends it, it stays pinned.
-- Pinning a story again in the same slot until the same time, as `LIFT to=` can. If your draft unpins that story, it's unpinned.
+Those rules cover a pin that was taken off and whose time is now up, once it's been found. Finding such pins, and telling them from those that ran out, is only tested.
 
 That the merged layout has at most one pin for each story, each in a slot that exists, is checked on every merge.
 
@@ -154,13 +155,18 @@ That the merged layout has at most one pin for each story, each in a slot that e
 - That a page's slots come in the layout's order. Above, "top" and "up" go by the page's own order.
 - The ranking of stories, which slot a displaced story lands in, what fills the gap that a breaking story leaves, and every line of `WHY`.
 - What `SECTION`, `DROP` and `DISCARD` do, when a change to a draft is refused, and that `PURGE` removes all that it should and keeps what's on the page.
-- What `CHANGES` lists, which changes clash, when `MERGE` is refused and what `ERR clash` lists, and the order of the merged sections, including that neither side's new order is undone.
+- What `CHANGES` lists, which changes clash, when `MERGE` is refused and what `ERR clash` lists, and the order of the merged sections, including that neither side's new order is undone and that a newly published section keeps its place.
 - Which code a refused `LIFT to=` gets, and that a crash never parts its lift from its pin.
-- Editors acting at once, that confirmed changes survive a crash, and that `WITHDRAW`, a plain `LIFT` and `PURGE` work when the disk or memory is full. With memory full, many queries at once can still make `LIFT` and `PURGE` fail (see REVIEWS.md).
+- Editors acting at once, that confirmed changes survive a crash, and that `WITHDRAW` and a plain `LIFT` work when the disk or memory is full, whatever purges or queries others have sent. So do `PURGE` and `BREAKING` when memory is full.
+- That the parts of a large `PURGE` add up to its reply. The proofs are of one part.
 
-src/agreement.tests compares the desk with a plain model, for two editors and every command that writes. The scripts in test/ run the built server at its limits, and with its memory short or full.
+src/agreement.tests compares the desk with a plain model, for two editors and every command that writes. The scripts in test/ run the built server at its limits, and with its memory short or full, alone and beside a crowd of queries.
 
 ## Limits
 The desk holds 20,000 stories, and a page has up to 30 sections of 20 slots. At that size a page takes about 40 ms, or nearly a second if every name and list of topics is as long as it can be. The largest `MERGE` takes about 0.1 s.
 
 Give it 256 MB of memory. `PAGE`, `PREVIEW` and `WHY` set aside 6 KB for each story, and get `ERR full` if that much can't be had within 30 s. An open draft of the largest page takes about 0.4 MB. With under about 64 MB the desk may fill up before it has 20,000 stories. If it's restarted with less memory than it was filled with, `LIFT` and `PURGE` may fail until it's given more.
+
+Queries take turns. While memory is short, one may wait behind a client that isn't reading its replies, and `HELP`, `STORIES`, `LAYOUT` and `CHANGES` get `ERR full` after 30 s. Each open connection also takes about 20 KB, which isn't counted in the memory that's kept for `LIFT`. With the largest page and memory full, 64 MB leaves room for 400 of them.
+
+On a full disk, the space that's kept in reserve is for `WITHDRAW` and a plain `LIFT`. Purges can then remove at most 5,000 stories between them, and fewer if there were purges or editions before the disk filled. A `PURGE` that reaches the limit stops early and says so. After that, `PURGE` and `PUBLISH` get `ERR down` until the disk has room.

@@ -1,5 +1,7 @@
 # Reviews
 
+Both bugs below, and points 1, 2 and 11, have since been fixed. So has point 7, as part of the first bug.
+
 ## 2027-01-07, after `LIFT to=`
 One bug, which needs a desk whose memory is full. No wrong page or wrong merge turned up.
 
