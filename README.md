@@ -138,7 +138,7 @@ The desk can tell a pin that was taken off from one that ran out, except in a dr
 
 **Proved of a `MERGE` that succeeds,** apart from the order of sections and the gap below:
 - No published change is undone. The draft differs from the live layout only where you changed a section, a setting or a pin. Every other live pin stands, with its editor.
-- A pin that `LIFT to=` made since your draft started counts as published, even if the story was already pinned just so, unless the story has since been unpinned.
+- A pin that `LIFT to=` made since your draft started counts as published, even if the story was already pinned just so, until it expires or the story is unpinned or withdrawn.
 - Each change of yours is kept or listed as dropped, and none is dropped unless you named the live edition.
 - The draft then starts from the live edition, and has at most 30 sections.
 
