@@ -105,8 +105,6 @@ If someone publishes while your draft is open, `PUBLISH` gets `ERR stale`. `CHAN
 
 Taking off a pin that's still running stays a change after that pin's time is up, but a pin that merely ran out is no change. A pin that `LIFT to=` made is always one. NOTES.md says what else counts as a change, and when one clashes.
 
-The desk can tell a pin that was taken off from one that ran out, except in a draft that was opened before it kept that record. If such a draft is published without a pin that has expired, the pin counts as taken off, and clashes with another draft's longer one. The older draft's own `CHANGES` and first `MERGE` ignore expired pins, and any pin that the older desk's `LIFT to=` renewed.
-
 ## What's proved, and what's tested
 **Proved of every page,** for any stories, layout and moment:
 - No story appears twice, before its release, after its withdrawal, or without a picture that its slot needs. Each is the stored story, as it stood when the page was made.
@@ -167,6 +165,6 @@ The desk holds 20,000 stories, and a page has up to 30 sections of 20 slots. At 
 
 Give it 256 MB of memory. `PAGE`, `PREVIEW` and `WHY` set aside 6 KB for each story, and get `ERR full` if that much can't be had within 30 s. An open draft of the largest page takes about 0.4 MB. With under about 64 MB the desk may fill up before it has 20,000 stories. If it's restarted with less memory than it was filled with, `LIFT` and `PURGE` may fail until it's given more.
 
-Queries take turns. While memory is short, one may wait behind a client that isn't reading its replies, and `HELP`, `STORIES`, `LAYOUT` and `CHANGES` get `ERR full` after 30 s. Each open connection also takes about 20 KB, which isn't counted in the memory that's kept for `LIFT`. With the largest page and memory full, 64 MB leaves room for 400 of them.
+Each open connection takes about 20 KB, which isn't counted in the memory that's kept for `LIFT`. With the largest page and memory full, 64 MB leaves room for 400 of them.
 
 On a full disk, the space that's kept in reserve is for `WITHDRAW` and a plain `LIFT`. Purges can then remove at most 5,000 stories between them, and fewer if there were purges or editions before the disk filled. A `PURGE` that reaches the limit stops early and says so. After that, `PURGE` and `PUBLISH` get `ERR down` until the disk has room.
