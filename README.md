@@ -163,8 +163,10 @@ src/agreement.tests compares the desk with a plain model, for two editors and ev
 ## Limits
 The desk holds 20,000 stories, and a page has up to 30 sections of 20 slots. At that size a page takes about 40 ms, or nearly a second if every name and list of topics is as long as it can be. The largest `MERGE` takes about 0.1 s.
 
-Give it 256 MB of memory. `PAGE`, `PREVIEW` and `WHY` set aside 6 KB for each story, and get `ERR full` if that much can't be had within 30 s. An open draft of the largest page takes about 0.4 MB. With under about 64 MB the desk may fill up before it has 20,000 stories. If it's restarted with less memory than it was filled with, `LIFT` and `PURGE` may fail until it's given more.
+Give it 256 MB of memory. `PAGE`, `PREVIEW` and `WHY` set aside 6 KB for each story, and get `ERR full` if that much can't be had within 30 s. A client that closes its sending side may get that refusal without the wait. An open draft of the largest page takes about 0.4 MB. With under about 64 MB the desk may fill up before it has 20,000 stories. If it's restarted with less memory than it was filled with, `LIFT` and `PURGE` may fail until it's given more.
 
-Each open connection takes about 20 KB, which isn't counted in the memory that's kept for `LIFT`. With the largest page and memory full, 64 MB leaves room for 400 of them.
+Each open connection takes about 20 KB, which isn't counted in the memory that's kept for `LIFT`. With the largest page and memory full, 64 MB leaves room for 400 of them. Thousands of connections that never sign in can leave no memory for pages.
 
-On a full disk, the space that's kept in reserve is for `WITHDRAW` and a plain `LIFT`. Purges can then remove at most 5,000 stories between them, and fewer if there were purges or editions before the disk filled. A `PURGE` that reaches the limit stops early and says so. After that, `PURGE` and `PUBLISH` get `ERR down` until the disk has room.
+On a full disk, the space that's kept in reserve is for `WITHDRAW` and a plain `LIFT`. Purges can then remove at most 5,000 stories between them, and fewer if there were purges or editions before the disk filled. A `PURGE` that reaches the limit stops early and says so. After that, `PURGE` and `PUBLISH` get `ERR down` until the disk has room. `LIFT to=` never uses the reserve, so it gets `ERR down` from the start.
+
+After a crash, a data file that has been cut short is accepted, and the desk starts with what's left of it. After a clean stop, such a file is refused.
