@@ -1,4 +1,5 @@
 import ./fake_desk { Desk, desk_after }
+import ./newsroom { quiet_day_and }
 
 // ## Stories
 
@@ -14,6 +15,12 @@ test "a filed story is listed with its details" {
       cafe  released   2027-01-07T12:00:00Z  priority=5  picture=no   topics=             Café opens
       vote  embargoed  2027-01-07T13:30:00Z  priority=8  picture=yes  topics=uk,politics  Vote : it's a=b
     """
+}
+
+test "a headline may have a joiner, but not a direction mark" {
+  var desk = Desk {}
+  expect desk.send("FILE mark : a\u{200f}b").starts_with("ERR usage ")
+  expect desk.send("FILE joiner : a\u{200d}b").starts_with("OK filed joiner ")
 }
 
 test "stories are listed a hundred at a time" {
@@ -79,6 +86,18 @@ test "a purge keeps the stories that were pinned when a draft was opened, until 
   desk.editor = "ann"
   desk.run([each("DISCARD", "PUBLISH over=2")])
   expect desk.send("PURGE 1d") == "OK purged 1 story"
+}
+
+test "a purge doesn't keep a story that only a preview shows" {
+  var desk = quiet_day_and(["FILE review topics=arts release=-10d : Review", "DRAFT"])
+  desk.run(["SECTION arts slots=text topics=arts fresh=14d"])
+  expect desk.listed("LAYOUT in=draft")[2] == "arts slots=text topics=arts fresh=336h"
+  expect desk.slugs("PREVIEW") == "budget rain essay cup review"
+
+  desk.editor = "bob"
+  expect desk.send("PURGE 7d") == "OK purged 1 story"
+  desk.editor = "ann"
+  expect desk.slugs("PREVIEW") == "budget rain essay cup -"
 }
 
 test "a purge that's short of memory stops at its limit, and says if there's more" {

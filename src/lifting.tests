@@ -155,6 +155,26 @@ test "a lift's pin is kept by an older draft that leaves it alone, or pins it ag
   expect desk.listed("LAYOUT in=draft").last() == "top.2 has quake pinned by bob"
 }
 
+test "a lift pins whichever story is breaking, and a merge can then keep half of a replacement" {
+  var desk = quiet_day_and(["DRAFT", "PIN top.1 quake", "BREAKING flood"])
+  desk.run_as("bob", ["BREAKING quake"])
+  expect desk.send("LIFT to=top.2")
+    .starts_with("OK quake is no longer breaking news, and is pinned at top.2 in edition 2\n")
+  expect desk.listed("MERGE under=2") == ["dropped: pin top.1 quake"]
+  expect desk.listed("CHANGES") == ["unpin budget"]
+}
+
+test "a lift's pin stops being a change once it has run out" {
+  var desk = quiet_day_and(["DRAFT", "PIN top.2 rain"])
+  desk.run_as("bob", ["BREAKING quake", "LIFT to=top.2 until=+3s"])
+  expect desk.listed("MERGE", "ERR clash ") == ["pin top.2 rain"]
+
+  desk.now += 4s
+  expect desk.listed("CHANGES in=live") == []
+  desk.run(["MERGE"])
+  expect desk.listed("CHANGES") == ["pin top.2 rain"]
+}
+
 table Ending | option: Str {
   in_an_hour | " until=2027-01-07T13:00:00Z"
   for_good   | ""
@@ -233,4 +253,20 @@ test "if the clock is set back to before the story's release, a lift treats it a
     == "ERR embargoed that pin would expire before quake is released"
   expect desk.slugs("LIFT to=top.2") == "- - - -"
   expect desk.slugs("PAGE +1h") == "budget quake rain cup"
+}
+
+test "if the clock is set back to before the breaking story's release, amending it ends the news" {
+  var desk = quiet_day_and(["BREAKING quake"])
+  desk.now -= 5s
+  expect desk.send("AMEND quake : Toll rises").ends_with(", and lifted breaking news")
+
+  desk.now += 5s
+  expect desk.slugs("PAGE") == "budget rain essay cup"
+  expect desk.send("LIFT").starts_with("ERR missing ")
+}
+
+test "WHY finds a story in the banner, but the banner isn't a slot to ask about" {
+  var desk = quiet_day_and(["BREAKING flood"])
+  expect desk.send("WHY flood").starts_with("OK flood is in the banner\n")
+  expect desk.send("WHY banner") == "ERR missing there's no story called banner"
 }

@@ -365,6 +365,27 @@ test "a pin that was taken off still clashes after its time is up and the desk i
   })
 }
 
+test "pins that were taken off and renewed by a lift are both remembered after a restart" {
+  with_server(() => {
+    for editor in ["ann", "bo"] { sign_in(editor, editor) }
+
+    for line in quiet_day { run("ann", [line]) }
+
+    run("bo", ["DRAFT", "PIN top.2 quake", "PIN top.3 flood until=+3s", "PUBLISH"])
+    run("ann", ["DRAFT", "UNPIN top.2", "PIN top.3 flood"])
+    run("bo", ["DRAFT", "UNPIN top.3", "PUBLISH", "BREAKING quake", "LIFT to=top.2"])
+    wait(4s)
+    kill()
+    start([])
+    sign_in("after", "ann")
+    expect send("after", "CHANGES in=live")
+      == "OK 2 changes since edition 2\n  pin top.2 quake\n  unpin flood"
+    merge = send("after", "MERGE")
+    expect merge.starts_with("ERR clash ")
+    expect merge.ends_with(" would drop\n  pin top.3 flood\n  unpin quake")
+  })
+}
+
 // ## Lifting to a slot
 
 // Edition 1 is live, quake is breaking news, and Ann has a draft with one change.
@@ -592,6 +613,47 @@ test "on a full disk, an editor can still lift, withdraw and purge, and that's k
     sign_in("after", "ann")
     expect send("after", "PAGE").contains("\n  lead.1  text  quake  filled")
     expect send("after", "STORIES").starts_with("OK 2 of 2 stories\n  hoax   withdrawn")
+  })
+}
+
+test "while the disk has room, its checks don't show in any reply" {
+  with_server(() => {
+    sign_in("ann", "ann")
+    for line in quiet_day { run("ann", [line]) }
+
+    // Each edition counts as 19 removals, so these pass the 5,000 at which the disk is checked.
+    for edition in 2..=301 {
+      run("ann", ["DRAFT"])
+      expect send("ann", "PUBLISH") == "OK published edition {edition}"
+    }
+
+    run("ann", ["WITHDRAW essay"])
+    expect send("ann", "PURGE 1d") == "OK purged 1 story"
+  })
+}
+
+test "a purge that ends just as a check is due doesn't say that the disk is full" {
+  is_full = each(false, true)
+  with_server(() => {
+    sign_in("ann", "ann")
+    for line in quiet_day { run("ann", [line]) }
+
+    // These editions and the first count as 4,997 removals.
+    for _ in 0..262 { run("ann", ["DRAFT", "PUBLISH"]) }
+
+    run("ann", ["WITHDRAW rain", "WITHDRAW essay", "WITHDRAW cup"])
+    if is_full { fill_disk() }
+    expect send("ann", "PURGE 1d") == "OK purged 3 stories"
+
+    // If there was room, that purge has checked the disk, so the next may use the reserve.
+    if not is_full { fill_disk() }
+    run("ann", ["WITHDRAW quake"])
+    expect send("ann", "PURGE 1d")
+      == if is_full {
+        "ERR down that wasn't saved, so try again later"
+      } else {
+        "OK purged 1 story"
+      }
   })
 }
 

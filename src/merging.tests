@@ -229,6 +229,16 @@ test "a section that both sides added goes where it was published" {
   expect draft_pins(edit desk).has("election.1 has flood pinned by ann")
 }
 
+test "a new section below one that both sides added follows it, unless the draft's order is kept" {
+  var desk = quiet_day_and(["DRAFT", "SECTION election slots=text", "SECTION results slots=text"])
+  is_reordered = each(false, true)
+  if is_reordered { desk.run(["SECTION sport position=1"]) }
+  desk.run_as("bob", ["DRAFT", "SECTION election slots=text position=1", "PUBLISH"])
+  expect desk.listed("MERGE under=2") == ["dropped: add election slots=text topics= fresh=any"]
+  expect draft_order(edit desk)
+    == if is_reordered { "election,sport,top,results" } else { "election,results,top,sport" }
+}
+
 const orders: List<Text> = [
   "top,sport,arts", "top,arts,sport", "sport,top,arts", "sport,arts,top", "arts,top,sport",
   "arts,sport,top",
