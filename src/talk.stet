@@ -3,28 +3,22 @@
 import cores
 import error
 import net
-import semaphore { Semaphore, with_permit }
+import semaphore { with_permit }
 import tasks
 import server/auth_throttle
 import server/config
 import server/listener
 import server/rules
 import ./commands { Purging }
-import ./memory { has_room, PageTurn, QuickTurn, Spare }
+import ./memory { has_room, Spare }
 import ./protocol
 import ./queries
 import ./replies { refusal, Refusal, Reply }
-import ./state { database, max_stories }
+import ./state { database }
 import ./stories { tick }
 
 const max_line_size = 4_096
 const editor_idle_timeout = 12h  // A console stays open for a whole shift.
-
-const quick_query_memory = 4 << 20
-const largest_page_memory = 12 << 20  // besides what it needs for each story
-const page_memory_per_story = 6_000   // WHY holds three copies of each story.
-const purge_memory_per_story = 400    // The store holds each removal until the change is saved.
-const max_purged_when_full = 1_000
 
 pub const options: listener.Options = listener.Options {
   idle_timeout: 60s,
@@ -90,7 +84,7 @@ fn respond(edit connection: listener.Connection, line: [u8], editor: Str) -> Boo
 
   match protocol.parse(line, desk_time()) {
     :quit => return false
-    :query(query) => answer_query(edit connection, query, editor)
+    :query(query) => memory.send_in_turn(edit connection, query, () => run_query(query, editor))
     :command(command) => connection.send(run_command(command, editor).encode())
   }
 
@@ -109,11 +103,7 @@ fn run_command(command: protocol.Command, editor: Str) -> Reply {
 
 // A large purge takes several changes, and stops early if the disk is full.
 fn run_purge(command: protocol.Command, editor: Str) -> Reply {
-  purge_memory = database.state().stories.size() * purge_memory_per_story
-  var purging = Purging {
-    max_count: if has_room(purge_memory) { max_stories } else { max_purged_when_full },
-  }
-
+  var purging = Purging { max_count: memory.purge_limit() }
   var saved = save(command, editor, purging)
   while saved.needs_disk_check {
     purging.count += saved.removed
@@ -178,43 +168,6 @@ fn adds_data(command: protocol.Command, editor: Str) -> Bool {
 }
 
 // ## Queries
-
-fn answer_query(edit connection: listener.Connection, query: protocol.Query, editor: Str) {
-  connection.flush()  // Earlier replies mustn't wait for this one.
-  if query is not :page(_, _) | :why(_, _, _) {
-    return answer_in_turn(edit connection, query, editor, QuickTurn, quick_query_memory, 30s)
-  }
-
-  story_memory = database.state().stories.size() * page_memory_per_story
-  connection.reserve_memory(story_memory) catch :full {
-    fail refusal(:full, "there's no memory for a page, so try again later or PURGE some stories")
-  }
-
-  bytes = story_memory + largest_page_memory
-  answer_in_turn(edit connection, query, editor, PageTurn, bytes, forever)
-}
-
-// If memory is short, the query borrows the spare. It then keeps its turn until the reply has gone,
-// so that replies can't pile up for clients that don't read them.
-fn answer_in_turn(
-  edit connection: listener.Connection,
-  query: protocol.Query,
-  editor: Str,
-  turn: port Semaphore,
-  bytes: Int,
-  max_wait: Duration,
-) {
-  unsent = with_permit(turn, max_wait, () => {
-    if memory.has_room_for_query(bytes) { return some(run_query(query, editor)) }
-    connection.send(with_permit(Spare, () => run_query(query, editor)))
-    connection.flush()
-    none
-  }) catch tasks.CancelReason.timed_out {
-    fail refusal(:full, "memory is short and other queries are waiting, so try again later")
-  }
-
-  if unsent is some(reply) { connection.send(reply) }
-}
 
 // A large page takes a while to work out, so other tasks run meanwhile.
 fn run_query(query: protocol.Query, editor: Str) -> Text {
