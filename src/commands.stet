@@ -2,6 +2,7 @@
 // refused.
 part command_terms
 
+import ./disk
 import ./display
 import ./layouts { Address, Layout, max_sections, Pin }
 import ./merging { Sides }
@@ -239,7 +240,7 @@ fn purge(edit state: State, age: Duration, purging: Purging, now: Moment) -> Rep
         }
       }
 
-      if state.needs_disk_check() {
+      if disk.is_check_due(state) {
         return Reply {
           summary: "{purged_text(count)}, and the disk is full, so PURGE again once it has room",
         }
@@ -247,7 +248,7 @@ fn purge(edit state: State, age: Duration, purging: Purging, now: Moment) -> Rep
 
       state.stories.remove(slug)
       state.run_outs.remove(slug)
-      state.unchecked_removals += 1
+      disk.count_purged_story(edit state)
       count += 1
     }
   }
@@ -419,9 +420,7 @@ fn publish(edit state: State, over: Int?, editor: Str, now: Moment) -> Reply {
   taken_off = draft.timed_pins?.taken_off_in_draft() else state.live.layout.pinned_slugs()
   state.publish(draft.layout, editor, taken_off, now)
   state.drafts.remove(editor)
-
-  // Removing the draft lets the edition into the store's reserve, where it takes this much space.
-  state.unchecked_removals += 1 + 8 * draft.layout.sections.size + 2 * draft.layout.pins.size
+  disk.count_published_draft(edit state, draft.layout)
   Reply { summary: "published edition {state.live.number}" }
 }
 

@@ -11,11 +11,6 @@ import ./timed_pins { RunOuts, TimedPins }
 
 pub const max_stories = 20_000
 
-// On a full disk, the store saves any change that removes rows in the space that WITHDRAW and LIFT
-// depend on, which is about 650 KB. So the desk only removes this many stories, at up to 90 bytes
-// each, before it checks that the disk has room. A PUBLISH counts as several.
-pub const max_unchecked_removals = 5_000
-
 // The layout that readers see. Edition 0 is the empty page of a new desk.
 pub data Edition {
   number: Int = 0,
@@ -47,7 +42,7 @@ pub data State {
   breaking: Breaking? = none,
   drafts: store.Table<Text, Draft> = store.Table(),  // by editor
   run_outs: RunOuts = store.Table(),
-  unchecked_removals: Int = 0,
+  unchecked_removals: Int = 0,  // disk.stet keeps this count.
 }
 
 pub State is store.Tables
@@ -297,8 +292,6 @@ fn State.page_from(self, candidates: [Story], layout: Layout, at: Moment) -> Pag
   breaking = @breaking else return pages.compose(layout, candidates, at)
   pages.compose_breaking(layout, candidates, at, @chosen_story(breaking.slug))
 }
-
-pub fn State.needs_disk_check(self) -> Bool { @unchecked_removals >= max_unchecked_removals }
 
 pub fn State.is_breaking(self, slug: Name) -> Bool {
   @breaking is some(breaking) and breaking.slug == slug

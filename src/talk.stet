@@ -10,6 +10,7 @@ import server/config
 import server/listener
 import server/rules
 import ./commands { Purging }
+import ./disk
 import ./memory { has_room, Spare }
 import ./protocol
 import ./queries
@@ -127,16 +128,14 @@ fn save(command: protocol.Command, editor: Str, purging: Purging = Purging {}) -
     }
 
     if attempt is some(saved) { return saved }
-
-    // This checks the disk. It removes no row, so the store refuses it if that's full.
-    database.change(rules.no_caller(), (state, _) => state.unchecked_removals = 0)
+    disk.check()
   }
 }
 
 // Returns none if the disk has to be checked first.
 fn try_save(command: protocol.Command, editor: Str, purging: Purging) -> Saved? {
   database.change(rules.no_caller(), (state, tx) => {
-    if command is :purge(_) | :publish(_) and state.needs_disk_check() { return none }
+    if command is :purge(_) | :publish(_) and disk.is_check_due(state) { return none }
 
     // An editor has to be able to take a story down, or make room, however full the server is.
     if command is :withdraw(_) | :lift_breaking | :purge(_) { tx.allow_when_full() }
@@ -145,7 +144,7 @@ fn try_save(command: protocol.Command, editor: Str, purging: Purging) -> Saved? 
     Saved {
       reply,
       removed: before - state.stories.size(),
-      needs_disk_check: state.needs_disk_check(),
+      needs_disk_check: disk.is_check_due(state),
     }
   })
 }
