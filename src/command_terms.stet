@@ -43,13 +43,6 @@ spec fn is_amended(earlier: Story, later: Story, headline: Headline?, details: D
     and later.is_withdrawn == earlier.is_withdrawn
 }
 
-// The story is gone, and it was either withdrawn or older than `age`.
-spec fn was_purged(before: State, after: State, slug: Name, age: Duration, now: Moment) -> Bool {
-  story = before.stories.row(slug) else return false
-  after.stories.row(slug) is none
-    and (story.is_withdrawn or story.release.micros() + age.micros() < now.micros())
-}
-
 // Breaking news has ended, because the command left its story unfit to be shown.
 spec fn was_taken_down(before: State, after: State, command: Command, now: Moment) -> Bool {
   breaking = before.breaking else return false

@@ -1,7 +1,8 @@
-// The commands that write. Each one edits a copy of the State, which is discarded if the command is
-// refused.
+// The commands that write, apart from PURGE, which is in purging.stet. Each one edits a copy of the
+// State, which is discarded if the command is refused.
 part command_terms
 
+import ./clock { tick }
 import ./disk
 import ./display
 import ./layouts { Address, Layout, max_sections, Pin }
@@ -11,20 +12,10 @@ import ./pages { may_be_shown }
 import ./protocol { Command, DraftEdit }
 import ./replies { refusal, Refusal, Reply, time_text }
 import ./state { Breaking, Draft, Edition, max_stories, State }
-import ./stories { Details, Story, tick }
+import ./stories { Details, Story }
 import ./timed_pins { TimedPins }
 
-// A large PURGE is run again after each check of the disk. It has removed `count` stories so far,
-// and stops for good at `max_count`.
-pub data Purging { count: Size = 0, max_count: Size = max_stories }
-
-pub fn run(
-  edit state: State,
-  command: Command,
-  editor: Str,
-  now: Moment,
-  purging: Purging = Purging {},
-) -> Reply {
+pub fn run(edit state: State, command: Command, editor: Str, now: Moment) -> Reply {
   // **Only publishing and LIFT to= change the live layout,** so nothing else can disturb a pin.
   claim command is :publish(_) | :lift_and_pin(_, _) or identical(state.live, old state.live)
 
@@ -133,9 +124,7 @@ pub fn run(
   }
 
   claim every slug: Name {
-    is_about_story(command, slug)
-      or state.stories.row(slug) == (old state).stories.row(slug)
-      or (command is :purge(age) and was_purged(old state, state, slug, age, now))
+    is_about_story(command, slug) or state.stories.row(slug) == (old state).stories.row(slug)
   }
 
   claim command is :start_breaking(_) | :lift_breaking | :lift_and_pin(_, _)
@@ -153,7 +142,6 @@ pub fn run(
     :file(slug, headline, details) => file(edit state, slug, headline, details, now)
     :amend(slug, headline, details) => amend(edit state, slug, headline, details, now)
     :withdraw(slug) => withdraw(edit state, slug, now)
-    :purge(age) => purge(edit state, age, purging, now)
     :open_draft => open_draft(edit state, editor, now)
     :edit_draft(change) => edit_draft(edit state, change, editor, now)
     :merge(under) => merge(edit state, under, editor, now)
@@ -216,47 +204,6 @@ fn save_story(edit state: State, slug: Name, story: Story, summary: Str, now: Mo
 
   Reply { summary }
 }
-
-// Forgets withdrawn and old stories, apart from any that a layout or the live page needs.
-fn purge(edit state: State, age: Duration, purging: Purging, now: Moment) -> Reply {
-  claim every slug: Name {
-    state.stories.row(slug) == (old state).stories.row(slug)
-      or (was_purged(old state, state, slug, age, now) and not state.is_chosen(slug))
-  }
-
-  var needed = state.pinned_slugs()
-  needed.add_all(state.lean_page(state.live.layout, now).used)
-  if state.breaking is some(breaking) { needed.add(breaking.slug) }
-
-  // The stories are read one at a time, since there may be no room for a copy of them all.
-  earlier = copy state.stories
-  var count: Int = purging.count
-  for row in earlier.all() {
-    (slug, story) = (row.key(), row.value())
-    if (story.is_withdrawn or now - story.release > age) and not needed.has(slug) {
-      if count == purging.max_count {
-        return Reply {
-          summary: "{purged_text(count)}, and memory is short, so PURGE again for more",
-        }
-      }
-
-      if disk.is_check_due(state) {
-        return Reply {
-          summary: "{purged_text(count)}, and the disk is full, so PURGE again once it has room",
-        }
-      }
-
-      state.stories.remove(slug)
-      state.run_outs.remove(slug)
-      disk.count_purged_story(edit state)
-      count += 1
-    }
-  }
-
-  Reply { summary: purged_text(count) }
-}
-
-fn purged_text(count: Int) -> Text { "purged {count.with_noun("story", "stories")}" }
 
 fn usable_story(state: State, slug: Name) -> Story {
   story = state.story(slug)

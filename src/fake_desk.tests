@@ -1,9 +1,10 @@
 // A desk without a network or a disk, for the tests of each command.
 import ./commands
 import ./protocol
+import ./purging
 import ./queries
 import ./replies { Reply }
-import ./state { State }
+import ./state { max_stories, State }
 
 pub const noon = Moment.from_seconds(1_799_323_200)  // 2027-01-07T12:00:00Z
 
@@ -25,6 +26,10 @@ fn respond(edit state: State, line: Str, editor: Str, now: Moment) -> Reply {
     :quit => Reply { summary: "goodbye" }
     :query(query) => queries.run(state, query, editor, now)
     :command(command) => commands.run(edit state, command, editor, now)
+    :purge(age) => {
+      part = purging.remove_part(edit state, age, max_stories, now)
+      purging.reply(part.count, part.stop)
+    }
   }
 }
 

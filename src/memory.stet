@@ -1,5 +1,5 @@
 // Rations memory, so that the commands that have to work still do, whatever data and queries there
-// are.
+// are. `saving.needs_of` says what each command needs.
 import runtime
 import semaphore { Semaphore, with_permit }
 import tasks

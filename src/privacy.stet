@@ -27,8 +27,8 @@ pub fn draft_changes_no_answer(
   proof_only(identical(before, after))
 }
 
-// Nor does it change the reply to anyone else's command, or what they can then see. PURGE is left
-// out, since it has to keep the stories that a draft pins.
+// Nor does it change the reply to anyone else's command, or what they can then see. That isn't true
+// of a purge, which has to keep the stories that a draft pins.
 pub fn draft_changes_no_command(
   edit state: State,
   command: Command,
@@ -47,7 +47,6 @@ pub fn draft_changes_no_command(
 
   // The arms are alike, but a proof for a few commands at a time is far quicker.
   match command {
-    :purge(_) => proof_only(true)
     :file(_, _, _) => act_alike(edit state, edit other, command, editor, now)
     :amend(_, _, _) | :withdraw(_) => act_alike(edit state, edit other, command, editor, now)
     :open_draft => act_alike(edit state, edit other, command, editor, now)

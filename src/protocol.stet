@@ -3,10 +3,11 @@ import ./arguments {
   Arguments, parse_address, parse_age, parse_freshness, parse_name, parse_number, parse_slot_kinds,
   parse_priority, parse_time, parse_topics, parse_yes_or_no,
 }
+import ./clock { tick }
 import ./layouts { Address, Settings }
 import ./names { Headline, Name }
 import ./replies { refusal, Refusal }
-import ./stories { Details, tick }
+import ./stories { Details }
 
 pub table Verb | usage: Str {
   file         | "FILE slug [topics=a,b] [picture=yes|no] [priority=1-9] [release=TIME] : headline"
@@ -33,12 +34,12 @@ pub table Verb | usage: Str {
   quit         | "QUIT"
 }
 
-pub type Request = query(Query) | command(Command) | quit
+// A query only reads, a command is saved as one change, and a purge may take several.
+pub type Request = query(Query) | command(Command) | purge(age: Duration) | quit
 
 // Which layout a query is about: the published one, or the editor's own draft.
 pub type Source = live | draft
 
-// A query only reads, and a command is saved.
 pub type Query =
   | help
   | stories(after: Name?)
@@ -53,7 +54,6 @@ pub type Command =
   | file(slug: Name, headline: Headline, details: Details)
   | amend(slug: Name, headline: Headline?, details: Details)
   | withdraw(slug: Name)
-  | purge(age: Duration)
   | open_draft
   | edit_draft(DraftEdit)
   | merge(under: Int?)
@@ -104,7 +104,7 @@ fn parse_arguments(verb: Verb, edit given: Arguments, now: Moment) -> Request {
     }
     (:withdraw, [slug]) => :command(:withdraw(parse_name(slug)))
     (:stories, []) => :query(:stories(given.option("after", parse_name)))
-    (:purge, [age]) => :command(:purge(parse_age(age)))
+    (:purge, [age]) => :purge(parse_age(age))
     (:draft, []) => :command(:open_draft)
     (:section, [name]) =>
       :command(:edit_draft(:set_section(parse_name(name), parse_settings(edit given))))

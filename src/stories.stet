@@ -1,8 +1,6 @@
 // A story, as far as the front page is concerned.
 import ./names { Headline, Name, Topics }
 
-pub const tick = 1s  // The desk's clock counts whole seconds.
-
 pub type Priority = Int where 1 <= it <= 9  // 9 is the most important.
 
 pub data Story {
