@@ -1,5 +1,5 @@
 // How one layout differs from another.
-import ./layouts { Layout, Section }
+import ./layouts { Address, Layout }
 import ./names { Name }
 
 pub type Setting = slots | topics | fresh
@@ -13,21 +13,25 @@ pub type Change =
   | pin(slug: Name)
   | unpin(slug: Name)
 
-// Lists the changes by kind, and then by section name or slug. The pins of the `touched` stories
-// count as changed, even if they're the same in both layouts, or in neither.
-pub fn between(start: Layout, later: Layout, touched: Set<Name>) -> List<Change> {
-  claim every change: Change { result.has(change) == change.was_made(start, later, touched) }
+// The draft or the live layout, as it's compared with the layout that the draft started from.
+// `hidden_changes` has the stories whose pins count as changed even if they're the same in both
+// layouts, or in neither.
+pub data Side { layout: Layout, hidden_changes: Set<Name> }
 
-  possible = candidates(start, later, touched)
+// Lists the changes by kind, and then by section name or slug.
+pub fn between(start: Layout, side: Side) -> List<Change> {
+  claim every change: Change { result.has(change) == side.has_made(change, start) }
+
+  possible = possible_changes(start, side.layout, side.hidden_changes)
 
   prove every change: Change {
-    if change.was_made(start, later, touched) { possible.has(change) }
+    if side.has_made(change, start) { possible.has(change) }
   }
 
-  possible.filter(change => change.was_made(start, later, touched))
+  possible.filter(change => side.has_made(change, start))
 }
 
-fn candidates(start: Layout, later: Layout, touched: Set<Name>) -> List<Change> {
+fn possible_changes(start: Layout, later: Layout, hidden_changes: Set<Name>) -> List<Change> {
   claim every section in start.sections { result.has(:drop(section.name)) }
   claim every section in later.sections { result.has(:add(section.name)) }
   claim every section in later.sections {
@@ -37,7 +41,7 @@ fn candidates(start: Layout, later: Layout, touched: Set<Name>) -> List<Change> 
   claim result.has(:order)
   claim every _, pin in later.pins { result.has(:pin(pin.slug)) }
   claim every _, pin in start.pins { result.has(:unpin(pin.slug)) }
-  claim every slug in touched { result.has(:unpin(slug)) }
+  claim every slug in hidden_changes { result.has(:unpin(slug)) }
 
   names = later.section_names().sorted()
   var all = names.map(name => Change.add(name))
@@ -52,7 +56,7 @@ fn candidates(start: Layout, later: Layout, touched: Set<Name>) -> List<Change> 
 
   all.push(:order)
   all.append(sorted_slugs(later, Set()).map(slug => Change.pin(slug)))
-  all.append(sorted_slugs(start, touched).map(slug => Change.unpin(slug)))
+  all.append(sorted_slugs(start, hidden_changes).map(slug => Change.unpin(slug)))
   all
 }
 
@@ -63,35 +67,35 @@ fn sorted_slugs(layout: Layout, others: Set<Name>) -> List<Name> {
   layout.pinned_slugs().union(others).keys().sorted()
 }
 
-pub fn Change.was_made(self, start: Layout, later: Layout, touched: Set<Name>) -> Bool {
-  match self {
-    :pin(slug) if touched.has(slug) => later.address_of(slug) is not none
-    :unpin(slug) if touched.has(slug) => later.address_of(slug) is none
-    else => @is_between(start, later)
+// This is the one test of whether a side has made a change.
+pub fn Side.has_made(self, change: Change, start: Layout) -> Bool {
+  match change {
+    :add(name) => start.section(name) is none and @layout.section(name) is not none
+    :drop(name) => start.section(name) is not none and @layout.section(name) is none
+    :set(name, setting) => settings_differ(start, @layout, name, setting)
+    :order => orders_differ(start.section_names(), @layout.section_names())
+    :pin(slug) => @layout.address_of(slug) is some(address)
+      and (@hidden_changes.has(slug) or not pins_match(start, @layout, address))
+    :unpin(slug) => (@hidden_changes.has(slug) or start.address_of(slug) is not none)
+      and @layout.address_of(slug) is none
   }
 }
 
-pub fn Change.is_between(self, start: Layout, later: Layout) -> Bool {
-  match self {
-    :add(name) => start.section(name) is none and later.section(name) is not none
-    :drop(name) => start.section(name) is not none and later.section(name) is none
-    :set(name, setting) => start.section(name) is some(earlier)
-      and later.section(name) is some(section)
-      and setting.differs(earlier, section)
-    :order => orders_differ(start.section_names(), later.section_names())
-    :pin(slug) => later.address_of(slug) is some(address)
-      and not (start.pins.get(address) is some(earlier)
-        and earlier.slug == slug
-        and earlier.until == later.pins[address].until)
-    :unpin(slug) => start.address_of(slug) is not none and later.address_of(slug) is none
-  }
+// Both layouts pin the same story in that slot until the same time, whoever pinned it.
+pub fn pins_match(one: Layout, other: Layout, address: Address) -> Bool {
+  one.pins.get(address) is some(first)
+    and other.pins.get(address) is some(second)
+    and first.slug == second.slug
+    and first.until == second.until
 }
 
-fn Setting.differs(self, one: Section, other: Section) -> Bool {
-  match self {
-    :slots => one.kinds != other.kinds
-    :topics => Set.of(one.rules.topics) != Set.of(other.rules.topics)
-    :fresh => one.rules.freshness != other.rules.freshness
+// Returns false unless both layouts have the section.
+pub fn settings_differ(one: Layout, other: Layout, name: Name, setting: Setting) -> Bool {
+  (some(first), some(second)) = (one.section(name), other.section(name)) else return false
+  match setting {
+    :slots => first.kinds != second.kinds
+    :topics => Set.of(first.rules.topics) != Set.of(second.rules.topics)
+    :fresh => first.rules.freshness != second.rules.freshness
   }
 }
 

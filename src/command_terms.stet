@@ -60,19 +60,6 @@ spec fn starts_from(draft: Draft, edition: Edition) -> Bool {
   draft.base == edition.number and draft.start is some(start) and identical(start, edition.layout)
 }
 
-// It has the whole layout's sections, and just those of its pins that could still apply.
-spec fn is_pruned(pruned: Layout, whole: Layout, state: State, now: Moment) -> Bool {
-  pruned.sections == whole.sections
-    and (every address, pin in pruned.pins { whole.pins.get(address) == pin })
-    and every address, pin in whole.pins {
-      pruned.pins.has(address) == not is_dead(pin, state, now)
-    }
-}
-
-spec fn is_dead(pin: Pin, state: State, now: Moment) -> Bool {
-  (pin.until is some(until) and until <= now) or state.stories.row(pin.slug)?.is_withdrawn == true
-}
-
 // PIN and UNPIN change just the slot that they name, except that a story's earlier pin goes.
 spec fn has_pins_after(change: DraftEdit, editor: Str, earlier: Layout, later: Layout) -> Bool {
   every address: Address {
@@ -143,6 +130,6 @@ spec fn is_merge_of(sides: Sides, layout: Layout, lines: [Text]) -> Bool {
   identical(layout, merged.layout)
     and lines.size == merged.clashes.size
     and every i in 0..lines.size {
-      lines[i] == "dropped: {display.change_line(merged.clashes[i], sides.mine)}"
+      lines[i] == "dropped: {display.change_line(merged.clashes[i], sides.mine.layout)}"
     }
 }

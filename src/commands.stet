@@ -3,6 +3,7 @@
 part command_terms
 
 import ./clock { tick }
+import ./comparing
 import ./disk
 import ./display
 import ./layouts { Address, Layout, max_sections, Pin }
@@ -11,7 +12,7 @@ import ./names { Headline, Name }
 import ./pages { may_be_shown }
 import ./protocol { Command, DraftEdit }
 import ./replies { refusal, Refusal, Reply, time_text }
-import ./state { Breaking, Draft, Edition, max_stories, State }
+import ./state { Breaking, Draft, Edition, is_dead, is_pruned, max_stories, State }
 import ./stories { Details, Story }
 import ./timed_pins { TimedPins }
 
@@ -112,7 +113,7 @@ pub fn run(edit state: State, command: Command, editor: Str, now: Moment) -> Rep
       and state.drafts.row(editor) is some(later)
       and (under is none or under == state.live.number)
       and starts_from(later, state.live)
-      and is_merge_of(sides_of(old state, earlier, now), later.layout, result.lines)
+      and is_merge_of(comparing.both_sides(old state, earlier, now), later.layout, result.lines)
       and (under is not none or result.lines.is_empty())
       and later.layout.sections.size <= 30
   }
@@ -284,14 +285,14 @@ fn merge(edit state: State, under: Int?, editor: Str, now: Moment) -> Reply {
   claim if succeeds and (old state).is_valid() { state.is_valid() }
 
   draft = state.draft(editor)
-  sides = sides_of(state, draft, now)
+  sides = comparing.both_sides(state, draft, now)
   live = copy state.live
   if under is some(named) and named != live.number {
     fail refusal(:stale, "{live.describe()} is live, and not edition {named}")
   }
 
   merged = sides.merge()
-  clashes = merged.clashes.map(change => display.change_line(change, sides.mine))
+  clashes = merged.clashes.map(change => display.change_line(change, sides.mine.layout))
   if under is none and not clashes.is_empty() {
     count = clashes.size.with_noun("change", "changes")
     advice = "which MERGE under={live.number} would drop"
@@ -312,40 +313,12 @@ fn merge(edit state: State, under: Int?, editor: Str, now: Moment) -> Reply {
     base: live.number,
     layout: merged.layout,
     start: live.layout,
-    timed_pins: timed.after_merge(sides.live, sides.touched_in_live, merged.layout, now),
+    timed_pins: timed.after_merge(sides.live.layout, sides.live.hidden_changes, merged.layout, now),
   })
 
   Reply {
     summary: "your draft now starts from edition {live.number}",
     lines: clashes.map(line => "dropped: {line}"),
-  }
-}
-
-fn sides_of(state: State, draft: Draft, now: Moment) -> Sides {
-  claim if succeeds {
-    draft.start is some(start)
-      and is_pruned(result.start, start, state, now)
-      and is_pruned(result.mine, draft.layout, state, now)
-      and is_pruned(result.live, state.live.layout, state, now)
-  }
-
-  // **A pin that was lifted to its slot since the draft started counts as a published change.**
-  claim if succeeds {
-    every _, pin in result.live.pins {
-      if state.live.lifted_in.get(pin.slug) is some(edition) and edition > draft.base {
-        result.touched_in_live.has(pin.slug)
-      }
-    }
-  }
-
-  pinned = draft.layout.pinned_slugs().union(state.live.layout.pinned_slugs())
-  Sides {
-    start: state.without_dead_pins(draft.starting_layout(), now),
-    mine: state.without_dead_pins(draft.layout, now),
-    live: state.without_dead_pins(state.live.layout, now),
-    touched_in_mine: state.touched_in_draft(draft),
-    touched_in_live: state.touched_in_live(draft, now),
-    pictured: pinned.filter(slug => state.chosen_story(slug).has_picture),
   }
 }
 

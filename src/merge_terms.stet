@@ -7,17 +7,18 @@ spec fn has_pin(layout: Layout, address: Address, pin: Pin) -> Bool {
   layout.pins.get(address) is some(held) and held.slug == pin.slug and held.until == pin.until
 }
 
-spec fn Sides.is_as_it_was(self, address: Address, pin: Pin, touched: Set<Name>) -> Bool {
-  has_pin(@start, address, pin) and not touched.has(pin.slug)
+spec fn Sides.is_as_it_was(self, address: Address, pin: Pin, side: Side) -> Bool {
+  has_pin(@start, address, pin) and not side.hidden_changes.has(pin.slug)
 }
 
 spec fn Sides.is_changed_only_by_me(self, address: Address, live_pin: Pin) -> Bool {
-  @is_as_it_was(address, live_pin, @touched_in_live)
-    and (not has_pin(@mine, address, live_pin) or @touched_in_mine.has(live_pin.slug))
+  @is_as_it_was(address, live_pin, @live)
+    and (not has_pin(@mine.layout, address, live_pin) or @mine.hidden_changes.has(live_pin.slug))
 }
 
 spec fn Sides.is_unpinned_by_me(self, slug: Name) -> Bool {
-  (@start.has_pin_for(slug) or @touched_in_mine.has(slug)) and not @mine.has_pin_for(slug)
+  (@start.has_pin_for(slug) or @mine.hidden_changes.has(slug))
+    and not @mine.layout.has_pin_for(slug)
 }
 
 spec fn has_same_pin(one: Layout, other: Layout, slug: Name) -> Bool {
@@ -60,13 +61,13 @@ spec fn keeps_set(
 }
 
 spec fn Sides.follows_live(self, merged: Layout, name: Name, setting: Setting) -> Bool {
-  match (@live.section(name), merged.section(name)) {
+  match (@live.layout.section(name), merged.section(name)) {
     (none, none) => true
-    (none, some(_)) => @start.section(name) is none and @mine.section(name) is not none
-    (some(_), none) => @start.section(name) is not none and @mine.section(name) is none
+    (none, some(_)) => @start.section(name) is none and @mine.layout.section(name) is not none
+    (some(_), none) => @start.section(name) is not none and @mine.layout.section(name) is none
     (some(live), some(section)) => agree_on(setting, section, live)
       or (@start.section(name) is some(was)
-        and @mine.section(name) is some(now)
+        and @mine.layout.section(name) is some(now)
         and not agree_on(setting, was, now))
   }
 }
@@ -98,7 +99,7 @@ spec fn name_above(name: Name, layout: Layout, other: Layout) -> Name? {
 
 // A change that only I made is either kept or a clash, and any other is neither.
 spec fn Sides.is_settled(self, change: Change, kept: Set<Change>, clashes: [Change]) -> Bool {
-  is_wanted = change.was_made(@start, @mine, @touched_in_mine) and not @is_made_by_both(change)
+  is_wanted = @mine.has_made(change, @start) and not @is_made_by_both(change)
   if kept.has(change) {
     is_wanted and not @is_contradicted(change) and not clashes.has(change)
   } else {
@@ -107,18 +108,18 @@ spec fn Sides.is_settled(self, change: Change, kept: Set<Change>, clashes: [Chan
 }
 
 spec fn Sides.has_room_for_pins(self, kept: Set<Change>) -> Bool {
-  every address, pin in @mine.pins {
+  every address, pin in @mine.layout.pins {
     not (kept.has(:pin(pin.slug))
-      and @live.pins.get(address) is some(rival)
+      and @live.layout.pins.get(address) is some(rival)
       and stands(rival, kept))
   }
 }
 
 spec fn Sides.has_pins_for(self, kept: Set<Change>, pins: Map<Address, Pin>) -> Bool {
   every address: Address {
-    if @mine.pins.get(address) is some(pin) and kept.has(:pin(pin.slug)) {
+    if @mine.layout.pins.get(address) is some(pin) and kept.has(:pin(pin.slug)) {
       pins.get(address) == pin
-    } else if @live.pins.get(address) is some(pin) and stands(pin, kept) {
+    } else if @live.layout.pins.get(address) is some(pin) and stands(pin, kept) {
       pins.get(address) == pin
     } else {
       pins.get(address) is none
@@ -127,10 +128,10 @@ spec fn Sides.has_pins_for(self, kept: Set<Change>, pins: Map<Address, Pin>) -> 
 }
 
 spec fn Sides.keeps_sections(self, merged: Layout, clashes: [Change], name: Name) -> Bool {
-  keeps_add(@start, @live, merged, name)
-    and keeps_drop(@start, @live, merged, name)
-    and (keeps_add(@start, @mine, merged, name) or clashes.has(:add(name)))
-    and (keeps_drop(@start, @mine, merged, name) or clashes.has(:drop(name)))
+  keeps_add(@start, @live.layout, merged, name)
+    and keeps_drop(@start, @live.layout, merged, name)
+    and (keeps_add(@start, @mine.layout, merged, name) or clashes.has(:add(name)))
+    and (keeps_drop(@start, @mine.layout, merged, name) or clashes.has(:drop(name)))
 }
 
 spec fn Sides.keeps_setting(
@@ -140,9 +141,9 @@ spec fn Sides.keeps_setting(
   name: Name,
   setting: Setting,
 ) -> Bool {
-  keeps_set(@start, @live, merged, name, setting)
+  keeps_set(@start, @live.layout, merged, name, setting)
     and @follows_live(merged, name, setting)
-    and (keeps_set(@start, @mine, merged, name, setting) or clashes.has(:set(name, setting)))
+    and (keeps_set(@start, @mine.layout, merged, name, setting) or clashes.has(:set(name, setting)))
 }
 
 proof fn setting_is_merged(
@@ -165,20 +166,20 @@ proof fn pins_are_merged(sides: Sides, kept: Set<Change>, clashes: [Change], mer
     sides.is_settled(:pin(slug), kept, clashes) and sides.is_settled(:unpin(slug), kept, clashes)
   }
 
-  claim every address, pin in sides.live.pins {
+  claim every address, pin in sides.live.layout.pins {
     merged.pins.get(address) == pin or sides.is_changed_only_by_me(address, pin)
   }
 
   claim every address, pin in merged.pins {
-    sides.live.pins.get(address) == pin
-      or (sides.mine.pins.get(address) == pin
-        and not sides.is_as_it_was(address, pin, sides.touched_in_mine)
-        and has_same_pin(sides.start, sides.live, pin.slug)
-        and not sides.touched_in_live.has(pin.slug))
+    sides.live.layout.pins.get(address) == pin
+      or (sides.mine.layout.pins.get(address) == pin
+        and not sides.is_as_it_was(address, pin, sides.mine)
+        and has_same_pin(sides.start, sides.live.layout, pin.slug)
+        and not sides.live.hidden_changes.has(pin.slug))
   }
 
-  claim every address, pin in sides.mine.pins {
-    sides.is_as_it_was(address, pin, sides.touched_in_mine)
+  claim every address, pin in sides.mine.layout.pins {
+    sides.is_as_it_was(address, pin, sides.mine)
       or has_pin(merged, address, pin)
       or clashes.has(:pin(pin.slug))
   }

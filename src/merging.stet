@@ -1,18 +1,15 @@
 // Lays a draft's changes over the live layout. A change that clashes gives way.
 part merge_terms
 
-import ./changes { Change, Setting }
+import ./changes { Change, Setting, Side }
 import ./layouts { Address, Layout, Pin, Section }
 import ./names { Name }
 
-// The draft is `mine`. Both it and `live` came from `start`. If a side has touched a story, it has
-// changed that story's pin, whether or not the layouts show it.
+// The draft is `mine`. Both it and `live` came from `start`.
 pub data Sides {
   start: Layout,
-  mine: Layout,
-  live: Layout,
-  touched_in_mine: Set<Name>,
-  touched_in_live: Set<Name>,
+  mine: Side,
+  live: Side,
   pictured: Set<Name>,  // those of the two sides' pinned stories that have a picture
 }
 
@@ -20,10 +17,12 @@ pub data Merged { layout: Layout, clashes: List<Change> }
 
 pub fn Sides.merge(self) -> Merged {
   // **No published change is undone.**
-  claim every name: Name { keeps_add(@start, @live, result.layout, name) }
-  claim every name: Name { keeps_drop(@start, @live, result.layout, name) }
+  claim every name: Name { keeps_add(@start, @live.layout, result.layout, name) }
+  claim every name: Name { keeps_drop(@start, @live.layout, result.layout, name) }
   claim every name: Name {
-    every setting: Setting { keeps_set(@start, @live, result.layout, name, setting) }
+    every setting: Setting {
+      keeps_set(@start, @live.layout, result.layout, name, setting)
+    }
   }
 
   // The sections only differ from the live ones where I changed them.
@@ -32,36 +31,36 @@ pub fn Sides.merge(self) -> Merged {
   }
 
   // A live pin stands, with its editor, unless only I changed it. Any other pin is such a change.
-  claim every address, pin in @live.pins {
+  claim every address, pin in @live.layout.pins {
     result.layout.pins.get(address) == pin or @is_changed_only_by_me(address, pin)
   }
 
   claim every address, pin in result.layout.pins {
-    @live.pins.get(address) == pin
-      or (@mine.pins.get(address) == pin
-        and not @is_as_it_was(address, pin, @touched_in_mine)
-        and has_same_pin(@start, @live, pin.slug)
-        and not @touched_in_live.has(pin.slug))
+    @live.layout.pins.get(address) == pin
+      or (@mine.layout.pins.get(address) == pin
+        and not @is_as_it_was(address, pin, @mine)
+        and has_same_pin(@start, @live.layout, pin.slug)
+        and not @live.hidden_changes.has(pin.slug))
   }
 
   // **Each change of mine is kept, or named as a clash.**
   claim every name: Name {
-    keeps_add(@start, @mine, result.layout, name) or result.clashes.has(:add(name))
+    keeps_add(@start, @mine.layout, result.layout, name) or result.clashes.has(:add(name))
   }
 
   claim every name: Name {
-    keeps_drop(@start, @mine, result.layout, name) or result.clashes.has(:drop(name))
+    keeps_drop(@start, @mine.layout, result.layout, name) or result.clashes.has(:drop(name))
   }
 
   claim every name: Name {
     every setting: Setting {
-      keeps_set(@start, @mine, result.layout, name, setting)
+      keeps_set(@start, @mine.layout, result.layout, name, setting)
         or result.clashes.has(:set(name, setting))
     }
   }
 
-  claim every address, pin in @mine.pins {
-    @is_as_it_was(address, pin, @touched_in_mine)
+  claim every address, pin in @mine.layout.pins {
+    @is_as_it_was(address, pin, @mine)
       or has_pin(result.layout, address, pin)
       or result.clashes.has(:pin(pin.slug))
   }
@@ -74,15 +73,15 @@ pub fn Sides.merge(self) -> Merged {
 
   // **Nor is either side's new order of sections undone, unless it's mine and named as a clash.**
   // My order leaves out any section of mine that was dropped.
-  tested claim keeps_order(@start, @live, result.layout, [])
-  tested claim keeps_order(@start, @mine, result.layout, result.clashes)
+  tested claim keeps_order(@start, @live.layout, result.layout, [])
+  tested claim keeps_order(@start, @mine.layout, result.layout, result.clashes)
     or result.clashes.has(:order)
 
   // **A section that was published since the start still follows the same live section, or none.**
-  tested claim every section in @live.sections {
+  tested claim every section in @live.layout.sections {
     @start.section(section.name) is not none
-      or name_above(section.name, result.layout, @live)
-        == name_above(section.name, @live, result.layout)
+      or name_above(section.name, result.layout, @live.layout)
+        == name_above(section.name, @live.layout, result.layout)
   }
 
   (kept, clashes) = @settle()
@@ -104,8 +103,7 @@ fn Sides.settle(self) -> (Set<Change>, List<Change>) {
   claim every change: Change { @is_settled(change, result.0, result.1) }
   claim @has_room_for_pins(result.0)
 
-  wanted =
-    changes.between(@start, @mine, @touched_in_mine).filter(change => not @is_made_by_both(change))
+  wanted = changes.between(@start, @mine).filter(change => not @is_made_by_both(change))
   var kept = Set.of(wanted.filter(change => not @is_contradicted(change)))
   @give_way(edit kept)
   (kept, wanted.filter(change => not kept.has(change)))
@@ -113,13 +111,20 @@ fn Sides.settle(self) -> (Set<Change>, List<Change>) {
 
 // ## Changes to the same thing
 
-fn Sides.is_published(self, change: Change) -> Bool {
-  change.was_made(@start, @live, @touched_in_live)
-}
+fn Sides.is_published(self, change: Change) -> Bool { @live.has_made(change, @start) }
 
-// Two sections that were added are never the same one, and an order also places the new sections.
+// This is only asked of a change of mine.
 fn Sides.is_made_by_both(self, change: Change) -> Bool {
-  change is not :add(_) | :order and @is_published(change) and not change.is_between(@live, @mine)
+  match change {
+    // Two sections that were added are never the same one, and an order also places new sections.
+    :add(_) | :order => false
+    :drop(_) | :unpin(_) => @is_published(change)
+    :set(name, setting) => @is_published(change)
+      and not changes.settings_differ(@live.layout, @mine.layout, name, setting)
+    :pin(slug) => @is_published(change)
+      and @mine.layout.address_of(slug) is some(address)
+      and changes.pins_match(@live.layout, @mine.layout, address)
+  }
 }
 
 // This is only asked of a change that wasn't made by both.
@@ -128,14 +133,15 @@ fn Sides.is_contradicted(self, change: Change) -> Bool {
     :add(_) => @is_published(change)
     :drop(name) => Setting.all.any(setting => @is_published(:set(name, setting)))
     :set(name, _) => @is_published(change) or @is_published(:drop(name))
-    :order => @is_published(change) and changes.orders_differ(@live.section_names(), @my_order())
+    :order =>
+      @is_published(change) and changes.orders_differ(@live.layout.section_names(), @my_order())
     :pin(slug) | :unpin(slug) => @is_published(:pin(slug)) or @is_published(:unpin(slug))
   }
 }
 
 // If both sides added a section, mine gives way, and so does the place that I gave it.
 fn Sides.my_order(self) -> List<Name> {
-  @mine.section_names().filter(name => not @is_published(:add(name)))
+  @mine.layout.section_names().filter(name => not @is_published(:add(name)))
 }
 
 // ## Pins that don't fit
@@ -155,20 +161,22 @@ fn Sides.give_way(self, edit kept: Set<Change>) {
 // Returns the changes to blame. Each side fits by itself, so a pin of mine can only be up against
 // the live layout, and a live pin against what I did to its section.
 fn Sides.misfits(self, kept: Set<Change>) -> Set<Change> {
-  claim every address, pin in @mine.pins {
-    if kept.has(:pin(pin.slug)) and @live.pins.get(address) is some(rival) and stands(rival, kept) {
+  claim every address, pin in @mine.layout.pins {
+    if kept.has(:pin(pin.slug))
+        and @live.layout.pins.get(address) is some(rival)
+        and stands(rival, kept) {
       result.has(:pin(pin.slug))
     }
   }
 
   var misfits = Set<Change>()
-  for address, pin in @mine.pins {
+  for address, pin in @mine.layout.pins {
     if not kept.has(:pin(pin.slug)) { continue }
-    is_taken = @live.pins.get(address) is some(rival) and stands(rival, kept)
+    is_taken = @live.layout.pins.get(address) is some(rival) and stands(rival, kept)
     if is_taken or not @fits(pin.slug, address, kept) { misfits.add(:pin(pin.slug)) }
   }
 
-  for address, pin in @live.pins {
+  for address, pin in @live.layout.pins {
     if stands(pin, kept) and not @fits(pin.slug, address, kept) {
       misfits.extend([:drop(address.section), :set(address.section, :slots)])
     }
@@ -185,12 +193,12 @@ fn stands(pin: Pin, kept: Set<Change>) -> Bool {
 fn Sides.fits(self, slug: Name, address: Address, kept: Set<Change>) -> Bool {
   name = address.section
   has_my_slots = kept.has(:add(name)) or kept.has(:drop(name)) or kept.has(:set(name, :slots))
-  match if has_my_slots { @mine.kind_at(address) } else { @live.kind_at(address) } {
+  match if has_my_slots { @mine.layout.kind_at(address) } else { @live.layout.kind_at(address) } {
     none => false
     some(:text) => true
     some(:picture) => @pictured.has(slug)
-      or has_in_picture_slot(@mine, slug, address)
-      or has_in_picture_slot(@live, slug, address)
+      or has_in_picture_slot(@mine.layout, slug, address)
+      or has_in_picture_slot(@live.layout, slug, address)
   }
 }
 
@@ -210,8 +218,8 @@ fn Sides.layout(self, kept: Set<Change>) -> Layout {
 fn Sides.pins(self, kept: Set<Change>) -> Map<Address, Pin> {
   claim @has_pins_for(kept, result)
 
-  var pins = @live.pins.filter((_, pin) => stands(pin, kept))
-  for address, pin in @mine.pins {
+  var pins = @live.layout.pins.filter((_, pin) => stands(pin, kept))
+  for address, pin in @mine.layout.pins {
     if kept.has(:pin(pin.slug)) { pins[address] = pin }
   }
 
@@ -224,20 +232,20 @@ fn Sides.sections(self, kept: Set<Change>) -> List<Section> {
     if @section(name, kept) is some(section) { result.has(section) }
   }
 
-  live = @live.section_names().filter_map(name => @section(name, kept))
+  live = @live.layout.section_names().filter_map(name => @section(name, kept))
   if kept.has(:order) {
     interleave(@my_order().filter_map(name => @section(name, kept)), live)
   } else {
-    interleave(live, @mine.section_names().filter_map(name => @section(name, kept)))
+    interleave(live, @mine.layout.section_names().filter_map(name => @section(name, kept)))
   }
 }
 
 // Returns none if the section doesn't survive.
 fn Sides.section(self, name: Name, kept: Set<Change>) -> Section? {
   if kept.has(:drop(name)) { return none }
-  if kept.has(:add(name)) { return @mine.section(name) }
-  var section: Section = try @live.section(name)
-  if @mine.section(name) is some(mine) {
+  if kept.has(:add(name)) { return @mine.layout.section(name) }
+  var section: Section = try @live.layout.section(name)
+  if @mine.layout.section(name) is some(mine) {
     if kept.has(:set(name, :slots)) { section.kinds = mine.kinds }
     if kept.has(:set(name, :topics)) { section.rules.topics = mine.rules.topics }
     if kept.has(:set(name, :fresh)) { section.rules.freshness = mine.rules.freshness }

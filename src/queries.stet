@@ -1,5 +1,6 @@
 // The commands that only read.
 import ./changes
+import ./comparing
 import ./display
 import ./explanations { Evidence }
 import ./layouts { Layout }
@@ -53,14 +54,9 @@ fn choose_layout(state: State, source: Source, editor: Str) -> (Text, Layout) {
 
 fn list_changes(state: State, source: Source, editor: Str, now: Moment) -> Reply {
   draft = state.draft(editor)
-  start = state.without_dead_pins(draft.starting_layout(), now)
-  later = state.without_dead_pins(choose_layout(state, source, editor).1, now)
-  touched = match source {
-    :live => state.touched_in_live(draft, now)
-    :draft => state.touched_in_draft(draft)
-  }
-
-  lines = changes.between(start, later, touched).map(change => display.change_line(change, later))
+  start = comparing.start(state, draft, now)
+  side = comparing.side(state, draft, source, now)
+  lines = changes.between(start, side).map(change => display.change_line(change, side.layout))
   Reply { summary: "{lines.size.with_noun("change", "changes")} since edition {draft.base}", lines }
 }
 

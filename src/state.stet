@@ -1,7 +1,7 @@
 // The stored data, and the rules that every change to it has to follow.
 import server/saved_state
 import server/store
-import ./layouts { Layout }
+import ./layouts { Layout, Pin }
 import ./names { Name }
 import ./pages { Page }
 import ./replies { refusal }
@@ -26,13 +26,6 @@ pub fn Edition.describe(self) -> Text {
 // `base` is the number of the edition that the draft starts from, and `start` is that edition's
 // layout. A draft that an older desk saved may have no `start` or no `timed_pins`.
 pub data Draft { base: Int, layout: Layout, start: Layout? = none, timed_pins: TimedPins? = none }
-
-pub fn Draft.starting_layout(self) -> Layout {
-  @start else fail refusal(
-    :stale,
-    "your draft is from before drafts could be merged, so PUBLISH or DISCARD it",
-  )
-}
 
 pub data Breaking { slug: Name, editor: Text, since: Moment }
 
@@ -172,6 +165,19 @@ pub fn State.without_dead_pins(self, take layout: Layout, now: Moment) -> Layout
   var pruned = layout
   pruned.retain_pins(pin => not pin.has_expired(now) and not @is_withdrawn(pin.slug))
   pruned
+}
+
+// It has the whole layout's sections, and just those of its pins that could still apply.
+pub spec fn is_pruned(pruned: Layout, whole: Layout, state: State, now: Moment) -> Bool {
+  pruned.sections == whole.sections
+    and (every address, pin in pruned.pins { whole.pins.get(address) == pin })
+    and every address, pin in whole.pins {
+      pruned.pins.has(address) == not is_dead(pin, state, now)
+    }
+}
+
+pub spec fn is_dead(pin: Pin, state: State, now: Moment) -> Bool {
+  (pin.until is some(until) and until <= now) or state.stories.row(pin.slug)?.is_withdrawn == true
 }
 
 fn State.is_withdrawn(self, slug: Name) -> Bool { @stories.get(slug)?.is_withdrawn == true }
