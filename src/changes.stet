@@ -15,7 +15,7 @@ pub type Change =
 
 // The draft or the live layout, as it's compared with the layout that the draft started from.
 // `hidden_changes` has the stories whose pins count as changed even if they're the same in both
-// layouts, or in neither.
+// layouts, or in neither. pin_history.stet finds those.
 pub data Side { layout: Layout, hidden_changes: Set<Name> }
 
 // Lists the changes by kind, and then by section name or slug.

@@ -10,11 +10,11 @@ import ./layouts { Address, Layout, max_sections, Pin }
 import ./merging { Sides }
 import ./names { Headline, Name }
 import ./pages { may_be_shown }
+import ./pin_history { TimedPins }
 import ./protocol { Command, DraftEdit }
 import ./replies { refusal, Refusal, Reply, time_text }
 import ./state { Breaking, Draft, Edition, is_dead, is_pruned, max_stories, State }
 import ./stories { Details, Story }
-import ./timed_pins { TimedPins }
 
 pub fn run(edit state: State, command: Command, editor: Str, now: Moment) -> Reply {
   // **Only publishing and LIFT to= change the live layout,** so nothing else can disturb a pin.
@@ -254,7 +254,7 @@ fn edit_draft(edit state: State, change: DraftEdit, editor: Str, now: Moment) ->
     :unpin(address) => "unpinned {draft.layout.unpin(address).slug} from {address}"
   }
 
-  if edit draft.timed_pins is some(timed) { timed.note_draft(draft.layout, now) }
+  pin_history.note_edit(edit draft, now)
   state.drafts.put(editor, draft)
   Reply { summary }
 }
@@ -308,12 +308,11 @@ fn merge(edit state: State, under: Int?, editor: Str, now: Moment) -> Reply {
     )
   }
 
-  timed = draft.timed_pins else TimedPins {}
   state.drafts.put(editor, Draft {
     base: live.number,
     layout: merged.layout,
     start: live.layout,
-    timed_pins: timed.after_merge(sides.live.layout, sides.live.hidden_changes, merged.layout, now),
+    timed_pins: pin_history.after_merge(draft, sides.live, merged.layout, now),
   })
 
   Reply {
@@ -336,9 +335,7 @@ fn publish(edit state: State, over: Int?, editor: Str, now: Moment) -> Reply {
     fail refusal(:stale, "{state.live.describe()} is live, so {advice}")
   }
 
-  // A draft that kept no record may have taken off any pin that it lacks.
-  taken_off = draft.timed_pins?.taken_off_in_draft() else state.live.layout.pinned_slugs()
-  state.publish(draft.layout, editor, taken_off, now)
+  state.publish(draft.layout, editor, :published(draft), now)
   state.drafts.remove(editor)
   disk.count_published_draft(edit state, draft.layout)
   Reply { summary: "published edition {state.live.number}" }
@@ -395,8 +392,7 @@ fn lift_and_pin(
   _ = pin_story(edit layout, address, usable_story(state, slug), Pin { slug, editor, until }, now)
   check_restored(state.without_dead_pins(state.live.layout, now), layout)
 
-  state.publish(layout, editor, Set(), now)
-  state.live.lifted_in[slug] = state.live.number
+  state.publish(layout, editor, :lifted(slug), now)
   lifted = lift_breaking(edit state, now)
   Reply {
     summary: "{lifted.summary}, and is pinned at {address} in edition {state.live.number}",

@@ -3,6 +3,7 @@
 import ./changes { Side }
 import ./layouts { Layout }
 import ./merging { Sides }
+import ./pin_history
 import ./protocol { Source }
 import ./replies { refusal }
 import ./state { Draft, is_pruned, State }
@@ -20,11 +21,11 @@ pub fn side(state: State, draft: Draft, source: Source, now: Moment) -> Side {
   match source {
     :draft => Side {
       layout: state.without_dead_pins(draft.layout, now),
-      hidden_changes: state.touched_in_draft(draft),
+      hidden_changes: pin_history.hidden_in_draft(state, draft),
     }
     :live => Side {
       layout: state.without_dead_pins(state.live.layout, now),
-      hidden_changes: state.touched_in_live(draft, now),
+      hidden_changes: pin_history.hidden_in_live(state, draft, now),
     }
   }
 }

@@ -5,6 +5,7 @@ import ./clock { desk_time }
 import ./disk
 import ./memory
 import ./names { Name }
+import ./pin_history
 import ./replies { Reply }
 import ./saving { purge_needs }
 import ./state { State }
@@ -81,7 +82,7 @@ pub fn remove_part(edit state: State, age: Duration, limit: Int, now: Moment) ->
       }
 
       state.stories.remove(slug)
-      state.run_outs.remove(slug)
+      pin_history.forget(edit state.run_outs, slug)
       disk.count_purged_story(edit state)
       count += 1
     }

@@ -4,10 +4,10 @@ import server/store
 import ./layouts { Layout, Pin }
 import ./names { Name }
 import ./pages { Page }
+import ./pin_history { Origin, RunOuts, TimedPins }
 import ./replies { refusal }
 import ./shortlists { Shortlist }
 import ./stories { Story }
-import ./timed_pins { RunOuts, TimedPins }
 
 pub const max_stories = 20_000
 
@@ -141,7 +141,7 @@ pub fn State.pinned_slugs(self) -> Set<Name> {
     draft = @drafts.get(editor) else panic("each key has a row")
     slugs.add_all(draft.layout.pinned_slugs())
     if draft.start is some(start) { slugs.add_all(start.pinned_slugs()) }
-    if draft.timed_pins is some(timed) { slugs.extend(timed.by_slug.keys()) }
+    slugs.extend(pin_history.recorded_slugs(draft))
   }
 
   slugs
@@ -180,45 +180,12 @@ pub spec fn is_dead(pin: Pin, state: State, now: Moment) -> Bool {
   (pin.until is some(until) and until <= now) or state.stories.row(pin.slug)?.is_withdrawn == true
 }
 
-fn State.is_withdrawn(self, slug: Name) -> Bool { @stories.get(slug)?.is_withdrawn == true }
+pub fn State.is_withdrawn(self, slug: Name) -> Bool { @stories.get(slug)?.is_withdrawn == true }
 
-// These return the stories whose pins the draft, or the editions since it started, have changed in
-// a way that comparing layouts may not show.
-pub fn State.touched_in_draft(self, draft: Draft) -> Set<Name> {
-  timed = draft.timed_pins else return Set()
-  timed.taken_off_in_draft().filter(slug => not @is_withdrawn(slug))
-}
-
-pub fn State.touched_in_live(self, draft: Draft, now: Moment) -> Set<Name> {
-  claim every _, pin in @live.layout.pins {
-    if @live.lifted_in.get(pin.slug) is some(edition) and edition > draft.base {
-      result.has(pin.slug) or pin.has_expired(now) or @stories.row(pin.slug)?.is_withdrawn == true
-    }
-  }
-
-  taken_off = draft.timed_pins?.taken_off_in_live(@live.layout, @run_outs) else Set()
-  var touched = taken_off.filter(slug => not @is_withdrawn(slug))
-  for _, pin in @live.layout.pins {
-    is_lifted = @live.lifted_in.get(pin.slug) is some(edition) and edition > draft.base
-    if is_lifted and not pin.has_expired(now) and not @is_withdrawn(pin.slug) {
-      touched.add(pin.slug)
-    }
-  }
-
-  touched
-}
-
-// `taken_off` has the stories whose pins the editor took off while they were running.
-pub fn State.publish(
-  edit self,
-  take layout: Layout,
-  editor: Str,
-  taken_off: Set<Name>,
-  now: Moment,
-) {
-  timed_pins.note_edition(edit @run_outs, @live.layout, layout, taken_off, now)
-  pinned = layout.pinned_slugs()
-  lifted_in = @live.lifted_in.filter((slug, _) => pinned.has(slug))
+// Makes the next edition, and keeps the records of it that merging needs.
+pub fn State.publish(edit self, take layout: Layout, editor: Str, origin: Origin, now: Moment) {
+  pin_history.note_run_outs(edit @run_outs, @live.layout, layout, origin, now)
+  lifted_in = pin_history.lifts_after(@live, layout, origin)
   @live = Edition { number: @live.number + 1, editor, layout, lifted_in }
 }
 
