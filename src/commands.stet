@@ -6,6 +6,7 @@ import ./clock { tick }
 import ./comparing
 import ./disk
 import ./display
+import ./front_page
 import ./layouts { Address, Layout, max_sections, Pin }
 import ./merging { Sides }
 import ./names { Headline, Name }
@@ -61,7 +62,7 @@ pub fn run(edit state: State, command: Command, editor: Str, now: Moment) -> Rep
 
   // BREAKING and LIFT print the live page as they leave it.
   claim if succeeds and command is :start_breaking(_) | :lift_breaking | :lift_and_pin(_, _) {
-    result.lines == display.page_lines(state.lean_page(state.live.layout, now))
+    result.lines == display.page_lines(front_page.from_shortlist(state, state.live.layout, now))
   }
 
   // **A command does what it was asked to, and is only refused for a good reason.**
@@ -361,14 +362,17 @@ fn start_breaking(edit state: State, slug: Name, editor: Str, now: Moment) -> Re
   }
 
   if not state.is_breaking(slug) { state.breaking = Breaking { slug, editor, since: now } }
-  Reply { summary, lines: display.page_lines(state.lean_page(state.live.layout, now)) }
+  Reply {
+    summary,
+    lines: display.page_lines(front_page.from_shortlist(state, state.live.layout, now)),
+  }
 }
 
 fn lift_breaking(edit state: State, now: Moment) -> Reply {
   lifted = state.breaking.take() else fail refusal(:missing, "there's no breaking news")
   Reply {
     summary: "{lifted.slug} is no longer breaking news",
-    lines: display.page_lines(state.lean_page(state.live.layout, now)),
+    lines: display.page_lines(front_page.from_shortlist(state, state.live.layout, now)),
   }
 }
 

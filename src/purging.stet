@@ -3,6 +3,7 @@
 import error
 import ./clock { desk_time }
 import ./disk
+import ./front_page
 import ./memory
 import ./names { Name }
 import ./pin_history
@@ -67,7 +68,7 @@ pub fn remove_part(edit state: State, age: Duration, limit: Int, now: Moment) ->
   claim if (old state).is_valid() { state.is_valid() }
 
   var needed = state.pinned_slugs()
-  needed.add_all(state.lean_page(state.live.layout, now).used)
+  needed.add_all(front_page.from_shortlist(state, state.live.layout, now).used)
   if state.breaking is some(breaking) { needed.add(breaking.slug) }
 
   // The stories are read one at a time, since there may be no room for a copy of them all.

@@ -3,6 +3,7 @@ import ./changes
 import ./comparing
 import ./display
 import ./explanations { Evidence }
+import ./front_page
 import ./layouts { Layout }
 import ./names { Name }
 import ./protocol { Query, Source, Subject, Verb }
@@ -15,12 +16,15 @@ const stories_per_reply = 100
 pub fn run(state: State, query: Query, editor: Str, now: Moment) -> Reply {
   // **PAGE prints the live page, and PREVIEW prints the page of the editor's own draft.**
   claim if query is :page(:live, at) {
-    succeeds and result.lines == display.page_lines(state.page(state.live.layout, at))
+    succeeds
+      and result.lines
+        == display.page_lines(front_page.from_all_stories(state, state.live.layout, at))
   }
 
   claim if query is :page(:draft, at) {
     match state.drafts.row(editor) {
-      some(draft) => succeeds and result.lines == display.page_lines(state.page(draft.layout, at))
+      some(draft) => succeeds
+        and result.lines == display.page_lines(front_page.from_all_stories(state, draft.layout, at))
       none => fails
     }
   }
@@ -37,7 +41,7 @@ pub fn run(state: State, query: Query, editor: Str, now: Moment) -> Reply {
       (title, layout) = choose_layout(state, source, editor)
       Reply {
         summary: "page of {title} at {time_text(at)}",
-        lines: display.page_lines(state.page(layout, at)),
+        lines: display.page_lines(front_page.from_all_stories(state, layout, at)),
       }
     }
     :why(subject, source, at) => explain(state, choose_layout(state, source, editor).1, subject, at)
@@ -62,7 +66,7 @@ fn list_changes(state: State, source: Source, editor: Str, now: Moment) -> Reply
 
 fn explain(state: State, layout: Layout, subject: Subject, at: Moment) -> Reply {
   evidence = Evidence {
-    page: state.page(layout, at),
+    page: front_page.from_all_stories(state, layout, at),
     sections: layout.sections,
     stories: state.stories.all().values(),
     breaking: state.breaking,

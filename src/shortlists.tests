@@ -1,4 +1,5 @@
 import ./fake_desk { noon }
+import ./front_page
 import ./layouts { Layout, Pin, Settings }
 import ./state { Breaking, State }
 
@@ -51,17 +52,19 @@ fn layout_with(parts: [Part], pins: [StoryId?]) -> Layout {
   layout
 }
 
-test "a lean page is the same as a full one, whichever story is breaking" (
+test "a shortlist gives the same page as all the stories do, whichever story is breaking" (
   tales: [Tale; 16],
   parts: [Part; 3],
   pins: [StoryId?; 4],
 ) {
   var state = state_with(tales)
   layout = layout_with(parts, pins)
-  expect state.lean_page(layout, noon) == state.page(layout, noon)
+  expect front_page.from_shortlist(state, layout, noon)
+    == front_page.from_all_stories(state, layout, noon)
   for story in 0..tales.size {
     state.breaking = Breaking { slug: slug_of(story), editor: "ann", since: noon }
-    expect state.lean_page(layout, noon) == state.page(layout, noon)
+    expect front_page.from_shortlist(state, layout, noon)
+      == front_page.from_all_stories(state, layout, noon)
   }
 }
 

@@ -3,10 +3,8 @@ import server/saved_state
 import server/store
 import ./layouts { Layout, Pin }
 import ./names { Name }
-import ./pages { Page }
 import ./pin_history { Origin, RunOuts, TimedPins }
 import ./replies { refusal }
-import ./shortlists { Shortlist }
 import ./stories { Story }
 
 pub const max_stories = 20_000
@@ -187,83 +185,6 @@ pub fn State.publish(edit self, take layout: Layout, editor: Str, origin: Origin
   pin_history.note_run_outs(edit @run_outs, @live.layout, layout, origin, now)
   lifted_in = pin_history.lifts_after(@live, layout, origin)
   @live = Edition { number: @live.number + 1, editor, layout, lifted_in }
-}
-
-pub fn State.page(self, layout: Layout, at: Moment) -> Page {
-  claim result.at == at and result.cells.map(cell => cell.slot) == layout.slots()
-  claim if @is_valid() { @is_faithful(result) }
-
-  // **Without breaking news, the pins in force are shown, any other story meets its section's
-  // rules, and a slot is only empty if no such story is left.**
-  claim if @breaking is none { result.is_well_filled(@stories.all().values()) }
-
-  // **With it, its story is at the top.**
-  claim if @breaking is some(breaking) and @stories.get(breaking.slug) is some(top) {
-    not pages.may_be_shown(top, :text, at) or result.leads_with(top)
-  }
-
-  // **The others only move down from the normal page, and at most one leaves it.**
-  claim if @breaking is some(breaking) and @is_valid() {
-    result.follows_down(pages.compose(layout, @stories.all().values(), at).cells, breaking.slug)
-  }
-
-  @page_from(@stories.all().values(), layout, at)
-}
-
-// The same page as `page`, which copies every story. This needs only a little memory, so it works
-// when the server is full.
-pub fn State.lean_page(self, layout: Layout, at: Moment) -> Page {
-  claim result.at == at and result.cells.map(cell => cell.slot) == layout.slots()
-  claim if @is_valid() { @is_faithful(result) }
-
-  @page_from(@candidates(layout, at), layout, at)
-}
-
-// **Each story on the page is the stored one, as it now stands. A breaking story is at the top, and
-// if there isn't one, every pin that's in force is shown.**
-spec fn State.is_faithful(self, page: Page) -> Bool {
-  (every cell in page.cells {
-    if cell.placement is some(placement) { @holds(placement.story) }
-  })
-    and (if page.banner is some(story) { @holds(story) and @breaking?.slug == story.slug })
-    and match @breaking {
-      some(breaking) => @stories.row(breaking.slug) is some(top)
-        and (not pages.may_be_shown(top, :text, page.at) or page.leads_with(top))
-      none => every cell in page.cells { @shows_pin(cell, page.at) }
-    }
-}
-
-spec fn State.holds(self, story: Story) -> Bool { @stories.row(story.slug) == story }
-
-spec fn State.shows_pin(self, cell: pages.Cell, at: Moment) -> Bool {
-  pin = cell.slot.pin else return true
-  story = @stories.row(pin.slug) else return true
-  (pin.until is some(until) and until <= at)
-    or not pages.may_be_shown(story, cell.slot.kind, at)
-    or cell.shows(pin.slug)
-}
-
-// Returns the stories that are pinned in the layout, and the others that could fill its slots.
-fn State.candidates(self, layout: Layout, at: Moment) -> List<Story> {
-  claim if @is_valid() {
-    every story in result { @holds(story) }
-  }
-
-  pinned = layout.pinned_slugs()
-  var shortlist = Shortlist(layout.sections, at)
-  for row in @stories.all() {
-    story = row.value()
-    if not pinned.has(story.slug) { shortlist.offer(story) }
-  }
-
-  pinned.union(shortlist.slugs()).filter_map(slug => @stories.get(slug))
-}
-
-fn State.page_from(self, candidates: [Story], layout: Layout, at: Moment) -> Page {
-  claim if @is_valid() and every story in candidates { @holds(story) } { @is_faithful(result) }
-
-  breaking = @breaking else return pages.compose(layout, candidates, at)
-  pages.compose_breaking(layout, candidates, at, @chosen_story(breaking.slug))
 }
 
 pub fn State.is_breaking(self, slug: Name) -> Bool {
