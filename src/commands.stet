@@ -4,6 +4,7 @@ part command_terms
 
 import ./clock { tick }
 import ./comparing
+import ./dead_pins { is_dead, is_pruned, without_dead_pins }
 import ./disk
 import ./display
 import ./front_page
@@ -14,7 +15,7 @@ import ./pages { may_be_shown }
 import ./pin_history { TimedPins }
 import ./protocol { Command, DraftEdit }
 import ./replies { refusal, Refusal, Reply, time_text }
-import ./state { Breaking, Draft, Edition, is_dead, is_pruned, max_stories, State }
+import ./state { Breaking, Draft, Edition, max_stories, State }
 import ./stories { Details, Story }
 
 pub fn run(edit state: State, command: Command, editor: Str, now: Moment) -> Reply {
@@ -218,7 +219,7 @@ fn usable_story(state: State, slug: Name) -> Story {
 fn open_draft(edit state: State, editor: Str, now: Moment) -> Reply {
   is_new = not state.drafts.has(editor)
   if is_new {
-    layout = state.without_dead_pins(state.live.layout, now)
+    layout = without_dead_pins(state.live.layout, state, now)
     state.drafts.insert(editor, Draft {
       base: state.live.number,
       layout,
@@ -394,7 +395,7 @@ fn lift_and_pin(
   slug = state.breaking?.slug else fail refusal(:missing, "there's no breaking news")
   var layout = state.live.layout
   _ = pin_story(edit layout, address, usable_story(state, slug), Pin { slug, editor, until }, now)
-  check_restored(state.without_dead_pins(state.live.layout, now), layout)
+  check_restored(without_dead_pins(state.live.layout, state, now), layout)
 
   state.publish(layout, editor, :lifted(slug), now)
   lifted = lift_breaking(edit state, now)

@@ -1,12 +1,13 @@
 // Gets the layouts ready for CHANGES and MERGE, so that both make the same comparison. A pin that
 // has expired or been withdrawn counts as absent from all three.
 import ./changes { Side }
+import ./dead_pins { is_pruned, without_dead_pins }
 import ./layouts { Layout }
 import ./merging { Sides }
 import ./pin_history
 import ./protocol { Source }
 import ./replies { refusal }
-import ./state { Draft, is_pruned, State }
+import ./state { Draft, State }
 
 // Returns the layout that both sides are compared with.
 pub fn start(state: State, draft: Draft, now: Moment) -> Layout {
@@ -14,17 +15,17 @@ pub fn start(state: State, draft: Draft, now: Moment) -> Layout {
     :stale,
     "your draft is from before drafts could be merged, so PUBLISH or DISCARD it",
   )
-  state.without_dead_pins(layout, now)
+  without_dead_pins(layout, state, now)
 }
 
 pub fn side(state: State, draft: Draft, source: Source, now: Moment) -> Side {
   match source {
     :draft => Side {
-      layout: state.without_dead_pins(draft.layout, now),
+      layout: without_dead_pins(draft.layout, state, now),
       hidden_changes: pin_history.hidden_in_draft(state, draft),
     }
     :live => Side {
-      layout: state.without_dead_pins(state.live.layout, now),
+      layout: without_dead_pins(state.live.layout, state, now),
       hidden_changes: pin_history.hidden_in_live(state, draft, now),
     }
   }

@@ -13,6 +13,7 @@
 // - `Edition.lifted_in` has the edition in which each lifted pin was made.
 import server/store
 import ./changes { Side }
+import ./dead_pins { is_alive, is_dead }
 import ./layouts { Layout }
 import ./names { Name }
 import ./state { Draft, Edition, State }
@@ -35,9 +36,7 @@ pub fn hidden_in_draft(state: State, draft: Draft) -> Set<Name> {
 pub fn hidden_in_live(state: State, draft: Draft, now: Moment) -> Set<Name> {
   claim every _, pin in state.live.layout.pins {
     if state.live.lifted_in.get(pin.slug) is some(edition) and edition > draft.base {
-      result.has(pin.slug)
-        or pin.has_expired(now)
-        or state.stories.row(pin.slug)?.is_withdrawn == true
+      result.has(pin.slug) or is_dead(pin, state, now)
     }
   }
 
@@ -45,9 +44,7 @@ pub fn hidden_in_live(state: State, draft: Draft, now: Moment) -> Set<Name> {
   var hidden = taken_off.filter(slug => not state.is_withdrawn(slug))
   for _, pin in state.live.layout.pins {
     is_lifted = state.live.lifted_in.get(pin.slug) is some(edition) and edition > draft.base
-    if is_lifted and not pin.has_expired(now) and not state.is_withdrawn(pin.slug) {
-      hidden.add(pin.slug)
-    }
+    if is_lifted and is_alive(pin, state, now) { hidden.add(pin.slug) }
   }
 
   hidden

@@ -51,7 +51,7 @@ pub fn reply(count: Int, stop: Stop) -> Reply {
   Reply { summary }
 }
 
-// Removes up to `limit` stories, apart from any that a layout or the live page needs.
+// Removes up to `limit` stories, apart from any that are protected or on the live page.
 pub fn remove_part(edit state: State, age: Duration, limit: Int, now: Moment) -> Part {
   // **It only removes withdrawn or old stories, and none that's pinned or breaking.**
   claim every slug: Name {
@@ -67,9 +67,8 @@ pub fn remove_part(edit state: State, age: Duration, limit: Int, now: Moment) ->
 
   claim if (old state).is_valid() { state.is_valid() }
 
-  var needed = state.pinned_slugs()
+  var needed = state.protected_slugs()
   needed.add_all(front_page.from_shortlist(state, state.live.layout, now).used)
-  if state.breaking is some(breaking) { needed.add(breaking.slug) }
 
   // The stories are read one at a time, since there may be no room for a copy of them all.
   earlier = copy state.stories

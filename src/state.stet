@@ -1,7 +1,8 @@
-// The stored data, and the rules that every change to it has to follow.
+// The stored data, and the rules that every change to it has to follow. The fields `lifted_in`,
+// `timed_pins` and `run_outs` are records for merging, which pin_history.stet explains.
 import server/saved_state
 import server/store
-import ./layouts { Layout, Pin }
+import ./layouts { Layout }
 import ./names { Name }
 import ./pin_history { Origin, RunOuts, TimedPins }
 import ./replies { refusal }
@@ -40,6 +41,15 @@ pub State is store.Tables
 
 pub const database = saved_state.Database<State>.new()
 
+// Makes the next edition, and keeps the records of it that merging needs.
+pub fn State.publish(edit self, take layout: Layout, editor: Str, origin: Origin, now: Moment) {
+  pin_history.note_run_outs(edit @run_outs, @live.layout, layout, origin, now)
+  lifted_in = pin_history.lifts_after(@live, layout, origin)
+  @live = Edition { number: @live.number + 1, editor, layout, lifted_in }
+}
+
+// ## The rules
+
 pub State is saved_state.Stored {
   // This runs after every change, and nothing is saved if a rule is broken.
   fn rules(before: State, after: State, edit tx: saved_state.Tx) {
@@ -53,7 +63,8 @@ pub State is saved_state.Stored {
     kept_stays_withdrawn = tx.keeps_rule("a withdrawn story stays withdrawn", stays_withdrawn)
     proved require kept_stays_withdrawn
 
-    keeps_stories = after.stories.size() >= before.stories.size() or after.has_all_chosen_stories()
+    keeps_stories =
+      after.stories.size() >= before.stories.size() or after.has_all_protected_stories()
     tx.guard_rule("a story isn't removed while it's pinned or breaking", keeps_stories)
 
     is_numbered = after.live == before.live or after.live.number == before.live.number + 1
@@ -111,14 +122,15 @@ spec fn State.is_pinned(self, slug: Name) -> Bool {
   }
 }
 
-fn State.has_all_chosen_stories(self) -> Bool {
-  if @breaking is some(breaking) and not @stories.has(breaking.slug) { return false }
-  @pinned_slugs().all(slug => @stories.has(slug))
+fn State.has_all_protected_stories(self) -> Bool {
+  @protected_slugs().all(slug => @stories.has(slug))
 }
 
-pub fn State.pinned_slugs(self) -> Set<Name> {
+// Returns the stories that mustn't be removed, which are the chosen ones and any that a draft's
+// record of its pins names.
+pub fn State.protected_slugs(self) -> Set<Name> {
   claim every slug: Name {
-    if @is_pinned(slug) { result.has(slug) }
+    if @is_chosen(slug) { result.has(slug) }
   }
 
   var slugs = @live.layout.pinned_slugs()
@@ -142,8 +154,11 @@ pub fn State.pinned_slugs(self) -> Set<Name> {
     slugs.extend(pin_history.recorded_slugs(draft))
   }
 
+  if @breaking is some(breaking) { slugs.add(breaking.slug) }
   slugs
 }
+
+// ## Looking things up
 
 pub fn State.story(self, slug: Name) -> Story {
   @stories.get(slug) else fail refusal(:missing, "there's no story called {slug}")
@@ -158,34 +173,7 @@ pub fn State.draft(self, editor: Str) -> Draft {
   @drafts.get(editor) else fail refusal(:no_draft, "open a draft first, with DRAFT")
 }
 
-// Leaves out the pins that can never apply again.
-pub fn State.without_dead_pins(self, take layout: Layout, now: Moment) -> Layout {
-  var pruned = layout
-  pruned.retain_pins(pin => not pin.has_expired(now) and not @is_withdrawn(pin.slug))
-  pruned
-}
-
-// It has the whole layout's sections, and just those of its pins that could still apply.
-pub spec fn is_pruned(pruned: Layout, whole: Layout, state: State, now: Moment) -> Bool {
-  pruned.sections == whole.sections
-    and (every address, pin in pruned.pins { whole.pins.get(address) == pin })
-    and every address, pin in whole.pins {
-      pruned.pins.has(address) == not is_dead(pin, state, now)
-    }
-}
-
-pub spec fn is_dead(pin: Pin, state: State, now: Moment) -> Bool {
-  (pin.until is some(until) and until <= now) or state.stories.row(pin.slug)?.is_withdrawn == true
-}
-
 pub fn State.is_withdrawn(self, slug: Name) -> Bool { @stories.get(slug)?.is_withdrawn == true }
-
-// Makes the next edition, and keeps the records of it that merging needs.
-pub fn State.publish(edit self, take layout: Layout, editor: Str, origin: Origin, now: Moment) {
-  pin_history.note_run_outs(edit @run_outs, @live.layout, layout, origin, now)
-  lifted_in = pin_history.lifts_after(@live, layout, origin)
-  @live = Edition { number: @live.number + 1, editor, layout, lifted_in }
-}
 
 pub fn State.is_breaking(self, slug: Name) -> Bool {
   @breaking is some(breaking) and breaking.slug == slug
