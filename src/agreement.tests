@@ -59,8 +59,7 @@ fn command_for(step: Step) -> Text {
 
 // Returns the reply's lines, each with single spaces between its words.
 fn Pair.send(edit self, editor: Editor, line: Str) -> List<Text> {
-  @desk.editor = editor.name
-  @desk.send(line).lines().map(row => row.words().list().join(" "))
+  @desk.send_as(editor.name, line).lines().map(row => row.words().list().join(" "))
 }
 
 fn Pair.take_step(edit self, editor: Editor, step: Step) {
@@ -127,7 +126,7 @@ fn pair_with(tales: [Tale], openings: [Opening]) -> Pair {
   }
 
   pair.act(:ann, :publish)
-  pair.take_step(:bo, :open)
+  pair.take_step(:bob, :open)
   pair
 }
 
@@ -224,7 +223,7 @@ type Tweak =
   | pin_for_good(slot: u8, story: StoryId)
   | unpin(nth: u8)
 
-type Author = ann | bo | both
+type Author = ann | bob | both
 type Event = wait | withdraw(StoryId) | amend(StoryId, Tale) | purge
 
 fn Event.action(self) -> Action {
@@ -274,14 +273,14 @@ test "two editors' drafts merge as they do in the model" (
   for (slot, story) in first_pins { pair.tweak(:ann, :pin_for_good(slot, story)) }
 
   pair.act(:ann, :publish)
-  pair.act(:bo, :merge)
+  pair.act(:bob, :merge)
   for (author, tweak) in tweaks {
-    if author is not :bo { pair.tweak(:ann, tweak) }
-    if author is not :ann { pair.tweak(:bo, tweak) }
+    if author is not :bob { pair.tweak(:ann, tweak) }
+    if author is not :ann { pair.tweak(:bob, tweak) }
   }
 
-  pair.act(:bo, :publish)
-  for event in events.filter_map(event => event) { pair.act(:bo, event.action()) }
+  pair.act(:bob, :publish)
+  for event in events.filter_map(event => event) { pair.act(:bob, event.action()) }
 
   pair.compare(0)
   pair.act(:ann, :merge)
@@ -309,7 +308,7 @@ test "pins that are taken off, run out or are renewed by a lift are merged as th
   for story, lasts in first_pins { pair.tweak(:ann, :pin(u8(story), story, lasts)) }
 
   pair.act(:ann, :publish)
-  pair.act(:bo, :merge)
+  pair.act(:bob, :merge)
   for (editor, turn) in turns {
     match turn {
       :pin(slot, story, lasts) => pair.tweak(editor, :pin(u8(slot), story, lasts))
@@ -344,6 +343,6 @@ test "a run of lifts to slots goes as it does in the model" (
     pair.compare(0)
   }
 
-  pair.act(:bo, :merge)
+  pair.act(:bob, :merge)
   pair.compare(0)
 }

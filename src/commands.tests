@@ -94,30 +94,26 @@ test "a draft belongs to one editor, and isn't live" {
   var desk = desk_after(["DRAFT", "SECTION lead slots=text"])
   expect desk.send("LAYOUT") == "OK layout of edition 0"
 
-  desk.editor = "bo"
   for line in ["DROP lead", "LAYOUT in=draft", "CHANGES", "MERGE", "DISCARD"] {
-    expect desk.send(line) == "ERR no_draft open a draft first, with DRAFT"
+    expect desk.send_as("bob", line) == "ERR no_draft open a draft first, with DRAFT"
   }
 
-  desk.editor = "ann"
   expect desk.send("DISCARD") == "OK discarded your draft of edition 0"
   expect desk.send("DRAFT") == "OK opened a draft of edition 0"
 }
 
 test "an older draft replaces an edition only if the editor names it" {
   var desk = desk_after(["DRAFT", "SECTION lead slots=text"])
-  desk.editor = "bo"
-  desk.run(["DRAFT", "SECTION sport slots=text"])
-  expect desk.send("PUBLISH") == "OK published edition 1"
-  expect desk.send("PUBLISH").starts_with("ERR no_draft")
+  desk.run_as("bob", ["DRAFT", "SECTION sport slots=text"])
+  expect desk.send_as("bob", "PUBLISH") == "OK published edition 1"
+  expect desk.send_as("bob", "PUBLISH").starts_with("ERR no_draft")
 
-  desk.editor = "ann"
   for line in ["PUBLISH", "PUBLISH over=0", "PUBLISH over=2"] {
     expect desk.send(line)
-      == "ERR stale edition 1 by bo is live, so MERGE or DISCARD your draft, or replace that edition with PUBLISH over=1"
+      == "ERR stale edition 1 by bob is live, so MERGE or DISCARD your draft, or replace that edition with PUBLISH over=1"
   }
 
-  expect desk.send("LAYOUT").starts_with("OK layout of edition 1 by bo\n  sport")
+  expect desk.send("LAYOUT").starts_with("OK layout of edition 1 by bob\n  sport")
   expect desk.send("PUBLISH over=1") == "OK published edition 2"
   expect desk.send("LAYOUT").starts_with("OK layout of edition 2 by ann\n  lead")
 }

@@ -1,23 +1,8 @@
-import ./fake_desk { Desk, desk_after }
-
-fn newsroom() -> Desk {
-  desk_after([
-    "FILE vote priority=9 picture=yes release=-1h : Polls close",
-    "FILE essay priority=1 : Long read",
-    "FILE rain priority=8 release=-90m : Rain",
-    "FILE cat priority=2 : Cat stuck",
-    "FILE quake priority=1 picture=yes release=-2d : Earthquake",
-    "FILE scoop release=+1h : Scoop",
-    "DRAFT",
-    "SECTION lead slots=picture,text,text fresh=6h",
-    "SECTION sport slots=picture topics=football,tennis",
-    "PIN lead.2 essay until=+30m",
-    "PUBLISH",
-  ])
-}
+import ./fake_desk { desk_after }
+import ./newsroom { polling_day }
 
 test "a pinned slot names its editor, and later says that the pin has expired" {
-  var desk = newsroom()
+  var desk = polling_day()
   expect desk.send("WHY lead.2") == """
     OK essay is in lead.2
       lead.2 has it pinned by ann until 2027-01-07T12:30:00Z
@@ -32,7 +17,7 @@ test "a pinned slot names its editor, and later says that the pin has expired" {
 }
 
 test "an empty slot accounts for every story" {
-  var desk = newsroom()
+  var desk = polling_day()
   expect desk.send("WHY sport.1") == """
     OK sport.1 is empty
       sport.1 takes a story with a picture on football or tennis
@@ -45,7 +30,7 @@ test "an empty slot accounts for every story" {
 }
 
 test "a story that's off the page is told why, section by section" {
-  var desk = newsroom()
+  var desk = polling_day()
   expect desk.send("WHY cat") == """
     OK cat isn't on the page
       lead: the slots that it could fill went to essay, rain
@@ -68,7 +53,7 @@ test "only the first five rivals are named" {
 }
 
 test "each step of a cascade is explained" {
-  var desk = newsroom()
+  var desk = polling_day()
   desk.run(["BREAKING quake"])
   expect desk.send("WHY quake")
     == "OK quake is in lead.1\n  ann made it breaking news at 2027-01-07T12:00:00Z"
@@ -120,7 +105,7 @@ test "a story that was pushed off the page isn't counted as used" {
 }
 
 test "WHY can be asked of a draft" {
-  var desk = newsroom()
+  var desk = polling_day()
   desk.run(["DRAFT", "PIN lead.3 cat"])
   expect desk.send("WHY cat in=draft") == "OK cat is in lead.3\n  lead.3 has it pinned by ann"
   expect desk.send("WHY cat").starts_with("OK cat isn't on the page")

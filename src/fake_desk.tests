@@ -8,18 +8,21 @@ import ./state { max_stories, State }
 
 pub const noon = Moment.from_seconds(1_799_323_200)  // 2027-01-07T12:00:00Z
 
-pub data Desk { state: State = State {}, editor: Text = "ann", now: Moment = noon }
+pub data Desk { state: State = State {}, now: Moment = noon }
 
 // Handles a line as talk.stet does, and returns the reply without its final empty line.
-pub fn Desk.send(edit self, line: Str) -> Text {
+pub fn Desk.send_as(edit self, editor: Str, line: Str) -> Text {
   var changed = copy @state
-  reply = respond(edit changed, line, @editor, @now) catch refused {
+  reply = respond(edit changed, line, editor, @now) catch refused {
     return refused.encode().trim_end()
   }
 
   @state = changed
   reply.encode().trim_end()
 }
+
+// A line is Ann's unless a test names another editor.
+pub fn Desk.send(edit self, line: Str) -> Text { @send_as("ann", line) }
 
 fn respond(edit state: State, line: Str, editor: Str, now: Moment) -> Reply {
   match protocol.parse(line, now) {
@@ -51,17 +54,17 @@ pub fn Desk.listed(edit self, line: Str, status: Str = "OK ") -> List<Text> {
   reply.lines()[1..].map(row => row.words().list().join(" "))
 }
 
-// Sends lines that all have to succeed.
-pub fn Desk.run(edit self, lines: [Str]) {
-  for line in lines { expect @send(line).starts_with("OK ") }
+// Sends a line whose reply is a layout, and returns the lines about its pins.
+pub fn Desk.pins(edit self, line: Str) -> List<Text> {
+  @listed(line).filter(row => row.contains(" has "))
 }
 
-// The same, from another editor.
+// Sends lines that all have to succeed.
 pub fn Desk.run_as(edit self, editor: Str, lines: [Str]) {
-  own = replace(edit @editor, editor)
-  @run(lines)
-  @editor = own
+  for line in lines { expect @send_as(editor, line).starts_with("OK ") }
 }
+
+pub fn Desk.run(edit self, lines: [Str]) { @run_as("ann", lines) }
 
 pub fn desk_after(lines: [Str]) -> Desk {
   var desk = Desk {}

@@ -2,16 +2,11 @@
 import ./fake_desk { Desk }
 import ./newsroom { quiet_day_and }
 
-fn live_pins(edit desk: Desk) -> List<Text> {
-  desk.listed("LAYOUT").filter(line => line.contains(" has "))
-}
-
 // ## The ticket's cases
 
 test "an editor with no draft lifts a story into a slot, as the next edition" {
   var desk = quiet_day_and(["BREAKING quake"])
-  desk.editor = "bob"
-  expect desk.send("LIFT to=top.2") == """
+  expect desk.send_as("bob", "LIFT to=top.2") == """
     OK quake is no longer breaking news, and is pinned at top.2 in edition 2
       top.1    picture  budget  pinned  Budget
       top.2    text     quake   pinned  Quake
@@ -25,8 +20,8 @@ test "an editor with no draft lifts a story into a slot, as the next edition" {
       top.1 has budget pinned by ann
       top.2 has quake pinned by bob
     """
-  expect desk.send("LAYOUT in=draft").starts_with("ERR no_draft ")
-  expect desk.send("LIFT") == "ERR missing there's no breaking news"
+  expect desk.send_as("bob", "LAYOUT in=draft").starts_with("ERR no_draft ")
+  expect desk.send_as("bob", "LIFT") == "ERR missing there's no breaking news"
 }
 
 test "a lifted story's pin expires like any other" {
@@ -97,7 +92,7 @@ test "a lift can replace a pin that has expired or been withdrawn, and leaves an
 
   desk.now += 1s
   desk.run(["WITHDRAW budget", "LIFT to=top.2"])
-  expect live_pins(edit desk) == ["top.1 has budget pinned by ann", "top.2 has quake pinned by ann"]
+  expect desk.pins("LAYOUT") == ["top.1 has budget pinned by ann", "top.2 has quake pinned by ann"]
 
   desk.run(["BREAKING cup"])
   expect desk.slugs("LIFT to=top.1") == "cup quake rain -"
@@ -105,25 +100,24 @@ test "a lift can replace a pin that has expired or been withdrawn, and leaves an
 
 test "a lift can't move or shorten its own story's pin, but can renew it" {
   var desk = quiet_day_and(["DRAFT", "PIN top.2 quake until=+2h", "PUBLISH", "BREAKING quake"])
-  desk.editor = "bob"
   for line in ["LIFT to=top.3", "LIFT to=top.2 until=+119m"] {
-    expect desk.send(line)
+    expect desk.send_as("bob", line)
       == "ERR pinned top.2 has quake pinned by ann until 2027-01-07T14:00:00Z, which lifting has to restore"
   }
 
-  desk.run(["LIFT to=top.2 until=+2h"])
-  expect live_pins(edit desk)[1] == "top.2 has quake pinned by bob until 2027-01-07T14:00:00Z"
+  desk.run_as("bob", ["LIFT to=top.2 until=+2h"])
+  expect desk.pins("LAYOUT")[1] == "top.2 has quake pinned by bob until 2027-01-07T14:00:00Z"
 
-  desk.run(["BREAKING quake", "LIFT to=top.2", "BREAKING quake"])
-  expect live_pins(edit desk)[1] == "top.2 has quake pinned by bob"
-  expect desk.send("LIFT to=top.2 until=9999-01-01T00:00:00Z").starts_with("ERR pinned ")
+  desk.run_as("bob", ["BREAKING quake", "LIFT to=top.2", "BREAKING quake"])
+  expect desk.pins("LAYOUT")[1] == "top.2 has quake pinned by bob"
+  expect desk.send_as("bob", "LIFT to=top.2 until=9999-01-01T00:00:00Z").starts_with("ERR pinned ")
 }
 
 test "a story whose own pin has expired can be lifted to another slot" {
   var desk = quiet_day_and(["DRAFT", "PIN top.2 quake until=+1h", "PUBLISH", "BREAKING quake"])
   desk.now += 1h
   desk.run(["LIFT to=top.3"])
-  expect live_pins(edit desk) == ["top.1 has budget pinned by ann", "top.3 has quake pinned by ann"]
+  expect desk.pins("LAYOUT") == ["top.1 has budget pinned by ann", "top.3 has quake pinned by ann"]
 }
 
 // ## Older drafts
@@ -228,11 +222,11 @@ test "whatever a lift pinned is listed as published, and outlasts the merge of a
   }
 
   expect desk.listed("CHANGES in=live").has("pin top.2 quake{ending.option}")
-  confirmed = live_pins(edit desk).filter(line => line.contains("quake"))
+  confirmed = desk.pins("LAYOUT").filter(line => line.contains("quake"))
   desk.run(["MERGE under={desk.state.live.number}"])
   expect desk.listed("CHANGES in=live") == []
   desk.run(["PUBLISH"])
-  expect live_pins(edit desk).filter(line => line.contains("quake")) == confirmed
+  expect desk.pins("LAYOUT").filter(line => line.contains("quake")) == confirmed
 }
 
 // ## Other cases

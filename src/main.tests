@@ -11,7 +11,7 @@ with scenarios
 const other_editors: List<Text> = List.filled_by(20, number => "e{number}")
 
 fn with_server(scenario: fn()) {
-  names: List<Text> = ["ann", "bo"] + other_editors
+  names: List<Text> = ["ann", "bob"] + other_editors
   editors = "EDITORS={names.map(name => "{name}:{token_of(name)}").join(",")}"
   scenarios.run(main, settings: ["--listen", "127.0.0.1:8090", editors], scenario)
 }
@@ -94,7 +94,7 @@ test "a filed story survives a power failure" {
 
     power_loss()
     start([])
-    sign_in("after", "bo")
+    sign_in("after", "bob")
     expect send("after", "STORIES").starts_with("OK 1 of 1 story\n  vote  released")
   })
 }
@@ -149,7 +149,7 @@ test "a line that's too long closes the connection" {
 
 test "when two editors publish at once, one is refused and keeps their draft" {
   with_server(() => {
-    editors = ["ann", "bo"]
+    editors = ["ann", "bob"]
     for editor in editors {
       sign_in(editor, editor)
       run(editor, ["DRAFT", "SECTION {editor} slots=text"])
@@ -208,7 +208,7 @@ test "breaking news survives a power failure, and so do the pins under it" {
 
     power_loss()
     start([])
-    sign_in("after", "bo")
+    sign_in("after", "bob")
     expect send("after", "PAGE").contains("lead.1  text  quake  breaking")
     expect send("after", "LIFT")
       == "OK quake is no longer breaking news\n  lead.1  text  a  pinned  A"
@@ -217,12 +217,12 @@ test "breaking news survives a power failure, and so do the pins under it" {
 
 test "a story that's withdrawn as it's made breaking news doesn't stay on the page" {
   with_server(() => {
-    for editor in ["ann", "bo"] { sign_in(editor, editor) }
+    for editor in ["ann", "bob"] { sign_in(editor, editor) }
 
     run("ann", ["FILE hoax : Hoax"])
     replies = simulate(
       only: [],
-      () => tasks.all(() => send("ann", "BREAKING hoax"), () => send("bo", "WITHDRAW hoax")),
+      () => tasks.all(() => send("ann", "BREAKING hoax"), () => send("bob", "WITHDRAW hoax")),
     )
     if replies.0.starts_with("OK") {
       expect replies.1 == "OK withdrew hoax, and lifted breaking news"
@@ -237,12 +237,12 @@ test "a story that's withdrawn as it's made breaking news doesn't stay on the pa
 
 test "a story that's pinned as it's purged is either kept or not pinned" {
   with_server(() => {
-    for editor in ["ann", "bo"] { sign_in(editor, editor) }
+    for editor in ["ann", "bob"] { sign_in(editor, editor) }
 
     run("ann", ["FILE old release=-9d : Old", "DRAFT", "SECTION lead slots=text"])
     replies = simulate(
       only: [],
-      () => tasks.all(() => send("ann", "PIN lead.1 old"), () => send("bo", "PURGE 1d")),
+      () => tasks.all(() => send("ann", "PIN lead.1 old"), () => send("bob", "PURGE 1d")),
     )
     was_kept = replies == ("OK pinned old at lead.1", "OK purged 0 stories")
     expect was_kept or replies == ("ERR missing there's no story called old", "OK purged 1 story")
@@ -252,14 +252,14 @@ test "a story that's pinned as it's purged is either kept or not pinned" {
 
 // ## Merging
 
-// Ann and Bo have each edited a draft of edition 1, and Bo has published edition 2.
+// Ann and Bob have each edited a draft of edition 1, and Bob has published edition 2.
 fn edit_apart() {
-  for editor in ["ann", "bo"] { sign_in(editor, editor) }
+  for editor in ["ann", "bob"] { sign_in(editor, editor) }
 
   for line in first_edition { run("ann", [line]) }
 
   run("ann", ["DRAFT", "PIN top.2 essay", "SECTION top fresh=6h"])
-  run("bo", ["DRAFT", "PIN top.3 rain", "SECTION top topics=politics", "PUBLISH"])
+  run("bob", ["DRAFT", "PIN top.3 rain", "SECTION top topics=politics", "PUBLISH"])
 }
 
 const anns_changes = "\n  set top fresh=6h\n  pin top.2 essay"
@@ -274,7 +274,7 @@ fn publish_and_expect_both(connection: Str) {
       arts   slots=text               topics=          fresh=any
       top.1 has budget pinned by ann
       top.2 has essay pinned by ann
-      top.3 has rain pinned by bo
+      top.3 has rain pinned by bob
     """
 }
 
@@ -317,14 +317,14 @@ test "whatever fails, a draft is merged wholly or not at all, and MERGE is safe 
 test "an edition that's published during a merge is neither undone nor allowed to win unnamed" {
   with_server(() => {
     edit_apart()
-    run("bo", ["DRAFT", "PIN top.2 cup"])
+    run("bob", ["DRAFT", "PIN top.2 cup"])
     replies = simulate(
       only: [],
-      () => tasks.all(() => send("ann", "MERGE under=2"), () => send("bo", "PUBLISH")),
+      () => tasks.all(() => send("ann", "MERGE under=2"), () => send("bob", "PUBLISH")),
     )
     expect replies.1 == "OK published edition 3"
     expect replies.0 == "OK your draft now starts from edition 2"
-      or replies.0 == "ERR stale edition 3 by bo is live, and not edition 2"
+      or replies.0 == "ERR stale edition 3 by bob is live, and not edition 2"
 
     expect send("ann", "PUBLISH").starts_with("ERR stale")
     expect send("ann", "MERGE").ends_with(" would drop\n  pin top.2 essay")
@@ -346,17 +346,17 @@ test "an edit that's made on another connection during a merge is kept" {
 }
 
 test "a pin that was taken off still clashes after its time is up and the desk is restarted" {
-  (ann, bo, clash) = each(
+  (ann, bob, clash) = each(
     ("PIN top.2 flood", "UNPIN top.2", "pin top.2 flood"),
     ("UNPIN top.2", "PIN top.2 flood", "unpin flood"),
   )
   with_server(() => {
-    for editor in ["ann", "bo"] { sign_in(editor, editor) }
+    for editor in ["ann", "bob"] { sign_in(editor, editor) }
 
     for line in quiet_day { run("ann", [line]) }
 
     run("ann", ["DRAFT", "PIN top.2 flood until=+1m", "PUBLISH", "DRAFT", ann])
-    run("bo", ["DRAFT", bo, "PUBLISH"])
+    run("bob", ["DRAFT", bob, "PUBLISH"])
     kill()
     start([])
     wait(2m)
@@ -367,13 +367,13 @@ test "a pin that was taken off still clashes after its time is up and the desk i
 
 test "pins that were taken off and renewed by a lift are both remembered after a restart" {
   with_server(() => {
-    for editor in ["ann", "bo"] { sign_in(editor, editor) }
+    for editor in ["ann", "bob"] { sign_in(editor, editor) }
 
     for line in quiet_day { run("ann", [line]) }
 
-    run("bo", ["DRAFT", "PIN top.2 quake", "PIN top.3 flood until=+3s", "PUBLISH"])
+    run("bob", ["DRAFT", "PIN top.2 quake", "PIN top.3 flood until=+3s", "PUBLISH"])
     run("ann", ["DRAFT", "UNPIN top.2", "PIN top.3 flood"])
-    run("bo", ["DRAFT", "UNPIN top.3", "PUBLISH", "BREAKING quake", "LIFT to=top.2"])
+    run("bob", ["DRAFT", "UNPIN top.3", "PUBLISH", "BREAKING quake", "LIFT to=top.2"])
     wait(4s)
     kill()
     start([])
@@ -390,7 +390,7 @@ test "pins that were taken off and renewed by a lift are both remembered after a
 
 // Edition 1 is live, quake is breaking news, and Ann has a draft with one change.
 fn break_quiet_day() {
-  for editor in ["ann", "bo"] { sign_in(editor, editor) }
+  for editor in ["ann", "bob"] { sign_in(editor, editor) }
 
   for line in quiet_day { run("ann", [line]) }
 
@@ -411,15 +411,15 @@ fn live_view(connection: Str) -> Text {
 }
 
 const before_lift = "edition 1 by ann: quake breaking, budget pushed, rain pushed, cup filled, breaking news pushed essay off the page"
-const after_lift = "edition 2 by bo: budget pinned, quake pinned, rain filled, cup filled"
+const after_lift = "edition 2 by bob: budget pinned, quake pinned, rain filled, cup filled"
 
 test "a lift to a slot is the same after a restart" {
   is_power_cut = each(false, true)
   with_server(() => {
     break_quiet_day()
-    expect send("bo", "LIFT to=top.2").starts_with(lifted_to_top_2)
-    layout = send("bo", "LAYOUT")
-    expect layout.ends_with("\n  top.2 has quake pinned by bo")
+    expect send("bob", "LIFT to=top.2").starts_with(lifted_to_top_2)
+    layout = send("bob", "LAYOUT")
+    expect layout.ends_with("\n  top.2 has quake pinned by bob")
 
     if is_power_cut { power_loss() } else { kill() }
     start([])
@@ -433,9 +433,9 @@ test "a lift to a slot is the same after a restart" {
 test "a pin that a lift renewed still clashes with an older draft after a restart" {
   with_server(() => {
     break_quiet_day()
-    run("bo", ["DRAFT", "PIN top.2 quake", "PUBLISH"])
+    run("bob", ["DRAFT", "PIN top.2 quake", "PUBLISH"])
     run("ann", ["MERGE", "PIN top.2 rain"])
-    run("bo", ["LIFT to=top.2"])
+    run("bob", ["LIFT to=top.2"])
     kill()
     start([])
     sign_in("after", "ann")
@@ -448,7 +448,7 @@ test "a pin that a lift renewed still clashes with an older draft after a restar
 test "whatever fails, the lift and the pin happen together or not at all" {
   with_server(() => {
     break_quiet_day()
-    reply = simulate(() => send("bo", "LIFT to=top.2"))
+    reply = simulate(() => send("bob", "LIFT to=top.2"))
 
     // Changes are saved in order, so this waits for a LIFT that's still on its way to the disk.
     sign_in("after", "ann")
@@ -464,7 +464,7 @@ test "when two editors lift to different slots at once, one is refused" {
     break_quiet_day()
     replies = simulate(
       only: [],
-      () => tasks.all(() => send("ann", "LIFT to=top.3"), () => send("bo", "LIFT to=top.2")),
+      () => tasks.all(() => send("ann", "LIFT to=top.3"), () => send("bob", "LIFT to=top.2")),
     )
     if replies.1.starts_with(lifted_to_top_2) {
       expect replies.0 == "ERR missing there's no breaking news"
@@ -483,11 +483,11 @@ test "a pin that's published during a lift to its slot is neither lost nor allow
     run("ann", ["PIN top.2 essay"])
     replies = simulate(
       only: [],
-      () => tasks.all(() => send("ann", "PUBLISH"), () => send("bo", "LIFT to=top.2")),
+      () => tasks.all(() => send("ann", "PUBLISH"), () => send("bob", "LIFT to=top.2")),
     )
     if replies.0 == "OK published edition 2" {
       expect replies.1 == "ERR pinned top.2 has essay pinned by ann, which lifting has to restore"
-      expect send("bo", "LIFT").contains("top.2    text     essay   pinned")
+      expect send("bob", "LIFT").contains("top.2    text     essay   pinned")
     } else {
       expect replies.0.starts_with("ERR stale ") and replies.1.starts_with(lifted_to_top_2)
       expect send("ann", "MERGE").ends_with(" would drop\n  pin top.2 essay")
@@ -499,7 +499,7 @@ test "on a full disk, a lift to a slot changes nothing, and a plain LIFT still w
   with_server(() => {
     break_quiet_day()
     main_host().edit_disk(disk => { disk.free_bytes = 0 })
-    expect send("bo", "LIFT to=top.2") == "ERR down that wasn't saved, so try again later"
+    expect send("bob", "LIFT to=top.2") == "ERR down that wasn't saved, so try again later"
     expect live_view("ann") == before_lift
 
     run("ann", ["LIFT"])
@@ -592,7 +592,7 @@ test "when the clock is set back, commands follow it as pages do" {
 test "on a full disk, an editor can still lift, withdraw and purge, and that's kept" {
   has_write_failed = each(false, true)
   with_server(() => {
-    for editor in ["ann", "bo"] { sign_in(editor, editor) }
+    for editor in ["ann", "bob"] { sign_in(editor, editor) }
 
     run("ann", ["FILE hoax : Hoax", "FILE quake : Quake", "FILE old release=-2h : Old"])
     run("ann", ["DRAFT", "SECTION lead slots=text", "PIN lead.1 hoax", "PUBLISH", "BREAKING quake"])
@@ -600,7 +600,7 @@ test "on a full disk, an editor can still lift, withdraw and purge, and that's k
     // Unlike `set_disk_fault(:full)`, this lets the store use the space that it has in reserve.
     main_host().edit_disk(disk => { disk.free_bytes = 0 })
     if has_write_failed {
-      expect send("bo", "FILE more : More") == "ERR down that wasn't saved, so try again later"
+      expect send("bob", "FILE more : More") == "ERR down that wasn't saved, so try again later"
     }
 
     expect send("ann", "LIFT").ends_with("\n  lead.1  text  hoax  pinned  Hoax")
@@ -664,7 +664,7 @@ fn file_long_slugs(count: Int, hours_old: fn(Int) -> Int) {
   })
 
   _ = tasks.map_index(count / 100, share => {
-    sign_in("filer {share}", "bo")
+    sign_in("filer {share}", "bob")
     text = lines[share * 100..share * 100 + 100].join("") + "QUIT\n"
     _ = write_bytes_until("filer {share}", text, 60s, reply => reply.is_closed())
   })
@@ -675,7 +675,7 @@ fn file_long_slugs(count: Int, hours_old: fn(Int) -> Int) {
 // The store's files have some slack, so this writes until it's refused.
 fn fill_disk() {
   main_host().edit_disk(disk => { disk.free_bytes = 0 })
-  sign_in("filler", "bo")
+  sign_in("filler", "bob")
   for number in 0..9_999 {
     if send("filler", "AMEND flood : {number} {"📰".repeat(195)}").starts_with("ERR down ") {
       return
@@ -700,9 +700,9 @@ test "on a full disk, an editor can still withdraw and lift after a large purge"
     fill_disk()
 
     // Publishing edition 1 counted as 19 of the 5,000 removals.
-    expect send("bo", "PURGE 7d")
+    expect send("bob", "PURGE 7d")
       == "OK purged 4,981 stories, and the disk is full, so PURGE again once it has room"
-    expect send("bo", "PURGE 7d") == "ERR down that wasn't saved, so try again later"
+    expect send("bob", "PURGE 7d") == "ERR down that wasn't saved, so try again later"
     if is_restarted {
       kill()
       start([])
@@ -714,7 +714,7 @@ test "on a full disk, an editor can still withdraw and lift after a large purge"
 
 // Sends a purge on a connection of its own, and returns how many stories it says that it removed.
 fn try_purge(connection: Str, hours: Int) -> Int {
-  sign_in(connection, "bo")
+  sign_in(connection, "bob")
   reply = send(connection, "PURGE {hours}h")
   if reply == "ERR down that wasn't saved, so try again later" { return 0 }
   count = reply.strip_prefix("OK purged ") else panic("a purge gave {reply}")

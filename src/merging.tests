@@ -3,10 +3,6 @@ import ./newsroom { after_edits, quiet_day_and }
 
 fn clashes(edit desk: Desk) -> List<Text> { desk.listed("MERGE", "ERR clash ") }
 
-fn draft_pins(edit desk: Desk) -> List<Text> {
-  desk.listed("LAYOUT in=draft").filter(line => line.contains(" has "))
-}
-
 fn draft_order(edit desk: Desk) -> Text { desk.state.draft("ann").layout.section_names().join(",") }
 
 // ## The ticket's cases
@@ -53,7 +49,7 @@ test "a change that gives way can make another clash" {
       dropped: pin top.2 budget
       dropped: pin top.1 honours
     """
-  expect draft_pins(edit desk) == [
+  expect desk.pins("LAYOUT in=draft") == [
     "top.1 has budget pinned by ann",
     "top.2 has rain pinned by bob",
     "sport.1 has cup pinned by ann",
@@ -64,7 +60,7 @@ test "a change that both sides made is made once, and the live pin stands" {
   edits = ["UNPIN top.1", "PIN sport.1 cup"]
   var desk = after_edits(edits, edits)
   desk.run(["MERGE"])
-  expect draft_pins(edit desk) == ["sport.1 has cup pinned by bob"]
+  expect desk.pins("LAYOUT in=draft") == ["sport.1 has cup pinned by bob"]
   expect desk.send("CHANGES") == "OK 0 changes since edition 2"
 
   desk = after_edits(["UNPIN top.1", "PIN top.3 cup"], edits)
@@ -87,7 +83,7 @@ test "a merge doesn't put a story with no picture in a picture slot" {
 
   desk.run(["AMEND essay picture=yes", "MERGE"])
   expect desk.listed("LAYOUT in=draft")[0] == "top slots=picture,picture,text topics= fresh=any"
-  expect draft_pins(edit desk).has("top.2 has essay pinned by ann")
+  expect desk.pins("LAYOUT in=draft").has("top.2 has essay pinned by ann")
 }
 
 test "a new order takes in a section that the other side added, unless the orders disagree" {
@@ -107,7 +103,7 @@ test "a live pin stops clashing once it's withdrawn or has expired" {
 
   if expires { desk.now += 1h } else { desk.run(["WITHDRAW rain"]) }
   desk.run(["MERGE"])
-  expect draft_pins(edit desk) == ["top.2 has essay pinned by ann"]
+  expect desk.pins("LAYOUT in=draft") == ["top.2 has essay pinned by ann"]
 }
 
 test "a merge lets go of the stories that were pinned when the draft was opened" {
@@ -182,9 +178,7 @@ test "the same topics in another order are the same change, and the live order s
 test "a story with no picture stays in a picture slot only if one side has it in that slot" {
   var desk = after_edits(["PIN top.2 essay", "SECTION top slots=picture,picture"], ["DROP arts"])
   desk.run(["MERGE", "PUBLISH", "DRAFT", "PIN sport.2 essay"])
-  desk.editor = "bob"
-  desk.run(["DRAFT", "SECTION sport slots=picture,picture", "PUBLISH"])
-  desk.editor = "ann"
+  desk.run_as("bob", ["DRAFT", "SECTION sport slots=picture,picture", "PUBLISH"])
   expect clashes(edit desk) == ["pin sport.2 essay"]
 }
 
@@ -208,11 +202,10 @@ test "a section that the order lacks goes after the nearest survivor above it, o
 test "two stories can trade slots in a merge" {
   var desk = after_edits([], ["PIN top.2 essay", "PIN top.3 rain"])
   desk.run(["MERGE", "PIN top.2 rain", "PIN top.3 essay"])
-  desk.editor = "bob"
-  desk.run(["DRAFT", "UNPIN top.1", "PUBLISH"])
-  desk.editor = "ann"
+  desk.run_as("bob", ["DRAFT", "UNPIN top.1", "PUBLISH"])
   desk.run(["MERGE"])
-  expect draft_pins(edit desk) == ["top.2 has rain pinned by ann", "top.3 has essay pinned by ann"]
+  expect desk.pins("LAYOUT in=draft")
+    == ["top.2 has rain pinned by ann", "top.3 has essay pinned by ann"]
 }
 
 // ## The order of sections
@@ -226,7 +219,7 @@ test "a section that both sides added goes where it was published" {
 
   desk.run(["MERGE under=2"])
   expect draft_order(edit desk) == order
-  expect draft_pins(edit desk).has("election.1 has flood pinned by ann")
+  expect desk.pins("LAYOUT in=draft").has("election.1 has flood pinned by ann")
 }
 
 test "a new section below one that both sides added follows it, unless the draft's order is kept" {

@@ -15,7 +15,7 @@ pub type Age = Int where 1 <= it <= 3
 pub type Position = Int where 1 <= it <= 4
 pub type Pictures = List<Bool> where 1 <= it.size <= 3  // whether each slot needs one
 pub type Topic = news | sport
-pub type Editor = ann | bo
+pub type Editor = ann | bob
 
 pub data Tale { topic: Topic, is_major: Bool, release: Hour, has_picture: Bool }
 pub data Part { id: PartId, topic: Topic?, is_fresh: Bool, pictures: Pictures }  // Fresh is 2h.

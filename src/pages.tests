@@ -1,4 +1,5 @@
-import ./fake_desk { Desk, desk_after }
+import ./fake_desk { desk_after }
+import ./newsroom { lettered_page }
 
 test "a page shows each slot, and what's in it" {
   var desk =
@@ -124,25 +125,8 @@ test "a pin doesn't apply while its story has no picture, or once it's withdrawn
 
 // ## Breaking news
 
-// The normal page is a, b, c and cup, and only b is pinned.
-fn newsroom() -> Desk {
-  desk_after([
-    "FILE a priority=9 picture=yes : A",
-    "FILE b priority=1 : B",
-    "FILE c priority=8 : C",
-    "FILE d priority=7 : D",
-    "FILE cup topics=sport : Cup final",
-    "FILE quake priority=1 picture=yes : Earthquake",
-    "DRAFT",
-    "SECTION lead slots=picture,text,text",
-    "SECTION sport slots=text topics=sport",
-    "PIN lead.2 b until=+2h",
-    "PUBLISH",
-  ])
-}
-
 test "breaking news cascades down the page, and lifting it restores the page" {
-  var desk = newsroom()
+  var desk = lettered_page()
   before = desk.send("PAGE")
   expect desk.send("BREAKING quake") == """
     OK quake is breaking news
@@ -158,7 +142,7 @@ test "breaking news cascades down the page, and lifting it restores the page" {
 }
 
 test "the cascade ends in the slot that the breaking story left" {
-  var desk = newsroom()
+  var desk = lettered_page()
   desk.run(["AMEND b picture=yes"])
   expect desk.slugs("BREAKING b") == "b a c cup"
   expect desk.send("BREAKING a").starts_with("OK a is breaking news, in place of b\n")
@@ -166,7 +150,7 @@ test "the cascade ends in the slot that the breaking story left" {
 }
 
 test "a displaced story skips the slots that it may not go in" {
-  var desk = newsroom()
+  var desk = lettered_page()
   desk.run([
     "AMEND c topics=sport",
     "AMEND d picture=yes",
@@ -179,7 +163,7 @@ test "a displaced story skips the slots that it may not go in" {
 }
 
 test "a displaced pin may break its own section's rules, but not another's" {
-  var desk = newsroom()
+  var desk = lettered_page()
   desk.run(["DRAFT", "SECTION lead topics=sport", "PIN lead.1 a", "PUBLISH"])
   expect desk.slugs("PAGE") == "a b cup -"
   expect desk.slugs("BREAKING quake") == "quake a b cup"
@@ -189,7 +173,7 @@ test "a displaced pin may break its own section's rules, but not another's" {
 }
 
 test "a breaking story runs in a banner until it has the picture that the top slot needs" {
-  var desk = newsroom()
+  var desk = lettered_page()
   expect desk.slugs("BREAKING c") == "c a b d cup"
   expect desk.send("PAGE").lines()[1] == "  banner   text     c    breaking  C"
   desk.run(["AMEND c picture=yes"])
@@ -202,14 +186,14 @@ test "news can break on a page with no slots" {
 }
 
 test "lifting doesn't restore a pin that has expired or been withdrawn" {
-  var desk = newsroom()
+  var desk = lettered_page()
   desk.run(["BREAKING quake"])
   if each(true, false) { desk.now += 2h } else { desk.run(["WITHDRAW b"]) }
   expect desk.slugs("LIFT") == "a c d cup"
 }
 
 test "publishing during breaking news keeps the pins where editors put them" {
-  var desk = newsroom()
+  var desk = lettered_page()
   desk.run(["BREAKING quake", "DRAFT", "PIN lead.3 d"])
   expect desk.slugs("PREVIEW") == "quake a b cup"
   desk.run(["PUBLISH"])
@@ -217,7 +201,7 @@ test "publishing during breaking news keeps the pins where editors put them" {
 }
 
 test "a story that may not be shown can't be breaking news" {
-  var desk = newsroom()
+  var desk = lettered_page()
   (line, code) = each(("WITHDRAW quake", "withdrawn"), ("AMEND quake release=+1h", "embargoed"))
   desk.run(["BREAKING quake"])
   expect desk.send(line).ends_with(", and lifted breaking news")

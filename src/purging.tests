@@ -19,8 +19,7 @@ test "a purge keeps the stories that are new, shown, pinned or breaking" {
     "PIN lead.1 drafted",
     "BREAKING quake",
   ])
-  desk.editor = "bo"
-  expect desk.send("PURGE 2d") == "OK purged 2 stories"
+  expect desk.send_as("bob", "PURGE 2d") == "OK purged 2 stories"
   expect desk.state.stories.all().keys() == ["drafted", "filled", "new", "pinned", "quake"]
   expect desk.slugs("LIFT") == "pinned filled"
 }
@@ -28,11 +27,9 @@ test "a purge keeps the stories that are new, shown, pinned or breaking" {
 test "a purge keeps the stories that were pinned when a draft was opened, until it's closed" {
   var desk = desk_after(["FILE hoax : Hoax", "DRAFT", "SECTION lead slots=text", "PIN lead.1 hoax"])
   desk.run(["PUBLISH", "DRAFT", "UNPIN lead.1"])
-  desk.editor = "bo"
-  desk.run(["WITHDRAW hoax", "DRAFT", "PUBLISH"])
-  expect desk.send("PURGE 1d") == "OK purged 0 stories"
+  desk.run_as("bob", ["WITHDRAW hoax", "DRAFT", "PUBLISH"])
+  expect desk.send_as("bob", "PURGE 1d") == "OK purged 0 stories"
 
-  desk.editor = "ann"
   desk.run([each("DISCARD", "PUBLISH over=2")])
   expect desk.send("PURGE 1d") == "OK purged 1 story"
 }
@@ -43,9 +40,7 @@ test "a purge doesn't keep a story that only a preview shows" {
   expect desk.listed("LAYOUT in=draft")[2] == "arts slots=text topics=arts fresh=336h"
   expect desk.slugs("PREVIEW") == "budget rain essay cup review"
 
-  desk.editor = "bob"
-  expect desk.send("PURGE 7d") == "OK purged 1 story"
-  desk.editor = "ann"
+  expect desk.send_as("bob", "PURGE 7d") == "OK purged 1 story"
   expect desk.slugs("PREVIEW") == "budget rain essay cup -"
 }
 

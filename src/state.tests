@@ -63,9 +63,8 @@ test "a story can't be removed while it's pinned or breaking" {
   var desk = desk_after(["FILE live : A", "FILE draft : B", "FILE top : C", "FILE spare : D"])
   desk.run(["FILE start : E", "DRAFT", "SECTION lead slots=text", "PIN lead.1 start", "PUBLISH"])
   desk.run(["DRAFT", "UNPIN lead.1"])
-  desk.editor = "bo"
-  desk.run(["DRAFT", "PIN lead.1 live", "PUBLISH"])
-  desk.run(["DRAFT", "PIN lead.1 draft", "BREAKING top"])
+  desk.run_as("bob", ["DRAFT", "PIN lead.1 live", "PUBLISH"])
+  desk.run_as("bob", ["DRAFT", "PIN lead.1 draft", "BREAKING top"])
   expect is_allowed(desk.state, state => state.stories.remove("spare"))
   slug = each("live", "draft", "start", "top")
   expect not is_allowed(desk.state, state => state.stories.remove(slug))
