@@ -1,5 +1,5 @@
 import ./fake_desk { desk_after }
-import ./newsroom { polling_day }
+import ./newsroom { polling_day, quiet_day_and }
 
 test "a pinned slot names its editor, and later says that the pin has expired" {
   var desk = polling_day()
@@ -73,6 +73,12 @@ test "each step of a cascade is explained" {
 
   desk.run(["BREAKING cat"])
   expect desk.send("WHY cat").starts_with("OK cat is in the banner\n  ann made it breaking news")
+}
+
+test "WHY finds a story in the banner, but the banner isn't a slot to ask about" {
+  var desk = quiet_day_and(["BREAKING flood"])
+  expect desk.send("WHY flood").starts_with("OK flood is in the banner\n")
+  expect desk.send("WHY banner") == "ERR missing there's no story called banner"
 }
 
 test "a story that was pushed off the page isn't counted as used" {

@@ -1,8 +1,7 @@
 // LIFT to=, which ends breaking news and pins its story.
-import ./fake_desk { Desk }
 import ./newsroom { quiet_day_and }
 
-// ## The ticket's cases
+// ## The new edition
 
 test "an editor with no draft lifts a story into a slot, as the next edition" {
   var desk = quiet_day_and(["BREAKING quake"])
@@ -31,6 +30,18 @@ test "a lifted story's pin expires like any other" {
   expect desk.send("PAGE +2h").ends_with("\n  note: the pin of quake at top.2 has expired")
 }
 
+test "a plain LIFT makes no edition" {
+  var desk = quiet_day_and([])
+  expect desk.send("LIFT to=top.2") == "ERR missing there's no breaking news"
+
+  desk.run(["BREAKING quake"])
+  expect desk.listed("LIFT", "OK quake is no longer breaking news\n") == desk.listed("PAGE")
+  expect desk.slugs("PAGE") == "budget rain essay cup"
+  expect desk.send("LAYOUT").starts_with("OK layout of edition 1 by ann\n")
+}
+
+// ## Refusals
+
 test "a lift is refused where PIN would be, and the news is then still breaking" {
   var desk = quiet_day_and(["BREAKING flood"])
   for (line, reply) in [
@@ -48,30 +59,13 @@ test "a lift is refused where PIN would be, and the news is then still breaking"
   expect desk.slugs("LIFT to=top.3") == "budget rain flood cup"
 }
 
-test "the lifter's own draft isn't published, and meets the new edition like any other" {
-  var desk = quiet_day_and(["DRAFT", "SECTION sport fresh=6h", "BREAKING quake", "LIFT to=top.2"])
-  expect desk.listed("LAYOUT")[1] == "sport slots=picture topics=sport fresh=any"
-  expect desk.listed("CHANGES") == ["set sport fresh=6h"]
-  expect desk.listed("CHANGES in=live") == ["pin top.2 quake"]
-  expect desk.send("PUBLISH").starts_with("ERR stale ")
-
-  desk.run(["MERGE"])
-  expect desk.send("PUBLISH") == "OK published edition 3"
-  expect desk.listed("LAYOUT")[1..] == [
-    "sport slots=picture topics=sport fresh=6h",
-    "top.1 has budget pinned by ann",
-    "top.2 has quake pinned by ann",
-  ]
-}
-
-test "a plain LIFT makes no edition" {
-  var desk = quiet_day_and([])
-  expect desk.send("LIFT to=top.2") == "ERR missing there's no breaking news"
-
-  desk.run(["BREAKING quake"])
-  expect desk.listed("LIFT", "OK quake is no longer breaking news\n") == desk.listed("PAGE")
-  expect desk.slugs("PAGE") == "budget rain essay cup"
-  expect desk.send("LAYOUT").starts_with("OK layout of edition 1 by ann\n")
+test "if the clock is set back to before the story's release, a lift treats it as PIN does" {
+  var desk = quiet_day_and(["BREAKING quake"])
+  desk.now -= 1h
+  expect desk.send("LIFT to=top.2 until=+1h")
+    == "ERR embargoed that pin would expire before quake is released"
+  expect desk.slugs("LIFT to=top.2") == "- - - -"
+  expect desk.slugs("PAGE +1h") == "budget quake rain cup"
 }
 
 // ## Earlier pins
@@ -120,116 +114,23 @@ test "a story whose own pin has expired can be lifted to another slot" {
   expect desk.pins("LAYOUT") == ["top.1 has budget pinned by ann", "top.3 has quake pinned by ann"]
 }
 
-// ## Older drafts
+// ## Open drafts
 
-// Edition 2 pins quake. Ann edits a draft of it, and then Bob lifts quake to the slot that it had.
-fn renewed_by_lift(anns_edit: Str) -> Desk {
-  var desk = quiet_day_and([])
-  desk.run_as("bob", ["DRAFT", "PIN top.2 quake", "PUBLISH"])
-  desk.run(["DRAFT", anns_edit])
-  desk.run_as("bob", ["BREAKING quake", "LIFT to=top.2"])
-  desk
-}
-
-test "a lift's pin clashes with an older draft, even if the story was already pinned just so" {
-  var desk = renewed_by_lift("PIN top.2 rain")
+test "the lifter's own draft isn't published, and meets the new edition like any other" {
+  var desk = quiet_day_and(["DRAFT", "SECTION sport fresh=6h", "BREAKING quake", "LIFT to=top.2"])
+  expect desk.listed("LAYOUT")[1] == "sport slots=picture topics=sport fresh=any"
+  expect desk.listed("CHANGES") == ["set sport fresh=6h"]
   expect desk.listed("CHANGES in=live") == ["pin top.2 quake"]
-  expect desk.listed("MERGE", "ERR clash ") == ["pin top.2 rain", "unpin quake"]
-  expect desk.listed("MERGE under=3") == ["dropped: pin top.2 rain", "dropped: unpin quake"]
-  expect desk.slugs("PREVIEW") == "budget quake rain cup"
+  expect desk.send("PUBLISH").starts_with("ERR stale ")
 
-  desk.run(["PIN top.2 rain", "MERGE", "PUBLISH"])
-  expect desk.slugs("PAGE") == "budget rain essay cup"
-}
-
-test "a lift's pin is kept by an older draft that leaves it alone, or pins it again as it was" {
-  var desk = renewed_by_lift(each("SECTION sport fresh=6h", "PIN top.2 quake"))
-  expect not desk.send("CHANGES").contains("quake")
   desk.run(["MERGE"])
-  expect desk.listed("LAYOUT in=draft").last() == "top.2 has quake pinned by bob"
+  expect desk.send("PUBLISH") == "OK published edition 3"
+  expect desk.listed("LAYOUT")[1..] == [
+    "sport slots=picture topics=sport fresh=6h",
+    "top.1 has budget pinned by ann",
+    "top.2 has quake pinned by ann",
+  ]
 }
-
-test "a lift pins whichever story is breaking, and a merge can then keep half of a replacement" {
-  var desk = quiet_day_and(["DRAFT", "PIN top.1 quake", "BREAKING flood"])
-  desk.run_as("bob", ["BREAKING quake"])
-  expect desk.send("LIFT to=top.2")
-    .starts_with("OK quake is no longer breaking news, and is pinned at top.2 in edition 2\n")
-  expect desk.listed("MERGE under=2") == ["dropped: pin top.1 quake"]
-  expect desk.listed("CHANGES") == ["unpin budget"]
-}
-
-test "a lift's pin stops being a change once it has run out" {
-  var desk = quiet_day_and(["DRAFT", "PIN top.2 rain"])
-  desk.run_as("bob", ["BREAKING quake", "LIFT to=top.2 until=+3s"])
-  expect desk.listed("MERGE", "ERR clash ") == ["pin top.2 rain"]
-
-  desk.now += 4s
-  expect desk.listed("CHANGES in=live") == []
-  desk.run(["MERGE"])
-  expect desk.listed("CHANGES") == ["pin top.2 rain"]
-}
-
-table Ending | option: Str {
-  in_an_hour | " until=2027-01-07T13:00:00Z"
-  for_good   | ""
-}
-
-type Lifter = ann | bob
-
-table Edit | lines: Str {
-  unpin    | "UNPIN top.2"
-  replace  | "PIN top.2 rain"
-  move     | "PIN top.3 quake"
-  shorten  | "PIN top.2 quake until=+1m"
-  drop     | "UNPIN top.1;UNPIN top.2;DROP top"
-  shrink   | "UNPIN top.2;SECTION top slots=picture"
-  other    | "PIN sport.1 cup"
-}
-
-// Each makes another edition, in which quake's pin is still as the lift left it.
-type Sequel = nothing | other_edit | same_pin | unpin_and_pin | other_lift | older_draft
-
-fn Desk.publish_sequel(edit self, sequel: Sequel, pin: Str) {
-  match sequel {
-    :nothing => {}
-    :other_edit => @run_as("cy", ["DRAFT", "SECTION arts slots=text", "PUBLISH"])
-    :same_pin => @run_as("cy", ["DRAFT", pin, "PUBLISH"])
-    :unpin_and_pin => @run_as("cy", ["DRAFT", "UNPIN top.2", pin, "PUBLISH"])
-    :other_lift => @run_as("cy", ["BREAKING budget", "LIFT to=top.1"])
-    :older_draft => @run_as("di", ["DRAFT", pin, "PUBLISH over={@state.live.number}"])
-  }
-}
-
-test "whatever a lift pinned is listed as published, and outlasts the merge of any older draft" (
-  earlier: Ending?,
-  lifter: Lifter,
-  lasts_for_good: Bool,
-  anns_edit: Edit,
-  sequels: [Sequel; 3],
-) {
-  var desk = quiet_day_and([])
-  occupant = earlier.map(ending => "quake{ending.option}") else "essay until=+1s"
-  desk.run_as("bob", ["DRAFT", "PIN top.2 {occupant}", "PUBLISH"])
-  desk.run_as("di", ["DRAFT"])
-  desk.run(["DRAFT"])
-  desk.run(anns_edit.lines.split(';').list())
-  desk.now += 1s
-
-  ending = if lasts_for_good { Ending.for_good } else { earlier else Ending.in_an_hour }
-  desk.run_as(lifter.name, ["BREAKING quake", "LIFT to=top.2{ending.option}"])
-  for sequel in sequels {
-    desk.publish_sequel(sequel, "PIN top.2 quake{ending.option}")
-  }
-
-  expect desk.listed("CHANGES in=live").has("pin top.2 quake{ending.option}")
-  confirmed = desk.pins("LAYOUT").filter(line => line.contains("quake"))
-  desk.run(["MERGE under={desk.state.live.number}"])
-  expect desk.listed("CHANGES in=live") == []
-  desk.run(["PUBLISH"])
-  expect desk.pins("LAYOUT").filter(line => line.contains("quake")) == confirmed
-}
-
-// ## Other cases
 
 test "a lift goes by the live layout's slots and pins, and not by a draft's" {
   var desk = quiet_day_and(["DRAFT", "SECTION arts slots=text", "UNPIN top.1", "PIN top.2 essay"])
@@ -240,27 +141,11 @@ test "a lift goes by the live layout's slots and pins, and not by a draft's" {
   expect desk.listed("MERGE", "ERR clash ") == ["pin top.2 essay"]
 }
 
-test "if the clock is set back to before the story's release, a lift treats it as PIN does" {
-  var desk = quiet_day_and(["BREAKING quake"])
-  desk.now -= 1h
-  expect desk.send("LIFT to=top.2 until=+1h")
-    == "ERR embargoed that pin would expire before quake is released"
-  expect desk.slugs("LIFT to=top.2") == "- - - -"
-  expect desk.slugs("PAGE +1h") == "budget quake rain cup"
-}
-
-test "if the clock is set back to before the breaking story's release, amending it ends the news" {
-  var desk = quiet_day_and(["BREAKING quake"])
-  desk.now -= 5s
-  expect desk.send("AMEND quake : Toll rises").ends_with(", and lifted breaking news")
-
-  desk.now += 5s
-  expect desk.slugs("PAGE") == "budget rain essay cup"
-  expect desk.send("LIFT").starts_with("ERR missing ")
-}
-
-test "WHY finds a story in the banner, but the banner isn't a slot to ask about" {
-  var desk = quiet_day_and(["BREAKING flood"])
-  expect desk.send("WHY flood").starts_with("OK flood is in the banner\n")
-  expect desk.send("WHY banner") == "ERR missing there's no story called banner"
+test "a lift pins whichever story is breaking, and a merge can then keep half of a replacement" {
+  var desk = quiet_day_and(["DRAFT", "PIN top.1 quake", "BREAKING flood"])
+  desk.run_as("bob", ["BREAKING quake"])
+  expect desk.send("LIFT to=top.2")
+    .starts_with("OK quake is no longer breaking news, and is pinned at top.2 in edition 2\n")
+  expect desk.listed("MERGE under=2") == ["dropped: pin top.1 quake"]
+  expect desk.listed("CHANGES") == ["unpin budget"]
 }

@@ -1,3 +1,4 @@
+// MERGE. pin_history.tests has the pins whose changes don't show in a layout.
 import ./fake_desk { Desk }
 import ./newsroom { after_edits, quiet_day_and }
 
@@ -5,7 +6,7 @@ fn clashes(edit desk: Desk) -> List<Text> { desk.listed("MERGE", "ERR clash ") }
 
 fn draft_order(edit desk: Desk) -> Text { desk.state.draft("ann").layout.section_names().join(",") }
 
-// ## The ticket's cases
+// ## Changes that fit together
 
 test "changes that don't clash are merged, and go live only when they're published" {
   var desk = after_edits(
@@ -32,6 +33,42 @@ test "changes that don't clash are merged, and go live only when they're publish
   ]
 }
 
+test "a change that both sides made is made once, and the live pin stands" {
+  edits = ["UNPIN top.1", "PIN sport.1 cup"]
+  var desk = after_edits(edits, edits)
+  desk.run(["MERGE"])
+  expect desk.pins("LAYOUT in=draft") == ["sport.1 has cup pinned by bob"]
+  expect desk.send("CHANGES") == "OK 0 changes since edition 2"
+
+  desk = after_edits(["UNPIN top.1", "PIN top.3 cup"], edits)
+  expect clashes(edit desk) == ["pin top.3 cup"]
+}
+
+test "the same topics in another order are the same change, and the live order stands" {
+  var desk = after_edits(["SECTION top topics=uk,world"], ["SECTION top topics=world,uk"])
+  desk.run(["MERGE"])
+  expect desk.listed("LAYOUT in=draft") == desk.listed("LAYOUT")
+}
+
+test "two stories can trade slots in a merge" {
+  var desk = after_edits([], ["PIN top.2 essay", "PIN top.3 rain"])
+  desk.run(["MERGE", "PIN top.2 rain", "PIN top.3 essay"])
+  desk.run_as("bob", ["DRAFT", "UNPIN top.1", "PUBLISH"])
+  desk.run(["MERGE"])
+  expect desk.pins("LAYOUT in=draft")
+    == ["top.2 has rain pinned by ann", "top.3 has essay pinned by ann"]
+}
+
+test "a draft can be merged when nobody has published" {
+  var desk = Desk {}
+  desk.run(["DRAFT", "SECTION lead slots=text"])
+  expect desk.send("MERGE under=1").starts_with("ERR stale ")
+  expect desk.send(each("MERGE", "MERGE under=0")) == "OK your draft now starts from edition 0"
+  expect desk.listed("CHANGES") == ["add lead slots=text topics= fresh=any"]
+}
+
+// ## Changes that clash
+
 test "a change that gives way can make another clash" {
   var desk =
     after_edits(["PIN top.2 budget", "PIN top.1 honours", "PIN sport.1 cup"], ["PIN top.2 rain"])
@@ -56,17 +93,6 @@ test "a change that gives way can make another clash" {
   ]
 }
 
-test "a change that both sides made is made once, and the live pin stands" {
-  edits = ["UNPIN top.1", "PIN sport.1 cup"]
-  var desk = after_edits(edits, edits)
-  desk.run(["MERGE"])
-  expect desk.pins("LAYOUT in=draft") == ["sport.1 has cup pinned by bob"]
-  expect desk.send("CHANGES") == "OK 0 changes since edition 2"
-
-  desk = after_edits(["UNPIN top.1", "PIN top.3 cup"], edits)
-  expect clashes(edit desk) == ["pin top.3 cup"]
-}
-
 test "a section can't be dropped or shrunk under the other side's changes" {
   cuts = ["DROP arts", "SECTION sport slots=picture"]
   uses = ["SECTION arts fresh=2h", "PIN sport.2 rain"]
@@ -75,6 +101,19 @@ test "a section can't be dropped or shrunk under the other side's changes" {
 
   desk = after_edits(uses, cuts)
   expect clashes(edit desk) == ["set arts fresh=2h", "pin sport.2 rain"]
+}
+
+test "a section that both sides added clashes, and the draft's pins go in the live one if they fit" {
+  var desk = after_edits(
+    ["SECTION world slots=text,text", "PIN world.1 essay", "PIN world.2 rain"],
+    ["SECTION world slots=text"],
+  )
+  expect desk.listed("MERGE under=2")
+    == ["dropped: add world slots=text,text topics= fresh=any", "dropped: pin world.2 rain"]
+  expect desk.listed("CHANGES") == ["pin world.1 essay"]
+
+  desk = after_edits(["SECTION world slots=text"], ["SECTION world slots=text"])
+  expect clashes(edit desk) == ["add world slots=text topics= fresh=any"]
 }
 
 test "a merge doesn't put a story with no picture in a picture slot" {
@@ -86,13 +125,11 @@ test "a merge doesn't put a story with no picture in a picture slot" {
   expect desk.pins("LAYOUT in=draft").has("top.2 has essay pinned by ann")
 }
 
-test "a new order takes in a section that the other side added, unless the orders disagree" {
-  var desk = after_edits(["SECTION arts position=1"], ["SECTION world slots=text position=2"])
-  desk.run(["MERGE"])
-  expect draft_order(edit desk) == "arts,top,world,sport"
-
-  desk = after_edits(["SECTION arts position=1"], ["SECTION sport position=1"])
-  expect clashes(edit desk) == ["order arts,top,sport"]
+test "a story with no picture stays in a picture slot only if one side has it in that slot" {
+  var desk = after_edits(["PIN top.2 essay", "SECTION top slots=picture,picture"], ["DROP arts"])
+  desk.run(["MERGE", "PUBLISH", "DRAFT", "PIN sport.2 essay"])
+  desk.run_as("bob", ["DRAFT", "SECTION sport slots=picture,picture", "PUBLISH"])
+  expect clashes(edit desk) == ["pin sport.2 essay"]
 }
 
 test "a live pin stops clashing once it's withdrawn or has expired" {
@@ -104,15 +141,6 @@ test "a live pin stops clashing once it's withdrawn or has expired" {
   if expires { desk.now += 1h } else { desk.run(["WITHDRAW rain"]) }
   desk.run(["MERGE"])
   expect desk.pins("LAYOUT in=draft") == ["top.2 has essay pinned by ann"]
-}
-
-test "a merge lets go of the stories that were pinned when the draft was opened" {
-  var desk = after_edits(["UNPIN top.1"], ["UNPIN top.1"])
-  desk.run(["WITHDRAW budget"])
-  expect desk.send("PURGE 1d") == "OK purged 0 stories"
-  desk.run(["MERGE"])
-  expect desk.send("PURGE 1d") == "OK purged 1 story"
-  expect not desk.state.stories.has("budget")
 }
 
 // ## Refusals
@@ -131,14 +159,6 @@ test "MERGE needs a draft that remembers where it started, and any other works a
   expect desk.send("MERGE under=1") == "ERR no_draft open a draft first, with DRAFT"
 }
 
-test "a draft can be merged when nobody has published" {
-  var desk = Desk {}
-  desk.run(["DRAFT", "SECTION lead slots=text"])
-  expect desk.send("MERGE under=1").starts_with("ERR stale ")
-  expect desk.send(each("MERGE", "MERGE under=0")) == "OK your draft now starts from edition 0"
-  expect desk.listed("CHANGES") == ["add lead slots=text topics= fresh=any"]
-}
-
 test "a merge that would otherwise succeed can't make over 30 sections" {
   additions =
     List.filled_by(26, number => "SECTION s{number} slots=text") + ["SECTION top fresh=1h"]
@@ -154,32 +174,15 @@ test "a merge that would otherwise succeed can't make over 30 sections" {
   expect desk.state.draft("ann").layout.sections.size == 30
 }
 
-// ## Cases that the ticket leaves to its rules
+// ## The order of sections
 
-test "a section that both sides added clashes, and the draft's pins go in the live one if they fit" {
-  var desk = after_edits(
-    ["SECTION world slots=text,text", "PIN world.1 essay", "PIN world.2 rain"],
-    ["SECTION world slots=text"],
-  )
-  expect desk.listed("MERGE under=2")
-    == ["dropped: add world slots=text,text topics= fresh=any", "dropped: pin world.2 rain"]
-  expect desk.listed("CHANGES") == ["pin world.1 essay"]
-
-  desk = after_edits(["SECTION world slots=text"], ["SECTION world slots=text"])
-  expect clashes(edit desk) == ["add world slots=text topics= fresh=any"]
-}
-
-test "the same topics in another order are the same change, and the live order stands" {
-  var desk = after_edits(["SECTION top topics=uk,world"], ["SECTION top topics=world,uk"])
+test "a new order takes in a section that the other side added, unless the orders disagree" {
+  var desk = after_edits(["SECTION arts position=1"], ["SECTION world slots=text position=2"])
   desk.run(["MERGE"])
-  expect desk.listed("LAYOUT in=draft") == desk.listed("LAYOUT")
-}
+  expect draft_order(edit desk) == "arts,top,world,sport"
 
-test "a story with no picture stays in a picture slot only if one side has it in that slot" {
-  var desk = after_edits(["PIN top.2 essay", "SECTION top slots=picture,picture"], ["DROP arts"])
-  desk.run(["MERGE", "PUBLISH", "DRAFT", "PIN sport.2 essay"])
-  desk.run_as("bob", ["DRAFT", "SECTION sport slots=picture,picture", "PUBLISH"])
-  expect clashes(edit desk) == ["pin sport.2 essay"]
+  desk = after_edits(["SECTION arts position=1"], ["SECTION sport position=1"])
+  expect clashes(edit desk) == ["order arts,top,sport"]
 }
 
 test "a section that the order lacks goes after the nearest survivor above it, or first" {
@@ -198,17 +201,6 @@ test "a section that the order lacks goes after the nearest survivor above it, o
   expect desk.listed("MERGE under=2") == ["dropped: drop sport"]
   expect draft_order(edit desk) == "arts,top,sport"
 }
-
-test "two stories can trade slots in a merge" {
-  var desk = after_edits([], ["PIN top.2 essay", "PIN top.3 rain"])
-  desk.run(["MERGE", "PIN top.2 rain", "PIN top.3 essay"])
-  desk.run_as("bob", ["DRAFT", "UNPIN top.1", "PUBLISH"])
-  desk.run(["MERGE"])
-  expect desk.pins("LAYOUT in=draft")
-    == ["top.2 has rain pinned by ann", "top.3 has essay pinned by ann"]
-}
-
-// ## The order of sections
 
 test "a section that both sides added goes where it was published" {
   (position, order) = each((1, "election,sport,top"), (2, "sport,top,election"))

@@ -1,5 +1,5 @@
 import ./fake_desk { desk_after }
-import ./newsroom { lettered_page }
+import ./newsroom { lettered_page, quiet_day_and }
 
 test "a page shows each slot, and what's in it" {
   var desk =
@@ -207,4 +207,14 @@ test "a story that may not be shown can't be breaking news" {
   expect desk.send(line).ends_with(", and lifted breaking news")
   expect desk.slugs("PAGE +1h") == "a b c cup"
   expect desk.send("BREAKING quake").starts_with("ERR {code}")
+}
+
+test "if the clock is set back to before the breaking story's release, amending it ends the news" {
+  var desk = quiet_day_and(["BREAKING quake"])
+  desk.now -= 5s
+  expect desk.send("AMEND quake : Toll rises").ends_with(", and lifted breaking news")
+
+  desk.now += 5s
+  expect desk.slugs("PAGE") == "budget rain essay cup"
+  expect desk.send("LIFT").starts_with("ERR missing ")
 }

@@ -1,6 +1,6 @@
 // What a purge removes and keeps. main.tests has the purges that meet a full disk.
 import ./fake_desk { Desk, desk_after }
-import ./newsroom { quiet_day_and }
+import ./newsroom { after_edits, quiet_day_and }
 
 test "a purge keeps the stories that are new, shown, pinned or breaking" {
   var desk = Desk {}
@@ -32,6 +32,15 @@ test "a purge keeps the stories that were pinned when a draft was opened, until 
 
   desk.run([each("DISCARD", "PUBLISH over=2")])
   expect desk.send("PURGE 1d") == "OK purged 1 story"
+}
+
+test "a merge lets go of the stories that were pinned when the draft was opened" {
+  var desk = after_edits(["UNPIN top.1"], ["UNPIN top.1"])
+  desk.run(["WITHDRAW budget"])
+  expect desk.send("PURGE 1d") == "OK purged 0 stories"
+  desk.run(["MERGE"])
+  expect desk.send("PURGE 1d") == "OK purged 1 story"
+  expect not desk.state.stories.has("budget")
 }
 
 test "a purge doesn't keep a story that only a preview shows" {

@@ -1,4 +1,4 @@
-// What CHANGES and MERGE make of a pin once its time is up.
+// What CHANGES and MERGE make of a pin that was taken off, ran out or was made by a lift.
 import ./fake_desk { Desk }
 import ./newsroom { quiet_day_and }
 
@@ -12,7 +12,7 @@ fn flood_pinned() -> Desk {
 const extended = "top.2 flood until=2027-01-07T13:00:00Z"
 const extended_by_bob = "top.2 has flood pinned by bob until 2027-01-07T13:00:00Z"
 
-// ## The ticket's cases
+// ## Pins that were taken off
 
 test "a published unpin still clashes with a longer pin after the old one's time is up" {
   var desk = flood_pinned()
@@ -37,29 +37,6 @@ test "a draft's unpin still clashes with a longer pin after the old one's time i
   expect desk.listed("CHANGES") == []
 }
 
-test "a live pin that ran out doesn't clash with a longer one" {
-  var desk = flood_pinned()
-  desk.run(["PIN {extended}"])
-  desk.run_as("bob", ["SECTION sport fresh=6h", "PUBLISH"])
-  desk.now += 4s
-  expect desk.listed("CHANGES in=live") == ["set sport fresh=6h"]
-  desk.run(["MERGE"])
-  expect desk.listed("CHANGES") == ["pin {extended}"]
-}
-
-test "a draft that's opened after a pin ran out hasn't taken it off" {
-  var desk = flood_pinned()
-  desk.run_as("bob", ["PIN {extended}"])
-  desk.now += 4s
-  desk.run(["DISCARD", "DRAFT"])
-  desk.run_as("bob", ["PUBLISH"])
-  expect desk.listed("CHANGES") == []
-  desk.run(["MERGE"])
-  expect desk.listed("LAYOUT in=draft").last() == extended_by_bob
-}
-
-// ## Other cases
-
 test "taking a pin off is no change once its story is withdrawn" {
   var desk = flood_pinned()
   desk.run(["UNPIN top.2"])
@@ -82,24 +59,27 @@ test "a purge keeps a story that a draft has taken off, and then forgets it whol
   expect desk.state.run_outs.size() == 0
 }
 
-test "a draft from an older desk merges as if expired pins had never been there" {
+// ## Pins that ran out
+
+test "a live pin that ran out doesn't clash with a longer one" {
   var desk = flood_pinned()
-  _ = desk.state.drafts.update("ann", draft => { draft.timed_pins = none })
   desk.run(["PIN {extended}"])
+  desk.run_as("bob", ["SECTION sport fresh=6h", "PUBLISH"])
   desk.now += 4s
-  desk.run_as("bob", ["MERGE", "PUBLISH"])
-  expect desk.listed("CHANGES in=live") == []
+  expect desk.listed("CHANGES in=live") == ["set sport fresh=6h"]
   desk.run(["MERGE"])
   expect desk.listed("CHANGES") == ["pin {extended}"]
 }
 
-test "an expired pin that an older desk's draft lacks counts as taken off when it's published" {
+test "a draft that's opened after a pin ran out hasn't taken it off" {
   var desk = flood_pinned()
-  _ = desk.state.drafts.update("bob", draft => { draft.timed_pins = none })
-  desk.run(["PIN {extended}"])
+  desk.run_as("bob", ["PIN {extended}"])
   desk.now += 4s
-  desk.run_as("bob", ["UNPIN top.2", "PUBLISH"])
-  expect desk.listed("MERGE", "ERR clash ") == ["pin {extended}"]
+  desk.run(["DISCARD", "DRAFT"])
+  desk.run_as("bob", ["PUBLISH"])
+  expect desk.listed("CHANGES") == []
+  desk.run(["MERGE"])
+  expect desk.listed("LAYOUT in=draft").last() == extended_by_bob
 }
 
 // ## Any wait, and whatever happens during it
@@ -210,4 +190,126 @@ test "a pin that ran out is no change and in nobody's way, however it left the l
   desk.run(["MERGE"])
   expect desk.about_flood("LAYOUT in=draft")
     == ["top.3 has flood pinned by {extender} until 2028-01-01T00:00:00Z"]
+}
+
+// ## Pins that a lift made
+
+// Edition 2 pins quake. Ann edits a draft of it, and then Bob lifts quake to the slot that it had.
+fn renewed_by_lift(anns_edit: Str) -> Desk {
+  var desk = quiet_day_and([])
+  desk.run_as("bob", ["DRAFT", "PIN top.2 quake", "PUBLISH"])
+  desk.run(["DRAFT", anns_edit])
+  desk.run_as("bob", ["BREAKING quake", "LIFT to=top.2"])
+  desk
+}
+
+test "a lift's pin clashes with an older draft, even if the story was already pinned just so" {
+  var desk = renewed_by_lift("PIN top.2 rain")
+  expect desk.listed("CHANGES in=live") == ["pin top.2 quake"]
+  expect desk.listed("MERGE", "ERR clash ") == ["pin top.2 rain", "unpin quake"]
+  expect desk.listed("MERGE under=3") == ["dropped: pin top.2 rain", "dropped: unpin quake"]
+  expect desk.slugs("PREVIEW") == "budget quake rain cup"
+
+  desk.run(["PIN top.2 rain", "MERGE", "PUBLISH"])
+  expect desk.slugs("PAGE") == "budget rain essay cup"
+}
+
+test "a lift's pin is kept by an older draft that leaves it alone, or pins it again as it was" {
+  var desk = renewed_by_lift(each("SECTION sport fresh=6h", "PIN top.2 quake"))
+  expect not desk.send("CHANGES").contains("quake")
+  desk.run(["MERGE"])
+  expect desk.listed("LAYOUT in=draft").last() == "top.2 has quake pinned by bob"
+}
+
+test "a lift's pin stops being a change once it has run out" {
+  var desk = quiet_day_and(["DRAFT", "PIN top.2 rain"])
+  desk.run_as("bob", ["BREAKING quake", "LIFT to=top.2 until=+3s"])
+  expect desk.listed("MERGE", "ERR clash ") == ["pin top.2 rain"]
+
+  desk.now += 4s
+  expect desk.listed("CHANGES in=live") == []
+  desk.run(["MERGE"])
+  expect desk.listed("CHANGES") == ["pin top.2 rain"]
+}
+
+table Ending | option: Str {
+  in_an_hour | " until=2027-01-07T13:00:00Z"
+  for_good   | ""
+}
+
+type Lifter = ann | bob
+
+table Edit | lines: Str {
+  unpin    | "UNPIN top.2"
+  replace  | "PIN top.2 rain"
+  move     | "PIN top.3 quake"
+  shorten  | "PIN top.2 quake until=+1m"
+  drop     | "UNPIN top.1;UNPIN top.2;DROP top"
+  shrink   | "UNPIN top.2;SECTION top slots=picture"
+  other    | "PIN sport.1 cup"
+}
+
+// Each makes another edition, in which quake's pin is still as the lift left it.
+type Sequel = nothing | other_edit | same_pin | unpin_and_pin | other_lift | older_draft
+
+fn Desk.publish_sequel(edit self, sequel: Sequel, pin: Str) {
+  match sequel {
+    :nothing => {}
+    :other_edit => @run_as("cy", ["DRAFT", "SECTION arts slots=text", "PUBLISH"])
+    :same_pin => @run_as("cy", ["DRAFT", pin, "PUBLISH"])
+    :unpin_and_pin => @run_as("cy", ["DRAFT", "UNPIN top.2", pin, "PUBLISH"])
+    :other_lift => @run_as("cy", ["BREAKING budget", "LIFT to=top.1"])
+    :older_draft => @run_as("di", ["DRAFT", pin, "PUBLISH over={@state.live.number}"])
+  }
+}
+
+test "whatever a lift pinned is listed as published, and outlasts the merge of any older draft" (
+  earlier: Ending?,
+  lifter: Lifter,
+  lasts_for_good: Bool,
+  anns_edit: Edit,
+  sequels: [Sequel; 3],
+) {
+  var desk = quiet_day_and([])
+  occupant = earlier.map(ending => "quake{ending.option}") else "essay until=+1s"
+  desk.run_as("bob", ["DRAFT", "PIN top.2 {occupant}", "PUBLISH"])
+  desk.run_as("di", ["DRAFT"])
+  desk.run(["DRAFT"])
+  desk.run(anns_edit.lines.split(';').list())
+  desk.now += 1s
+
+  ending = if lasts_for_good { Ending.for_good } else { earlier else Ending.in_an_hour }
+  desk.run_as(lifter.name, ["BREAKING quake", "LIFT to=top.2{ending.option}"])
+  for sequel in sequels {
+    desk.publish_sequel(sequel, "PIN top.2 quake{ending.option}")
+  }
+
+  expect desk.listed("CHANGES in=live").has("pin top.2 quake{ending.option}")
+  confirmed = desk.pins("LAYOUT").filter(line => line.contains("quake"))
+  desk.run(["MERGE under={desk.state.live.number}"])
+  expect desk.listed("CHANGES in=live") == []
+  desk.run(["PUBLISH"])
+  expect desk.pins("LAYOUT").filter(line => line.contains("quake")) == confirmed
+}
+
+// ## Drafts that an older desk saved
+
+test "a draft from an older desk merges as if expired pins had never been there" {
+  var desk = flood_pinned()
+  _ = desk.state.drafts.update("ann", draft => { draft.timed_pins = none })
+  desk.run(["PIN {extended}"])
+  desk.now += 4s
+  desk.run_as("bob", ["MERGE", "PUBLISH"])
+  expect desk.listed("CHANGES in=live") == []
+  desk.run(["MERGE"])
+  expect desk.listed("CHANGES") == ["pin {extended}"]
+}
+
+test "an expired pin that an older desk's draft lacks counts as taken off when it's published" {
+  var desk = flood_pinned()
+  _ = desk.state.drafts.update("bob", draft => { draft.timed_pins = none })
+  desk.run(["PIN {extended}"])
+  desk.now += 4s
+  desk.run_as("bob", ["UNPIN top.2", "PUBLISH"])
+  expect desk.listed("MERGE", "ERR clash ") == ["pin {extended}"]
 }
