@@ -1,4 +1,4 @@
-// What a purge removes and keeps. main.tests has the purges that meet a full disk.
+// What a purge removes and keeps. disk.tests has the purges that meet a full disk.
 import ./fake_desk { Desk, desk_after }
 import ./newsroom { after_edits, quiet_day_and }
 
