@@ -1,11 +1,8 @@
 // Gives the built server too little memory to work out a page from all of its stories, and checks
 // that this costs an editor nothing but the page.
-import exec
-import net
-import settings
 import tasks
 import server/listener
-import ./built_desk { ask, read_reply, start_server, with_editor }
+import ./built_desk { ask, read_reply, with_editor, with_server }
 
 const story_count = 6_000  // A page sets aside 36 MB for these.
 
@@ -22,8 +19,8 @@ fn ask_promptly(edit connection: listener.Connection, line: Str) {
 }
 
 // The query is sent between two commands, before either has had its reply.
-fn try_page_query(port: net.Port, query: Str) {
-  with_editor(port, connection => {
+fn try_page_query(query: Str) {
+  with_editor(connection => {
     ask_promptly(edit connection, "WITHDRAW s1\n{query}\nWITHDRAW s2")
     for start in ["ERR full ", "OK withdrew s2\n"] {
       reply = read_reply(edit connection)
@@ -33,16 +30,15 @@ fn try_page_query(port: net.Port, query: Str) {
 }
 
 fn main() {
-  port = settings.port("PORT") else panic("PORT isn't set")
-  server = start_server(port, more_settings: [exec.EnvVar { name: "STET_MEMORY", value: "32M" }])
-  with_editor(port, connection => {
-    for number in 0..story_count { _ = ask(edit connection, "FILE s{number} : Story") }
+  with_server(memory: "32M", work: () => {
+    with_editor(connection => {
+      for number in 0..story_count { _ = ask(edit connection, "FILE s{number} : Story") }
 
-    for line in ["DRAFT", "SECTION lead slots=text"] { _ = ask(edit connection, line) }
+      for line in ["DRAFT", "SECTION lead slots=text"] { _ = ask(edit connection, line) }
 
-    for query in other_queries { ask_promptly(edit connection, query) }
+      for query in other_queries { ask_promptly(edit connection, query) }
+    })
+
+    _ = tasks.map(page_queries, query => try_page_query(query))
   })
-
-  _ = tasks.map(page_queries, query => try_page_query(port, query))
-  if exec.stop(server, :term, 10s) is not :exited(0) { panic("the server didn't stop cleanly") }
 }
