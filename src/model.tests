@@ -1,14 +1,15 @@
-// A slow, plain model of the desk, which calls none of the desk's code. Stories and sections are
-// numbered, times are whole hours, and there are few of each, so that they often collide.
-// agreement.tests compares the desk with it.
+// A slow, plain model of the desk, which agreement.tests compares it with. The model has the desk's
+// words for things, but its own types for them, and calls none of the desk's code. Slugs and
+// sections' names are numbers, times are whole hours, and there are few of each, so that they often
+// collide.
 import ./fake_desk { noon }
 import ./model_merges { Edit, edits }
 import ./replies { Code }
 
 pub const story_count = 7
 
-pub type StoryId = Int where 0 <= it < story_count
-pub type PartId = Int where 0 <= it < 4
+pub type Slug = Int where 0 <= it < story_count
+pub type SectionId = Int where 0 <= it < 4
 pub type Hour = Int where -3 <= it <= 2
 pub type Delay = Int where 0 <= it <= 3
 pub type Age = Int where 1 <= it <= 3
@@ -17,124 +18,127 @@ pub type Pictures = List<Bool> where 1 <= it.size <= 3  // whether each slot nee
 pub type Topic = news | sport
 pub type Editor = ann | bob
 
-pub data Tale { topic: Topic, is_major: Bool, release: Hour, has_picture: Bool }
-pub data Part { id: PartId, topic: Topic?, is_fresh: Bool, pictures: Pictures }  // Fresh is 2h.
-pub data Place { part: PartId, index: Int where 0 <= it < 3 }
-pub data Choice { place: Place, story: StoryId, until: Int?, editor: Editor }
-pub data Plan { parts: List<Part> = [], pins: List<Choice> = [] }
-pub data Flash { story: StoryId, editor: Editor, since: Int }
+pub data Story { topic: Topic, is_major: Bool, release: Hour, has_picture: Bool }
+
+// If it `is_fresh`, it takes stories up to two hours old.
+pub data Section { id: SectionId, topic: Topic?, is_fresh: Bool, pictures: Pictures }
+
+pub data Address { section: SectionId, index: Int where 0 <= it < 3 }
+pub data Pin { address: Address, slug: Slug, until: Int?, editor: Editor }
+pub data Layout { sections: List<Section> = [], pins: List<Pin> = [] }
+pub data Breaking { slug: Slug, editor: Editor, since: Int }
 
 // `watched` has the pins that were running when the draft started, and `taken_off` those of them
 // that it removed or shortened before they ended.
-pub data Proposal {
+pub data Draft {
   base: Int,
-  start: Plan,
-  plan: Plan,
-  watched: List<Choice>,
-  taken_off: List<Choice> = [],
+  start: Layout,
+  layout: Layout,
+  watched: List<Pin>,
+  taken_off: List<Pin> = [],
 }
 
 // An edition that has been replaced, with when that was and what the next one took off or lifted.
-pub data Replaced { plan: Plan, hour: Int, taken_off: List<Choice> = [], lifted: StoryId? = none }
+pub data Replaced { layout: Layout, hour: Int, taken_off: List<Pin> = [], lifted: Slug? = none }
 
-// A slot, with all that the plan says about it.
-pub data Spot { place: Place, part: Part, needs_picture: Bool, pin: Choice? }
+// A slot, with all that the layout says about it.
+pub data Slot { address: Address, section: Section, needs_picture: Bool, pin: Pin? }
 
 pub type Step =
-  | file(story: StoryId, tale: Tale)
-  | amend(story: StoryId, tale: Tale)
-  | withdraw(story: StoryId)
+  | file(slug: Slug, story: Story)
+  | amend(slug: Slug, story: Story)
+  | withdraw(slug: Slug)
   | purge(age: Age)
   | open
-  | change(PlanChange)
+  | change(LayoutChange)
   | merge(under: Int?)
   | publish(over: Int?)
   | discard
-  | breaking(story: StoryId)
+  | breaking(slug: Slug)
   | lift
-  | lift_to(place: Place, lasts: Delay?)
+  | lift_to(address: Address, lasts: Delay?)
 
-pub type PlanChange =
-  | section(part: Part, position: Position?)
-  | drop(part: PartId)
-  | pin(place: Place, story: StoryId, lasts: Delay?)
-  | unpin(place: Place)
+pub type LayoutChange =
+  | section(section: Section, position: Position?)
+  | drop(section: SectionId)
+  | pin(address: Address, slug: Slug, lasts: Delay?)
+  | unpin(address: Address)
 
 pub data Model {
-  tales: Map<StoryId, Tale> = Map(),
-  withdrawn: List<StoryId> = [],
+  stories: Map<Slug, Story> = Map(),
+  withdrawn: List<Slug> = [],
   edition: Int = 0,
-  live: Plan = Plan {},
+  live: Layout = Layout {},
   history: List<Replaced> = [],
-  drafts: Map<Editor, Proposal> = Map(),
-  breaking: Flash? = none,
+  drafts: Map<Editor, Draft> = Map(),
+  breaking: Breaking? = none,
   now: Int = 0,
 }
 
-// ## The desk's words for these
+// ## As the desk prints them
 
-pub fn address(place: Place) -> Text { "p{place.part}.{place.index + 1}" }
+pub fn address_text(address: Address) -> Text { "p{address.section}.{address.index + 1}" }
 
 pub fn time_of(hour: Int) -> Text { "{noon + hour * 1h}".replace(".000Z", "Z") }
 
-pub fn Choice.describe(self) -> Text {
+pub fn Pin.describe(self) -> Text {
   "pinned by {@editor.name}{@until.map(hour => " until {time_of(hour)}") else ""}"
 }
 
 // ## Pages
 
-pub fn Plan.spots(self) -> List<Spot> {
-  var spots = List<Spot>()
-  for part in @parts {
-    for index, needs_picture in part.pictures {
-      place = Place { part: part.id, index }
-      pin = @pins.first_where(choice => choice.place == place)
-      spots.push(Spot { place, part, needs_picture, pin })
+pub fn Layout.slots(self) -> List<Slot> {
+  var slots = List<Slot>()
+  for section in @sections {
+    for index, needs_picture in section.pictures {
+      address = Address { section: section.id, index }
+      pin = @pins.first_where(chosen => chosen.address == address)
+      slots.push(Slot { address, section, needs_picture, pin })
     }
   }
 
-  spots
+  slots
 }
 
-pub fn Choice.has_ended(self, hour: Int) -> Bool { @until is some(until) and hour >= until }
+pub fn Pin.has_ended(self, hour: Int) -> Bool { @until is some(until) and hour >= until }
 
-pub fn Model.is_out(self, story: StoryId, hour: Int) -> Bool {
-  @tales[story].release <= hour and not @withdrawn.has(story)
+pub fn Model.is_out(self, slug: Slug, hour: Int) -> Bool {
+  @stories[slug].release <= hour and not @withdrawn.has(slug)
 }
 
-pub fn Model.may_show(self, story: StoryId, spot: Spot, hour: Int) -> Bool {
-  @is_out(story, hour) and (@tales[story].has_picture or not spot.needs_picture)
+pub fn Model.may_show(self, slug: Slug, slot: Slot, hour: Int) -> Bool {
+  @is_out(slug, hour) and (@stories[slug].has_picture or not slot.needs_picture)
 }
 
-pub fn Model.may_fill(self, story: StoryId, spot: Spot, hour: Int) -> Bool {
-  @may_show(story, spot, hour)
-    and (spot.part.topic is none or spot.part.topic == @tales[story].topic)
-    and (not spot.part.is_fresh or hour <= @tales[story].release + 2)
+pub fn Model.may_fill(self, slug: Slug, slot: Slot, hour: Int) -> Bool {
+  @may_show(slug, slot, hour)
+    and (slot.section.topic is none or slot.section.topic == @stories[slug].topic)
+    and (not slot.section.is_fresh or hour <= @stories[slug].release + 2)
 }
 
 // Returns the stories, best first.
-pub fn Model.ranking(self) -> List<StoryId> {
-  @tales.keys().sorted_by(story => (not @tales[story].is_major, -@tales[story].release, story))
+pub fn Model.ranking(self) -> List<Slug> {
+  @stories.keys().sorted_by(slug => (not @stories[slug].is_major, -@stories[slug].release, slug))
 }
 
-// A page has the story in each spot, or none.
-pub data Sheet { rows: List<StoryId?>, banner: StoryId? = none, pushed_off: StoryId? = none }
+// A page has the story in each slot, or none.
+pub data Page { rows: List<Slug?>, banner: Slug? = none, pushed_off: Slug? = none }
 
-pub fn Sheet.shows(self, story: StoryId) -> Bool { @rows.has(story) or @banner == story }
+pub fn Page.shows(self, slug: Slug) -> Bool { @rows.has(slug) or @banner == slug }
 
-pub fn Model.pinned_in(self, spot: Spot, hour: Int) -> StoryId? {
-  pin = try spot.pin
-  if not pin.has_ended(hour) and @may_show(pin.story, spot, hour) { pin.story } else { none }
+pub fn Model.pinned_in(self, slot: Slot, hour: Int) -> Slug? {
+  pin = try slot.pin
+  if not pin.has_ended(hour) and @may_show(pin.slug, slot, hour) { pin.slug } else { none }
 }
 
-fn Model.fill(self, edit rows: List<StoryId?>, plan: Plan, barred: [StoryId?], hour: Int) {
-  spots = plan.spots()
-  for part in plan.parts {
+fn Model.fill(self, edit rows: List<Slug?>, layout: Layout, barred: [Slug?], hour: Int) {
+  slots = layout.slots()
+  for section in layout.sections {
     for needs_picture in [true, false] {
-      for slot, spot in spots {
-        if spot.part == part and spot.needs_picture == needs_picture and rows[slot] is none {
-          rows[slot] = @ranking().first_where(story => {
-            @may_fill(story, spot, hour) and not rows.has(story) and not barred.has(story)
+      for index, slot in slots {
+        if slot.section == section and slot.needs_picture == needs_picture and rows[index] is none {
+          rows[index] = @ranking().first_where(slug => {
+            @may_fill(slug, slot, hour) and not rows.has(slug) and not barred.has(slug)
           })
         }
       }
@@ -142,44 +146,44 @@ fn Model.fill(self, edit rows: List<StoryId?>, plan: Plan, barred: [StoryId?], h
   }
 }
 
-pub fn Model.normal_rows(self, plan: Plan, hour: Int) -> List<StoryId?> {
-  var rows = plan.spots().map(spot => @pinned_in(spot, hour))
-  @fill(edit rows, plan, [], hour)
+pub fn Model.normal_rows(self, layout: Layout, hour: Int) -> List<Slug?> {
+  var rows = layout.slots().map(slot => @pinned_in(slot, hour))
+  @fill(edit rows, layout, [], hour)
   rows
 }
 
-pub fn Model.page(self, plan: Plan, hour: Int) -> Sheet {
-  normal = @normal_rows(plan, hour)
-  var sheet = Sheet { rows: normal }
-  top = @breaking?.story else return sheet
+pub fn Model.page(self, layout: Layout, hour: Int) -> Page {
+  normal = @normal_rows(layout, hour)
+  var page = Page { rows: normal }
+  top = @breaking?.slug else return page
 
-  if normal.find(top) is some(slot) { sheet.rows[slot] = none }
-  spots = plan.spots()
-  if spots.first() is some(first) and @may_show(top, first, hour) {
-    sheet.pushed_off = @push_down(edit sheet.rows, top, 0, spots, hour)
+  if normal.find(top) is some(index) { page.rows[index] = none }
+  slots = layout.slots()
+  if slots.first() is some(first) and @may_show(top, first, hour) {
+    page.pushed_off = @push_down(edit page.rows, top, 0, slots, hour)
   } else {
-    sheet.banner = top
+    page.banner = top
   }
 
-  @fill(edit sheet.rows, plan, normal + [top], hour)
-  sheet
+  @fill(edit page.rows, layout, normal + [top], hour)
+  page
 }
 
 // Returns the story that's left without a slot.
 fn Model.push_down(
   self,
-  edit rows: List<StoryId?>,
-  story: StoryId,
-  slot: Int,
-  spots: [Spot],
+  edit rows: List<Slug?>,
+  slug: Slug,
+  index: Int,
+  slots: [Slot],
   hour: Int,
-) -> StoryId? {
-  displaced = try replace(edit rows[slot], story)
-  for lower in slot + 1..spots.size {
-    spot = spots[lower]
-    is_exempt = @pinned_in(spots[slot], hour) == displaced and spot.part == spots[slot].part
-    if @may_fill(displaced, spot, hour) or (is_exempt and @may_show(displaced, spot, hour)) {
-      return @push_down(edit rows, displaced, lower, spots, hour)
+) -> Slug? {
+  displaced = try replace(edit rows[index], slug)
+  for lower in index + 1..slots.size {
+    slot = slots[lower]
+    is_exempt = @pinned_in(slots[index], hour) == displaced and slot.section == slots[index].section
+    if @may_fill(displaced, slot, hour) or (is_exempt and @may_show(displaced, slot, hour)) {
+      return @push_down(edit rows, displaced, lower, slots, hour)
     }
   }
 
@@ -191,201 +195,202 @@ fn Model.push_down(
 // Fails with the code that the desk should refuse the step with, and then changes nothing.
 pub fn Model.take_step(edit self, editor: Editor, step: Step) {
   match step {
-    :file(story, tale) => {
-      if @tales.has(story) { fail Code.exists }
-      @tales[story] = tale
+    :file(slug, story) => {
+      if @stories.has(slug) { fail Code.exists }
+      @stories[slug] = story
     }
-    :amend(story, tale) => {
-      @check_usable(story)
-      @tales[story] = tale
+    :amend(slug, story) => {
+      @check_usable(slug)
+      @stories[slug] = story
     }
-    :withdraw(story) => {
-      if not @tales.has(story) { fail Code.missing }
-      @withdrawn.push(story)
+    :withdraw(slug) => {
+      if not @stories.has(slug) { fail Code.missing }
+      @withdrawn.push(slug)
     }
     :purge(age) => @purge(age)
     :open => if not @drafts.has(editor) {
-      plan = @in_force(@live)
-      @drafts[editor] = Proposal { base: @edition, start: @live, plan, watched: plan.pins }
+      layout = @in_force(@live)
+      @drafts[editor] = Draft { base: @edition, start: @live, layout, watched: layout.pins }
     }
     :change(change) => {
       draft = @drafts.get(editor) else fail Code.no_draft
-      @drafts[editor].plan = @changed(draft.plan, editor, change)
+      @drafts[editor].layout = @changed(draft.layout, editor, change)
     }
     :merge(under) => {
       if under is some(edition) and edition < 0 { fail Code.usage }
       draft = @drafts.get(editor) else fail Code.no_draft
       if (under else @edition) != @edition { fail Code.stale }
-      (plan, clashes) = @merged(draft)
+      (layout, clashes) = @merged(draft)
       if under is none and not clashes.is_empty() { fail Code.clash }
       running = @in_force(@live).pins
       ran_out = draft.watched.filter(pin => {
-        not @withdrawn.has(pin.story) and @lasted(pin) and not pins_story(running, pin.story)
+        not @withdrawn.has(pin.slug) and @lasted(pin) and not has_pin_for(running, pin.slug)
       })
 
       taken_off = ran_out.filter(pin => draft.taken_off.has(pin))
       watched =
-        running + ran_out.filter(pin => taken_off.has(pin) or pins_story(plan.pins, pin.story))
-      @drafts[editor] = Proposal { base: @edition, start: @live, plan, watched, taken_off }
+        running + ran_out.filter(pin => taken_off.has(pin) or has_pin_for(layout.pins, pin.slug))
+      @drafts[editor] = Draft { base: @edition, start: @live, layout, watched, taken_off }
     }
     :publish(over) => {
       if over is some(edition) and edition < 0 { fail Code.usage }
       draft = @drafts.get(editor) else fail Code.no_draft
       if (over else draft.base) != @edition { fail Code.stale }
-      @history.push(Replaced { plan: @live, hour: @now, taken_off: draft.taken_off })
-      @live = draft.plan
+      @history.push(Replaced { layout: @live, hour: @now, taken_off: draft.taken_off })
+      @live = draft.layout
       @edition += 1
       _ = @drafts.swap_remove(editor)
     }
     :discard => if @drafts.swap_remove(editor) is none { fail Code.no_draft }
-    :breaking(story) => {
-      @check_usable(story)
-      if not @is_out(story, @now) { fail Code.embargoed }
-      if @breaking?.story != story { @breaking = Flash { story, editor, since: @now } }
+    :breaking(slug) => {
+      @check_usable(slug)
+      if not @is_out(slug, @now) { fail Code.embargoed }
+      if @breaking?.slug != slug { @breaking = Breaking { slug, editor, since: @now } }
     }
     :lift => if @breaking.take() is none { fail Code.missing }
-    :lift_to(place, lasts) => {
-      story = @breaking?.story else fail Code.missing
-      plan = @changed(@live, editor, :pin(place, story, lasts))
+    :lift_to(address, lasts) => {
+      slug = @breaking?.slug else fail Code.missing
+      layout = @changed(@live, editor, :pin(address, slug, lasts))
       for pin in @in_force(@live).pins {
-        is_same = pin.place == place and pin.story == story
+        is_same = pin.address == address and pin.slug == slug
         is_cut_short = lasts is some(hours) and not pin.has_ended(@now + hours)
-        if (pin.place == place or pin.story == story) and (not is_same or is_cut_short) {
+        if (pin.address == address or pin.slug == slug) and (not is_same or is_cut_short) {
           fail Code.pinned
         }
       }
 
-      @history.push(Replaced { plan: @live, hour: @now, lifted: story })
-      @live = plan
+      @history.push(Replaced { layout: @live, hour: @now, lifted: slug })
+      @live = layout
       @edition += 1
       @breaking = none
     }
   }
 
-  if @breaking is some(flash) and not @is_out(flash.story, @now) { @breaking = none }
+  if @breaking is some(breaking) and not @is_out(breaking.slug, @now) { @breaking = none }
   if step is :change(_) | :merge(_) {
     edit draft = @drafts[editor]
     draft.taken_off = draft.watched.filter(pin => {
       if pin.has_ended(@now) {
         draft.taken_off.has(pin)
       } else {
-        pin.until is not none and not draft.plan.pins.any(other => lasts_as_long(other, pin))
+        pin.until is not none and not draft.layout.pins.any(other => lasts_as_long(other, pin))
       }
     })
   }
 }
 
-fn pins_story(pins: [Choice], story: StoryId) -> Bool { pins.any(pin => pin.story == story) }
+fn has_pin_for(pins: [Pin], slug: Slug) -> Bool { pins.any(pin => pin.slug == slug) }
 
-fn lasts_as_long(pin: Choice, other: Choice) -> Bool {
-  pin.story == other.story and (pin.until else 1_000_000) >= (other.until else 1_000_000)
+fn lasts_as_long(pin: Pin, other: Pin) -> Bool {
+  pin.slug == other.slug and (pin.until else 1_000_000) >= (other.until else 1_000_000)
 }
 
 // The story's last live pin was to last as long as this one, and nobody took it off before it
 // ended.
-fn Model.lasted(self, pin: Choice) -> Bool {
-  if pins_story(@live.pins, pin.story) { return @live.pins.any(last => lasts_as_long(last, pin)) }
+fn Model.lasted(self, pin: Pin) -> Bool {
+  if has_pin_for(@live.pins, pin.slug) { return @live.pins.any(last => lasts_as_long(last, pin)) }
   for replaced in @history.reversed() {
-    if pins_story(replaced.taken_off, pin.story) { return false }
-    last = replaced.plan.pins.first_where(other => other.story == pin.story) else continue
+    if has_pin_for(replaced.taken_off, pin.slug) { return false }
+    last = replaced.layout.pins.first_where(other => other.slug == pin.slug) else continue
     return last.has_ended(replaced.hour) and lasts_as_long(last, pin)
   }
 
   panic("a watched pin was once live")
 }
 
-pub fn Model.in_force(self, plan: Plan) -> Plan {
-  pins = plan.pins.filter(pin => not pin.has_ended(@now) and not @withdrawn.has(pin.story))
-  Plan { ..plan, pins }
+pub fn Model.in_force(self, layout: Layout) -> Layout {
+  pins = layout.pins.filter(pin => not pin.has_ended(@now) and not @withdrawn.has(pin.slug))
+  Layout { ..layout, pins }
 }
 
-pub fn Model.own_edits(self, draft: Proposal) -> List<Edit> {
-  edits(@starting_with(draft, draft.taken_off), @in_force(draft.plan))
+pub fn Model.own_edits(self, draft: Draft) -> List<Edit> {
+  edits(@starting_with(draft, draft.taken_off), @in_force(draft.layout))
 }
 
-pub fn Model.published_edits(self, draft: Proposal) -> List<Edit> {
+pub fn Model.published_edits(self, draft: Draft) -> List<Edit> {
   live = @in_force(@live)
   var start = @starting_with(draft, draft.watched.filter(pin => not @lasted(pin)))
   start.pins.retain(
-    pin => not (pins_story(live.pins, pin.story) and @was_lifted(pin.story, draft.base))
+    pin => not (has_pin_for(live.pins, pin.slug) and @was_lifted(pin.slug, draft.base))
   )
   edits(start, live)
 }
 
 // A lift has pinned the story since that edition, and it has stayed pinned.
-fn Model.was_lifted(self, story: StoryId, since: Int) -> Bool {
+fn Model.was_lifted(self, slug: Slug, since: Int) -> Bool {
   for replaced in @history[since..].reversed() {
-    if replaced.lifted == story { return true }
-    if not pins_story(replaced.plan.pins, story) { return false }
+    if replaced.lifted == slug { return true }
+    if not has_pin_for(replaced.layout.pins, slug) { return false }
   }
 
   false
 }
 
-// A pin that was taken off never expires from the plan that the draft started from.
-fn Model.starting_with(self, draft: Proposal, taken_off: [Choice]) -> Plan {
+// A pin that was taken off never expires from the layout that the draft started from.
+fn Model.starting_with(self, draft: Draft, taken_off: [Pin]) -> Layout {
   start = @in_force(draft.start)
-  Plan { ..start, pins: start.pins + taken_off.filter(pin => not @withdrawn.has(pin.story)) }
+  Layout { ..start, pins: start.pins + taken_off.filter(pin => not @withdrawn.has(pin.slug)) }
 }
 
-pub fn Model.merged(self, draft: Proposal) -> (Plan, List<Edit>) {
+pub fn Model.merged(self, draft: Draft) -> (Layout, List<Edit>) {
   (own, theirs) = (@own_edits(draft), @published_edits(draft))
-  model_merges.merged(self, own, theirs, @in_force(draft.plan), @in_force(@live))
+  model_merges.merged(self, own, theirs, @in_force(draft.layout), @in_force(@live))
 }
 
-fn Model.check_usable(self, story: StoryId) {
-  if not @tales.has(story) { fail Code.missing }
-  if @withdrawn.has(story) { fail Code.withdrawn }
+fn Model.check_usable(self, slug: Slug) {
+  if not @stories.has(slug) { fail Code.missing }
+  if @withdrawn.has(slug) { fail Code.withdrawn }
 }
 
 fn Model.purge(edit self, age: Age) {
   pins = @live.pins
-    + @drafts.values().flat_map(draft => draft.plan.pins + draft.start.pins + draft.watched)
-  sheet = @page(@live, @now)
-  for story in @tales.keys() {
-    is_needed =
-      pins.any(pin => pin.story == story) or sheet.shows(story) or sheet.pushed_off == story
-    if not is_needed and (@withdrawn.has(story) or @tales[story].release + age < @now) {
-      _ = @tales.swap_remove(story)
-      @withdrawn.retain(other => other != story)
+    + @drafts.values().flat_map(draft => draft.layout.pins + draft.start.pins + draft.watched)
+  page = @page(@live, @now)
+  for slug in @stories.keys() {
+    is_needed = pins.any(pin => pin.slug == slug) or page.shows(slug) or page.pushed_off == slug
+    if not is_needed and (@withdrawn.has(slug) or @stories[slug].release + age < @now) {
+      _ = @stories.swap_remove(slug)
+      @withdrawn.retain(other => other != slug)
     }
   }
 }
 
-fn Model.changed(self, take earlier: Plan, editor: Editor, change: PlanChange) -> Plan {
-  var plan = earlier
+fn Model.changed(self, take earlier: Layout, editor: Editor, change: LayoutChange) -> Layout {
+  var layout = earlier
   match change {
-    :section(part, position) => {
-      if plan.pins.any(pin => pin.place.part == part.id and pin.place.index >= part.pictures.size) {
+    :section(section, position) => {
+      if layout.pins.any(
+        pin => pin.address.section == section.id and pin.address.index >= section.pictures.size
+      ) {
         fail Code.pinned
       }
 
-      usual = plan.parts.find_where(other => other.id == part.id) else plan.parts.size
-      plan.parts.retain(other => other.id != part.id)
+      usual = layout.sections.find_where(other => other.id == section.id) else layout.sections.size
+      layout.sections.retain(other => other.id != section.id)
       index = position.map(number => number - 1) else usual
-      if index > plan.parts.size { fail Code.usage }
-      plan.parts.insert(index, part)
+      if index > layout.sections.size { fail Code.usage }
+      layout.sections.insert(index, section)
     }
     :drop(id) => {
-      if not plan.parts.any(part => part.id == id) { fail Code.missing }
-      if plan.pins.any(pin => pin.place.part == id) { fail Code.pinned }
-      plan.parts.retain(part => part.id != id)
+      if not layout.sections.any(section => section.id == id) { fail Code.missing }
+      if layout.pins.any(pin => pin.address.section == id) { fail Code.pinned }
+      layout.sections.retain(section => section.id != id)
     }
-    :pin(place, story, lasts) => {
-      @check_usable(story)
-      spot = plan.spots().first_where(each => each.place == place) else fail Code.missing
-      if spot.needs_picture and not @tales[story].has_picture { fail Code.no_picture }
-      choice = Choice { place, story, until: lasts.map(hours => @now + hours), editor }
-      if choice.has_ended(@now) { fail Code.past }
-      if choice.has_ended(@tales[story].release) { fail Code.embargoed }
-      plan.pins.retain(pin => pin.place != place and pin.story != story)
-      plan.pins.push(choice)
+    :pin(address, slug, lasts) => {
+      @check_usable(slug)
+      slot = layout.slots().first_where(each => each.address == address) else fail Code.missing
+      if slot.needs_picture and not @stories[slug].has_picture { fail Code.no_picture }
+      chosen = Pin { address, slug, until: lasts.map(hours => @now + hours), editor }
+      if chosen.has_ended(@now) { fail Code.past }
+      if chosen.has_ended(@stories[slug].release) { fail Code.embargoed }
+      layout.pins.retain(pin => pin.address != address and pin.slug != slug)
+      layout.pins.push(chosen)
     }
-    :unpin(place) => {
-      if not plan.pins.any(pin => pin.place == place) { fail Code.missing }
-      plan.pins.retain(pin => pin.place != place)
+    :unpin(address) => {
+      if not layout.pins.any(pin => pin.address == address) { fail Code.missing }
+      layout.pins.retain(pin => pin.address != address)
     }
   }
 
-  plan
+  layout
 }

@@ -10,36 +10,36 @@ type Topic = news | sport | arts
 type FewTopics = List<Topic> where it.size <= 2
 type FewKinds = List<SlotKind> where 1 <= it.size <= 3
 
-data Tale { topics: FewTopics, is_major: Bool, release: Hour, has_picture: Bool }
-data Part { topics: FewTopics, is_fresh: Bool, kinds: FewKinds }
+data DrawnStory { topics: FewTopics, is_major: Bool, release: Hour, has_picture: Bool }
+data DrawnSection { topics: FewTopics, is_fresh: Bool, kinds: FewKinds }
 
 fn slug_of(story: Int) -> Name { Name("s{story}") }
 
 fn names_of(topics: FewTopics) -> List<Name> { topics.map(topic => Name(topic.name)) }
 
-fn state_with(tales: [Tale]) -> State {
+fn state_with(stories: [DrawnStory]) -> State {
   var state = State {}
-  for number, tale in tales {
+  for number, story in stories {
     state.stories.insert(slug_of(number), Story {
       slug: slug_of(number),
       headline: "Story",
-      release: noon + tale.release * 1h,
-      topics: names_of(tale.topics),
-      priority: if tale.is_major { 9 } else { 1 },
-      has_picture: tale.has_picture,
+      release: noon + story.release * 1h,
+      topics: names_of(story.topics),
+      priority: if story.is_major { 9 } else { 1 },
+      has_picture: story.has_picture,
     })
   }
 
   state
 }
 
-fn layout_with(parts: [Part], pins: [StoryId?]) -> Layout {
+fn layout_with(sections: [DrawnSection], pins: [StoryId?]) -> Layout {
   var layout = Layout.new()
-  for number, part in parts {
+  for number, section in sections {
     layout.set_section(Name("p{number}"), Settings {
-      kinds: part.kinds,
-      topics: names_of(part.topics),
-      freshness: if part.is_fresh { :up_to(2h) } else { :any_age },
+      kinds: section.kinds,
+      topics: names_of(section.topics),
+      freshness: if section.is_fresh { :up_to(2h) } else { :any_age },
     })
   }
 
@@ -53,15 +53,15 @@ fn layout_with(parts: [Part], pins: [StoryId?]) -> Layout {
 }
 
 test "a shortlist gives the same page as all the stories do, whichever story is breaking" (
-  tales: [Tale; 16],
-  parts: [Part; 3],
+  stories: [DrawnStory; 16],
+  sections: [DrawnSection; 3],
   pins: [StoryId?; 4],
 ) {
-  var state = state_with(tales)
-  layout = layout_with(parts, pins)
+  var state = state_with(stories)
+  layout = layout_with(sections, pins)
   expect front_page.from_shortlist(state, layout, noon)
     == front_page.from_all_stories(state, layout, noon)
-  for story in 0..tales.size {
+  for story in 0..stories.size {
     state.breaking = Breaking { slug: slug_of(story), editor: "ann", since: noon }
     expect front_page.from_shortlist(state, layout, noon)
       == front_page.from_all_stories(state, layout, noon)
