@@ -208,39 +208,10 @@ pub fn Model.take_step(edit self, editor: Editor, step: Step) {
       @withdrawn.push(slug)
     }
     :purge(age) => @purge(age)
-    :open => if not @drafts.has(editor) {
-      layout = @in_force(@live)
-      @drafts[editor] = Draft { base: @edition, start: @live, layout, watched: layout.pins }
-    }
-    :change(change) => {
-      draft = @drafts.get(editor) else fail Code.no_draft
-      @drafts[editor].layout = @changed(draft.layout, editor, change)
-    }
-    :merge(under) => {
-      if under is some(edition) and edition < 0 { fail Code.usage }
-      draft = @drafts.get(editor) else fail Code.no_draft
-      if (under else @edition) != @edition { fail Code.stale }
-      (layout, clashes) = @merged(draft)
-      if under is none and not clashes.is_empty() { fail Code.clash }
-      running = @in_force(@live).pins
-      ran_out = draft.watched.filter(pin => {
-        not @withdrawn.has(pin.slug) and @lasted(pin) and not has_pin_for(running, pin.slug)
-      })
-
-      taken_off = ran_out.filter(pin => draft.taken_off.has(pin))
-      watched =
-        running + ran_out.filter(pin => taken_off.has(pin) or has_pin_for(layout.pins, pin.slug))
-      @drafts[editor] = Draft { base: @edition, start: @live, layout, watched, taken_off }
-    }
-    :publish(over) => {
-      if over is some(edition) and edition < 0 { fail Code.usage }
-      draft = @drafts.get(editor) else fail Code.no_draft
-      if (over else draft.base) != @edition { fail Code.stale }
-      @history.push(Replaced { layout: @live, hour: @now, taken_off: draft.taken_off })
-      @live = draft.layout
-      @edition += 1
-      _ = @drafts.swap_remove(editor)
-    }
+    :open => @open(editor)
+    :change(change) => @change(editor, change)
+    :merge(under) => @merge(editor, under)
+    :publish(over) => @publish(editor, over)
     :discard => if @drafts.swap_remove(editor) is none { fail Code.no_draft }
     :breaking(slug) => {
       @check_usable(slug)
@@ -248,93 +219,10 @@ pub fn Model.take_step(edit self, editor: Editor, step: Step) {
       if @breaking?.slug != slug { @breaking = Breaking { slug, editor, since: @now } }
     }
     :lift => if @breaking.take() is none { fail Code.missing }
-    :lift_to(address, lasts) => {
-      slug = @breaking?.slug else fail Code.missing
-      layout = @changed(@live, editor, :pin(address, slug, lasts))
-      for pin in @in_force(@live).pins {
-        is_same = pin.address == address and pin.slug == slug
-        is_cut_short = lasts is some(hours) and not pin.has_ended(@now + hours)
-        if (pin.address == address or pin.slug == slug) and (not is_same or is_cut_short) {
-          fail Code.pinned
-        }
-      }
-
-      @history.push(Replaced { layout: @live, hour: @now, lifted: slug })
-      @live = layout
-      @edition += 1
-      @breaking = none
-    }
+    :lift_to(address, lasts) => @lift_to(editor, address, lasts)
   }
 
   if @breaking is some(breaking) and not @is_out(breaking.slug, @now) { @breaking = none }
-  if step is :change(_) | :merge(_) {
-    edit draft = @drafts[editor]
-    draft.taken_off = draft.watched.filter(pin => {
-      if pin.has_ended(@now) {
-        draft.taken_off.has(pin)
-      } else {
-        pin.until is not none and not draft.layout.pins.any(other => lasts_as_long(other, pin))
-      }
-    })
-  }
-}
-
-fn has_pin_for(pins: [Pin], slug: Slug) -> Bool { pins.any(pin => pin.slug == slug) }
-
-fn lasts_as_long(pin: Pin, other: Pin) -> Bool {
-  pin.slug == other.slug and (pin.until else 1_000_000) >= (other.until else 1_000_000)
-}
-
-// The story's last live pin was to last as long as this one, and nobody took it off before it
-// ended.
-fn Model.lasted(self, pin: Pin) -> Bool {
-  if has_pin_for(@live.pins, pin.slug) { return @live.pins.any(last => lasts_as_long(last, pin)) }
-  for replaced in @history.reversed() {
-    if has_pin_for(replaced.taken_off, pin.slug) { return false }
-    last = replaced.layout.pins.first_where(other => other.slug == pin.slug) else continue
-    return last.has_ended(replaced.hour) and lasts_as_long(last, pin)
-  }
-
-  panic("a watched pin was once live")
-}
-
-pub fn Model.in_force(self, layout: Layout) -> Layout {
-  pins = layout.pins.filter(pin => not pin.has_ended(@now) and not @withdrawn.has(pin.slug))
-  Layout { ..layout, pins }
-}
-
-pub fn Model.own_edits(self, draft: Draft) -> List<Edit> {
-  edits(@starting_with(draft, draft.taken_off), @in_force(draft.layout))
-}
-
-pub fn Model.published_edits(self, draft: Draft) -> List<Edit> {
-  live = @in_force(@live)
-  var start = @starting_with(draft, draft.watched.filter(pin => not @lasted(pin)))
-  start.pins.retain(
-    pin => not (has_pin_for(live.pins, pin.slug) and @was_lifted(pin.slug, draft.base))
-  )
-  edits(start, live)
-}
-
-// A lift has pinned the story since that edition, and it has stayed pinned.
-fn Model.was_lifted(self, slug: Slug, since: Int) -> Bool {
-  for replaced in @history[since..].reversed() {
-    if replaced.lifted == slug { return true }
-    if not has_pin_for(replaced.layout.pins, slug) { return false }
-  }
-
-  false
-}
-
-// A pin that was taken off never expires from the layout that the draft started from.
-fn Model.starting_with(self, draft: Draft, taken_off: [Pin]) -> Layout {
-  start = @in_force(draft.start)
-  Layout { ..start, pins: start.pins + taken_off.filter(pin => not @withdrawn.has(pin.slug)) }
-}
-
-pub fn Model.merged(self, draft: Draft) -> (Layout, List<Edit>) {
-  (own, theirs) = (@own_edits(draft), @published_edits(draft))
-  model_merges.merged(self, own, theirs, @in_force(draft.layout), @in_force(@live))
 }
 
 fn Model.check_usable(self, slug: Slug) {
@@ -355,15 +243,65 @@ fn Model.purge(edit self, age: Age) {
   }
 }
 
+fn Model.open(edit self, editor: Editor) {
+  if @drafts.has(editor) { return }
+  layout = @in_force(@live)
+  @drafts[editor] = Draft { base: @edition, start: @live, layout, watched: layout.pins }
+}
+
+fn Model.change(edit self, editor: Editor, change: LayoutChange) {
+  var draft: Draft = @drafts.get(editor) else fail Code.no_draft
+  draft.layout = @changed(draft.layout, editor, change)
+  draft.note_taken_off(@now)
+  @drafts[editor] = draft
+}
+
+fn Model.merge(edit self, editor: Editor, under: Int?) {
+  if under is some(edition) and edition < 0 { fail Code.usage }
+  earlier = @drafts.get(editor) else fail Code.no_draft
+  if (under else @edition) != @edition { fail Code.stale }
+  (layout, clashes) = @merged(earlier)
+  if under is none and not clashes.is_empty() { fail Code.clash }
+
+  var draft = Draft { base: @edition, start: @live, layout, watched: @in_force(@live).pins }
+  @carry_over(edit draft, earlier)
+  draft.note_taken_off(@now)
+  @drafts[editor] = draft
+}
+
+fn Model.publish(edit self, editor: Editor, over: Int?) {
+  if over is some(edition) and edition < 0 { fail Code.usage }
+  draft = @drafts.get(editor) else fail Code.no_draft
+  if (over else draft.base) != @edition { fail Code.stale }
+  @history.push(Replaced { layout: @live, hour: @now, taken_off: draft.taken_off })
+  @live = draft.layout
+  @edition += 1
+  _ = @drafts.swap_remove(editor)
+}
+
+fn Model.lift_to(edit self, editor: Editor, address: Address, lasts: Delay?) {
+  slug = @breaking?.slug else fail Code.missing
+  layout = @changed(@live, editor, :pin(address, slug, lasts))
+  for pin in @in_force(@live).pins {
+    is_same = pin.address == address and pin.slug == slug
+    is_cut_short = lasts is some(hours) and not pin.has_ended(@now + hours)
+    if (pin.address == address or pin.slug == slug) and (not is_same or is_cut_short) {
+      fail Code.pinned
+    }
+  }
+
+  @history.push(Replaced { layout: @live, hour: @now, lifted: slug })
+  @live = layout
+  @edition += 1
+  @breaking = none
+}
+
 fn Model.changed(self, take earlier: Layout, editor: Editor, change: LayoutChange) -> Layout {
   var layout = earlier
   match change {
     :section(section, position) => {
-      if layout.pins.any(
-        pin => pin.address.section == section.id and pin.address.index >= section.pictures.size
-      ) {
-        fail Code.pinned
-      }
+      pins = layout.pins.filter(pin => pin.address.section == section.id)
+      if pins.any(pin => pin.address.index >= section.pictures.size) { fail Code.pinned }
 
       usual = layout.sections.find_where(other => other.id == section.id) else layout.sections.size
       layout.sections.retain(other => other.id != section.id)
@@ -393,4 +331,91 @@ fn Model.changed(self, take earlier: Layout, editor: Editor, change: LayoutChang
   }
 
   layout
+}
+
+// ## What each side has changed
+
+pub fn Model.in_force(self, layout: Layout) -> Layout {
+  pins = layout.pins.filter(pin => not pin.has_ended(@now) and not @withdrawn.has(pin.slug))
+  Layout { ..layout, pins }
+}
+
+pub fn Model.own_edits(self, draft: Draft) -> List<Edit> {
+  edits(@starting_with(draft, draft.taken_off), @in_force(draft.layout))
+}
+
+pub fn Model.published_edits(self, draft: Draft) -> List<Edit> {
+  live = @in_force(@live)
+  var start = @starting_with(draft, draft.watched.filter(pin => not @lasted(pin)))
+
+  // A lift's pin is new, even if the draft started with one just like it.
+  lifted = live.pins.filter(pin => @was_lifted(pin.slug, draft.base))
+  start.pins.retain(pin => not has_pin_for(lifted, pin.slug))
+  edits(start, live)
+}
+
+// A pin that was taken off never expires from the layout that the draft started from.
+fn Model.starting_with(self, draft: Draft, taken_off: [Pin]) -> Layout {
+  start = @in_force(draft.start)
+  Layout { ..start, pins: start.pins + taken_off.filter(pin => not @withdrawn.has(pin.slug)) }
+}
+
+pub fn Model.merged(self, draft: Draft) -> (Layout, List<Edit>) {
+  (own, theirs) = (@own_edits(draft), @published_edits(draft))
+  model_merges.merged(self, own, theirs, @in_force(draft.layout), @in_force(@live))
+}
+
+// ## Pins that were taken off or lifted
+
+// A watched pin is taken off if the draft has none that lasts as long. That's settled for good once
+// the pin has ended.
+fn Draft.note_taken_off(edit self, hour: Int) {
+  @taken_off = @watched.filter(pin => {
+    if pin.has_ended(hour) { return @taken_off.has(pin) }
+    pin.until is not none and not @layout.pins.any(other => lasts_as_long(other, pin))
+  })
+}
+
+// A merged draft goes on watching a pin that ran out, if it took that off or still pins its story.
+fn Model.carry_over(self, edit merged: Draft, earlier: Draft) {
+  running = @in_force(@live).pins
+  for pin in earlier.watched {
+    if @withdrawn.has(pin.slug) or not @lasted(pin) or has_pin_for(running, pin.slug) { continue }
+    was_taken_off = earlier.taken_off.has(pin)
+    if was_taken_off { merged.taken_off.push(pin) }
+    if was_taken_off or has_pin_for(merged.layout.pins, pin.slug) { merged.watched.push(pin) }
+  }
+}
+
+// The story's last live pin was to last as long as this one, and nobody took it off before it
+// ended.
+fn Model.lasted(self, pin: Pin) -> Bool {
+  if has_pin_for(@live.pins, pin.slug) { return @live.pins.any(last => lasts_as_long(last, pin)) }
+  for replaced in @history.reversed() {
+    if has_pin_for(replaced.taken_off, pin.slug) { return false }
+    last = replaced.layout.pins.first_where(other => other.slug == pin.slug) else continue
+    return last.has_ended(replaced.hour) and lasts_as_long(last, pin)
+  }
+
+  panic("a watched pin was once live")
+}
+
+// A lift has pinned the story since that edition, and it has stayed pinned.
+fn Model.was_lifted(self, slug: Slug, since: Int) -> Bool {
+  for replaced in @history[since..].reversed() {
+    if replaced.lifted == slug { return true }
+    if not has_pin_for(replaced.layout.pins, slug) { return false }
+  }
+
+  false
+}
+
+fn has_pin_for(pins: [Pin], slug: Slug) -> Bool { pins.any(pin => pin.slug == slug) }
+
+fn lasts_as_long(pin: Pin, other: Pin) -> Bool {
+  pin.slug == other.slug and match (pin.until, other.until) {
+    (none, _) => true
+    (some(_), none) => false
+    (some(end), some(other_end)) => end >= other_end
+  }
 }
