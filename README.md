@@ -1,12 +1,16 @@
 # Front Page Slot Desk
 
-A TCP console where news editors pin stories, preview the front page at future times, and run breaking news that can be cleanly lifted. The desk fills the slots that aren't pinned, and can explain every placement.
+The desk is a server with which news editors run a site's front page, by typing commands over TCP. The page is a list of sections, and each section has slots for stories. An editor opens a draft of that layout, pins chosen stories to slots, and gives each section rules about topics, freshness and pictures. The desk fills the other slots, shows what the page will be at any later time, and can explain every placement. Breaking news pushes one story to the top, and lifting it puts the pins back.
 
-## Running it
+## Publishing a page
+Build the desk, and start it with a new data folder:
+
     stet build
-    EDITORS=ann:change-me-0123456789 tmp/main --listen 127.0.0.1:9000 --data data
+    EDITORS=ann:change-me-0123456789,bob:change-me-9876543210 tmp/main --listen 127.0.0.1:9000 --data data
 
-`EDITORS` is a comma-separated list of `name:token`. Tokens travel in the clear, so reach the desk over a private network or a tunnel. Connect with any line-based client, such as `nc 127.0.0.1 9000`, and type:
+`EDITORS` is a comma-separated list of `name:token`. Tokens travel in the clear, so reach the desk over a private network or a tunnel.
+
+The examples on this page follow on from each other. Connect with any line-based client, such as `nc 127.0.0.1 9000`. These lines sign in as Ann, file four stories, and lay out a draft with one pin:
 
     LOGIN change-me-0123456789
     FILE vote topics=politics picture=yes priority=8 : Polls close at ten
@@ -16,16 +20,26 @@ A TCP console where news editors pin stories, preview the front page at future t
     DRAFT
     SECTION lead slots=picture,text,text topics=politics,weather fresh=6h
     SECTION sport slots=picture topics=sport
-    PIN lead.2 essay until=+1h
-    PREVIEW +3h
-    PUBLISH
-    FILE quake picture=yes : Earthquake hits the coast
-    BREAKING quake
-    WHY essay
-    LIFT
+    PIN lead.2 essay
 
-The last three replies are:
+Now preview the page as it will be in three hours, once the cup story has been released, and publish the draft. From here on, `>` marks a line that you type. The time in the first reply will be your own.
 
+    > PREVIEW +3h
+    OK page of your draft at 2027-01-07T15:00:00Z
+      lead.1   picture  vote   filled  Polls close at ten
+      lead.2   text     essay  pinned  Why we still read novels
+      lead.3   text     rain   filled  A wet weekend ahead
+      sport.1  picture  cup    filled  City lift the cup
+
+    > PUBLISH
+    OK published edition 1
+
+An edition is a published layout, and the latest one is live. `PAGE` shows the live page.
+
+## Breaking news
+A breaking story needs no draft. It takes the top slot at once, and the others move down until it's lifted. First send `FILE quake picture=yes : Earthquake hits the coast`, and then:
+
+    > BREAKING quake
     OK quake is breaking news
       lead.1   picture  quake  breaking  Earthquake hits the coast
       lead.2   text     vote   pushed    Polls close at ten
@@ -33,15 +47,69 @@ The last three replies are:
       sport.1  picture  -      empty
       note: breaking news pushed rain off the page
 
+    > WHY essay
     OK essay is in lead.3
-      lead.2 has it pinned by ann until 2027-01-07T13:00:00Z
+      lead.2 has it pinned by ann
       breaking news pushed it out of lead.2, which went to vote
 
+    > LIFT
     OK quake is no longer breaking news
       lead.1   picture  vote   filled  Polls close at ten
       lead.2   text     essay  pinned  Why we still read novels
       lead.3   text     rain   filled  A wet weekend ahead
       sport.1  picture  -      empty
+
+To keep the story on the page, lift it to a slot. That makes the next edition, which is the live layout with one more pin, and both are in your name. It publishes no draft, and open drafts, yours included, merge it like any other edition. Send `BREAKING quake` again, and then:
+
+    > LIFT to=lead.2
+    ERR pinned lead.2 has essay pinned by ann, which lifting has to restore
+
+    > LIFT to=lead.3
+    OK quake is no longer breaking news, and is pinned at lead.3 in edition 2
+      lead.1   picture  vote   filled  Polls close at ten
+      lead.2   text     essay  pinned  Why we still read novels
+      lead.3   text     quake  pinned  Earthquake hits the coast
+      sport.1  picture  -      empty
+
+`LIFT to=` is refused where `PIN` would be, and when memory or the disk is full. Since lifting restores every earlier pin, it also won't replace, move or shorten one that hasn't expired or been withdrawn. Use a draft for that. After a refusal, the news is still breaking.
+
+## Merging
+If someone publishes while your draft is open, `PUBLISH` gets `ERR stale`. `MERGE` brings their changes into your draft, which you then preview and publish as usual. To see this, have Ann make two changes:
+
+    DRAFT
+    SECTION lead fresh=12h
+    PIN lead.1 vote
+
+On a second connection, have Bob pin another story in the same slot, and publish first:
+
+    LOGIN change-me-9876543210
+    DRAFT
+    PIN lead.1 cup
+    PUBLISH
+
+Back on Ann's connection, her pin clashes with his. She can have it dropped by naming his edition, and her other change is kept:
+
+    > CHANGES
+    OK 2 changes since edition 2
+      set lead fresh=12h
+      pin lead.1 vote
+
+    > CHANGES in=live
+    OK 1 change since edition 2
+      pin lead.1 cup
+
+    > MERGE
+    ERR clash edition 3 by bob clashes with 1 change of yours, which MERGE under=3 would drop
+      pin lead.1 vote
+
+    > MERGE under=3
+    OK your draft now starts from edition 3
+      dropped: pin lead.1 vote
+
+    > PUBLISH
+    OK published edition 4
+
+NOTES.md says what counts as a change, and when one clashes.
 
 ## Commands
 A reply starts with `OK` or `ERR code`, and ends with an empty line. src/replies.stet lists the codes. A refused command changes nothing, except that after `ERR down` or no reply you should check. A change whose connection was cut may still be being saved, so wait a moment first. A TIME is like `now`, `+90m`, `-2h` or `2027-01-07T18:00:00Z`, and an AGE is like `6h` or `2d`.
@@ -53,7 +121,7 @@ A reply starts with `OK` or `ERR code`, and ends with an empty line. src/replies
 | `AMEND slug [the same options] [: headline]` | Changes a story, at once |
 | `WITHDRAW slug` | Takes a story down for good |
 | `STORIES [after=slug]` | Lists stories, a hundred at a time |
-| `PURGE AGE` | Forgets withdrawn stories and those older than AGE, unless they're on the page, pinned, pinned in the layout that a draft started from, or taken off in a draft |
+| `PURGE AGE` | Forgets withdrawn stories and those older than AGE, apart from those in use, which NOTES.md lists |
 | `DRAFT`, `DISCARD` | Opens or resumes your own draft of the live layout, or throws it away |
 | `SECTION name [slots=picture,text,...] [topics=a,b] [fresh=AGE] [position=n]` | Adds or changes a section of your draft. `topics=` and `fresh=any` take any story |
 | `DROP section` | Removes a section from your draft |
@@ -72,46 +140,20 @@ A reply starts with `OK` or `ERR code`, and ends with an empty line. src/replies
 2. **The other slots** get the best unused story that has one of the section's topics and is fresh enough. The best has the highest priority, and then the latest release. Higher sections choose first, and within a section the picture slots do.
 3. **Breaking news** takes the top slot. Each displaced story moves to the next slot down whose rules it meets, until one finds an empty slot or leaves the page. This is laid over the normal page and never edits a pin, so lifting it has nothing to undo.
 
-## Keeping a breaking story on the page
-`LIFT to=` needs no draft, and publishes none. The edition and the pin are in your name, and open drafts, yours included, `MERGE` it like any other edition. In place of the plain `LIFT` above:
-
-    LIFT to=lead.2
-    ERR pinned lead.2 has essay pinned by ann until 2027-01-07T13:00:00Z, which lifting has to restore
-
-    LIFT to=lead.3
-    OK quake is no longer breaking news, and is pinned at lead.3 in edition 2
-      lead.1   picture  vote   filled  Polls close at ten
-      lead.2   text     essay  pinned  Why we still read novels
-      lead.3   text     quake  pinned  Earthquake hits the coast
-      sport.1  picture  -      empty
-
-It's refused where `PIN` would be, and when memory or the disk is full. Since lifting restores every earlier pin, it also won't replace, move or shorten one that hasn't expired or been withdrawn. Use a draft for that. After a refusal, the news is still breaking.
-
-## Merging
-If someone publishes while your draft is open, `PUBLISH` gets `ERR stale`. `CHANGES in=live` shows what they did, and `MERGE` brings it into your draft, which you then preview and publish as usual. Here Bob has pinned another story at top.2:
-
-    CHANGES
-    OK 2 changes since edition 1
-      set top fresh=6h
-      pin top.2 essay
-
-    MERGE
-    ERR clash edition 2 by bob clashes with 1 change of yours, which MERGE under=2 would drop
-      pin top.2 essay
-
-    MERGE under=2
-    OK your draft now starts from edition 2
-      dropped: pin top.2 essay
-
-Taking off a pin that's still running stays a change after that pin's time is up, but a pin that merely ran out is no change. A pin that `LIFT to=` made is always one. NOTES.md says what else counts as a change, and when one clashes.
-
 ## What's proved, and what's tested
-**Proved of every page,** for any stories, layout and moment:
+Stet's compiler proves the desk's main promises, for any stories and layout. No story appears twice, before its release, or in a picture slot without a picture. Lifting breaking news keeps every pin that hasn't expired or been withdrawn. A preview is the page that publishing would give. A merge undoes no published change to a section's settings or a pin, and keeps or lists each such change of yours.
+
+The proofs cover the desk's decisions, and not its input and output. Reading a command, printing a reply, and coping with crashes, races and a full disk or memory are only tested. So are which story is the best for a slot, the order of merged sections, and telling a pin that was taken off from one that ran out.
+
+`stet prove --thorough` checks the proofs, and `stet test --thorough --scripts` runs the tests. The rest of this section has the detail.
+
+### What's proved
+These hold of **every page,** for any stories, layout and moment:
 - No story appears twice, before its release, after its withdrawal, or without a picture that its slot needs. Each is the stored story, as it stood when the page was made.
 - Without breaking news, every unexpired pin is shown in its slot, unless its story is embargoed or withdrawn, or lacks a picture that the slot needs.
 - A released breaking story is in the top slot, or in a banner if that slot can't show it.
 
-**Proved of the page that `PAGE` and `PREVIEW` show:**
+These hold of **the page that `PAGE` and `PREVIEW` show:**
 - Without breaking news, every story that isn't pinned meets its section's rules, and a slot is empty only if every story that it could take is elsewhere on the page.
 - With breaking news, no other story moves up, and at most one leaves the page. That one may be a pinned story.
 - A preview is the page that anyone would get for the same moment right after `PUBLISH`. Until then, nothing that's done to a draft changes the live page.
@@ -119,7 +161,7 @@ Taking off a pin that's still running stays a change after that pin's time is up
 
 `BREAKING`, `LIFT` and `PURGE` make their page from a shortlist of the stories, to save memory. That it's the same page is only tested.
 
-**Proved of the commands:**
+These hold of **the commands:**
 - Only `PUBLISH` and `LIFT to=` change the live layout.
 - A lift ends breaking news and restores the latest edition's pins. A pin that hasn't expired or been withdrawn is never removed, moved or shortened by it.
 - `LIFT to=` makes the next edition, which differs only by pinning the breaking story as asked, and both are in the lifter's name. No lift changes any draft.
@@ -134,7 +176,7 @@ Taking off a pin that's still running stays a change after that pin's time is up
 - No reply depends on another editor's draft, apart from what `PURGE` keeps and counts (see NOTES.md). That says nothing of how long a reply takes.
 - A connection's lines are carried out only after a sign-in, and in that editor's name.
 
-**Proved of a `MERGE` that succeeds,** apart from the order of sections and the gap below:
+These hold of **a `MERGE` that succeeds,** apart from the order of sections and the gap below:
 - No published change is undone. The draft differs from the live layout only where you changed a section, a setting or a pin. Every other live pin stands, with its editor.
 - A pin that `LIFT to=` made since your draft started counts as published, even if the story was already pinned just so, until it expires or the story is unpinned or withdrawn.
 - Each change of yours is kept or listed as dropped, and none is dropped unless you named the live edition.
@@ -144,11 +186,13 @@ Those rules cover a pin that was taken off and whose time is now up, once it's b
 
 That the merged layout has at most one pin for each story, each in a slot that exists, is checked on every merge.
 
-**Proved of every change that's saved,** and also checked as the server runs: a withdrawn story stays withdrawn until it's purged, a pinned or breaking story isn't purged, a new live layout gets the next edition number, and a change to the breaking news leaves the live layout alone, except to pin the story that's lifted.
+These hold of **every change that's saved,** and are also checked as the server runs: a withdrawn story stays withdrawn until it's purged, a pinned or breaking story isn't purged, a new live layout gets the next edition number, and a change to the breaking news leaves the live layout alone, except to pin the story that's lifted.
 
-**Where the proofs stop.** They start from a parsed command and a given time, and end at the page, before it's printed. They leave out the refusals for want of memory or disk. They cover the calls that return, and take the store's word that it keeps what it's given and discards a refused change. Some assume that each story is stored under its own slug, and that no pinned or breaking story is missing. That's proved for a desk that began empty, but a data folder isn't checked for it at startup.
+### Where the proofs stop
+They start from a parsed command and a given time, and end at the page, before it's printed. They leave out the refusals for want of memory or disk. They cover the calls that return, and take the store's word that it keeps what it's given and discards a refused change. Some assume that each story is stored under its own slug, and that no pinned or breaking story is missing. That's proved for a desk that began empty, but a data folder isn't checked for it at startup.
 
-**Only tested:**
+### What's only tested
+The tests check these, and no proof covers them:
 - Parsing, printing, checking a token, and reading the clock, including times with a fraction of a second and a clock that's set back.
 - That a page's slots come in the layout's order. Above, "top" and "up" go by the page's own order.
 - The ranking of stories, which slot a displaced story lands in, what fills the gap that a breaking story leaves, and every line of `WHY`.
@@ -156,7 +200,7 @@ That the merged layout has at most one pin for each story, each in a slot that e
 - What `CHANGES` lists, which changes clash, when `MERGE` is refused and what `ERR clash` lists, and the order of the merged sections, including that neither side's new order is undone and that a newly published section keeps its place.
 - Which code a refused `LIFT to=` gets, and that a crash never parts its lift from its pin.
 - Editors acting at once, that confirmed changes survive a crash, and that `WITHDRAW` and a plain `LIFT` work when the disk or memory is full, whatever purges or queries others have sent. So do `PURGE` and `BREAKING` when memory is full.
-- That the parts of a large `PURGE` add up to its reply. The proofs are of one part.
+- That the parts of a large `PURGE` add up to its reply. The proofs are of each part by itself.
 
 src/agreement.tests compares the desk with a plain model, for two editors and every command that writes. The scripts in test/ run the built server at its limits, and with its memory short or full, alone and beside a crowd of queries.
 
