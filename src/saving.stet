@@ -14,7 +14,7 @@ pub data Needs {
   room: Bool = false,          // It could add data, so it's refused when memory is full.
   spare_memory: Bool = false,  // It works out a page, or mustn't be killed, so it holds the spare.
   reserve: Bool = false,       // It has to work however full the store is, so may use its reserve.
-  disk_check: Bool = false,    // It removes rows, so it waits for any check of the disk that's due.
+  disk_check: Bool = false,    // It could use up the reserve, so it waits for any check that's due.
 }
 
 pub const purge_needs = Needs { spare_memory: true, reserve: true, disk_check: true }
